@@ -1,0 +1,30 @@
+# Notes
+
+## Open questions
+- **What if the person whose turn it is can't take it?** The brief lets nobody else pick or pass, so there's no skipping and no time limit. A technician can call the picking off and start again without them, which loses its picks.
+- **When is the spare capacity "used up"?** It seldom reaches zero. So the picking ends when no comfort that's left would fit, or when everyone has passed since the last pick.
+- **What if the loads or the generator change after a list is agreed?** The list stays as it was agreed, until the crew agree another. It says what has changed, and warns if following it would now overload the generator or cut off something essential.
+- **Is there a margin for motors starting?** No. The technician enters the capacity that they're willing to use.
+
+## Rules that must always hold
+### Who may see and do what
+- A visitor sees only the forms for signing in. Nobody joins without an invitation.
+- The crew see the loads, the picking, the switch-off list and earlier plans. They take their own turns, and tick loads off the list.
+- A technician is one of the crew. Only a technician can change the loads or the capacity, start or call off a picking, manage accounts or see email addresses.
+- Nobody else can see or change my shortlist, not even a technician.
+
+### Power
+- Essential loads stay on in every plan, and so does whatever they need.
+- A pick brings every load that it needs, however indirectly, and nothing else.
+- A load is counted once, however many picks need it.
+- What a plan keeps on, with the essentials, never comes to more than its capacity.
+- The switch-off list has exactly the plan's loads that don't stay on.
+
+### Turns
+- Everyone has one turn in each round, and the order reverses every round.
+- Only the person whose turn it is may pick or pass.
+- A double press never uses two turns, even for someone who has two in a row.
+- A turn that's been taken is never changed, and nor is a plan that has ended.
+- There's only one picking at a time, and the loads and the capacity can't change during it.
+
+## Other rules
