@@ -28,3 +28,4 @@
 - There's only one picking at a time, and the loads and the capacity can't change during it.
 
 ## Other rules
+- Two people can't take the same name, since turns are announced by name.

@@ -16,6 +16,10 @@
 .brand svg { color: var(--lamp) }
 .own-account { display: flex; gap: .5rem; align-items: center; color: inherit; text-decoration: none }
 
+.top { align-items: start }
+.with-aside { display: grid; gap: 2rem; grid-template-columns: minmax(0, 1fr); align-items: start }
+@media (min-width: 60rem) { .with-aside { grid-template-columns: minmax(0, 1fr) 20rem } }
+
 .load-name { display: inline-flex; gap: .6rem; align-items: center; font-weight: 500 }
 .load-icon {
   display: inline-grid; flex: none; place-items: center; width: 2em; height: 2em;
@@ -32,10 +36,11 @@
     radial-gradient(60% 50% at 80% 0, #5a6bff40, transparent),
     var(--night);
 }
+.welcome { display: grid; gap: .5rem; justify-items: center; text-align: center; text-wrap: balance }
+.welcome svg { width: 3rem; height: 3rem; color: var(--lamp); filter: drop-shadow(0 0 14px var(--lamp)) }
 .sign-in { width: 100%; max-width: 24rem; margin-inline: auto }
 .signed-out { visibility: hidden }
 .sign-in-again { width: 26rem; border: 0; background: none; box-shadow: none }
 .sign-in-again[open] { display: grid; gap: 1rem }
 .sign-in-again > .row { order: -1 }
 .sign-in-again::backdrop { background: var(--background) }
-fieldset[name=code] { display: contents }

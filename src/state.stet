@@ -25,16 +25,15 @@ pub const store_options: saved_state.Options = saved_state.Options {
   members: members.Options {
     token_transport: :cookie,
     names: :confirmed_emails,
-    // So that an admin who leaves can be removed by another. Any admin can then demote or disable
-    // the rest, so say that in your README.
-    top_role: Role.admin.rank(),
+    // This lets one technician remove another who has left.
+    top_role: Role.technician.rank(),
   },
 }
 
 pub State is saved_state.Stored {
   keeps_members = true
   keeps_jobs = true
-  staff_role = Role.staff.rank()  // The lowest rank for an export that takes `Staff`.
+  staff_role = Role.technician.rank()  // The lowest rank for an export that takes `Staff`.
 
   // This runs after every change, whichever mutation, job or sign-up made it. If a rule is broken,
   // nothing is saved.
@@ -43,11 +42,14 @@ pub State is saved_state.Stored {
 
     only_own_name = names.all_changes(before.names, (member_id, _, _) => member_id == tx.user_id)
     tx.guard_rule(
-      "only staff can set someone else's name",
-      only_own_name or tx.role >= Role.staff.rank(),
+      "only a technician can set someone else's name",
+      only_own_name or tx.role >= Role.technician.rank(),
     )
 
     same_loads = loads.all_changes(before.loads, (_, _, _) => false)
-    tx.guard_rule("only staff can change the loads", same_loads or tx.role >= Role.staff.rank())
+    tx.guard_rule(
+      "only a technician can change the loads",
+      same_loads or tx.role >= Role.technician.rank(),
+    )
   }
 }

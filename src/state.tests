@@ -10,14 +10,14 @@ fn is_allowed(user_id: Str, role: Int = 0, make_edit: fn(edit State)) -> Bool {
   tx.broken_rule is none  // It's an Error, whose text() is the rule's message, or else its name.
 }
 
-test "only staff can set someone else's name" {
+test "only a technician can set someone else's name" {
   expect is_allowed("ann", current => current.names.put("ann", "Ann"))
   expect not is_allowed("bo", current => current.names.put("ann", "Ann"))
-  expect is_allowed("bo", Role.staff.rank(), current => current.names.put("ann", "Ann"))
+  expect is_allowed("bo", Role.technician.rank(), current => current.names.put("ann", "Ann"))
 }
 
-test "only staff can change the loads" {
+test "only a technician can change the loads" {
   gym = Load { name: "Gym", watts: 900, place: "Annex" }
-  expect is_allowed("ann", Role.staff.rank(), current => current.loads.put("1", gym))
+  expect is_allowed("ann", Role.technician.rank(), current => current.loads.put("1", gym))
   expect not is_allowed("ann", current => current.loads.put("1", gym))
 }

@@ -1,17 +1,32 @@
 // A user's own account.
-import ../../src/account
+import editing { Draft }
+import ../../src/account { UserName }
 import ./layout { Field, Shell }
 
 view AccountScreen() at "/account" in Shell {
-  live is_staff = await Server.account.is_staff()
-  var is_changed = false
+  live name = await Server.account.my_name()
 
   <title>"Your account"</title>
-  <nav class="row">
-    <a href="/">"Back"</a>
-    if @is_staff { <a href="/people">"People"</a> }
-  </nav>
   <h1>"Your account"</h1>
+  <div class="columns top">
+    <NameForm name={@name}/>
+    <PasswordForm/>
+  </div>
+}
+
+view NameForm(name: UserName) {
+  var draft = Draft.of(name)
+
+  <form class="card" edits={edit @draft} key={1} on.submit={await Server.account.rename(form)}>
+    <Field label="Your name" value={edit @draft} required autocomplete="nickname"/>
+    <p class="muted">"The rest of the crew see this when it's your turn."</p>
+    <button class="primary">"Change name"</button>
+  </form>
+}
+
+view PasswordForm() {
+  var is_changed = false
+
   <form
     class="card"
     on.submit={

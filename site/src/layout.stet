@@ -25,7 +25,7 @@ pub view Porch(children: view()) in Layout {
 // Goes around the screens that need an account.
 pub view Shell(children: view()) in Layout {
   live name = await Server.account.my_name()
-  live section = router.segments().first() else ""
+  live is_technician = await Server.account.is_technician()
 
   task live { await Server.follow_changes() }
 
@@ -33,9 +33,10 @@ pub view Shell(children: view()) in Layout {
     <header class="dark">
       <a class="brand" href="/"><Icon name={icons.lightbulb}/>"What Stays Switched On"</a>
       <nav>
-        <a href="/" aria-current={if @section == "" { "page" }}>
-          <Icon name={icons.plug}/>"Loads"
-        </a>
+        <NavLink section=""><Icon name={icons.plug}/>"Loads"</NavLink>
+        if @is_technician {
+          <NavLink section="crew"><Icon name={icons.users}/>"Crew"</NavLink>
+        }
       </nav>
       <div class="row">
         <a class="own-account" href="/account" aria-label="Your account">
@@ -53,6 +54,14 @@ pub view Shell(children: view()) in Layout {
     </header>
     <main class="flow">children()</main>
   </div>
+}
+
+view NavLink(section: Str, children: view()) {
+  live is_current = (router.segments().first() else "") == section
+
+  <a href="/{section}" aria-current={if @is_current { "page" }}>
+    children()
+  </a>
 }
 
 // An input and its label. If what's typed is refused, Stet puts the reason after the label, inside

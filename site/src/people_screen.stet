@@ -1,20 +1,28 @@
-// The staff's list of accounts. For anyone else the query is refused, and they get the error page.
-import ../../src/account
+// The technicians' list of accounts. Anyone else is refused, and gets the error page.
+import avatar { Avatar }
 import ../../src/people { Person }
 import ../../src/roles { Role }
 import ./layout { Field, Shell }
 
-view PeopleScreen() at "/people" in Shell {
+view PeopleScreen() at "/crew" in Shell {
   live everyone = await Server.people.list()
-  live is_admin = await Server.account.is_admin()
 
-  <title>"People"</title>
-  <nav><a href="/account">"Back"</a></nav>
-  <h1>"People"</h1>
-  <ul class="list">
-    for person in @everyone { <PersonRow person={person} is_admin={@is_admin}/> }
-  </ul>
-  <h2>"Invite someone"</h2>
+  <title>"Crew"</title>
+  <header>
+    <hgroup>
+      <h1>"Crew"</h1>
+      <p>"Only the people that you invite can sign in."</p>
+    </hgroup>
+  </header>
+  <div class="with-aside">
+    <ul class="list">
+      for person in @everyone { <PersonRow person={person}/> }
+    </ul>
+    <InvitationForm/>
+  </div>
+}
+
+view InvitationForm() {
   <form
     class="card"
     on.submit={
@@ -22,56 +30,59 @@ view PeopleScreen() at "/people" in Shell {
       form.reset()
     }
   >
+    <h2>"Invite someone"</h2>
     <Field label="Their name" name="name" required autocomplete="off"/>
     <Field label="Their email" name="email" type="email" required autocomplete="off"/>
     <label>
       "Their role"
       <select name="role">
-        for role in Role.all.filter(it => @is_admin or it is :member) key role {
-          <option value={role}>{role.name}</option>
-        }
+        for role in Role.all key role { <option value={role}>{role.name}</option> }
       </select>
     </label>
-    if @is_admin {
-      <p class="muted">"An admin can demote or disable any other admin, including you."</p>
-    }
+    <p class="muted">
+      "They'll get a link by email. A technician can demote or disable any other, including you."
+    </p>
     <button class="primary">"Invite"</button>
   </form>
 }
 
-view PersonRow(person: Person, is_admin: Bool) {
+view PersonRow(person: Person) {
   <li tabindex="-1">
-    <div>
-      "{person.name} ({person.email})"
-      <small>
-        {person.role.name}
-        if person.is_invited { ", invited" }
-      </small>
-    </div>
-    if person.may_change {
-      for role in Role.all.filter(it => is_admin and it != person.role) key role {
-        <button
-          aria-label="Make {person.email} {role.name}"
-          on.click={await Server.people.set_role(person.id, role)}
-        >
-          "Make {role.name}"
-        </button>
-      }
-      verb = if person.is_disabled { "Enable" } else { "Disable" }
-      <button
-        aria-label="{verb} {person.email}"
-        on.click={await Server.people.set_disabled(person.id, not person.is_disabled)}
-      >
-        {verb}
-      </button>
-      if person.is_invited {
-        <button
-          aria-label="Delete {person.email}"
-          on.click={await Server.people.withdraw(person.id)}
-        >
-          "Delete"
-        </button>
-      }
-    }
+    <Avatar name={person.name}/>
+    <div>{person.name}<small>{person.email}</small></div>
+    if person.role is :technician { <span class="badge primary">"Technician"</span> }
+    if person.is_invited { <span class="badge">"Invited"</span> }
+    if person.is_disabled { <span class="badge warning">"Disabled"</span> }
+    if person.may_change { <PersonButtons person={person}/> }
   </li>
+}
+
+view PersonButtons(person: Person) {
+  live other_role = if person.role is :crew { Role.technician } else { Role.crew }
+  live verb = if person.is_disabled { "Enable" } else { "Disable" }
+
+  <button
+    class="ghost small"
+    aria-label="Make {person.name} {@other_role.name}"
+    on.click={await Server.people.set_role(person.id, @other_role)}
+  >
+    "Make {@other_role.name}"
+  </button>
+  if person.is_invited {
+    <button
+      class="ghost small"
+      aria-label="Withdraw {person.name}'s invitation"
+      on.click={await Server.people.withdraw(person.id)}
+    >
+      "Withdraw"
+    </button>
+  } else {
+    <button
+      class="ghost small"
+      aria-label="{@verb} {person.name}"
+      on.click={await Server.people.set_disabled(person.id, not person.is_disabled)}
+    >
+      {@verb}
+    </button>
+  }
 }
