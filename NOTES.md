@@ -29,3 +29,4 @@
 
 ## Other rules
 - Two people can't take the same name, since turns are announced by name.
+- A station has up to 300 loads, each with its own name. A load can't be removed while another needs it.

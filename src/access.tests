@@ -38,7 +38,7 @@ fn set_up_users(name: Str) -> Customer {
   Customer {
     people: [user],
     staff: [copy tech],
-    staff_only: ["/_calls/people/*"],
+    staff_only: ["/_calls/people/*", "/_calls/loads/* except /_calls/loads/list"],
     refused: [(signed_out, "/_calls/account/my_name")],
     leavers: [(leaver, tech.new_call(Server.people.set_disabled(leaver_id, true)))],
   }

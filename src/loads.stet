@@ -1,10 +1,61 @@
-// The station's electrical loads, as they are today.
-import server/backend { User }
+// The station's electrical loads, as they are today. Only a technician can change them.
+import calls { Edit, Seen }
+import unicode
+import server/backend { Staff, Tx, User }
 import ../share/load { Load }
 import ./state { State }
+
+// Every screen works through all the loads, so this keeps each request quick.
+const max_loads = 300
 
 pub data ListedLoad { key id: Text, load: Load }
 
 export query list(_user: User, db: State) -> List<ListedLoad> {
   db.loads.all().map(row => ListedLoad { id: row.key(), load: row.value() })
+}
+
+// allow(mass-assignment): A technician sets every field of a load.
+export mutation add(_: Staff, edit db: State, edit tx: Tx, load: Load) -> Text {
+  if db.loads.size() >= max_loads {
+    fail calls.invalid("A station can have up to {max_loads} loads. List small ones together.")
+  }
+
+  id = tx.new_id()
+  save(edit db, id, load)
+  id
+}
+
+// allow(mass-assignment): A technician sets every field of a load.
+export mutation update(_: Staff, edit db: State, id: Text, change: Edit<Load>) -> Load {
+  saved = db.loads.get(id) else fail calls.not_found("That load has been removed.")
+  edited = change.over(saved)
+  save(edit db, id, edited)
+  edited
+}
+
+// allow(mass-assignment): What was seen is only compared.
+export mutation remove(_: Staff, edit db: State, seen: Seen<ListedLoad>) {
+  id = seen.value.id
+  saved = db.loads.get(id) else return
+  seen.check_unchanged(ListedLoad { id, load: saved })
+  if db.loads.all().values().first_where(other => other.needs.has(id)) is some(dependent) {
+    fail calls.invalid("{dependent.name} needs {saved.name}, so change that first.")
+  }
+
+  db.loads.remove(id)
+}
+
+fn save(edit db: State, id: Str, load: Load) {
+  for row in db.loads.all() {
+    if row.key() != id and unicode.name_key(row.value().name) == unicode.name_key(load.name) {
+      fail calls.invalid("There's already a load called {row.value().name}.")
+    }
+  }
+
+  if load.needs.has(id) { fail calls.invalid("A load can't need itself.") }
+  if not load.needs.all(need => db.loads.has(need)) {
+    fail calls.invalid("One of the loads that it needs has been removed.")
+  }
+
+  db.loads.put(id, load)
 }

@@ -1,14 +1,20 @@
 // The station's loads, in a table.
 import fields
+import icons { Icon }
 import extra/data_table { DataTable }
 import ../../share/load { Symbol }
 import ../../share/units { power }
+import ../../src/account
 import ../../src/loads { ListedLoad }
 import ./layout { Shell }
+import ./load_forms { EditLoadDialog, NewLoadDialog }
 import ./load_icon { LoadIcon }
 
 view LoadsScreen() at "/" in Shell {
   live all_loads = await Server.loads.list()
+  live may_edit = await Server.account.is_technician()
+  var is_adding = false
+  var editing_id: Text? = none
 
   <title>"Loads"</title>
   <header>
@@ -16,8 +22,19 @@ view LoadsScreen() at "/" in Shell {
       <h1>"Loads"</h1>
       <p>"Everything that draws power on the station."</p>
     </hgroup>
+    if @may_edit {
+      <button class="primary" on.click={@is_adding = true}>
+        <Icon name={icons.plus}/>"Add a load"
+      </button>
+    }
   </header>
-  <LoadTable all_loads={@all_loads}/>
+  <LoadTable all_loads={@all_loads} may_edit={@may_edit} on.open={@editing_id = value}/>
+  if @is_adding {
+    <NewLoadDialog all_loads={@all_loads} on.close={@is_adding = false}/>
+  }
+  if @all_loads.first_where(listed => listed.id == @editing_id) is some(listed) {
+    <EditLoadDialog listed={listed} all_loads={@all_loads} on.close={@editing_id = none}/>
+  }
 }
 
 data LoadRow {
@@ -47,7 +64,7 @@ fn LoadRow.new(listed: ListedLoad, all_loads: [ListedLoad]) -> LoadRow {
   }
 }
 
-view LoadTable(all_loads: List<ListedLoad>) {
+view LoadTable(all_loads: List<ListedLoad>, may_edit: Bool, on.open: Text) {
   live rows = all_loads.map(listed => LoadRow(listed, all_loads))
   live columns = [
     data_table.column("name", "Load"),
@@ -56,8 +73,14 @@ view LoadTable(all_loads: List<ListedLoad>) {
     data_table.column("breaker", "Breaker"),
     data_table.column("needs", "Needs"),
     data_table.column("watts", "Power", numeric: true),
+    data_table.actions_column("Edit"),
   ]
-  live table = data_table.table(@rows, row => row.id, @columns, default_sort: "name")
+  live table = data_table.table(
+    @rows,
+    row => row.id,
+    @columns.filter(column => may_edit or not column.is_actions),
+    default_sort: "name",
+  )
 
   <DataTable table={@table} label="Loads" empty="No loads have been listed yet.">
     view cell(row, field) {
@@ -65,6 +88,11 @@ view LoadTable(all_loads: List<ListedLoad>) {
         "name" => <span class="load-name"><LoadIcon symbol={row.symbol}/>{row.name}</span>
         "kind" => <span class="badge" data-kind={row.kind}>{row.kind}</span>
         "watts" => "{power(row.watts)}"
+        "actions" => if may_edit {
+          <button class="ghost icon small" aria-label="Edit {row.name}" on.click={on.open(row.id)}>
+            <Icon name={icons.pencil}/>
+          </button>
+        }
         else => "{@table.cell_text(row, field)}"
       }
     }

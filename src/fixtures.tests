@@ -1,0 +1,43 @@
+// The small station that the scenes share.
+import server/scenarios { TestClient }
+import ../share/load { Load }
+import ./account { signed_in }
+import ./loads { ListedLoad }
+
+// Each load's needs are given by name, and come before it. The essentials draw 4,500 W with the
+// fuel pump. The water pump and the melter add 1,500 W to whichever pick needs them first.
+pub const small_station: List<Load> = [
+  Load { name: "Fuel pump", watts: 500, place: "Plant", kind: :support },
+  Load { name: "Heating", watts: 4_000, place: "Plant", kind: :essential, needs: ["Fuel pump"] },
+  Load { name: "Melter", watts: 800, place: "Plant", kind: :support, breaker: "P10" },
+  Load {
+    name: "Water pump",
+    watts: 700,
+    place: "Plant",
+    kind: :support,
+    breaker: "P2",
+    needs: ["Melter"],
+  },
+  Load { name: "Greenhouse", watts: 1_500, place: "Annex", needs: ["Water pump"] },
+  Load { name: "Coffee", watts: 1_200, place: "Galley", needs: ["Water pump"] },
+  Load { name: "Gym", watts: 900, place: "Annex", breaker: "A1", needs: ["Heating"] },
+  Load { name: "Cinema", watts: 300, place: "Galley" },
+  Load { name: "Sauna", watts: 4_000, place: "Annex", breaker: "A2" },
+]
+
+// Lists those loads, and returns the technician.
+pub fn set_up_station() -> TestClient {
+  tech = signed_in("tech")
+  var ids = Map<Text, Text>()
+  for load in small_station {
+    needs = load.needs.map(name => copy ids[name])
+    ids[load.name] = tech.send(Server.loads.add(Load { ..load, needs }))
+  }
+
+  tech
+}
+
+pub fn load_named(person: TestClient, name: Str) -> ListedLoad {
+  all_loads = person.send(Server.loads.list())
+  all_loads.first_where(listed => listed.load.name == name) else panic("there's no such load")
+}
