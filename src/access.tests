@@ -12,6 +12,7 @@ test "each route keeps users apart" with scenarios {
   access_test.run(play, set_up_users, [
     :shared("/_calls/reset/*"),
     :shared("/_calls/loads/list"),
+    :shared("/_calls/generator/budget"),
   ])
 }
 
@@ -38,7 +39,11 @@ fn set_up_users(name: Str) -> Customer {
   Customer {
     people: [user],
     staff: [copy tech],
-    staff_only: ["/_calls/people/*", "/_calls/loads/* except /_calls/loads/list"],
+    staff_only: [
+      "/_calls/people/*",
+      "/_calls/loads/* except /_calls/loads/list",
+      "/_calls/generator/set_capacity",
+    ],
     refused: [(signed_out, "/_calls/account/my_name")],
     leavers: [(leaver, tech.new_call(Server.people.set_disabled(leaver_id, true)))],
   }

@@ -1,8 +1,10 @@
 // The small station that the scenes share.
+import calls { Edit }
 import server/scenarios { TestClient }
 import ../share/load { Load }
 import ./account { signed_in }
 import ./loads { ListedLoad }
+import ./generator
 
 // Each load's needs are given by name, and come before it. The essentials draw 4,500 W with the
 // fuel pump. The water pump and the melter add 1,500 W to whichever pick needs them first.
@@ -25,7 +27,7 @@ pub const small_station: List<Load> = [
   Load { name: "Sauna", watts: 4_000, place: "Annex", breaker: "A2" },
 ]
 
-// Lists those loads, and returns the technician.
+// Lists those loads, with a capacity that leaves 5,500 W spare, and returns the technician.
 pub fn set_up_station() -> TestClient {
   tech = signed_in("tech")
   var ids = Map<Text, Text>()
@@ -34,6 +36,7 @@ pub fn set_up_station() -> TestClient {
     ids[load.name] = tech.send(Server.loads.add(Load { ..load, needs }))
   }
 
+  _ = tech.send(Server.generator.set_capacity(Edit.of(none, 10_000)))
   tech
 }
 

@@ -4,9 +4,7 @@ import unicode
 import server/backend { Staff, Tx, User }
 import ../share/load { Load }
 import ./state { State }
-
-// Every screen works through all the loads, so this keeps each request quick.
-const max_loads = 300
+import ./wiring { max_loads }
 
 pub data ListedLoad { key id: Text, load: Load }
 

@@ -3,8 +3,9 @@
 import server/members
 import server/saved_state
 import server/store
-import ../share/load { Load }
+import ../share/load { Load, Watts }
 import ./roles { Role }
+import ./wiring { Loads }
 
 // A form shows the message that follows each `where`.
 pub type UserName = Text
@@ -14,9 +15,12 @@ pub type State {
   // By user id. Show these to others, and not email addresses.
   pub names: store.Table<Text, UserName> = store.Table(),
   pub loads: store.Table<Text, Load> = store.Table(),  // by id
+  pub capacity: Watts? = none,                         // what the backup generator can carry
 }
 
 pub State is store.Tables
+
+pub fn State.current_loads(self) -> Loads { @loads.all().to_map() }
 
 pub const database = saved_state.Database<State>.new()
 
@@ -38,7 +42,7 @@ pub State is saved_state.Stored {
   // This runs after every change, whichever mutation, job or sign-up made it. If a rule is broken,
   // nothing is saved.
   fn rules(before: State, after: State, edit tx: saved_state.Tx) {
-    State { names, loads } = after
+    State { names, loads, capacity } = after
 
     only_own_name = names.all_changes(before.names, (member_id, _, _) => member_id == tx.user_id)
     tx.guard_rule(
@@ -46,10 +50,11 @@ pub State is saved_state.Stored {
       only_own_name or tx.role >= Role.technician.rank(),
     )
 
-    same_loads = loads.all_changes(before.loads, (_, _, _) => false)
+    same_station =
+      capacity == before.capacity and loads.all_changes(before.loads, (_, _, _) => false)
     tx.guard_rule(
-      "only a technician can change the loads",
-      same_loads or tx.role >= Role.technician.rank(),
+      "only a technician can change the loads or the capacity",
+      same_station or tx.role >= Role.technician.rank(),
     )
   }
 }

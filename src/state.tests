@@ -16,8 +16,9 @@ test "only a technician can set someone else's name" {
   expect is_allowed("bo", Role.technician.rank(), current => current.names.put("ann", "Ann"))
 }
 
-test "only a technician can change the loads" {
+test "only a technician can change the loads or the capacity" {
   gym = Load { name: "Gym", watts: 900, place: "Annex" }
   expect is_allowed("ann", Role.technician.rank(), current => current.loads.put("1", gym))
   expect not is_allowed("ann", current => current.loads.put("1", gym))
+  expect not is_allowed("ann", current => { current.capacity = 1 })
 }

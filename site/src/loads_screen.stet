@@ -6,12 +6,15 @@ import ../../share/load { Symbol }
 import ../../share/units { power }
 import ../../src/account
 import ../../src/loads { ListedLoad }
+import ./generator_card { GeneratorCard }
 import ./layout { Shell }
 import ./load_forms { EditLoadDialog, NewLoadDialog }
 import ./load_icon { LoadIcon }
+import ../../src/generator
 
 view LoadsScreen() at "/" in Shell {
   live all_loads = await Server.loads.list()
+  live budget = await Server.generator.budget()
   live may_edit = await Server.account.is_technician()
   var is_adding = false
   var editing_id: Text? = none
@@ -28,6 +31,7 @@ view LoadsScreen() at "/" in Shell {
       </button>
     }
   </header>
+  <GeneratorCard budget={@budget} may_edit={@may_edit}/>
   <LoadTable all_loads={@all_loads} may_edit={@may_edit} on.open={@editing_id = value}/>
   if @is_adding {
     <NewLoadDialog all_loads={@all_loads} on.close={@is_adding = false}/>

@@ -1,0 +1,69 @@
+// What a choice of loads brings with it, and how much power that takes.
+import ../share/load { Load }
+
+// Every screen works through all the loads, so this keeps each request quick.
+pub const max_loads = 300
+
+// A station's loads, by id.
+pub type Loads = Map<Text, Load> where it.size <= max_loads
+
+// Returns `wanted` and all that those need, however indirectly. Two loads may need each other.
+pub fn with_needs(loads: Loads, wanted: [Text]) -> Set<Text> {
+  claim every id in wanted { result.has(id) }
+  claim has_all_needs(loads, result)
+
+  // It adds nothing that could be done without.
+  claim every other: Set<Text> {
+    if is_enough(loads, wanted, other) {
+      every id in result { other.has(id) }
+    }
+  }
+
+  var found = Set<Text>()
+  var waiting: List<Text> = wanted
+  while waiting.pop() is some(next) {
+    invariant every id in wanted { found.has(id) or waiting.has(id) }
+    invariant every id, load in loads {
+      if found.has(id) {
+        every need in load.needs { found.has(need) or waiting.has(need) }
+      }
+    }
+
+    invariant every other: Set<Text> {
+      if is_enough(loads, wanted, other) {
+        every id in found { other.has(id) } and every id in waiting { other.has(id) }
+      }
+    }
+
+    if found.add(next) and loads.get(next) is some(load) { waiting.extend(load.needs) }
+  }
+
+  found
+}
+
+// Whether every load that's on has all that it needs.
+pub fn has_all_needs(loads: Loads, powered: Set<Text>) -> Bool {
+  loads.all((id, load) => not powered.has(id) or load.needs.all(need => powered.has(need)))
+}
+
+spec fn is_enough(loads: Loads, wanted: [Text], powered: Set<Text>) -> Bool {
+  has_all_needs(loads, powered) and every id in wanted { powered.has(id) }
+}
+
+// The essential loads, and all that they need.
+pub fn essentials(loads: Loads) -> Set<Text> {
+  claim every id, load in loads {
+    if load.kind is :essential { result.has(id) }
+  }
+
+  claim has_all_needs(loads, result)
+
+  with_needs(loads, loads.keys().filter(id => loads.get(id)?.kind == :essential))
+}
+
+// Adds up what's on. It goes through the station's loads, so it can't count one twice.
+pub fn watts(loads: Loads, powered: Set<Text>) -> Int {
+  claim never panics
+
+  loads.map((id, load) => if powered.has(id) { Int(load.watts) } else { 0 }).sum()
+}
