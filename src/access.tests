@@ -43,6 +43,7 @@ fn set_up_users(name: Str) -> Customer {
       "/_calls/people/*",
       "/_calls/loads/* except /_calls/loads/list",
       "/_calls/generator/set_capacity",
+      "/_calls/example/*",
     ],
     refused: [(signed_out, "/_calls/account/my_name")],
     leavers: [(leaver, tech.new_call(Server.people.set_disabled(leaver_id, true)))],

@@ -11,6 +11,7 @@ import ./layout { Shell }
 import ./load_forms { EditLoadDialog, NewLoadDialog }
 import ./load_icon { LoadIcon }
 import ../../src/generator
+import ../../src/example
 
 view LoadsScreen() at "/" in Shell {
   live all_loads = await Server.loads.list()
@@ -33,6 +34,14 @@ view LoadsScreen() at "/" in Shell {
   </header>
   <GeneratorCard budget={@budget} may_edit={@may_edit}/>
   <LoadTable all_loads={@all_loads} may_edit={@may_edit} on.open={@editing_id = value}/>
+  if @may_edit and @all_loads.is_empty() {
+    <p class="row">
+      <button on.click={await Server.example.load_station()}>"Start from an example"</button>
+      <span class="muted">
+        "It lists a small station's loads, with made-up figures for you to correct."
+      </span>
+    </p>
+  }
   if @is_adding {
     <NewLoadDialog all_loads={@all_loads} on.close={@is_adding = false}/>
   }
