@@ -1,0 +1,149 @@
+// A plan for a generator failure, and the rules of the picking that makes one.
+import calls
+import ../share/load { Watts }
+import ../share/units { power }
+import ./turn_order
+import ./wiring { Loads }
+
+pub type Choice = pass | pick(load_id: Text)
+
+// `added` has the loads that this turn switched on.
+pub data Turn { person_id: Text, choice: Choice, added: Set<Text>, at: Moment }
+
+pub type Status = picking | agreed(at: Moment) | called_off(at: Moment)
+
+// The ids of the people who take part, in the order of the first round.
+pub type Crew = List<Text> where it.size > 0, "Choose at least one person to take part."
+
+pub data Start { technician_id: Text, at: Moment, drew_lots: Bool }
+
+// A plan has its own copy of the capacity and the loads, so later edits don't change what was
+// agreed. `powered` has the ids of the loads that stay on.
+pub data Plan {
+  capacity: Watts,
+  loads: Loads,
+  crew: Crew,
+  start: Start,
+  powered: Set<Text>,
+  turns: List<Turn> = [],
+  status: Status = :picking,
+} where is_safe(capacity, loads, powered)
+
+fn is_safe(capacity: Watts, loads: Loads, powered: Set<Text>) -> Bool {
+  wiring.watts(loads, powered) <= capacity
+    and wiring.has_all_needs(loads, powered)
+    and loads.all((id, load) => load.kind != :essential or powered.has(id))
+}
+
+pub fn Plan.new(capacity: Watts, loads: Loads, crew: Crew, start: Start) -> Plan {
+  claim never panics
+  claim succeeds == (wiring.watts(loads, wiring.essentials(loads)) <= capacity)
+
+  powered = wiring.essentials(loads)
+  excess = wiring.watts(loads, powered) - capacity
+  if excess > 0 {
+    fail calls.invalid("The essentials need {power(excess)} more than the generator can carry.")
+  }
+
+  var plan = Plan { capacity, loads, crew, start, powered }
+  if plan.is_used_up() { plan.status = :agreed(start.at) }
+  plan
+}
+
+// ## Power
+
+pub fn Plan.watts(self) -> Int { wiring.watts(@loads, @powered) }
+
+pub fn Plan.spare_watts(self) -> Int { @capacity - @watts() }
+
+// What would stay on if this load were picked.
+pub fn Plan.powered_with(self, load_id: Text) -> Set<Text> {
+  @powered.union(wiring.with_needs(@loads, [load_id]))
+}
+
+pub fn Plan.is_on_offer(self, load_id: Text) -> Bool {
+  @loads.get(load_id)?.kind == :comfort and not @powered.has(load_id)
+}
+
+pub fn Plan.fits(self, load_id: Text) -> Bool {
+  wiring.watts(@loads, @powered_with(load_id)) <= @capacity
+}
+
+pub fn Plan.is_used_up(self) -> Bool { not @loads.any((id, _) => @is_on_offer(id) and @fits(id)) }
+
+// ## Turns
+
+pub fn Plan.person_at(self, turn: Size) -> Str { @crew[turn_order.seat(@crew.size, turn)] }
+
+pub fn Plan.is_turn_of(self, person_id: Str) -> Bool {
+  @status is :picking and @person_at(@turns.size) == person_id
+}
+
+// `turn` is the one that the person means to take. The last in a round is also the first in the
+// next, so without it a double press would take both.
+pub fn Plan.take_turn(edit self, person_id: Str, turn: Int, choice: Choice, now: Moment) {
+  claim never panics
+  claim succeeds == (old @is_turn_of(person_id) and turn == old @turns.size and old @allows(choice))
+  claim if fails { identical(self, old self) } else { @turns.size == turn + 1 }
+  claim if succeeds {
+    every id: Text {
+      @powered.has(id) == ((old @powered).has(id) or brings(@loads, choice, id))
+    }
+  }
+
+  @check_turn(person_id, turn)
+  var added = Set<Text>()
+  if choice is :pick(load_id) {
+    @check_pick(load_id)
+    powered = @powered_with(load_id)
+    added = powered.difference(@powered)
+
+    // allow(slow-guard): It goes through the loads just once for each pick.
+    @powered = powered
+  }
+
+  @turns.push(Turn { person_id, choice, added, at: now })
+  if @is_used_up() or @has_everyone_passed() { @status = :agreed(now) }
+}
+
+spec fn Plan.allows(self, choice: Choice) -> Bool {
+  if choice is :pick(load_id) { @is_on_offer(load_id) and @fits(load_id) } else { true }
+}
+
+spec fn brings(loads: Loads, choice: Choice, id: Text) -> Bool {
+  choice is :pick(load_id) and wiring.with_needs(loads, [load_id]).has(id)
+}
+
+fn Plan.check_turn(self, person_id: Str, turn: Int) {
+  if @status is not :picking { fail calls.invalid("The picking has ended.") }
+  if turn < @turns.size { fail calls.invalid("That turn has already been taken.") }
+  if turn > @turns.size or not @is_turn_of(person_id) {
+    fail calls.forbidden("It isn't your turn.")
+  }
+}
+
+fn Plan.check_pick(self, load_id: Text) {
+  load = @loads.get(load_id) else fail calls.not_found("That load isn't in this plan.")
+  if @powered.has(load_id) { fail calls.invalid("{load.name} is already staying on.") }
+  if load.kind != :comfort { fail calls.invalid("Only a comfort can be picked.") }
+  excess = wiring.watts(@loads, @powered_with(load_id)) - @capacity
+  if excess > 0 {
+    fail calls.invalid("{load.name} needs {power(excess)} more than is spare.")
+  }
+}
+
+// This counts people and not passes, since one person can pass twice in a row.
+fn Plan.has_everyone_passed(self) -> Bool {
+  passed = @passed_since_last_pick()
+  @crew.all(person_id => passed.has(person_id))
+}
+
+pub fn Plan.passed_since_last_pick(self) -> Set<Text> {
+  var passed = Set<Text>()
+  for turn in reverse @turns {
+    if turn.choice is not :pass { break }
+    passed.add(turn.person_id)
+  }
+
+  passed
+}
