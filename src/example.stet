@@ -51,6 +51,7 @@ fn Example.breaker(self) -> Breaker {
 }
 
 export mutation load_station(_: Staff, edit db: State, edit tx: Tx) {
+  db.check_not_picking()
   if db.loads.size() > 0 {
     fail calls.invalid("The example can only be loaded while there are no loads.")
   }

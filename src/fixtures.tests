@@ -1,9 +1,12 @@
 // The small station that the scenes share.
-import calls { Edit }
+import calls { Edit, ExportCall, Seen }
 import server/scenarios { TestClient }
 import ../share/load { Load }
 import ./account { signed_in }
 import ./loads { ListedLoad }
+import ./people { invited }
+import ./picking
+import ./plan { Crew }
 import ./generator
 
 // Each load's needs are given by name, and come before it. The essentials draw 4,500 W with the
@@ -43,4 +46,18 @@ pub fn set_up_station() -> TestClient {
 pub fn load_named(person: TestClient, name: Str) -> ListedLoad {
   all_loads = person.send(Server.loads.list())
   all_loads.first_where(listed => listed.load.name == name) else panic("there's no such load")
+}
+
+// The call that starts a picking, from a screen that's up to date.
+pub fn starting(tech: TestClient, crew: Crew, draws_lots: Bool = false) -> ExportCall<()> {
+  Server.picking.start(Seen.of(tech.send(Server.picking.proposal())), crew, draws_lots)
+}
+
+// Starts plan 1. Returns the technician, who isn't taking part, and then Ann, Bo and Cy, who pick
+// in that order.
+pub fn start_picking() -> (TestClient, TestClient, TestClient, TestClient) {
+  tech = set_up_station()
+  ((ann, ann_id), (bo, bo_id), (cy, cy_id)) = (invited("Ann"), invited("Bo"), invited("Cy"))
+  tech.send(starting(tech, [ann_id, bo_id, cy_id]))
+  (tech, ann, bo, cy)
 }

@@ -22,6 +22,7 @@ export query budget(_user: User, db: State) -> Budget { Budget(db) }
 // This accepts a capacity that's too small for the essentials, since it may be the truth. No
 // picking can start with one.
 export mutation set_capacity(_: Staff, edit db: State, change: Edit<Watts?>) -> Watts? {
+  db.check_not_picking()
   capacity = change.over(db.capacity) else fail calls.invalid("Enter the generator's capacity.")
   db.capacity = capacity
   capacity

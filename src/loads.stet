@@ -14,6 +14,7 @@ export query list(_user: User, db: State) -> List<ListedLoad> {
 
 // allow(mass-assignment): A technician sets every field of a load.
 export mutation add(_: Staff, edit db: State, edit tx: Tx, load: Load) -> Text {
+  db.check_not_picking()
   if db.loads.size() >= max_loads {
     fail calls.invalid("A station can have up to {max_loads} loads. List small ones together.")
   }
@@ -25,6 +26,7 @@ export mutation add(_: Staff, edit db: State, edit tx: Tx, load: Load) -> Text {
 
 // allow(mass-assignment): A technician sets every field of a load.
 export mutation update(_: Staff, edit db: State, id: Text, change: Edit<Load>) -> Load {
+  db.check_not_picking()
   saved = db.loads.get(id) else fail calls.not_found("That load has been removed.")
   edited = change.over(saved)
   save(edit db, id, edited)
@@ -33,6 +35,7 @@ export mutation update(_: Staff, edit db: State, id: Text, change: Edit<Load>) -
 
 // allow(mass-assignment): What was seen is only compared.
 export mutation remove(_: Staff, edit db: State, seen: Seen<ListedLoad>) {
+  db.check_not_picking()
   id = seen.value.id
   saved = db.loads.get(id) else return
   seen.check_unchanged(ListedLoad { id, load: saved })

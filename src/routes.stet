@@ -7,6 +7,7 @@ import ./example
 import ./generator
 import ./loads
 import ./people
+import ./picking
 import ./reset
 import ./state { database }
 
@@ -24,6 +25,7 @@ pub fn add(edit router: backend.Router) {
   generator.add_routes(edit router)
   loads.add_routes(edit router)
   people.add_routes(edit router)
+  picking.add_routes(edit router)
   reset.add_routes(edit router)
   backend.add_sign_out(edit router, database)
   router.background(() => account_mail.send_links(database))

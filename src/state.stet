@@ -1,9 +1,12 @@
 // What the server saves, and the rules that it follows. Rows are held in memory, and each change is
 // synced to a log on disk before the reply is sent.
+import calls
 import server/members
 import server/saved_state
 import server/store
 import ../share/load { Load, Watts }
+import ./plan { Plan }
+import ./plan_changes
 import ./roles { Role }
 import ./wiring { Loads }
 
@@ -16,11 +19,25 @@ pub type State {
   pub names: store.Table<Text, UserName> = store.Table(),
   pub loads: store.Table<Text, Load> = store.Table(),  // by id
   pub capacity: Watts? = none,                         // what the backup generator can carry
+  pub plans: store.Table<Int, Plan> = store.Table(),   // numbered from 1
 }
 
 pub State is store.Tables
 
 pub fn State.current_loads(self) -> Loads { @loads.all().to_map() }
+
+pub fn State.plan(self, number: Int) -> Plan {
+  @plans.get(number) else fail calls.not_found("There's no such plan.")
+}
+
+// Only the newest plan can be unfinished.
+pub fn State.is_picking(self) -> Bool { @plans.get(@plans.size())?.status == :picking }
+
+pub fn State.check_not_picking(self) {
+  if @is_picking() {
+    fail calls.invalid("The crew are picking. Wait until they finish, or call the picking off.")
+  }
+}
 
 pub const database = saved_state.Database<State>.new()
 
@@ -40,21 +57,56 @@ pub State is saved_state.Stored {
   staff_role = Role.technician.rank()  // The lowest rank for an export that takes `Staff`.
 
   // This runs after every change, whichever mutation, job or sign-up made it. If a rule is broken,
-  // nothing is saved.
+  // nothing is saved. The rules about power are the `where` on Plan.
   fn rules(before: State, after: State, edit tx: saved_state.Tx) {
-    State { names, loads, capacity } = after
+    State { names, loads, capacity, plans: _ } = after
+    is_technician = tx.role >= Role.technician.rank()
 
-    only_own_name = names.all_changes(before.names, (member_id, _, _) => member_id == tx.user_id)
-    tx.guard_rule(
-      "only a technician can set someone else's name",
-      only_own_name or tx.role >= Role.technician.rank(),
-    )
+    only_own_name = names.all_changes(before.names, (id, _, _) => id == tx.user_id)
+    tx.guard_rule("only a technician can set someone else's name", only_own_name or is_technician)
 
     same_station =
       capacity == before.capacity and loads.all_changes(before.loads, (_, _, _) => false)
-    tx.guard_rule(
+    kept_station = tx.keeps_rule(
       "only a technician can change the loads or the capacity",
-      same_station or tx.role >= Role.technician.rank(),
+      same_station or is_technician,
     )
+    proved require kept_station
+
+    kept_lock = tx.keeps_rule(
+      "the loads and the capacity can't change during a picking",
+      same_station or not before.is_picking(),
+    )
+    proved require kept_lock
+
+    kept_turns = tx.keeps_rule(
+      "only the person whose turn it is can pick or pass",
+      plan_changes.are_in_turn(before, after, tx.user_id),
+    )
+    proved require kept_turns
+
+    kept_one_turn = tx.keeps_rule(
+      "one press never takes two turns",
+      plan_changes.take_one_turn_at_most(before, after),
+    )
+    proved require kept_one_turn
+
+    kept_past = tx.keeps_rule(
+      "a plan's terms, turns and outcome are never changed",
+      plan_changes.keep_the_past(before, after),
+    )
+    proved require kept_past
+
+    kept_starts = tx.keeps_rule(
+      "only a technician can start or call off a picking",
+      is_technician or plan_changes.are_only_turns(before, after),
+    )
+    proved require kept_starts
+
+    kept_one_picking = tx.keeps_rule(
+      "there's only one picking at a time",
+      plan_changes.start_one_at_a_time(before, after),
+    )
+    proved require kept_one_picking
   }
 }

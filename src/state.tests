@@ -1,24 +1,67 @@
 // These tests break each rule in `State.rules` on purpose. The mutations never do, so nothing else
 // would notice if a rule were weakened or removed.
+import ./plan { Choice, plan_after }
 
-// Returns whether the rules let `user_id` make this edit.
-fn is_allowed(user_id: Str, role: Int = 0, make_edit: fn(edit State)) -> Bool {
+const gym = Load { name: "Gym", watts: 900, place: "Annex" }
+const all_passed: List<Choice> = [:pass, :pass, :pass]
+
+// Returns the rule that an edit breaks, or "". It starts from a State with one plan, in which Ann,
+// Bo and Cy have made these `choices`.
+fn broken_rule(user_id: Str, role: Role, choices: [Choice], make_edit: fn(edit State)) -> Text {
   var before = State {}
-  var after = copy before, tx = saved_state.fake_tx(user_id, Moment.epoch(), role)
+  before.plans.insert(1, plan_after(choices))
+  var after = copy before, tx = saved_state.fake_tx(user_id, Moment.epoch(), role.rank())
   make_edit(edit after)
   saved_state.run_rules(before, after, edit tx)
-  tx.broken_rule is none  // It's an Error, whose text() is the rule's message, or else its name.
+  if tx.broken_rule is some(rule) { "{rule.text()}" } else { "" }
+}
+
+fn rule_against_saving(user_id: Str, role: Role, choices: [Choice], plan: Plan) -> Text {
+  broken_rule(user_id, role, choices, db => db.plans.put(1, plan))
 }
 
 test "only a technician can set someone else's name" {
-  expect is_allowed("ann", current => current.names.put("ann", "Ann"))
-  expect not is_allowed("bo", current => current.names.put("ann", "Ann"))
-  expect is_allowed("bo", Role.technician.rank(), current => current.names.put("ann", "Ann"))
+  expect broken_rule("ann", :crew, [], db => db.names.put("ann", "Ann")) == ""
+  expect broken_rule("bo", :technician, [], db => db.names.put("ann", "Ann")) == ""
+  expect broken_rule("bo", :crew, [], db => db.names.put("ann", "Ann")).contains("else's name")
 }
 
-test "only a technician can change the loads or the capacity" {
-  gym = Load { name: "Gym", watts: 900, place: "Annex" }
-  expect is_allowed("ann", Role.technician.rank(), current => current.loads.put("1", gym))
-  expect not is_allowed("ann", current => current.loads.put("1", gym))
-  expect not is_allowed("ann", current => { current.capacity = 1 })
+test "only a technician can change the station, and not during a picking" {
+  expect broken_rule("ann", :technician, all_passed, db => db.loads.put("1", gym)) == ""
+  expect broken_rule("ann", :crew, all_passed, db => db.loads.put("1", gym)).contains("technician")
+  expect broken_rule("ann", :crew, all_passed, db => { db.capacity = 1 }).contains("technician")
+  expect broken_rule("ann", :technician, [], db => db.loads.put("1", gym)).contains("during")
+  expect broken_rule("ann", :technician, [], db => { db.capacity = 1 }).contains("during")
+}
+
+test "only the person whose turn it is can take it, or switch anything on" {
+  picked = plan_after([:pick("Gym")])
+  expect rule_against_saving("ann", :crew, [], picked) == ""
+  expect rule_against_saving("bo", each(:crew, :technician), [], picked).contains("whose turn")
+  expect rule_against_saving("ann", :crew, [], Plan { ..picked, turns: [] }).contains("whose turn")
+}
+
+test "one change can't take two turns" {
+  both_taken = plan_after([:pick("Gym"), :pass, :pass, :pass])
+  expect rule_against_saving("cy", :crew, [:pick("Gym"), :pass], both_taken).contains("two turns")
+}
+
+test "the past can't be changed, even by a technician" {
+  rewritten = plan_after([:pick("Cinema"), :pass])
+  expect rule_against_saving("bo", :technician, [:pick("Gym")], rewritten).contains("never changed")
+  enlarged = Plan { ..plan_after([]), capacity: 20_000 }
+  expect rule_against_saving("bo", :technician, [], enlarged).contains("never changed")
+  reopened = Plan { ..plan_after(all_passed), status: :picking }
+  expect rule_against_saving("bo", :technician, all_passed, reopened).contains("never changed")
+  expect broken_rule("bo", :technician, [], db => db.plans.remove(1)).contains("never changed")
+}
+
+test "only a technician starts or calls off a picking, and one at a time" {
+  fresh = plan_after([])
+  expect broken_rule("bo", :technician, all_passed, db => db.plans.put(2, fresh)) == ""
+  expect broken_rule("bo", :crew, all_passed, db => db.plans.put(2, fresh)).contains("can start")
+  expect broken_rule("bo", :technician, [], db => db.plans.put(2, fresh)).contains("at a time")
+
+  ended = Plan { ..fresh, status: each(:called_off(Moment.epoch()), :agreed(Moment.epoch())) }
+  expect rule_against_saving("ann", :crew, [], ended).contains("call off")
 }

@@ -1,0 +1,79 @@
+// Starting a picking, taking turns in it, and calling it off.
+import calls { Seen }
+import random
+import server/backend { After, Staff, Tx }
+import ./generator { Budget }
+import ./plan { Crew, Plan, Start }
+import ./state { State }
+
+// What a technician sees before they start. With the plan's number in it, a request that comes late
+// can't start a second picking.
+pub data Proposal { plan_number: Int, budget: Budget }
+
+fn Proposal.new(db: State) -> Proposal {
+  Proposal { plan_number: db.plans.size() + 1, budget: Budget(db) }
+}
+
+export query proposal(_: Staff, db: State) -> Proposal { Proposal(db) }
+
+// The server draws the lots, so that a technician who takes part has no say in the order.
+export mutation start(
+  _: Staff,
+  seen: Seen<Proposal>,
+  crew: Crew,
+  draws_lots: Bool,
+) -> After<Opening, ()> {
+  var order: List<Text> = crew
+  if draws_lots {
+    var lots = random.new(u64(Random.below(1 << 62)))
+    lots.shuffle(edit order)
+  }
+
+  After(Opening { seen, crew: order, drew_lots: draws_lots })
+}
+
+data Opening { seen: Seen<Proposal>, crew: Crew, drew_lots: Bool }
+
+Opening is backend.Change {
+  fn save(self, _: Staff, edit db: State, edit tx: Tx) {
+    if db.is_picking() { fail calls.invalid("A picking has already started.") }
+    @seen.check_unchanged(Proposal(db))
+    capacity = db.capacity else fail calls.invalid("Set the generator's capacity first.")
+    if db.loads.size() == 0 { fail calls.invalid("List the station's loads first.") }
+    check_crew(tx, @crew)
+
+    opened = Start { technician_id: tx.user_id, at: tx.now, drew_lots: @drew_lots }
+    db.plans.insert(db.plans.size() + 1, Plan(capacity, db.current_loads(), @crew, opened))
+  }
+}
+
+// Nobody can be skipped, so someone who can't sign in would hold everyone up.
+fn check_crew(tx: Tx, crew: [Text]) {
+  if Set.of(crew).size < crew.size { fail calls.invalid("Nobody can be in the order twice.") }
+  for id in crew {
+    can_sign_in = tx.members.get(id) is some(member) and not member.invited and not member.disabled
+    if not can_sign_in {
+      fail calls.invalid("Someone in the order can't sign in. Leave them out.")
+    }
+  }
+}
+
+export mutation pick(edit db: State, edit tx: Tx, plan_number: Int, turn: Int, load_id: Text) {
+  var plan = db.plan(plan_number)
+  plan.take_turn(tx.user_id, turn, :pick(load_id), tx.now)
+  db.plans.put(plan_number, plan)
+}
+
+export mutation pass(edit db: State, edit tx: Tx, plan_number: Int, turn: Int) {
+  var plan = db.plan(plan_number)
+  plan.take_turn(tx.user_id, turn, :pass, tx.now)
+  db.plans.put(plan_number, plan)
+}
+
+// The picks don't stand, or a technician could stop as soon as they had what they wanted.
+export mutation call_off(_: Staff, edit db: State, edit tx: Tx, plan_number: Int) {
+  var plan = db.plan(plan_number)
+  if plan.status is not :picking { fail calls.invalid("The picking has already ended.") }
+  plan.status = :called_off(tx.now)
+  db.plans.put(plan_number, plan)
+}
