@@ -28,14 +28,17 @@
 .badge[data-kind=Essential] { background: var(--selected); color: var(--primary-text) }
 .badge[data-kind=Comfort] { background: var(--lamp-soft); color: var(--lamp-text) }
 
-/* A visitor's screens stand under an aurora. */
-.porch {
-  display: grid; align-content: center; min-height: 100dvh;
+/* The picking and a visitor's screens stand under an aurora. */
+.panel, .porch {
+  --muted-foreground: #b4c3d6;
+  color: var(--foreground);
   background:
-    radial-gradient(70% 45% at 25% 0, #2fd6a04d, transparent),
-    radial-gradient(60% 50% at 80% 0, #5a6bff40, transparent),
+    radial-gradient(70% 55% at 25% 0, #2fd6a040, transparent),
+    radial-gradient(60% 60% at 80% 0, #5a6bff40, transparent),
     var(--night);
 }
+.panel { display: grid; gap: 1.5rem; grid-template-columns: minmax(0, 1fr); padding: clamp(1rem, 3vw, 1.75rem); border-radius: 1.1rem }
+.porch { display: grid; align-content: center; min-height: 100dvh }
 .welcome { display: grid; gap: .5rem; justify-items: center; text-align: center; text-wrap: balance }
 .welcome svg { width: 3rem; height: 3rem; color: var(--lamp); filter: drop-shadow(0 0 14px var(--lamp)) }
 .sign-in { width: 100%; max-width: 24rem; margin-inline: auto }

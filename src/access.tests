@@ -18,6 +18,7 @@ test "each route keeps users apart" with scenarios {
   access_test.run(play, set_up_users, [
     :shared("/_calls/reset/*"),
     :shared("/_calls/loads/list"),
+    :shared("/_calls/board/*"),
     :shared("/_calls/generator/budget"),
   ])
 }

@@ -8,10 +8,10 @@ test "only a technician can load the example, and only into an empty station"
     with scenarios, test_tabs {
   play(() => {
     (tech, (ann, _)) = (signed_in("tech"), invited("Ann"))
-    expect not ann.open_tab("/").is_visible("Start from an example")
+    expect not ann.open_tab("/loads").is_visible("Start from an example")
     expect ann.send(Server.example.load_station()) fails e and e.kind is :forbidden
 
-    tab = tech.open_tab("/")
+    tab = tech.open_tab("/loads")
     tab.click("Start from an example")
     expect tab.texts(css(".stats dt + dd")) == ["47.5 kW", "36 kW", "24.45 kW", "11.55 kW"]
     expect tech.send(Server.example.load_station()) fails e and e.kind is :invalid

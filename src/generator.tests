@@ -11,7 +11,7 @@ fn figures(tab: BrowserTab) -> List<Text> { tab.texts(css(".stats dt + dd")) }
 
 test "the spare power is what's left after the essentials and their needs" {
   play(() => {
-    tab = signed_in("tech").open_tab("/")
+    tab = signed_in("tech").open_tab("/loads")
     expect figures(tab) == ["0 W", "Not set", "0 W", "None"]
     _ = set_up_station()
     tab.reload()
@@ -29,7 +29,7 @@ test "the spare power is what's left after the essentials and their needs" {
 test "the capacity can't be set by the crew, from an old screen, or to nothing" {
   play(() => {
     (tech, (ann, _)) = (set_up_station(), invited("Ann"))
-    expect not ann.open_tab("/").is_visible("Set capacity")
+    expect not ann.open_tab("/loads").is_visible("Set capacity")
     expect ann.send(Server.generator.set_capacity(Edit.of(10_000, 20_000))) fails e
       and e.kind is :forbidden
     expect tech.send(Server.generator.set_capacity(Edit.of(9_000, 20_000))) fails e

@@ -10,14 +10,14 @@ with scenarios
 
 test "a new station has no loads, and a visitor can't ask for them" with test_tabs {
   play(() => {
-    expect signed_in("tech").open_tab("/").is_visible("No loads have been listed yet.")
+    expect signed_in("tech").open_tab("/loads").is_visible("No loads have been listed yet.")
     expect anonymous().send(Server.loads.list()) fails e and e.kind is :signed_out
   })
 }
 
 test "a technician adds a load that needs another, edits it and removes it" with test_tabs {
   play(() => {
-    tab = set_up_station().open_tab("/")
+    tab = set_up_station().open_tab("/loads")
     tab.click("Add a load")
     tab.type("Name", "Laundry")
     tab.type("Power in watts", "0")
@@ -48,7 +48,7 @@ fn cells(tab: BrowserTab, name: Str) -> List<Text> { tab.texts(in_row(name, css(
 test "the crew see the loads, but can't change them" with test_tabs {
   play(() => {
     (gym, (ann, _)) = (load_named(set_up_station(), "Gym"), invited("Ann"))
-    tab = ann.open_tab("/")
+    tab = ann.open_tab("/loads")
     expect cells(tab, "Gym") == ["Gym", "Comfort", "Annex", "A1", "Heating", "900 W"]
     expect not tab.is_visible("Add a load") and not tab.is_visible("Edit Gym")
 

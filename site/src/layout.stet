@@ -19,7 +19,9 @@ pub view Layout(children: view()) {
 }
 
 // Goes around the screens that a visitor can see.
-pub view Porch(children: view()) in Layout {
+pub view VisitorLayout(children: view()) in Layout { <Porch>children()</Porch> }
+
+pub view Porch(children: view()) {
   <div class="porch dark"><main class="flow narrow">children()</main></div>
 }
 
@@ -34,7 +36,8 @@ pub view Shell(children: view()) in Layout {
     <header class="dark">
       <a class="brand" href="/"><Icon name={icons.lightbulb}/>"What Stays Switched On"</a>
       <nav>
-        <NavLink section=""><Icon name={icons.plug}/>"Loads"</NavLink>
+        <NavLink section=""><Icon name={icons.hand}/>"Picking"</NavLink>
+        <NavLink section="loads"><Icon name={icons.plug}/>"Loads"</NavLink>
         if @is_technician {
           <NavLink section="crew"><Icon name={icons.users}/>"Crew"</NavLink>
         }

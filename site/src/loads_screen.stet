@@ -13,7 +13,7 @@ import ./load_icon { LoadIcon }
 import ../../src/generator
 import ../../src/example
 
-view LoadsScreen() at "/" in Shell {
+view LoadsScreen() at "/loads" in Shell {
   live all_loads = await Server.loads.list()
   live budget = await Server.generator.budget()
   live may_edit = await Server.account.is_technician()

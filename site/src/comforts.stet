@@ -1,0 +1,69 @@
+// A card for each comfort, grouped by whether it's staying on, still fits or doesn't.
+import locale
+import ../../share/units { power }
+import ../../src/board { Board, Bundle }
+import ./load_icon { LoadIcon }
+
+pub view Comforts(board: Board) {
+  <div class="groups">
+    if board.stage is :picking {
+      <Group id="fitting" title="Still fits">
+        for bundle in board.fitting key bundle.comfort.id {
+          <Card bundle={bundle}>
+            <small>"Leaves {power(board.spare_watts - bundle.watts)}"</small>
+          </Card>
+        }
+      </Group>
+    }
+    if board.turns.any(turn => turn.picked is not none) { <Picked board={board}/> }
+    if board.stage is not :picking and not board.fitting.is_empty() {
+      <Group id="unpicked" title="Nobody picked">
+        for bundle in board.fitting key bundle.comfort.id {
+          <Card bundle={bundle} class="off"><small>"Would have fitted"</small></Card>
+        }
+      </Group>
+    }
+    if not board.too_big.is_empty() {
+      <Group id="too-big" title="Doesn't fit">
+        for bundle in board.too_big key bundle.comfort.id {
+          <Card bundle={bundle} class="off">
+            <small>"{power(bundle.watts - board.spare_watts)} too much"</small>
+          </Card>
+        }
+      </Group>
+    }
+  </div>
+}
+
+view Picked(board: Board) {
+  <Group
+    id="picked"
+    title={if board.stage is :called_off { "Had been picked" } else { "Staying on" }}
+  >
+    for turn in board.turns {
+      bundle = turn.picked else continue
+      <Card bundle={bundle} class="lit"><small>"Picked by {turn.person}"</small></Card>
+    }
+  </Group>
+}
+
+view Group(title: Str, children: view(), ...div) {
+  <div class="group" ...>
+    <h2>{title}</h2>
+    <ul>children()</ul>
+  </div>
+}
+
+view Card(bundle: Bundle, children: view(), ...li) {
+  <li ...>
+    <div class="top-line">
+      <LoadIcon symbol={bundle.comfort.symbol}/>
+      <h3>{bundle.comfort.name}</h3>
+      <strong>{power(bundle.watts)}</strong>
+    </div>
+    if not bundle.brings.is_empty() {
+      <p>"With {locale.list(bundle.brings.map(item => item.name))}"</p>
+    }
+    <div class="bottom-line">children()</div>
+  </li>
+}

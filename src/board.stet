@@ -1,0 +1,88 @@
+// What the crew see of a plan, while they pick and afterward.
+import extra/text_order
+import server/backend { User }
+import ../share/load { Symbol }
+import ./account
+import ./plan { Plan, Turn }
+import ./state { State }
+import ./turn_order
+import ./wiring
+
+pub type Stage = picking | agreed | called_off
+
+pub data Item { key id: Text, name: Text, symbol: Symbol, watts: Int }
+
+// A comfort, and the loads that it `brings` with it because nothing else has kept them on. `watts`
+// is for all of those together.
+pub data Bundle { comfort: Item, brings: List<Item>, watts: Int }
+
+// `picked` is none for a pass.
+pub data TakenTurn { key number: Int, round: Int, person: Text, picked: Bundle?, at: Moment }
+
+pub data Board {
+  number: Int,
+  stage: Stage,
+  capacity: Int,
+  essential_watts: Int,
+  spare_watts: Int,
+  fitting: List<Bundle>,
+  too_big: List<Bundle>,
+  turns: List<TakenTurn>,
+}
+
+export query latest(_user: User, db: State) -> Board? {
+  if db.plans.size() == 0 { none } else { Board(db, db.plans.size()) }
+}
+
+fn Board.new(db: State, number: Int) -> Board {
+  plan = db.plan(number)
+  on_offer = plan.loads.keys().filter(id => plan.is_on_offer(id))
+  Board {
+    number,
+    stage: stage_of(plan),
+    capacity: plan.capacity,
+    essential_watts: wiring.watts(plan.loads, wiring.essentials(plan.loads)),
+    spare_watts: plan.spare_watts(),
+    fitting: offers(plan, on_offer.filter(id => plan.fits(id))),
+    too_big: offers(plan, on_offer.filter(id => not plan.fits(id))),
+    turns: List.filled_by(plan.turns.size, turn => TakenTurn(db, plan, turn)),
+  }
+}
+
+pub fn stage_of(plan: Plan) -> Stage {
+  match plan.status {
+    :picking => :picking
+    :agreed(_) => :agreed
+    :called_off(_) => :called_off
+  }
+}
+
+fn offers(plan: Plan, ids: [Text]) -> List<Bundle> {
+  var bundles = ids.map(id => Bundle(plan, id, plan.powered_with(id).difference(plan.powered)))
+  text_order.sort_by(edit bundles, bundle => bundle.comfort.name)
+  bundles
+}
+
+fn TakenTurn.new(db: State, plan: Plan, number: Size) -> TakenTurn {
+  Turn { person_id, choice, added, at } = plan.turns[number]
+  TakenTurn {
+    number,
+    round: turn_order.round_of(plan.crew.size, number) + 1,
+    person: account.name_of(db, person_id),
+    picked: if choice is :pick(id) { Bundle(plan, id, added) } else { none },
+    at,
+  }
+}
+
+fn Bundle.new(plan: Plan, comfort_id: Text, added: Set<Text>) -> Bundle {
+  Bundle {
+    comfort: Item(plan, comfort_id),
+    brings: added.keys().filter(id => id != comfort_id).map(id => Item(plan, id)),
+    watts: wiring.watts(plan.loads, added),
+  }
+}
+
+fn Item.new(plan: Plan, id: Text) -> Item {
+  load = plan.loads.get(id) else panic("a load needs only others that are listed")
+  Item { id, name: load.name, symbol: load.symbol, watts: load.watts }
+}

@@ -1,0 +1,45 @@
+// These read the board's figures back from the page. The loads are in fixtures.tests.
+import test_tabs { BrowserTab, css }
+import server/scenarios { wait }
+import ./fixtures { load_named, start_picking }
+import ./main { play }
+import ./picking
+
+with scenarios, test_tabs
+
+// Returns the words on all of a group's cards.
+fn cards(tab: BrowserTab, group: Str) -> Text {
+  tab.texts(css("#{group} h3, #{group} strong, #{group} p, #{group} small")).join(" | ")
+}
+
+test "a comfort's price has just the loads that aren't on yet, and follows other people's picks" {
+  play(() => {
+    (_, ann, bo, _) = start_picking()
+    tab = bo.open_tab("/")
+    expect tab.texts(css("#fitting h3")) == ["Cinema", "Coffee", "Greenhouse", "Gym", "Sauna"]
+    expect tab.texts(css("#fitting strong")) == ["300 W", "2.7 kW", "3 kW", "900 W", "4 kW"]
+
+    ann.send(Server.picking.pick(1, 0, load_named(ann, "Greenhouse").id))
+    wait(15s)
+    expect tab.texts(css("#fitting h3")) == ["Cinema", "Coffee", "Gym"]
+    expect tab.texts(css("#fitting strong")) == ["300 W", "1.2 kW", "900 W"]
+    expect tab.texts(css("#fitting small")) == ["Leaves 2.2 kW", "Leaves 1.3 kW", "Leaves 1.6 kW"]
+    expect cards(tab, "picked") == "Greenhouse | 3 kW | With Water pump and Melter | Picked by Ann"
+    expect cards(tab, "too-big") == "Sauna | 4 kW | 1.5 kW too much"
+  })
+}
+
+test "the meter draws the essentials and each pick to scale" {
+  play(() => {
+    (_, ann, bo, _) = start_picking()
+    ann.send(Server.picking.pick(1, 0, load_named(ann, "Coffee").id))
+    bo.send(Server.picking.pick(1, 1, load_named(bo, "Greenhouse").id))
+    tab = bo.open_tab("/")
+    expect tab.texts(css(".meter dd")) == ["4.5 kW", "4.2 kW", "1.3 kW", "10 kW"]
+    expect tab.attribute(css(".bar"), "aria-label") == "8.7 kW of 10 kW is taken"
+    for i, width in ["45%", "27%", "15%"] {
+      style = tab.attribute(css(".bar > :nth-child({i + 1})"), "style") else ""
+      expect style.contains(width)
+    }
+  })
+}
