@@ -38,6 +38,10 @@
     var(--night);
 }
 .panel { display: grid; gap: 1.5rem; grid-template-columns: minmax(0, 1fr); padding: clamp(1rem, 3vw, 1.75rem); border-radius: 1.1rem }
+.panel + *, .stats + * { margin-top: 1.75rem }
+.banner { display: flex; flex-wrap: wrap; gap: .75rem; align-items: center }
+.banner hgroup { flex: 1 1 12rem; overflow-wrap: anywhere }
+.lamplit { color: var(--lamp) }
 .porch { display: grid; align-content: center; min-height: 100dvh }
 .welcome { display: grid; gap: .5rem; justify-items: center; text-align: center; text-wrap: balance }
 .welcome svg { width: 3rem; height: 3rem; color: var(--lamp); filter: drop-shadow(0 0 14px var(--lamp)) }

@@ -3,6 +3,7 @@ import extra/text_order
 import server/backend { User }
 import ../share/load { Symbol }
 import ./account
+import ./lineup { Lineup }
 import ./plan { Plan, Turn }
 import ./state { State }
 import ./turn_order
@@ -28,13 +29,17 @@ pub data Board {
   fitting: List<Bundle>,
   too_big: List<Bundle>,
   turns: List<TakenTurn>,
+  lineup: Lineup?,  // This is none once the picking has ended.
+  started_by: Text,
+  started_at: Moment,
+  drew_lots: Bool,
 }
 
-export query latest(_user: User, db: State) -> Board? {
-  if db.plans.size() == 0 { none } else { Board(db, db.plans.size()) }
+export query latest(user: User, db: State) -> Board? {
+  if db.plans.size() == 0 { none } else { Board(db, user, db.plans.size()) }
 }
 
-fn Board.new(db: State, number: Int) -> Board {
+fn Board.new(db: State, user: User, number: Int) -> Board {
   plan = db.plan(number)
   on_offer = plan.loads.keys().filter(id => plan.is_on_offer(id))
   Board {
@@ -46,6 +51,10 @@ fn Board.new(db: State, number: Int) -> Board {
     fitting: offers(plan, on_offer.filter(id => plan.fits(id))),
     too_big: offers(plan, on_offer.filter(id => not plan.fits(id))),
     turns: List.filled_by(plan.turns.size, turn => TakenTurn(db, plan, turn)),
+    lineup: if plan.status is :picking { Lineup(db, user, plan) } else { none },
+    started_by: account.name_of(db, plan.start.technician_id),
+    started_at: plan.start.at,
+    drew_lots: plan.start.drew_lots,
   }
 }
 

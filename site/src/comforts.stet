@@ -2,19 +2,14 @@
 import locale
 import ../../share/units { power }
 import ../../src/board { Board, Bundle }
+import ../../src/lineup { Seat }
 import ./load_icon { LoadIcon }
+import ./pick_dialog { PickDialog }
 
 pub view Comforts(board: Board) {
   <div class="groups">
-    if board.stage is :picking {
-      <Group id="fitting" title="Still fits">
-        for bundle in board.fitting key bundle.comfort.id {
-          <Card bundle={bundle}>
-            <small>"Leaves {power(board.spare_watts - bundle.watts)}"</small>
-          </Card>
-        }
-      </Group>
-    }
+    // Each turn starts afresh, so a dialog that was opened for one can't take the next.
+    if board.lineup?.current is some(seat) { <Fitting board={board} seat={seat} key={seat.turn}/> }
     if board.turns.any(turn => turn.picked is not none) { <Picked board={board}/> }
     if board.stage is not :picking and not board.fitting.is_empty() {
       <Group id="unpicked" title="Nobody picked">
@@ -33,6 +28,30 @@ pub view Comforts(board: Board) {
       </Group>
     }
   </div>
+}
+
+view Fitting(board: Board, seat: Seat) {
+  var chosen: Bundle? = none
+
+  <Group id="fitting" title="Still fits">
+    for bundle in board.fitting key bundle.comfort.id {
+      <Card bundle={bundle}>
+        <small>"Leaves {power(board.spare_watts - bundle.watts)}"</small>
+        if seat.is_mine {
+          <button
+            class="primary small"
+            aria-label="Pick {bundle.comfort.name}"
+            on.click={@chosen = bundle}
+          >
+            "Pick"
+          </button>
+        }
+      </Card>
+    }
+  </Group>
+  if @chosen is some(bundle) {
+    <PickDialog board={board} turn={seat.turn} bundle={bundle} on.close={@chosen = none}/>
+  }
 }
 
 view Picked(board: Board) {
