@@ -54,7 +54,9 @@ fn set_up_users(name: Str) -> Customer {
       "/_calls/loads/* except /_calls/loads/list",
       "/_calls/generator/set_capacity",
       "/_calls/example/*",
-      "/_calls/picking/* except /_calls/picking/pick /_calls/picking/pass",
+      "/_calls/picking/proposal",
+      "/_calls/picking/start",
+      "/_calls/picking/call_off",
     ],
     refused: [(signed_out, "/_calls/account/my_name")],
     leavers: [(leaver, tech.new_call(Server.people.set_disabled(leaver_id, true)))],

@@ -1,7 +1,7 @@
 // Starting a picking, taking turns in it, and calling it off.
 import calls { Seen }
 import random
-import server/backend { After, Staff, Tx }
+import server/backend { After, Staff, Tx, User }
 import ./generator { Budget }
 import ./plan { Crew, Plan, Start }
 import ./state { State }
@@ -15,6 +15,8 @@ fn Proposal.new(db: State) -> Proposal {
 }
 
 export query proposal(_: Staff, db: State) -> Proposal { Proposal(db) }
+
+export query is_under_way(_user: User, db: State) -> Bool { db.is_picking() }
 
 // The server draws the lots, so that a technician who takes part has no say in the order.
 export mutation start(

@@ -1,12 +1,14 @@
-// These call the server directly, as anyone could.
+// Most of these call the server directly, as anyone could.
 import calls { Edit }
 import tasks
-import server/scenarios { anonymous, kill }
+import test_tabs { css, in_row, role }
+import server/scenarios { anonymous, kill, wait }
 import ./account { signed_in }
 import ./fixtures { load_named, set_up_station, start_picking, starting }
 import ./main { play }
 import ./people { invited }
 import ./loads
+import ./board
 
 with scenarios
 
@@ -100,5 +102,47 @@ test "a technician starts one picking, with people who can sign in" {
     expect tech.send(call) fails e and e.message == "A picking has already started."
     ann.send(Server.picking.pass(1, 0))
     expect tech.send(call) fails e and e.code == "changed_elsewhere"
+  })
+}
+
+test "drawing lots gives everyone one place, and anyone can come first" {
+  play(() => {
+    (tech, ids) = (set_up_station(), ["Ann", "Bo", "Cy"].map(name => invited(name).1))
+    var firsts = Set<Text>()
+    for number in 1..=40 {
+      tech.send(starting(tech, ids, draws_lots: true))
+      lineup = tech.send(Server.board.latest())?.lineup else panic("the picking has started")
+      expect lineup.rounds[0].seats.map(seat => seat.person).sorted() == ["Ann", "Bo", "Cy"]
+      firsts.add(lineup.current.person)
+      tech.send(Server.picking.call_off(number))
+    }
+
+    expect firsts.size == 3
+  })
+}
+
+// ## Through the page
+
+test "a technician chooses who picks and in what order, and then calls it off" with test_tabs {
+  play(() => {
+    (tech, (ann, _), _) = (set_up_station(), invited("Ann"), invited("Bo"))
+    (tab, anns) = (tech.open_tab("/"), ann.open_tab("/"))
+    expect not anns.is_visible("3. Start a picking")
+    tab.click("3. Start a picking")
+    tab.click(role(:checkbox, "Technician"))
+    tab.click("Draw lots")
+    tab.press_in(in_row("Bo", css("button")), "enter")
+    tab.press("arrowup")
+    tab.press("enter")
+    tab.click("Start with 2 people")
+    expect tab.texts(css(".rounds li")) == ["Bo", "Ann", "Ann", "Bo"]
+    expect not tech.open_tab("/loads").is_visible("Add a load")
+
+    wait(15s)
+    expect anns.is_visible("It's Bo's turn") and not anns.is_visible("Call off")
+    tab.click("Call off")
+    tab.click("Call it off")
+    expect tab.is_visible("Plan 1 was called off")
+    expect tech.open_tab("/loads").is_visible("Add a load")
   })
 }

@@ -1,6 +1,10 @@
 // The first screen, which shows the newest picking.
+import widgets/dialog
+import ../../src/account
 import ../../src/board { Board }
+import ../../src/picking
 import ./comforts { Comforts }
+import ./getting_ready { GettingReady }
 import ./layout { Shell }
 import ./meter { Meter }
 import ./turn_banner { TurnBanner }
@@ -8,22 +12,49 @@ import ./turns { ComingTurns, TakenTurns }
 
 view BoardScreen() at "/" in Shell {
   live latest = await Server.board.latest()
+  live is_technician = await Server.account.is_technician()
 
   if @latest is some(board) {
-    <BoardView board={board} key={board.number}/>
+    <BoardView board={board} key={board.number}>
+      if @is_technician { <TechnicianButton board={board}/> }
+    </BoardView>
   } else {
-    <p class="empty">"The picking hasn't started yet."</p>
+    <GettingReady is_technician={@is_technician}/>
   }
 }
 
-view BoardView(board: Board) {
+view TechnicianButton(board: Board) {
+  if board.stage is :picking {
+    <button class="ghost" on.click={await call_off(board.number)}>"Call off"</button>
+  } else {
+    <a class="button" href="/start">"Start a new picking"</a>
+  }
+}
+
+fn call_off(plan_number: Int) {
+  detail = "None of its picks will count. Any list that was agreed earlier stays in force."
+  if await dialog.confirm(
+    "Call off the picking?",
+    detail: detail,
+    accept: "Call it off",
+    is_destructive: true,
+  ) {
+    await Server.picking.call_off(plan_number)
+  }
+}
+
+// `children` are any more buttons for its heading.
+view BoardView(board: Board, children: view()) {
   <div class="panel dark">
-    if board.lineup is some(lineup) {
-      <TurnBanner plan_number={board.number} lineup={lineup}/>
-      <ComingTurns lineup={lineup}/>
-    } else {
-      <Outcome board={board}/>
-    }
+    <div class="banner">
+      if board.lineup is some(lineup) {
+        <TurnBanner plan_number={board.number} lineup={lineup}/>
+      } else {
+        <Outcome board={board}/>
+      }
+      children()
+    </div>
+    if board.lineup is some(lineup) { <ComingTurns lineup={lineup}/> }
     <Meter board={board}/>
   </div>
   <div class="with-aside">
@@ -33,21 +64,19 @@ view BoardView(board: Board) {
 }
 
 view Outcome(board: Board) {
-  <div class="banner">
-    <hgroup>
-      if board.stage is :called_off {
-        <h1>"Plan {board.number} was called off"</h1>
-        <p>"Its picks don't count."</p>
-      } else {
-        <h1>"Plan {board.number} is agreed"</h1>
-        <p>
-          if board.fitting.is_empty() {
-            "Nothing else would fit."
-          } else {
-            "Everyone passed on what was left."
-          }
-        </p>
-      }
-    </hgroup>
-  </div>
+  <hgroup>
+    if board.stage is :called_off {
+      <h1>"Plan {board.number} was called off"</h1>
+      <p>"Its picks don't count."</p>
+    } else {
+      <h1>"Plan {board.number} is agreed"</h1>
+      <p>
+        if board.fitting.is_empty() {
+          "Nothing else would fit."
+        } else {
+          "Everyone passed on what was left."
+        }
+      </p>
+    }
+  </hgroup>
 }

@@ -12,11 +12,14 @@ import ./load_forms { EditLoadDialog, NewLoadDialog }
 import ./load_icon { LoadIcon }
 import ../../src/generator
 import ../../src/example
+import ../../src/picking
 
 view LoadsScreen() at "/loads" in Shell {
   live all_loads = await Server.loads.list()
   live budget = await Server.generator.budget()
-  live may_edit = await Server.account.is_technician()
+  live is_technician = await Server.account.is_technician()
+  live is_locked = await Server.picking.is_under_way()
+  live may_edit = @is_technician and not @is_locked
   var is_adding = false
   var editing_id: Text? = none
 
@@ -30,6 +33,9 @@ view LoadsScreen() at "/loads" in Shell {
       <button class="primary" on.click={@is_adding = true}>
         <Icon name={icons.plus}/>"Add a load"
       </button>
+    }
+    if @is_locked {
+      <span class="badge"><Icon name={icons.lock}/>"Locked while the crew are picking"</span>
     }
   </header>
   <GeneratorCard budget={@budget} may_edit={@may_edit}/>

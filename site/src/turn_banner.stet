@@ -11,17 +11,15 @@ pub view TurnBanner(plan_number: Int, lineup: Lineup) {
   }
 
   <title>"{@headline}"</title>
-  <div class="banner">
-    <hgroup aria-live="polite">
-      <h1 class.lamplit={lineup.current.is_mine}>{@headline}</h1>
-      <p>{advice(lineup)}</p>
-    </hgroup>
-    if lineup.current.is_mine {
-      <button on.click={await pass(plan_number, lineup.current.turn, lineup.pass_would_end_it)}>
-        "Pass"
-      </button>
-    }
-  </div>
+  <hgroup aria-live="polite">
+    <h1 class.lamplit={lineup.current.is_mine}>{@headline}</h1>
+    <p>{advice(lineup)}</p>
+  </hgroup>
+  if lineup.current.is_mine {
+    <button on.click={await pass(plan_number, lineup.current.turn, lineup.pass_would_end_it)}>
+      "Pass"
+    </button>
+  }
 }
 
 fn advice(lineup: Lineup) -> Text {
