@@ -3,7 +3,7 @@
 ## Open questions
 - **What if the person whose turn it is can't take it?** The brief lets nobody else pick or pass, so there's no skipping and no time limit. A technician can call the picking off and start again without them, which loses its picks.
 - **When is the spare capacity "used up"?** It seldom reaches zero. So the picking ends when no comfort that's left would fit, or when everyone has passed since the last pick.
-- **What if the loads or the generator change after a list is agreed?** The list stays as it was agreed, until the crew agree another. It says what has changed, and warns if following it would now overload the generator or cut off something essential.
+- **What if the loads or the generator change after a list is agreed?** The same loads stay on the list until the crew agree another, but with today's names, breakers and watts. A new load isn't on it. The list says what has changed, and warns if following it would now overload the generator or cut off something essential.
 - **Is there a margin for motors starting?** No. The technician enters the capacity that they're willing to use.
 
 ## Rules that must always hold
@@ -18,7 +18,7 @@
 - A pick brings every load that it needs, however indirectly, and nothing else.
 - A load is counted once, however many picks need it.
 - What a plan keeps on, with the essentials, never comes to more than its capacity.
-- The switch-off list has exactly the plan's loads that don't stay on.
+- The switch-off list has exactly the plan's loads that don't stay on, apart from any that have since been removed.
 
 ### Turns
 - Everyone has one turn in each round, and the order reverses every round.

@@ -19,6 +19,7 @@ test "each route keeps users apart" with scenarios {
     :shared("/_calls/reset/*"),
     :shared("/_calls/loads/list"),
     :shared("/_calls/board/*"),
+    :shared("/_calls/switch_off/*"),
     :shared("/_calls/generator/budget"),
   ])
 }

@@ -61,3 +61,12 @@ pub fn start_picking() -> (TestClient, TestClient, TestClient, TestClient) {
   tech.send(starting(tech, [ann_id, bo_id, cy_id]))
   (tech, ann, bo, cy)
 }
+
+// The same, but they go on to pick the sauna, the gym and the cinema, which leaves 300 W spare.
+pub fn agree_plan() -> (TestClient, TestClient, TestClient, TestClient) {
+  (tech, ann, bo, cy) = start_picking()
+  ann.send(Server.picking.pick(1, 0, load_named(ann, "Sauna").id))
+  bo.send(Server.picking.pick(1, 1, load_named(bo, "Gym").id))
+  cy.send(Server.picking.pick(1, 2, load_named(cy, "Cinema").id))
+  (tech, ann, bo, cy)
+}

@@ -71,6 +71,10 @@ pub fn Plan.fits(self, load_id: Text) -> Bool {
 
 pub fn Plan.is_used_up(self) -> Bool { not @loads.any((id, _) => @is_on_offer(id) and @fits(id)) }
 
+pub fn Plan.switches_off(self, load_id: Text) -> Bool {
+  @loads.has(load_id) and not @powered.has(load_id)
+}
+
 // ## Turns
 
 pub fn Plan.person_at(self, turn: Size) -> Str { @crew[turn_order.seat(@crew.size, turn)] }

@@ -17,6 +17,9 @@ view BoardScreen() at "/" in Shell {
   if @latest is some(board) {
     <BoardView board={board} key={board.number}>
       if @is_technician { <TechnicianButton board={board}/> }
+      if board.stage is :agreed {
+        <a class="button primary" href="/switch-off">"See what to switch off"</a>
+      }
     </BoardView>
   } else {
     <GettingReady is_technician={@is_technician}/>

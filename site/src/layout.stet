@@ -37,6 +37,7 @@ pub view Shell(children: view()) in Layout {
       <a class="brand" href="/"><Icon name={icons.lightbulb}/>"What Stays Switched On"</a>
       <nav>
         <NavLink section=""><Icon name={icons.hand}/>"Picking"</NavLink>
+        <NavLink section="switch-off"><Icon name={icons.power}/>"Switch off"</NavLink>
         <NavLink section="loads"><Icon name={icons.plug}/>"Loads"</NavLink>
         if @is_technician {
           <NavLink section="crew"><Icon name={icons.users}/>"Crew"</NavLink>

@@ -1,0 +1,105 @@
+// The agreed list, to follow when the generator fails, or to print and pin up.
+import icons { Icon }
+import locale
+import ../../share/units { power }
+import ../../src/loads { ListedLoad }
+import ../../src/switch_off { SwitchOffList }
+import ./layout { Shell }
+import ./load_icon { LoadIcon }
+
+view SwitchOffScreen() at "/switch-off" in Shell {
+  live in_force = await Server.switch_off.in_force()
+
+  <title>"Switch-off list"</title>
+  if @in_force is some(list) {
+    <header>
+      <hgroup>
+        <h1>"If the generator fails, switch these off"</h1>
+        <p>"Plan {list.plan_number}, agreed by the crew on {locale.moment_date(list.agreed_at)}"</p>
+      </hgroup>
+      <button class="screen-only" on.click={Window.print()}>
+        <Icon name={icons.printer}/>"Print"
+      </button>
+    </header>
+    <Warnings list={list}/>
+    <Totals list={list}/>
+    <Places list={list}/>
+    <StayingOn lines={list.staying_on}/>
+  } else {
+    <h1>"Switch-off list"</h1>
+    <p class="empty">
+      "No list has been agreed yet. It will be here when the crew finish picking."
+    </p>
+  }
+}
+
+fn watts_of(lines: [ListedLoad]) -> Int { lines.sum(line => Int(line.load.watts)) }
+
+view Warnings(list: SwitchOffList) {
+  if not list.dangers.is_empty() {
+    <Warning
+      class="alert danger"
+      title="This list is no longer safe. Tell the technician, and pick again."
+      lines={list.dangers}
+    />
+  }
+  if not list.changes.is_empty() {
+    <Warning
+      class="alert warning"
+      title="The station has changed since this was agreed."
+      lines={list.changes}
+    />
+  }
+}
+
+view Warning(title: Str, lines: List<Text>, ...div) {
+  <div ...>
+    <div>
+      <strong>{title}</strong>
+      for i, line in lines key i { <p>{line}</p> }
+    </div>
+  </div>
+}
+
+view Totals(list: SwitchOffList) {
+  <dl class="stats">
+    <div><dt>"To switch off"</dt><dd>{power(watts_of(list.going_off))}</dd></div>
+    <div><dt>"Stays on"</dt><dd>{power(watts_of(list.staying_on))}</dd></div>
+    <div><dt>"Backup generator"</dt><dd>{power(list.capacity)}</dd></div>
+  </dl>
+}
+
+view Places(list: SwitchOffList) {
+  live places = Set.of(list.going_off.map(line => Text(line.load.place.trim()))).keys()
+
+  if @places.is_empty() { <p class="empty">"Nothing has to be switched off."</p> }
+  <div class="places">
+    for place in @places {
+      <div class="card">
+        <h2>{place}</h2>
+        for line in list.going_off if line.load.place.trim() == place { <Breaker line={line}/> }
+      </div>
+    }
+  </div>
+}
+
+view Breaker(line: ListedLoad) {
+  <div class="breaker">
+    if not line.load.breaker.is_blank() { <kbd>{line.load.breaker}</kbd> }
+    <span class="name"><b>{line.load.name}</b></span>
+    <span class="number muted">{power(line.load.watts)}</span>
+  </div>
+}
+
+view StayingOn(lines: List<ListedLoad>) {
+  <section>
+    <h2>"Leave these on"</h2>
+    <ul class="staying-on">
+      for line in lines {
+        <li class="load-name" class.comfort={line.load.kind is :comfort}>
+          <LoadIcon symbol={line.load.symbol}/>{line.load.name}
+        </li>
+      }
+    </ul>
+  </section>
+}

@@ -1,0 +1,83 @@
+import calls { Edit, Seen }
+import test_tabs { css }
+import server/scenarios { TestClient }
+import ../share/load { Load }
+import ./fixtures { agree_plan, load_named, start_picking, starting }
+import ./generator
+import ./main { play }
+import ./people { id_of }
+import ./picking
+
+with scenarios, test_tabs
+
+fn change_load(tech: TestClient, name: Str, change: fn(Load) -> Load) {
+  ListedLoad { id, load } = load_named(tech, name)
+  _ = tech.send(Server.loads.update(id, Edit.of(load, change(load))))
+}
+
+test "there's no list until one is agreed" {
+  play(() => {
+    tab = start_picking().1.open_tab("/switch-off")
+    expect tab.has_text(css("main"), "No list has been agreed yet.")
+  })
+}
+
+test "the list has all that wasn't kept on, by place and breaker" {
+  play(() => {
+    tab = agree_plan().1.open_tab("/")
+    tab.click("See what to switch off")
+    expect tab.texts(css(".places h2, .places b"))
+      == ["Annex", "Greenhouse", "Galley", "Coffee", "Plant", "Water pump", "Melter"]
+    expect tab.texts(css(".places kbd")) == ["P2", "P10"]
+    expect tab.texts(css(".places .number")) == ["1.5 kW", "1.2 kW", "700 W", "800 W"]
+    expect tab.texts(css(".staying-on li")) == ["Gym", "Sauna", "Cinema", "Fuel pump", "Heating"]
+    expect tab.texts(css(".stats dd")) == ["4.2 kW", "9.7 kW", "10 kW"]
+    expect tab.count(css(".alert")) == 0
+  })
+}
+
+test "a list stays in force until the next one is agreed" {
+  play(() => {
+    (tech, ann, _, _) = agree_plan()
+    tech.send(starting(tech, [id_of(tech, "Ann")]))
+    expect ann.send(Server.switch_off.in_force())?.plan_number == 1
+    tech.send(Server.picking.call_off(2))
+    expect ann.send(Server.switch_off.in_force())?.plan_number == 1
+    tech.send(starting(tech, [id_of(tech, "Ann")]))
+    ann.send(Server.picking.pass(3, 0))
+    expect ann.send(Server.switch_off.in_force())?.plan_number == 3
+  })
+}
+
+test "a list follows a relabeled breaker, and says what else has changed" {
+  play(() => {
+    (tech, ann, _, _) = agree_plan()
+    change_load(tech, "Melter", load => Load { ..load, breaker: "P1" })
+    change_load(tech, "Gym", load => Load { ..load, watts: 1_200 })
+    tech.send(Server.loads.remove(Seen.of(load_named(tech, "Coffee"))))
+    tab = ann.open_tab("/switch-off")
+    expect tab.texts(css(".places kbd")) == ["P1", "P2"]
+    expect tab.texts(css(".alert p"))
+      == ["Gym now draws 1.2 kW, and not 900 W.", "Coffee has been removed."]
+  })
+}
+
+test "a list warns if it would now overload the generator, or cut off an essential" {
+  play(() => {
+    (tech, ann, _, _) = agree_plan()
+    _ = tech.send(Server.generator.set_capacity(Edit.of(10_000, 9_900)))
+    _ = tech.send(Server.loads.add(Load { name: "Kiln", watts: 450, place: "Annex" }))
+    change_load(tech, "Water pump", load => Load { ..load, kind: :essential })
+    tab = ann.open_tab("/switch-off")
+    expect tab.texts(css(".danger p")) == [
+      "Melter is on this list, but now has to stay on.",
+      "Water pump is on this list, but now has to stay on.",
+      "Following this list would overload the generator by 250 W.",
+    ]
+    expect tab.texts(css(".warning p")) == [
+      "The generator now carries 9.9 kW, and not 10 kW.",
+      "Water pump is now marked as essential.",
+      "Kiln is new, so nobody has agreed to switch it off.",
+    ]
+  })
+}
