@@ -16,7 +16,7 @@
 .brand svg { color: var(--lamp) }
 .own-account { display: flex; gap: .5rem; align-items: center; color: inherit; text-decoration: none }
 
-@media print { .screen-only { display: none } }
+@media print { .screen-only { display: none !important } }
 .top { align-items: start }
 .with-aside { display: grid; gap: 2rem; grid-template-columns: minmax(0, 1fr); align-items: start }
 @media (min-width: 60rem) { .with-aside { grid-template-columns: minmax(0, 1fr) 20rem } }

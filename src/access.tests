@@ -1,15 +1,16 @@
-import calls { Edit }
+import calls { Edit, Seen }
 import server/access_test { Customer }
 import server/scenarios { TestClient, anonymous }
 import server/two_worlds
 import ../share/load { Load }
 import ./account { signed_in }
-import ./fixtures { starting }
+import ./fixtures { agree_plan, load_named, starting }
 import ./main { play }
 import ./people { invited }
 import ./loads
 import ./generator
 import ./picking
+import ./ticks
 
 // This fails if a user can see or change what's another's, or use what's only for technicians. It
 // finds each export by itself. What the whole crew shares is listed.
@@ -20,6 +21,7 @@ test "each route keeps users apart" with scenarios {
     :shared("/_calls/loads/list"),
     :shared("/_calls/board/*"),
     :shared("/_calls/switch_off/*"),
+    :shared("/_calls/ticks/*"),
     :shared("/_calls/generator/budget"),
   ])
 }
@@ -29,15 +31,22 @@ test "each route keeps users apart" with scenarios {
 test "only a technician can tell what someone's email address is" with scenarios {
   set_time_limit(5m)
   two_worlds.run(play, worlds => {
-    (tech, (bo, bo_id)) = (signed_in("tech"), invited("bo"))
+    (tech, _, bo, _) = agree_plan()
     _ = worlds.secretly_either(
       owner: tech,
       outsiders: [bo, anonymous()],
-      () => tech.post_call(Server.people.invite("Ann", "ann@example.com", :crew)),
-      () => tech.post_call(Server.people.invite("Ann", "amy@example.com", :crew)),
+      () => tech.post_call(Server.people.invite("Di", "di@example.com", :crew)),
+      () => tech.post_call(Server.people.invite("Di", "de@example.com", :crew)),
     )
-    for outsider in [bo, anonymous()] { _ = outsider.post_call(starting(tech, [bo_id])) }
+    for outsider in [bo, anonymous()] { try_calls_about_plans(outsider, tech) }
   })
+}
+
+// These calls' arguments have to agree with what's saved, so two_worlds can't make them up.
+fn try_calls_about_plans(outsider: TestClient, tech: TestClient) {
+  _ = outsider.post_call(Server.ticks.set(load_named(tech, "Coffee").id, 1, true))
+  _ = outsider.post_call(Server.ticks.clear(1, Seen.of(tech.send(Server.ticks.list()))))
+  _ = outsider.post_call(starting(tech, [people.id_of(tech, "Bo")]))
 }
 
 // This is called for each of two users, on one server.
@@ -46,7 +55,7 @@ fn set_up_users(name: Str) -> Customer {
     (invited(name), invited("old-{name}"), signed_in("tech"))
   expect signed_out.post("/_calls/sign_out", "").status() == 204
   (leaver, leaver_id) = invited("left-{name}", :technician)
-  take_turns(tech, user, user_id, name)
+  agree_and_follow_a_plan(tech, user, user_id, name)
   Customer {
     people: [user],
     staff: [copy tech],
@@ -65,14 +74,16 @@ fn set_up_users(name: Str) -> Customer {
 }
 
 // The test can't work out these calls by itself, since each depends on the one before.
-fn take_turns(tech: TestClient, user: TestClient, user_id: Str, name: Str) {
+fn agree_and_follow_a_plan(tech: TestClient, user: TestClient, user_id: Str, name: Str) {
   lamp = Load { name: "{name}'s lamp", watts: 10, place: "Annex" }
   lamp_id = tech.send(Server.loads.add(lamp))
-  _ = tech.send(Server.loads.add(Load { ..lamp, name: "{name}'s fern", needs: [lamp_id] }))
+  fern_id = tech.send(Server.loads.add(Load { ..lamp, name: "{name}'s fern", needs: [lamp_id] }))
   capacity = tech.send(Server.generator.budget()).capacity
   _ = tech.send(Server.generator.set_capacity(Edit.of(capacity, 10_000)))
   tech.send(starting(tech, [user_id]))
   number = tech.send(Server.picking.proposal()).plan_number - 1
   user.send(Server.picking.pick(number, 0, lamp_id))
   user.send(Server.picking.pass(number, 1))
+  user.send(Server.ticks.clear(number, Seen.of([])))
+  user.send(Server.ticks.set(fern_id, number, true))
 }

@@ -14,12 +14,16 @@ import ./wiring { Loads }
 pub type UserName = Text
   where not it.is_blank() and it.char_count() <= 100, "Enter a name of up to 100 characters."
 
+// Who switched a load off, and when.
+pub data Tick { person_id: Text, at: Moment }
+
 pub type State {
   // By user id. Show these to others, and not email addresses.
   pub names: store.Table<Text, UserName> = store.Table(),
-  pub loads: store.Table<Text, Load> = store.Table(),  // by id
-  pub capacity: Watts? = none,                         // what the backup generator can carry
-  pub plans: store.Table<Int, Plan> = store.Table(),   // numbered from 1
+  pub loads: store.Table<Text, Load> = store.Table(),         // by id
+  pub capacity: Watts? = none,                                // what the backup generator can carry
+  pub plans: store.Table<Int, Plan> = store.Table(),          // numbered from 1
+  pub ticks: store.Table<(Int, Text), Tick> = store.Table(),  // by plan and load
 }
 
 pub State is store.Tables
@@ -59,11 +63,15 @@ pub State is saved_state.Stored {
   // This runs after every change, whichever mutation, job or sign-up made it. If a rule is broken,
   // nothing is saved. The rules about power are the `where` on Plan.
   fn rules(before: State, after: State, edit tx: saved_state.Tx) {
-    State { names, loads, capacity, plans: _ } = after
+    State { names, loads, capacity, plans: _, ticks } = after
     is_technician = tx.role >= Role.technician.rank()
 
     only_own_name = names.all_changes(before.names, (id, _, _) => id == tx.user_id)
     tx.guard_rule("only a technician can set someone else's name", only_own_name or is_technician)
+
+    only_own_ticks =
+      ticks.all_new_values(before.ticks, tick => tick.person_id, id => id == tx.user_id)
+    tx.guard_rule("nobody can tick a load off in someone else's name", only_own_ticks)
 
     same_station =
       capacity == before.capacity and loads.all_changes(before.loads, (_, _, _) => false)

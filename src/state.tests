@@ -65,3 +65,9 @@ test "only a technician starts or calls off a picking, and one at a time" {
   ended = Plan { ..fresh, status: each(:called_off(Moment.epoch()), :agreed(Moment.epoch())) }
   expect rule_against_saving("ann", :crew, [], ended).contains("call off")
 }
+
+test "nobody can tick a load off in someone else's name" {
+  tick = Tick { person_id: "ann", at: Moment.epoch() }
+  expect broken_rule("ann", :crew, all_passed, db => db.ticks.put((1, "Gym"), tick)) == ""
+  expect broken_rule("bo", :crew, all_passed, db => db.ticks.put((1, "Gym"), tick)).contains("tick")
+}

@@ -18,12 +18,18 @@ pub data SwitchOffList {
 }
 
 // The newest plan that was agreed is in force, even while the crew are picking another.
-export query in_force(_user: User, db: State) -> SwitchOffList? {
+// Returns its number, and when it was agreed.
+pub fn newest_agreement(db: State) -> (Int, Moment)? {
   for row in db.plans.all().reversed() {
-    if row.value().status is :agreed(at) { return SwitchOffList(db, row.key(), at) }
+    if row.value().status is :agreed(at) { return (row.key(), at) }
   }
 
   none
+}
+
+export query in_force(_user: User, db: State) -> SwitchOffList? {
+  (plan_number, agreed_at) = try newest_agreement(db)
+  SwitchOffList(db, plan_number, agreed_at)
 }
 
 fn SwitchOffList.new(db: State, plan_number: Int, agreed_at: Moment) -> SwitchOffList {

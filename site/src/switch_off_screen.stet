@@ -4,11 +4,14 @@ import locale
 import ../../share/units { power }
 import ../../src/loads { ListedLoad }
 import ../../src/switch_off { SwitchOffList }
+import ./checklist { Checklist, watts_of }
 import ./layout { Shell }
 import ./load_icon { LoadIcon }
+import ../../src/ticks
 
 view SwitchOffScreen() at "/switch-off" in Shell {
   live in_force = await Server.switch_off.in_force()
+  live all_ticks = await Server.ticks.list()
 
   <title>"Switch-off list"</title>
   if @in_force is some(list) {
@@ -23,7 +26,7 @@ view SwitchOffScreen() at "/switch-off" in Shell {
     </header>
     <Warnings list={list}/>
     <Totals list={list}/>
-    <Places list={list}/>
+    <Checklist list={list} ticks={@all_ticks}/>
     <StayingOn lines={list.staying_on}/>
   } else {
     <h1>"Switch-off list"</h1>
@@ -32,8 +35,6 @@ view SwitchOffScreen() at "/switch-off" in Shell {
     </p>
   }
 }
-
-fn watts_of(lines: [ListedLoad]) -> Int { lines.sum(line => Int(line.load.watts)) }
 
 view Warnings(list: SwitchOffList) {
   if not list.dangers.is_empty() {
@@ -67,28 +68,6 @@ view Totals(list: SwitchOffList) {
     <div><dt>"Stays on"</dt><dd>{power(watts_of(list.staying_on))}</dd></div>
     <div><dt>"Backup generator"</dt><dd>{power(list.capacity)}</dd></div>
   </dl>
-}
-
-view Places(list: SwitchOffList) {
-  live places = Set.of(list.going_off.map(line => Text(line.load.place.trim()))).keys()
-
-  if @places.is_empty() { <p class="empty">"Nothing has to be switched off."</p> }
-  <div class="places">
-    for place in @places {
-      <div class="card">
-        <h2>{place}</h2>
-        for line in list.going_off if line.load.place.trim() == place { <Breaker line={line}/> }
-      </div>
-    }
-  </div>
-}
-
-view Breaker(line: ListedLoad) {
-  <div class="breaker">
-    if not line.load.breaker.is_blank() { <kbd>{line.load.breaker}</kbd> }
-    <span class="name"><b>{line.load.name}</b></span>
-    <span class="number muted">{power(line.load.watts)}</span>
-  </div>
 }
 
 view StayingOn(lines: List<ListedLoad>) {

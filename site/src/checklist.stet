@@ -1,0 +1,85 @@
+// The loads to switch off, by place, with a box to tick for each.
+import calls { Seen }
+import widgets/dialog
+import widgets/relative_time { RelativeTime }
+import ../../share/units { power }
+import ../../src/loads { ListedLoad }
+import ../../src/switch_off { SwitchOffList }
+import ../../src/ticks { Tick }
+
+pub fn watts_of(lines: [ListedLoad]) -> Int { lines.sum(line => Int(line.load.watts)) }
+
+pub view Checklist(list: SwitchOffList, ticks: List<Tick>) {
+  live places = Set.of(list.going_off.map(line => Text(line.load.place.trim()))).keys()
+
+  if @places.is_empty() {
+    <p class="empty">"Nothing has to be switched off."</p>
+  } else {
+    <Progress list={list} ticks={ticks}/>
+  }
+  <div class="places">
+    for place in @places {
+      <div class="card">
+        <h2>{place}</h2>
+        for line in list.going_off if line.load.place.trim() == place {
+          <Breaker
+            plan_number={list.plan_number}
+            line={line}
+            tick={ticks.first_where(tick => tick.load_id == line.id)}
+          />
+        }
+      </div>
+    }
+  </div>
+}
+
+view Progress(list: SwitchOffList, ticks: List<Tick>) {
+  live to_do = list.going_off.filter(line => not ticks.any(tick => tick.load_id == line.id))
+  live done = list.going_off.size - @to_do.size
+
+  <div class="progress screen-only">
+    <p role="status">
+      if @to_do.is_empty() {
+        "Everything on the list is off."
+      } else {
+        "{@done} of {list.going_off.size} ticked off, with {power(watts_of(@to_do))} to go."
+      }
+    </p>
+    if not ticks.is_empty() {
+      <button class="link" on.click={await clear(list.plan_number, Seen.of(ticks))}>
+        "Clear ticks"
+      </button>
+    }
+    <progress aria-label="Loads ticked off" value={@done} max={list.going_off.size}></progress>
+  </div>
+}
+
+fn clear(plan_number: Int, seen: Seen<List<Tick>>) {
+  detail = "This clears the ticks for everyone, ready for next time."
+  if await dialog.confirm("Is everything back on?", detail: detail, accept: "Clear them") {
+    await Server.ticks.clear(plan_number, seen)
+  }
+}
+
+view Breaker(plan_number: Int, line: ListedLoad, tick: Tick?) {
+  live is_off = Server.ticks.set.pending_for(line.id)?.is_off else (tick is not none)
+
+  <label class="breaker">
+    <input
+      type="checkbox"
+      aria-label="{line.load.name} is off"
+      checked={@is_off}
+      on.change={Server.ticks.set(line.id, plan_number, checked)}
+    />
+    if not line.load.breaker.is_blank() { <kbd>{line.load.breaker}</kbd> }
+    <span class="name">
+      <b>{line.load.name}</b>
+      if tick is some(ticked) {
+        <small class="screen-only">
+          "{ticked.person}, " <RelativeTime at={ticked.at} is_past={true}/>
+        </small>
+      }
+    </span>
+    <span class="number muted">{power(line.load.watts)}</span>
+  </label>
+}

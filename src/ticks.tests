@@ -1,0 +1,55 @@
+import test_tabs { css }
+import server/scenarios { kill, start, wait }
+import ./fixtures { agree_plan, load_named, starting }
+import ./main { play }
+import ./people { id_of }
+import ./picking
+
+with scenarios
+
+test "two people see each other's ticks, which last through a restart until they're cleared"
+    with test_tabs {
+  play(() => {
+    (_, ann, bo, _) = agree_plan()
+    (anns, bos) = (ann.open_tab("/switch-off"), bo.open_tab("/switch-off"))
+    anns.click("Greenhouse is off")
+    bos.click("Melter is off")
+    kill()
+    start([])
+    wait(30s)
+    expect anns.is_visible("2 of 4 ticked off, with 1.9 kW to go.")
+    expect bos.texts(css(".breaker small")) == ["Ann, now", "Bo, now"]
+
+    for name in ["Coffee", "Water pump"] { anns.click("{name} is off") }
+    expect anns.is_visible("Everything on the list is off.")
+    anns.click("Melter is off")
+    expect anns.is_visible("3 of 4 ticked off, with 800 W to go.")
+    anns.click("Clear ticks")
+    anns.click("Clear them")
+    expect anns.is_visible("0 of 4 ticked off, with 4.2 kW to go.")
+  })
+}
+
+test "the first tick stays, and isn't cleared by someone who hasn't seen it" {
+  play(() => {
+    (_, ann, bo, _) = agree_plan()
+    ticking = Server.ticks.set(load_named(ann, "Coffee").id, 1, true)
+    ann.send(ticking)
+    bo.send(ticking)
+    expect bo.send(Server.ticks.clear(1, Seen.of([]))) fails e
+      and e.message.contains("still ticking")
+    expect bo.send(Server.ticks.list()).map(tick => tick.person) == ["Ann"]
+  })
+}
+
+test "nobody can tick off a load that stays on, or one on a list that's been replaced" {
+  play(() => {
+    (tech, ann, _, _) = agree_plan()
+    expect ann.send(Server.ticks.set(load_named(ann, "Heating").id, 1, true)) fails e
+      and e.message == "That load isn't on the switch-off list."
+    tech.send(starting(tech, [id_of(tech, "Ann")]))
+    ann.send(Server.picking.pass(2, 0))
+    expect ann.send(Server.ticks.set(load_named(ann, "Coffee").id, 1, true)) fails e
+      and e.message == "That isn't the list that's in force now."
+  })
+}
