@@ -1,7 +1,23 @@
 // Who may do what. Everyone who can sign in has been invited to the crew, so an export that takes a
 // `User` is for all of them, and one that takes `Staff` is for technicians.
 import server/backend { User }
+import server/private_rows { Private }
 import ./roles
+import ./state { Shortlist, State }
 
 // The page asks this, so that it offers only what the server would allow.
 pub fn is_technician(user: User) -> Bool { roles.with_rank(user.role) is :technician }
+
+pub fn shortlist(db: State, user: User) -> Shortlist {
+  stored = db.shortlists.get(user.id) else return Shortlist {}
+  own(user, stored) else panic("a shortlist is saved under its owner's id")
+}
+
+// Returns none if the row is someone else's.
+pub fn own<T>(user: User, stored: Private<T>) -> read T? {
+  from stored
+
+  claim if result is not none { stored.owner == user.id }
+
+  stored.read(private_rows.read_as(user.id))
+}

@@ -11,6 +11,8 @@ import ./loads
 import ./generator
 import ./picking
 import ./ticks
+import ./shortlist
+import ./example
 
 // This fails if a user can see or change what's another's, or use what's only for technicians. It
 // finds each export by itself. What the whole crew shares is listed.
@@ -22,6 +24,7 @@ test "each route keeps users apart" with scenarios {
     :shared("/_calls/board/*"),
     :shared("/_calls/switch_off/*"),
     :shared("/_calls/ticks/*"),
+    :shared_input("/_calls/shortlist/set", "load_id"),
     :shared("/_calls/generator/budget"),
   ])
 }
@@ -42,11 +45,32 @@ test "only a technician can tell what someone's email address is" with scenarios
   })
 }
 
+test "nobody else can tell what's on someone's shortlist" with scenarios {
+  set_time_limit(5m)
+  two_worlds.run(play, worlds => {
+    (tech, ann, bo, _) = agree_plan()
+    (gym, sauna) = (load_named(ann, "Gym").id, load_named(ann, "Sauna").id)
+    _ = worlds.secretly_either(
+      owner: ann,
+      outsiders: [tech, bo],
+      () => ann.post_call(Server.shortlist.set(gym, true)),
+      () => ann.post_call(Server.shortlist.set(sauna, true)),
+    )
+
+    for outsider in [bo, copy tech] { try_calls_about_plans(outsider, tech) }
+  })
+}
+
 // These calls' arguments have to agree with what's saved, so two_worlds can't make them up.
 fn try_calls_about_plans(outsider: TestClient, tech: TestClient) {
-  _ = outsider.post_call(Server.ticks.set(load_named(tech, "Coffee").id, 1, true))
+  coffee = load_named(tech, "Coffee")
+  _ = outsider.post_call(Server.example.load_station())
+  _ = outsider.post_call(Server.loads.update(coffee.id, Edit.of(coffee.load, coffee.load)))
+  _ = outsider.post_call(Server.ticks.set(coffee.id, 1, true))
   _ = outsider.post_call(Server.ticks.clear(1, Seen.of(tech.send(Server.ticks.list()))))
   _ = outsider.post_call(starting(tech, [people.id_of(tech, "Bo")]))
+  _ = outsider.post_call(Server.picking.pick(2, 0, coffee.id))
+  _ = outsider.post_call(Server.picking.pass(2, 1))
 }
 
 // This is called for each of two users, on one server.
@@ -82,6 +106,7 @@ fn agree_and_follow_a_plan(tech: TestClient, user: TestClient, user_id: Str, nam
   _ = tech.send(Server.generator.set_capacity(Edit.of(capacity, 10_000)))
   tech.send(starting(tech, [user_id]))
   number = tech.send(Server.picking.proposal()).plan_number - 1
+  user.send(Server.shortlist.set(fern_id, true))
   user.send(Server.picking.pick(number, 0, lamp_id))
   user.send(Server.picking.pass(number, 1))
   user.send(Server.ticks.clear(number, Seen.of([])))

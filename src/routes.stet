@@ -10,6 +10,7 @@ import ./loads
 import ./people
 import ./picking
 import ./reset
+import ./shortlist
 import ./state { database }
 import ./switch_off
 import ./ticks
@@ -31,6 +32,7 @@ pub fn add(edit router: backend.Router) {
   people.add_routes(edit router)
   picking.add_routes(edit router)
   reset.add_routes(edit router)
+  shortlist.add_routes(edit router)
   switch_off.add_routes(edit router)
   ticks.add_routes(edit router)
   backend.add_sign_out(edit router, database)

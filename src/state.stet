@@ -2,6 +2,7 @@
 // synced to a log on disk before the reply is sent.
 import calls
 import server/members
+import server/private_rows { Private }
 import server/saved_state
 import server/store
 import ../share/load { Load, Watts }
@@ -17,13 +18,16 @@ pub type UserName = Text
 // Who switched a load off, and when.
 pub data Tick { person_id: Text, at: Moment }
 
+pub data Shortlist { load_ids: List<Text> = [] }
+
 pub type State {
   // By user id. Show these to others, and not email addresses.
   pub names: store.Table<Text, UserName> = store.Table(),
-  pub loads: store.Table<Text, Load> = store.Table(),         // by id
-  pub capacity: Watts? = none,                                // what the backup generator can carry
-  pub plans: store.Table<Int, Plan> = store.Table(),          // numbered from 1
+  pub loads: store.Table<Text, Load> = store.Table(),  // by id
+  pub capacity: Watts? = none,  // what the backup generator can carry
+  pub plans: store.Table<Int, Plan> = store.Table(),  // numbered from 1
   pub ticks: store.Table<(Int, Text), Tick> = store.Table(),  // by plan and load
+  pub shortlists: store.Table<Text, Private<Shortlist>> = store.Table(),  // by user id
 }
 
 pub State is store.Tables
@@ -63,7 +67,7 @@ pub State is saved_state.Stored {
   // This runs after every change, whichever mutation, job or sign-up made it. If a rule is broken,
   // nothing is saved. The rules about power are the `where` on Plan.
   fn rules(before: State, after: State, edit tx: saved_state.Tx) {
-    State { names, loads, capacity, plans: _, ticks } = after
+    State { names, loads, capacity, plans: _, ticks, shortlists } = after
     is_technician = tx.role >= Role.technician.rank()
 
     only_own_name = names.all_changes(before.names, (id, _, _) => id == tx.user_id)
@@ -72,6 +76,9 @@ pub State is saved_state.Stored {
     only_own_ticks =
       ticks.all_new_values(before.ticks, tick => tick.person_id, id => id == tx.user_id)
     tx.guard_rule("nobody can tick a load off in someone else's name", only_own_ticks)
+
+    only_own_shortlist = shortlists.all_changes(before.shortlists, (id, _, _) => id == tx.user_id)
+    tx.guard_rule("only its owner can change a shortlist", only_own_shortlist)
 
     same_station =
       capacity == before.capacity and loads.all_changes(before.loads, (_, _, _) => false)

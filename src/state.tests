@@ -71,3 +71,9 @@ test "nobody can tick a load off in someone else's name" {
   expect broken_rule("ann", :crew, all_passed, db => db.ticks.put((1, "Gym"), tick)) == ""
   expect broken_rule("bo", :crew, all_passed, db => db.ticks.put((1, "Gym"), tick)).contains("tick")
 }
+
+test "only its owner can change a shortlist" {
+  anns = Private("ann", Shortlist {})
+  expect broken_rule("ann", :crew, [], db => db.shortlists.put("ann", anns)) == ""
+  expect broken_rule("bo", :technician, [], db => db.shortlists.put("ann", anns)).contains("owner")
+}

@@ -9,13 +9,15 @@ import ./layout { Shell }
 import ./meter { Meter }
 import ./turn_banner { TurnBanner }
 import ./turns { ComingTurns, TakenTurns }
+import ../../src/shortlist
 
 view BoardScreen() at "/" in Shell {
   live latest = await Server.board.latest()
+  live starred = await Server.shortlist.mine()
   live is_technician = await Server.account.is_technician()
 
   if @latest is some(board) {
-    <BoardView board={board} key={board.number}>
+    <BoardView board={board} starred={@starred} key={board.number}>
       if @is_technician { <TechnicianButton board={board}/> }
       if board.stage is :agreed {
         <a class="button primary" href="/switch-off">"See what to switch off"</a>
@@ -47,7 +49,7 @@ fn call_off(plan_number: Int) {
 }
 
 // `children` are any more buttons for its heading.
-view BoardView(board: Board, children: view()) {
+view BoardView(board: Board, starred: List<Text>, children: view()) {
   <div class="panel dark">
     <div class="banner">
       if board.lineup is some(lineup) {
@@ -61,7 +63,7 @@ view BoardView(board: Board, children: view()) {
     <Meter board={board}/>
   </div>
   <div class="with-aside">
-    <Comforts board={board}/>
+    <Comforts board={board} starred={starred}/>
     <TakenTurns board={board}/>
   </div>
 }

@@ -18,3 +18,7 @@ small { flex: 1 }
 .lit small { color: var(--lamp-text); font-weight: 600 }
 .off { border-style: dashed; background: none; color: var(--muted-foreground) }
 .off :global(.load-icon) { color: inherit }
+
+.heading { display: flex; flex-wrap: wrap; gap: 0 1rem; align-items: baseline; justify-content: space-between }
+.star[aria-pressed=true] { background: none; color: var(--lamp-text) }
+.star[aria-pressed=true] :global(svg) { fill: var(--lamp) }

@@ -1,15 +1,19 @@
 // A card for each comfort, grouped by whether it's staying on, still fits or doesn't.
+import icons { Icon }
 import locale
 import ../../share/units { power }
-import ../../src/board { Board, Bundle }
+import ../../src/board { Board, Bundle, Item }
 import ../../src/lineup { Seat }
+import ../../src/shortlist
 import ./load_icon { LoadIcon }
 import ./pick_dialog { PickDialog }
 
-pub view Comforts(board: Board) {
+pub view Comforts(board: Board, starred: List<Text>) {
   <div class="groups">
     // Each turn starts afresh, so a dialog that was opened for one can't take the next.
-    if board.lineup?.current is some(seat) { <Fitting board={board} seat={seat} key={seat.turn}/> }
+    if board.lineup?.current is some(seat) {
+      <Fitting board={board} seat={seat} starred={starred} key={seat.turn}/>
+    }
     if board.turns.any(turn => turn.picked is not none) { <Picked board={board}/> }
     if board.stage is not :picking and not board.fitting.is_empty() {
       <Group id="unpicked" title="Nobody picked">
@@ -30,13 +34,15 @@ pub view Comforts(board: Board) {
   </div>
 }
 
-view Fitting(board: Board, seat: Seat) {
+view Fitting(board: Board, seat: Seat, starred: List<Text>) {
   var chosen: Bundle? = none
+  live starred_first = board.fitting.sorted_by(bundle => not starred.has(bundle.comfort.id))
 
-  <Group id="fitting" title="Still fits">
-    for bundle in board.fitting key bundle.comfort.id {
+  <Group id="fitting" title="Still fits" hint="Star your favorites. Nobody else sees them.">
+    for bundle in @starred_first key bundle.comfort.id {
       <Card bundle={bundle}>
         <small>"Leaves {power(board.spare_watts - bundle.watts)}"</small>
+        <Star comfort={bundle.comfort} is_saved={starred.has(bundle.comfort.id)}/>
         if seat.is_mine {
           <button
             class="primary small"
@@ -54,6 +60,19 @@ view Fitting(board: Board, seat: Seat) {
   }
 }
 
+view Star(comfort: Item, is_saved: Bool) {
+  live is_starred = Server.shortlist.set.pending_for(comfort.id)?.is_starred else is_saved
+
+  <button
+    class="ghost icon small star"
+    aria-label="Star {comfort.name}"
+    aria-pressed={@is_starred}
+    on.click={Server.shortlist.set(comfort.id, not @is_starred)}
+  >
+    <Icon name={icons.star}/>
+  </button>
+}
+
 view Picked(board: Board) {
   <Group
     id="picked"
@@ -66,9 +85,12 @@ view Picked(board: Board) {
   </Group>
 }
 
-view Group(title: Str, children: view(), ...div) {
+view Group(title: Str, hint: Str = "", children: view(), ...div) {
   <div class="group" ...>
-    <h2>{title}</h2>
+    <div class="heading">
+      <h2>{title}</h2>
+      if not hint.is_empty() { <span class="muted">{hint}</span> }
+    </div>
     <ul>children()</ul>
   </div>
 }
