@@ -22,6 +22,7 @@ test "each route keeps users apart" with scenarios {
     :shared("/_calls/reset/*"),
     :shared("/_calls/loads/list"),
     :shared("/_calls/board/*"),
+    :shared("/_calls/history/*"),
     :shared("/_calls/switch_off/*"),
     :shared("/_calls/ticks/*"),
     :shared_input("/_calls/shortlist/set", "load_id"),

@@ -39,6 +39,8 @@ export query latest(user: User, db: State) -> Board? {
   if db.plans.size() == 0 { none } else { Board(db, user, db.plans.size()) }
 }
 
+export query numbered(user: User, db: State, number: Int) -> Board { Board(db, user, number) }
+
 fn Board.new(db: State, user: User, number: Int) -> Board {
   plan = db.plan(number)
   on_offer = plan.loads.keys().filter(id => plan.is_on_offer(id))

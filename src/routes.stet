@@ -6,6 +6,7 @@ import ./account_mail
 import ./board
 import ./example
 import ./generator
+import ./history
 import ./loads
 import ./people
 import ./picking
@@ -28,6 +29,7 @@ pub fn add(edit router: backend.Router) {
   board.add_routes(edit router)
   example.add_routes(edit router)
   generator.add_routes(edit router)
+  history.add_routes(edit router)
   loads.add_routes(edit router)
   people.add_routes(edit router)
   picking.add_routes(edit router)

@@ -5,6 +5,7 @@ import site
 import ./layout { Layout, Porch }
 import ./account_screen
 import ./board_screen
+import ./history_screens
 import ./loads_screen
 import ./people_screen
 import ./reset_screens

@@ -49,7 +49,7 @@ fn call_off(plan_number: Int) {
 }
 
 // `children` are any more buttons for its heading.
-view BoardView(board: Board, starred: List<Text>, children: view()) {
+pub view BoardView(board: Board, starred: List<Text>, children: view()) {
   <div class="panel dark">
     <div class="banner">
       if board.lineup is some(lineup) {

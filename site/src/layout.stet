@@ -39,6 +39,7 @@ pub view Shell(children: view()) in Layout {
         <NavLink section=""><Icon name={icons.hand}/>"Picking"</NavLink>
         <NavLink section="switch-off"><Icon name={icons.power}/>"Switch off"</NavLink>
         <NavLink section="loads"><Icon name={icons.plug}/>"Loads"</NavLink>
+        <NavLink section="history"><Icon name={icons.scroll_text}/>"History"</NavLink>
         if @is_technician {
           <NavLink section="crew"><Icon name={icons.users}/>"Crew"</NavLink>
         }

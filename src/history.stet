@@ -1,0 +1,35 @@
+// Every picking there has been. Those that were called off are listed too, so nobody can quietly
+// draw lots again until they like the order.
+import server/backend { User }
+import ./account
+import ./board { Stage }
+import ./state { State }
+import ./switch_off
+
+pub data Entry {
+  key number: Int,
+  stage: Stage,
+  is_in_force: Bool,
+  started_by: Text,
+  started_at: Moment,
+  picks: List<Text>,
+}
+
+export query list(_user: User, db: State) -> List<Entry> {
+  in_force = switch_off.newest_agreement(db)?.0
+  db.plans.all().reversed().map(row => {
+    plan = row.value()
+    Entry {
+      number: row.key(),
+      stage: board.stage_of(plan),
+      is_in_force: row.key() == in_force,
+      started_by: account.name_of(db, plan.start.technician_id),
+      started_at: plan.start.at,
+      picks: plan.turns.filter_map(turn => if turn.choice is :pick(id) {
+        Text(plan.loads[id].name)
+      } else {
+        none
+      }),
+    }
+  })
+}
