@@ -12,11 +12,13 @@
   --lamp-text: light-dark(#7a4d00, #ffd582);
 }
 
-.shell > header { background: var(--night) }
+/* The palette's dark grays look muddy against the night sky. */
+.dark { --background: var(--night); --card: #12263f; --secondary: #27405f; --accent: #2c4768; --muted-foreground: #b4c3d6 }
+.shell > header, .shell > header nav { background: var(--night) }
 .brand svg { color: var(--lamp) }
 .own-account { display: flex; gap: .5rem; align-items: center; color: inherit; text-decoration: none }
 
-@media print { .screen-only { display: none !important } }
+@media print { .shell > header, .screen-only { display: none !important } }
 .top { align-items: start }
 .with-aside { display: grid; gap: 2rem; grid-template-columns: minmax(0, 1fr); align-items: start }
 @media (min-width: 60rem) { .with-aside { grid-template-columns: minmax(0, 1fr) 20rem } }
@@ -31,7 +33,6 @@
 
 /* The picking and a visitor's screens stand under an aurora. */
 .panel, .porch {
-  --muted-foreground: #b4c3d6;
   color: var(--foreground);
   background:
     radial-gradient(70% 55% at 25% 0, #2fd6a040, transparent),
@@ -39,12 +40,12 @@
     var(--night);
 }
 .panel { display: grid; gap: 1.5rem; grid-template-columns: minmax(0, 1fr); padding: clamp(1rem, 3vw, 1.75rem); border-radius: 1.1rem }
-.panel + *, .stats + * { margin-top: 1.75rem }
+.panel + *, .stats, .stats + * { margin-top: 1.75rem }
 .banner { display: flex; flex-wrap: wrap; gap: .75rem; align-items: center }
 .banner hgroup { flex: 1 1 12rem; overflow-wrap: anywhere }
 .lamplit { color: var(--lamp) }
 .porch { display: grid; align-content: center; min-height: 100dvh }
-.welcome { display: grid; gap: .5rem; justify-items: center; text-align: center; text-wrap: balance }
+.welcome { display: grid; gap: .5rem; justify-items: center; max-width: none; text-align: center; text-wrap: balance }
 .welcome svg { width: 3rem; height: 3rem; color: var(--lamp); filter: drop-shadow(0 0 14px var(--lamp)) }
 .sign-in { width: 100%; max-width: 24rem; margin-inline: auto }
 .signed-out { visibility: hidden }

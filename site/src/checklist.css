@@ -9,5 +9,5 @@
 /* A box is large enough to hit with a glove on. */
 .breaker input { width: 1.6rem; height: 1.6rem; margin: 0 }
 
-.progress { display: flex; flex-wrap: wrap; gap: .5rem; justify-content: space-between; font-weight: 500 }
+.progress { display: flex; flex-wrap: wrap; gap: .5rem; align-items: baseline; justify-content: space-between; font-weight: 500 }
 .progress progress { width: 100% }

@@ -16,7 +16,7 @@ small { flex: 1 }
 .lit { border-color: color-mix(in srgb, var(--lamp) 60%, transparent); background: var(--lamp-soft) }
 .lit :global(.load-icon) { background: var(--lamp); color: var(--night); box-shadow: 0 0 14px #f7b53899 }
 .lit small { color: var(--lamp-text); font-weight: 600 }
-.off { border-style: dashed; background: none; color: var(--muted-foreground) }
+.off { border: 1px dashed var(--input); background: none; color: var(--muted-foreground) }
 .off :global(.load-icon) { color: inherit }
 
 .heading { display: flex; flex-wrap: wrap; gap: 0 1rem; align-items: baseline; justify-content: space-between }

@@ -10,21 +10,21 @@ pub view GettingReady(is_technician: Bool) {
   </div>
   <div class="columns">
     <div class="card stack">
-      <h2 class="load-name"><Icon name={icons.plug}/>"Essentials come first"</h2>
+      <h2 class="row"><Icon name={icons.plug}/>"Essentials come first"</h2>
       <p class="muted">
         "The technician lists every load, and enters what the backup generator can carry."
       </p>
       if is_technician { <a class="button" href="/loads">"1. List the loads"</a> }
     </div>
     <div class="card stack">
-      <h2 class="load-name"><Icon name={icons.users}/>"Everyone gets a turn"</h2>
+      <h2 class="row"><Icon name={icons.users}/>"Everyone gets a turn"</h2>
       <p class="muted">
         "Each of you protects one comfort, with all that it needs. Then the order reverses."
       </p>
       if is_technician { <a class="button" href="/crew">"2. Invite the crew"</a> }
     </div>
     <div class="card stack">
-      <h2 class="load-name"><Icon name={icons.power}/>"The rest goes off"</h2>
+      <h2 class="row"><Icon name={icons.power}/>"The rest goes off"</h2>
       <p class="muted">
         "When nothing else fits, whatever is left becomes the agreed switch-off list."
       </p>

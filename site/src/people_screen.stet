@@ -1,5 +1,7 @@
 // The technicians' list of accounts. Anyone else is refused, and gets the error page.
 import avatar { Avatar }
+import icons { Icon }
+import widgets/menus { Menu, MenuItem }
 import ../../src/people { Person }
 import ../../src/roles { Role }
 import ./layout { Field, Shell }
@@ -53,36 +55,24 @@ view PersonRow(person: Person) {
     if person.role is :technician { <span class="badge primary">"Technician"</span> }
     if person.is_invited { <span class="badge">"Invited"</span> }
     if person.is_disabled { <span class="badge warning">"Disabled"</span> }
-    if person.may_change { <PersonButtons person={person}/> }
+    if person.may_change { <PersonMenu person={person}/> }
   </li>
 }
 
-view PersonButtons(person: Person) {
+view PersonMenu(person: Person) {
   live other_role = if person.role is :crew { Role.technician } else { Role.crew }
-  live verb = if person.is_disabled { "Enable" } else { "Disable" }
 
-  <button
-    class="ghost small"
-    aria-label="Make {person.name} {@other_role.name}"
-    on.click={await Server.people.set_role(person.id, @other_role)}
-  >
-    "Make {@other_role.name}"
-  </button>
-  if person.is_invited {
-    <button
-      class="ghost small"
-      aria-label="Withdraw {person.name}'s invitation"
-      on.click={await Server.people.withdraw(person.id)}
-    >
-      "Withdraw"
-    </button>
-  } else {
-    <button
-      class="ghost small"
-      aria-label="{@verb} {person.name}"
-      on.click={await Server.people.set_disabled(person.id, not person.is_disabled)}
-    >
-      {@verb}
-    </button>
-  }
+  <Menu class="ghost icon" aria-label="Manage {person.name}">
+    view label() { <Icon name={icons.ellipsis}/> }
+    <MenuItem on.click={Server.people.set_role(person.id, @other_role)}>
+      "Make {@other_role.name}"
+    </MenuItem>
+    if person.is_invited {
+      <MenuItem on.click={Server.people.withdraw(person.id)}>"Withdraw the invitation"</MenuItem>
+    } else {
+      <MenuItem on.click={Server.people.set_disabled(person.id, not person.is_disabled)}>
+        if person.is_disabled { "Enable" } else { "Disable" }
+      </MenuItem>
+    }
+  </Menu>
 }

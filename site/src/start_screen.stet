@@ -54,7 +54,9 @@ view StartScreen() at "/start" in Shell {
           label="Order of the first round"
           on.move={reorder(value)}
         >
-          view row(person) { <Avatar name={person.name}/>{person.name} }
+          view row(person) {
+            <span class="row"><Avatar name={person.name}/>{person.name}</span>
+          }
         </Sortable>
       }
       <button class="primary" on.click={await start()}>
