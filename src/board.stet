@@ -24,6 +24,7 @@ pub data Board {
   number: Int,
   stage: Stage,
   capacity: Int,
+  always_on: List<Text>,
   essential_watts: Int,
   spare_watts: Int,
   fitting: List<Bundle>,
@@ -41,14 +42,20 @@ export query latest(user: User, db: State) -> Board? {
 
 export query numbered(user: User, db: State, number: Int) -> Board { Board(db, user, number) }
 
+export query is_my_turn(user: User, db: State) -> Bool {
+  db.plans.get(db.plans.size()) is some(plan) and plan.is_turn_of(user.id)
+}
+
 fn Board.new(db: State, user: User, number: Int) -> Board {
   plan = db.plan(number)
+  essentials = wiring.essentials(plan.loads)
   on_offer = plan.loads.keys().filter(id => plan.is_on_offer(id))
   Board {
     number,
     stage: stage_of(plan),
     capacity: plan.capacity,
-    essential_watts: wiring.watts(plan.loads, wiring.essentials(plan.loads)),
+    always_on: essentials.map(id => Item(plan, id).name),
+    essential_watts: wiring.watts(plan.loads, essentials),
     spare_watts: plan.spare_watts(),
     fitting: offers(plan, on_offer.filter(id => plan.fits(id))),
     too_big: offers(plan, on_offer.filter(id => not plan.fits(id))),

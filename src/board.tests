@@ -26,6 +26,7 @@ test "a comfort's price has just the loads that aren't on yet, and follows other
     expect tab.texts(css("#fitting small")) == ["Leaves 2.2 kW", "Leaves 1.3 kW", "Leaves 1.6 kW"]
     expect cards(tab, "picked") == "Greenhouse | 3 kW | With Water pump and Melter | Picked by Ann"
     expect cards(tab, "too-big") == "Sauna | 4 kW | 1.5 kW too much"
+    expect tab.is_visible("Heating and Fuel pump")
   })
 }
 

@@ -29,6 +29,7 @@ test "everyone sees whose turn it is, and only that person gets the buttons" {
     expect banner(cys) == "It's Ann's turn. You're up in 2 turns."
     expect banner(techs) == "It's Ann's turn. You aren't taking part, but you can watch."
     expect not bos.is_visible("Pick Gym") and not bos.is_visible("Pass")
+    expect anns.is_visible("Your turn") and not bos.is_visible("Your turn")
 
     anns.click("Pick Gym")
     anns.click("Keep it on")

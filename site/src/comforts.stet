@@ -31,6 +31,11 @@ pub view Comforts(board: Board, starred: List<Text>) {
         }
       </Group>
     }
+    if not board.always_on.is_empty() {
+      <div class="group">
+        <h2>"Always on"</h2><span class="muted">{locale.list(board.always_on)}</span>
+      </div>
+    }
   </div>
 }
 

@@ -5,6 +5,7 @@ import router
 import widgets/dialog
 import ../../src/account
 import ./sign_in { SignInAgain }
+import ../../src/board
 
 // Goes around every screen.
 pub view Layout(children: view()) {
@@ -29,6 +30,7 @@ pub view Porch(children: view()) {
 pub view Shell(children: view()) in Layout {
   live name = await Server.account.my_name()
   live is_technician = await Server.account.is_technician()
+  live is_my_turn = await Server.board.is_my_turn()
 
   task live { await Server.follow_changes() }
 
@@ -36,7 +38,13 @@ pub view Shell(children: view()) in Layout {
     <header class="dark">
       <a class="brand" href="/"><Icon name={icons.lightbulb}/>"What Stays Switched On"</a>
       <nav>
-        <NavLink section=""><Icon name={icons.hand}/>"Picking"</NavLink>
+        <NavLink section="">
+          <Icon name={icons.hand}/> if @is_my_turn {
+            <b class="lamplit">"Your turn"</b>
+          } else {
+            "Picking"
+          }
+        </NavLink>
         <NavLink section="switch-off"><Icon name={icons.power}/>"Switch off"</NavLink>
         <NavLink section="loads"><Icon name={icons.plug}/>"Loads"</NavLink>
         <NavLink section="history"><Icon name={icons.scroll_text}/>"History"</NavLink>
