@@ -29,7 +29,7 @@
 
 ## Other rules
 - Two people can't take the same name, since turns are announced by name.
-- A station has up to 300 loads, each with its own name. A load can't be removed while another needs it.
+- A station has up to 300 loads, each with its own name. Two in one place can't share a breaker. A load can't be removed while another needs it.
 - Only a comfort can be picked. A support load, such as a pump, stays on only if something that's on needs it.
 - A pass gives up just that turn. If nothing fits from the start, the plan is agreed at once.
 - Only people who can sign in can be put in the order. A picking that's called off counts for nothing.

@@ -47,16 +47,33 @@ export mutation remove(_: Staff, edit db: State, seen: Seen<ListedLoad>) {
 }
 
 fn save(edit db: State, id: Str, load: Load) {
+  check_needs(db, id, load.needs)
   for row in db.loads.all() {
-    if row.key() != id and unicode.name_key(row.value().name) == unicode.name_key(load.name) {
-      fail calls.invalid("There's already a load called {row.value().name}.")
-    }
-  }
-
-  if load.needs.has(id) { fail calls.invalid("A load can't need itself.") }
-  if not load.needs.all(need => db.loads.has(need)) {
-    fail calls.invalid("One of the loads that it needs has been removed.")
+    if row.key() != id { check_apart(load, row.value()) }
   }
 
   db.loads.put(id, load)
 }
+
+fn check_needs(db: State, id: Str, needs: [Text]) {
+  if needs.has(id) { fail calls.invalid("A load can't need itself.") }
+  if Set.of(needs).size < needs.size { fail calls.invalid("List each load that it needs once.") }
+  if not needs.all(need => db.loads.has(need)) {
+    fail calls.invalid("One of the loads that it needs has been removed.")
+  }
+}
+
+// If two loads shared a breaker, switching one off would cut the other, which may have to stay on.
+fn check_apart(load: Load, other: Load) {
+  if is_same(load.name, other.name) {
+    fail calls.invalid("There's already a load called {other.name}.")
+  }
+
+  if not load.breaker.is_blank()
+      and is_same(load.breaker, other.breaker)
+      and is_same(load.place, other.place) {
+    fail calls.invalid("That breaker also switches {other.name}, so list them as one load.")
+  }
+}
+
+fn is_same(first: Str, second: Str) -> Bool { unicode.name_key(first) == unicode.name_key(second) }

@@ -59,7 +59,7 @@ test "the crew see the loads, but can't change them" with test_tabs {
   })
 }
 
-test "a load has its own name, and needs only others that are listed" {
+test "a load has its own name and breaker, and needs only others that are listed" {
   play(() => {
     tech = set_up_station()
     gym = load_named(tech, "Gym")
@@ -67,6 +67,12 @@ test "a load has its own name, and needs only others that are listed" {
       and e.message == "There's already a load called Gym."
     expect tech.send(Server.loads.add(Load { ..gym.load, name: "Pool", needs: ["gone"] })) fails e
       and e.message == "One of the loads that it needs has been removed."
+
+    expect tech.send(Server.loads.add(Load { ..gym.load, name: "Pool", breaker: "a1" })) fails e
+      and e.message == "That breaker also switches Gym, so list them as one load."
+    expect tech.send(Server.loads.add(Load { ..gym.load, needs: [gym.id, gym.id] })) fails e
+      and e.message == "List each load that it needs once."
+    _ = tech.send(Server.loads.add(Load { ..gym.load, name: "Pool", place: "Galley" }))
 
     needing_itself = Edit.of(gym.load, Load { ..gym.load, needs: [gym.id] })
     expect tech.send(Server.loads.update(gym.id, needing_itself)) fails e

@@ -94,6 +94,10 @@ pub State is saved_state.Stored {
     )
     proved require kept_lock
 
+    needs_exist =
+      same_station or loads.all().values().all(load => load.needs.all(need => loads.has(need)))
+    tx.guard_rule("a load needs only loads that are listed", needs_exist)
+
     kept_turns = tx.keeps_rule(
       "only the person whose turn it is can pick or pass",
       plan_changes.are_in_turn(before, after, tx.user_id),

@@ -77,3 +77,9 @@ test "only its owner can change a shortlist" {
   expect broken_rule("ann", :crew, [], db => db.shortlists.put("ann", anns)) == ""
   expect broken_rule("bo", :technician, [], db => db.shortlists.put("ann", anns)).contains("owner")
 }
+
+test "a load needs only loads that are listed" {
+  needy = Load { ..gym, needs: ["gone"] }
+  expect broken_rule("bo", :technician, all_passed, db => db.loads.put("1", needy))
+    .contains("listed")
+}
