@@ -49,16 +49,16 @@ export query is_my_turn(user: User, db: State) -> Bool {
 fn Board.new(db: State, user: User, number: Int) -> Board {
   plan = db.plan(number)
   essentials = wiring.essentials(plan.loads)
-  on_offer = plan.loads.keys().filter(id => plan.is_on_offer(id))
+  (on_offer, spare_watts) = (offers(plan), plan.spare_watts())
   Board {
     number,
     stage: stage_of(plan),
     capacity: plan.capacity,
     always_on: essentials.map(id => Item(plan, id).name),
     essential_watts: wiring.watts(plan.loads, essentials),
-    spare_watts: plan.spare_watts(),
-    fitting: offers(plan, on_offer.filter(id => plan.fits(id))),
-    too_big: offers(plan, on_offer.filter(id => not plan.fits(id))),
+    spare_watts,
+    fitting: on_offer.filter(bundle => bundle.watts <= spare_watts),
+    too_big: on_offer.filter(bundle => bundle.watts > spare_watts),
     turns: List.filled_by(plan.turns.size, turn => TakenTurn(db, plan, turn)),
     lineup: if plan.status is :picking { Lineup(db, user, plan) } else { none },
     started_by: account.name_of(db, plan.start.technician_id),
@@ -75,7 +75,8 @@ pub fn stage_of(plan: Plan) -> Stage {
   }
 }
 
-fn offers(plan: Plan, ids: [Text]) -> List<Bundle> {
+fn offers(plan: Plan) -> List<Bundle> {
+  ids = plan.loads.keys().filter(id => plan.is_on_offer(id))
   var bundles = ids.map(id => Bundle(plan, id, plan.powered_with(id).difference(plan.powered)))
   text_order.sort_by(edit bundles, bundle => bundle.comfort.name)
   bundles

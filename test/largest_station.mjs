@@ -1,0 +1,70 @@
+#!/usr/bin/env node
+// Picks through the built server at the largest station that it allows. There are 300 loads of 10 W,
+// and each needs all the earlier ones.
+import assert from "node:assert/strict";
+import { spawn } from "node:child_process";
+import { once } from "node:events";
+import { setTimeout as sleep } from "node:timers/promises";
+
+const { PROGRAM, URL: site } = process.env;
+const login = { email: "tech@example.com", password: "a-long-winter" };
+let cookie = "";
+
+async function call(name, args = {}) {
+  const reply = await fetch(new URL(`/_calls/${name}`, site), {
+    method: "POST",
+    headers: { "content-type": "application/json", origin: new URL(site).origin, cookie },
+    body: JSON.stringify(args),
+  });
+  cookie = reply.headers.get("set-cookie")?.split(";")[0] ?? cookie;
+  const body = await reply.text();
+  assert(reply.ok, `${name}: ${body}`);
+  return body && JSON.parse(body);
+}
+
+async function waitForServer() {
+  for (let tries = 0; tries < 300; tries++) {
+    if (await fetch(new URL("/healthz", site)).then(reply => reply.ok, () => false)) return;
+    await sleep(100);
+  }
+  assert.fail("the server didn't start");
+}
+
+async function listLoads() {
+  const ids = [];
+  const add = () =>
+    call("loads/add", { load: { name: `Load ${ids.length}`, watts: 10, place: "Hut", needs: ids } });
+  while (ids.length < 300) ids.push(await add());
+  await assert.rejects(add, /up to 300 loads/);
+  return ids;
+}
+
+async function pickAll(ids) {
+  await call("generator/set_capacity", { change: { was: null, now: 2000 } });
+  const crew = (await call("people/list")).map(person => person.id);
+  await call("picking/start", { seen: await call("picking/proposal"), crew, draws_lots: true });
+
+  console.time("board");
+  assert.equal((await call("board/latest")).fitting.length, 200);
+  console.timeEnd("board");
+
+  console.time("pick");
+  await call("picking/pick", { plan_number: 1, turn: 0, load_id: ids[199] });
+  console.timeEnd("pick");
+  assert.equal((await call("switch_off/in_force")).going_off.length, 100);
+}
+
+const server = spawn(PROGRAM, {
+  env: { ...process.env, ADMIN_EMAIL: login.email, ADMIN_PASSWORD: login.password },
+  stdio: "ignore",
+  timeout: 120_000,
+});
+const exited = once(server, "exit");
+try {
+  await waitForServer();
+  await call("account/sign_in", login);
+  await pickAll(await listLoads());
+} finally {
+  server.kill();
+  await exited;
+}
