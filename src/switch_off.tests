@@ -68,7 +68,8 @@ test "a list warns if it would now overload the generator, or cut off an essenti
     _ = tech.send(Server.generator.set_capacity(Edit.of(10_000, 9_900)))
     _ = tech.send(Server.loads.add(Load { name: "Kiln", watts: 450, place: "Annex" }))
     change_load(tech, "Water pump", load => Load { ..load, kind: :essential })
-    tab = ann.open_tab("/switch-off")
+    tab = ann.open_tab("/loads")
+    tab.click("See why")
     expect tab.texts(css(".danger p")) == [
       "Melter is on this list, but now has to stay on.",
       "Water pump is on this list, but now has to stay on.",

@@ -6,6 +6,7 @@ import ../../share/load { Symbol }
 import ../../share/units { power }
 import ../../src/account
 import ../../src/loads { ListedLoad }
+import ../../src/switch_off
 import ./generator_card { GeneratorCard }
 import ./layout { Shell }
 import ./load_forms { EditLoadDialog, NewLoadDialog }
@@ -19,6 +20,7 @@ view LoadsScreen() at "/loads" in Shell {
   live budget = await Server.generator.budget()
   live is_technician = await Server.account.is_technician()
   live is_locked = await Server.picking.is_under_way()
+  live in_force = await Server.switch_off.in_force()
   live may_edit = @is_technician and not @is_locked
   var is_adding = false
   var editing_id: Text? = none
@@ -38,6 +40,11 @@ view LoadsScreen() at "/loads" in Shell {
       <span class="badge"><Icon name={icons.lock}/>"Locked while the crew are picking"</span>
     }
   </header>
+  if @in_force is some(list) and not list.dangers.is_empty() {
+    <p class="alert danger">
+      <span>"With these figures, the agreed list is no longer safe. " <a href="/switch-off">"See why"</a></span>
+    </p>
+  }
   <GeneratorCard budget={@budget} may_edit={@may_edit}/>
   <LoadTable all_loads={@all_loads} may_edit={@may_edit} on.open={@editing_id = value}/>
   if @may_edit and @all_loads.is_empty() {
