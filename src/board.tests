@@ -1,9 +1,12 @@
 // These read the board's figures back from the page. The loads are in fixtures.tests.
+import calls { Edit }
 import test_tabs { BrowserTab, css }
 import server/scenarios { wait }
-import ./fixtures { load_named, start_picking }
+import ./fixtures { load_named, set_up_station, start_picking, starting }
 import ./main { play }
+import ./people { invited }
 import ./picking
+import ./generator
 
 with scenarios, test_tabs
 
@@ -42,5 +45,22 @@ test "the meter draws the essentials and each pick to scale" {
       style = tab.attribute(css(".bar > :nth-child({i + 1})"), "style") else ""
       expect style.contains(width)
     }
+  })
+}
+
+test "a comfort that would use the last watt is still offered" {
+  play(() => {
+    (tech, (ann, ann_id)) = (set_up_station(), invited("Ann"))
+    _ = tech.send(Server.generator.set_capacity(Edit.of(10_000, 9_400)))
+    tech.send(starting(tech, [ann_id]))
+    tab = ann.open_tab("/")
+    tab.click("Pick Sauna")
+    expect tab.is_visible("There would be no room left for Coffee or Greenhouse.")
+    tab.click("Keep it on")
+    expect cards(tab, "fitting") == "Cinema | 300 W | Leaves 600 W | Gym | 900 W | Leaves 0 W"
+
+    tab.click("Pass")
+    tab.click("Yes, pass")
+    expect tab.texts(css("#unpicked h3")) == ["Cinema", "Gym"]
   })
 }

@@ -41,6 +41,12 @@ test "everyone sees whose turn it is, and only that person gets the buttons" {
     expect bos.texts(css(".rounds li")) == ["Ann", "You", "Cy", "Cy", "You", "Ann"]
     expect bos.texts(css(".rounds .taken")) == ["Ann", "You"]
     expect cys.texts(css(".log p")) == ["Bo passed", "Ann picked Gym", "Technician set the order"]
+    expect cys.texts(css(".log small")) == ["Round 1 · now", "Round 1 · now", "Start · now"]
+
+    cys.click("Pass")
+    cys.click("Yes, pass")
+    expect cys.texts(css(".rounds > span")) == ["Round 2", "Round 3"]
+    expect cys.texts(css(".rounds li")) == ["You", "Bo", "Ann", "Ann", "Bo", "You"]
   })
 }
 

@@ -53,12 +53,16 @@ test "a list follows a relabeled breaker, and says what else has changed" {
   play(() => {
     (tech, ann, _, _) = agree_plan()
     change_load(tech, "Melter", load => Load { ..load, breaker: "P1" })
-    change_load(tech, "Gym", load => Load { ..load, watts: 1_200 })
+    pump = load_named(tech, "Fuel pump").id
+    change_load(tech, "Gym", load => Load { ..load, watts: 1_200, needs: [pump] })
     tech.send(Server.loads.remove(Seen.of(load_named(tech, "Coffee"))))
     tab = ann.open_tab("/switch-off")
     expect tab.texts(css(".places kbd")) == ["P1", "P2"]
-    expect tab.texts(css(".alert p"))
-      == ["Gym now draws 1.2 kW, and not 900 W.", "Coffee has been removed."]
+    expect tab.texts(css(".alert p")) == [
+      "Gym now draws 1.2 kW, and not 900 W.",
+      "Gym now needs different loads.",
+      "Coffee has been removed.",
+    ]
   })
 }
 

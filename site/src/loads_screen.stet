@@ -42,7 +42,10 @@ view LoadsScreen() at "/loads" in Shell {
   </header>
   if @in_force is some(list) and not list.dangers.is_empty() {
     <p class="alert danger">
-      <span>"With these figures, the agreed list is no longer safe. " <a href="/switch-off">"See why"</a></span>
+      <span>
+        "With these figures, the agreed list is no longer safe. "
+        <a href="/switch-off">"See why"</a>
+      </span>
     </p>
   }
   <GeneratorCard budget={@budget} may_edit={@may_edit}/>
