@@ -46,6 +46,7 @@ view Progress(list: SwitchOffList, ticks: List<Tick>) {
       }
     </p>
     if not ticks.is_empty() {
+      // allow(unchecked-edit): Other people's ticks are meant to keep coming as they watch.
       <button class="link" on.click={await clear(list.plan_number, Seen.of(ticks))}>
         "Clear ticks"
       </button>
