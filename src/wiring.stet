@@ -9,6 +9,7 @@ pub type Loads = Map<Text, Load> where it.size <= max_loads
 
 // Returns `wanted` and all that those need, however indirectly. Two loads may need each other.
 pub fn with_needs(loads: Loads, wanted: [Text]) -> Set<Text> {
+  claim terminates
   claim every id in wanted { result.has(id) }
   claim has_all_needs(loads, result)
 
@@ -22,6 +23,7 @@ pub fn with_needs(loads: Loads, wanted: [Text]) -> Set<Text> {
   var found = Set<Text>()
   var waiting: List<Text> = wanted
   while waiting.pop() is some(next) {
+    decreases (loads.count((id, _) => not found.has(id)), waiting.size)
     invariant every id in wanted { found.has(id) or waiting.has(id) }
     invariant every id, load in loads {
       if found.has(id) {
@@ -52,18 +54,36 @@ spec fn is_enough(loads: Loads, wanted: [Text], powered: Set<Text>) -> Bool {
 
 // The essential loads, and all that they need.
 pub fn essentials(loads: Loads) -> Set<Text> {
-  claim every id, load in loads {
-    if load.kind is :essential { result.has(id) }
+  claim has_all_essentials(loads, result) and has_all_needs(loads, result)
+
+  // It has nothing that the essentials could do without.
+  claim every other: Set<Text> {
+    if has_all_needs(loads, other) and has_all_essentials(loads, other) {
+      every id in result { other.has(id) }
+    }
   }
 
-  claim has_all_needs(loads, result)
-
   with_needs(loads, loads.keys().filter(id => loads.get(id)?.kind == :essential))
+}
+
+pub spec fn has_all_essentials(loads: Loads, powered: Set<Text>) -> Bool {
+  every id, load in loads { load.kind != :essential or powered.has(id) }
 }
 
 // Adds up what's on. It goes through the station's loads, so it can't count one twice.
 pub fn watts(loads: Loads, powered: Set<Text>) -> Int {
   claim never panics
+  claim result >= 0
+  claim if powered.is_empty() { result == 0 }
 
   loads.map((id, load) => if powered.has(id) { Int(load.watts) } else { 0 }).sum()
+}
+
+// Switching a load on adds just its watts, or nothing if it was on already. The total starts from
+// 0, so this leaves only one answer for each choice of loads.
+pub proof fn each_load_counts_once(loads: Loads, before: Set<Text>, after: Set<Text>, id: Text) {
+  require every other, _ in loads { after.has(other) == (before.has(other) or other == id) }
+
+  spec added = if before.has(id) { 0 } else { loads.get(id)?.watts else 0 }
+  claim watts(loads, after) == watts(loads, before) + added
 }
