@@ -38,6 +38,19 @@ fn is_safe(capacity: Watts, loads: Loads, powered: Set<Text>) -> Bool {
 pub fn Plan.new(capacity: Watts, loads: Loads, crew: Crew, start: Start) -> Plan {
   claim never panics
   claim succeeds == (wiring.watts(loads, wiring.essentials(loads)) <= capacity)
+  claim if succeeds {
+    identical(
+      (result.capacity, result.loads, result.crew, result.start),
+      (capacity, loads, crew, start),
+    )
+  }
+
+  // Nothing is on but the essentials and what they need.
+  claim if succeeds {
+    result.powered == wiring.essentials(loads) and result.turns.is_empty()
+  }
+
+  claim if succeeds { result.status == result.status_due(start.at) }
 
   powered = wiring.essentials(loads)
   excess = wiring.watts(loads, powered) - capacity
@@ -58,6 +71,10 @@ pub fn Plan.spare_watts(self) -> Int { @capacity - @watts() }
 
 // What would stay on if this load were picked.
 pub fn Plan.powered_with(self, load_id: Text) -> Set<Text> {
+  claim every id: Text {
+    result.has(id) == (@powered.has(id) or brings(@loads, :pick(load_id), id))
+  }
+
   @powered.union(wiring.with_needs(@loads, [load_id]))
 }
 
@@ -95,6 +112,21 @@ pub fn Plan.take_turn(edit self, person_id: Str, turn: Int, choice: Choice, now:
     }
   }
 
+  // The turn is recorded as it was taken, after the earlier ones.
+  claim if succeeds {
+    taken = @turns[turn]
+    @turns[..turn] == old @turns
+      and taken.person_id == person_id
+      and taken.choice == choice
+      and taken.at == now
+      and every id: Text {
+        taken.added.has(id) == (@powered.has(id) and not (old @powered).has(id))
+      }
+  }
+
+  claim if succeeds { @status == @status_due(now) }
+  claim identical((@capacity, @loads, @crew, @start), old (@capacity, @loads, @crew, @start))
+
   @check_turn(person_id, turn)
   var added = Set<Text>()
   if choice is :pick(load_id) {
@@ -111,7 +143,25 @@ pub fn Plan.take_turn(edit self, person_id: Str, turn: Int, choice: Choice, now:
 }
 
 spec fn Plan.allows(self, choice: Choice) -> Bool {
-  if choice is :pick(load_id) { @is_on_offer(load_id) and @fits(load_id) } else { true }
+  :pick(load_id) = choice else return true
+  @loads.get(load_id)?.kind == :comfort
+    and not @powered.has(load_id)
+    and wiring.watts(@loads, @powered_with(load_id)) <= @capacity
+}
+
+// A picking goes on while there's a pick to be made, and someone who hasn't turned it down.
+spec fn Plan.status_due(self, now: Moment) -> Status {
+  can_pick = any id, _ in @loads { @allows(:pick(id)) }
+  is_wanted = any person_id in @crew { not @has_passed(person_id) }
+  if can_pick and is_wanted { :picking } else { :agreed(now) }
+}
+
+// Whether they've passed, and nobody has picked since.
+spec fn Plan.has_passed(self, person_id: Text) -> Bool {
+  any number, turn in @turns {
+    turn.person_id == person_id
+      and every later in number..@turns.size { @turns[later].choice is :pass }
+  }
 }
 
 spec fn brings(loads: Loads, choice: Choice, id: Text) -> Bool {
@@ -143,6 +193,8 @@ fn Plan.has_everyone_passed(self) -> Bool {
 }
 
 pub fn Plan.passed_since_last_pick(self) -> Set<Text> {
+  claim every person_id: Text { result.has(person_id) == @has_passed(person_id) }
+
   var passed = Set<Text>()
   for turn in reverse @turns {
     if turn.choice is not :pass { break }
