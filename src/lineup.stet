@@ -14,13 +14,16 @@ pub data Round { key number: Int, seats: List<Seat> }
 pub data Lineup { current: Seat, rounds: List<Round>, pass_would_end_it: Bool }
 
 pub fn Lineup.new(db: State, user: User, plan: Plan) -> Lineup {
+  // The page offers a turn to just the person who may take it, and with the right number.
+  claim if plan.status is :picking { result.current.is_mine == plan.is_turn_of(user.id) }
+  claim result.current.turn == plan.turns.size
+
   turn = plan.turns.size
   round = turn_order.round_of(plan.crew.size, turn)
-  passed = plan.passed_since_last_pick()
   Lineup {
     current: Seat(db, user, plan, turn),
     rounds: [Round(db, user, plan, round), Round(db, user, plan, round + 1)],
-    pass_would_end_it: plan.crew.all(id => passed.has(id) or id == plan.person_at(turn)),
+    pass_would_end_it: plan.would_a_pass_end_it(),
   }
 }
 

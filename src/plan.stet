@@ -94,9 +94,39 @@ pub fn Plan.switches_off(self, load_id: Text) -> Bool {
 
 // ## Turns
 
-pub fn Plan.person_at(self, turn: Size) -> Str { @crew[turn_order.seat(@crew.size, turn)] }
+pub fn Plan.person_at(self, turn: Size) -> Str {
+  claim @crew.has(result)
+
+  @crew[turn_order.seat(@crew.size, turn)]
+}
+
+pub proof fn crew_start_in_order(plan: Plan, turn: Size) {
+  require turn < plan.crew.size
+  claim plan.person_at(turn) == plan.crew[turn]
+}
+
+// `earlier` is as long before the start of `round` as `later` is after it.
+pub proof fn crew_reverse_every_round(plan: Plan, round: Size, earlier: Size, later: Size) {
+  spec first_turn = round * plan.crew.size
+
+  require first_turn <= later < first_turn + plan.crew.size
+  require later - first_turn == first_turn - 1 - earlier
+
+  claim plan.person_at(later) == plan.person_at(earlier)
+
+  turn_order.each_round_reverses_the_last(plan.crew.size, round, earlier, later)
+}
+
+// A round has as many turns as there are people, so nobody is left out either.
+pub proof fn nobody_goes_twice_in_a_round(plan: Plan, round: Size, first: Size, second: Size) {
+  require plan.crew.all_distinct(id => id)
+  require round * plan.crew.size <= first < second < (round + 1) * plan.crew.size
+  claim plan.person_at(first) != plan.person_at(second)
+}
 
 pub fn Plan.is_turn_of(self, person_id: Str) -> Bool {
+  claim result == (@status == :picking and person_id == @person_at(@turns.size))
+
   @status is :picking and @person_at(@turns.size) == person_id
 }
 
@@ -126,6 +156,11 @@ pub fn Plan.take_turn(edit self, person_id: Str, turn: Int, choice: Choice, now:
 
   claim if succeeds { @status == @status_due(now) }
   claim identical((@capacity, @loads, @crew, @start), old (@capacity, @loads, @crew, @start))
+
+  // The warning before a pass is true.
+  claim if succeeds and choice is :pass and not old @is_used_up() {
+    (@status is :agreed(_)) == old @would_a_pass_end_it()
+  }
 
   @check_turn(person_id, turn)
   var added = Set<Text>()
@@ -192,7 +227,13 @@ fn Plan.has_everyone_passed(self) -> Bool {
   @crew.all(person_id => passed.has(person_id))
 }
 
-pub fn Plan.passed_since_last_pick(self) -> Set<Text> {
+// Whether everyone has passed but the person whose turn it is.
+pub fn Plan.would_a_pass_end_it(self) -> Bool {
+  passed = @passed_since_last_pick()
+  @crew.all(id => passed.has(id) or id == @person_at(@turns.size))
+}
+
+fn Plan.passed_since_last_pick(self) -> Set<Text> {
   claim every person_id: Text { result.has(person_id) == @has_passed(person_id) }
 
   var passed = Set<Text>()
