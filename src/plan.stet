@@ -174,7 +174,7 @@ pub fn Plan.take_turn(edit self, person_id: Str, turn: Int, choice: Choice, now:
   }
 
   @turns.push(Turn { person_id, choice, added, at: now })
-  if @is_used_up() or @has_everyone_passed() { @status = :agreed(now) }
+  if @is_due_to_end() { @status = :agreed(now) }
 }
 
 spec fn Plan.allows(self, choice: Choice) -> Bool {
@@ -184,11 +184,14 @@ spec fn Plan.allows(self, choice: Choice) -> Bool {
     and wiring.watts(@loads, @powered_with(load_id)) <= @capacity
 }
 
-// A picking goes on while there's a pick to be made, and someone who hasn't turned it down.
 spec fn Plan.status_due(self, now: Moment) -> Status {
+  if @goes_on() { :picking } else { :agreed(now) }
+}
+
+// A picking goes on while there's a pick to be made, and someone who hasn't turned it down.
+spec fn Plan.goes_on(self) -> Bool {
   can_pick = any id, _ in @loads { @allows(:pick(id)) }
-  is_wanted = any person_id in @crew { not @has_passed(person_id) }
-  if can_pick and is_wanted { :picking } else { :agreed(now) }
+  can_pick and any person_id in @crew { not @has_passed(person_id) }
 }
 
 // Whether they've passed, and nobody has picked since.
@@ -219,6 +222,12 @@ fn Plan.check_pick(self, load_id: Text) {
   if excess > 0 {
     fail calls.invalid("{load.name} needs {power(excess)} more than is spare.")
   }
+}
+
+pub fn Plan.is_due_to_end(self) -> Bool {
+  claim result != @goes_on()
+
+  @is_used_up() or @has_everyone_passed()
 }
 
 // This counts people and not passes, since one person can pass twice in a row.

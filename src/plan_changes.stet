@@ -2,6 +2,7 @@
 // that's being added, and `new_plan` for one that's being removed.
 import ./plan { Plan }
 import ./state { State }
+import ./wiring
 
 // Whether nothing was picked or passed, except by `user_id` on their own turn.
 pub fn are_in_turn(before: State, after: State, user_id: Str) -> Bool {
@@ -49,5 +50,50 @@ pub fn are_only_turns(before: State, after: State) -> Bool {
 pub fn start_one_at_a_time(before: State, after: State) -> Bool {
   after.plans.all_changes(before.plans, (number, old_plan, _) => {
     old_plan is not none or (number == before.plans.size() + 1 and not before.is_picking())
+  })
+}
+
+pub fn switch_nothing_off(before: State, after: State) -> Bool {
+  after.plans.all_changes(before.plans, (_, old_plan, new_plan) => {
+    (some(was), some(now)) = (old_plan, new_plan) else return true
+    now.powered.has_all(was.powered)
+  })
+}
+
+pub fn follow_each_choice(before: State, after: State) -> Bool {
+  after.plans.all_changes(before.plans, (_, old_plan, new_plan) => {
+    (some(was), some(now)) = (old_plan, new_plan) else return true
+    turn = now.turns.get(was.turns.size) else return true
+    is_as_chosen = match turn.choice {
+      :pass => now.powered == was.powered
+      :pick(id) => was.is_on_offer(id) and now.powered == was.powered_with(id)
+    }
+
+    is_as_chosen and turn.added == now.powered.difference(was.powered)
+  })
+}
+
+pub fn start_from_the_station(before: State, after: State) -> Bool {
+  all_new_plans(before, after, plan => {
+    plan.capacity == after.capacity
+      and plan.loads == after.current_loads()
+      and plan.powered == wiring.essentials(plan.loads)
+  })
+}
+
+pub fn seat_each_person_once(before: State, after: State) -> Bool {
+  all_new_plans(before, after, plan => Set.of(plan.crew).size == plan.crew.size)
+}
+
+fn all_new_plans(before: State, after: State, rule: fn(Plan) -> Bool) -> Bool {
+  after.plans.all_changes(before.plans, (_, old_plan, new_plan) => {
+    if old_plan is none and new_plan is some(plan) { rule(plan) } else { true }
+  })
+}
+
+pub fn end_when_due(before: State, after: State) -> Bool {
+  after.plans.all_changes(before.plans, (_, _, new_plan) => {
+    plan = new_plan else return true
+    plan.status is :called_off(_) or (plan.status is :agreed(_)) == plan.is_due_to_end()
   })
 }

@@ -127,5 +127,35 @@ pub State is saved_state.Stored {
       plan_changes.start_one_at_a_time(before, after),
     )
     proved require kept_one_picking
+
+    kept_picks = tx.keeps_rule(
+      "what a plan has kept on is never taken away",
+      plan_changes.switch_nothing_off(before, after),
+    )
+    proved require kept_picks
+
+    kept_choices = tx.keeps_rule(
+      "a turn switches on just the comfort that it records, and what that needs",
+      plan_changes.follow_each_choice(before, after),
+    )
+    proved require kept_choices
+
+    kept_terms = tx.keeps_rule(
+      "a plan starts with the station's loads and capacity, and only the essentials on",
+      plan_changes.start_from_the_station(before, after),
+    )
+    proved require kept_terms
+
+    kept_seats = tx.keeps_rule(
+      "nobody is in the order twice",
+      plan_changes.seat_each_person_once(before, after),
+    )
+    proved require kept_seats
+
+    kept_ending = tx.keeps_rule(
+      "a plan is agreed just when nothing else fits or everyone has passed",
+      plan_changes.end_when_due(before, after),
+    )
+    proved require kept_ending
   }
 }

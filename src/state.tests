@@ -1,15 +1,17 @@
 // These tests break each rule in `State.rules` on purpose. The mutations never do, so nothing else
 // would notice if a rule were weakened or removed.
-import ./plan { Choice, plan_after }
+import ./plan { Choice, Turn, plan_after }
 
 const gym = Load { name: "Gym", watts: 900, place: "Annex" }
 const all_passed: List<Choice> = [:pass, :pass, :pass]
 
-// Returns the rule that an edit breaks, or "". It starts from a State with one plan, in which Ann,
-// Bo and Cy have made these `choices`.
+// Returns the rule that an edit breaks, or "". It starts from the small station and one plan, in
+// which Ann, Bo and Cy have made these `choices`.
 fn broken_rule(user_id: Str, role: Role, choices: [Choice], make_edit: fn(edit State)) -> Text {
-  var before = State {}
-  before.plans.insert(1, plan_after(choices))
+  plan = plan_after(choices)
+  var before = State { capacity: plan.capacity }
+  for id, load in plan.loads { before.loads.insert(id, load) }
+  before.plans.insert(1, plan)
   var after = copy before, tx = saved_state.fake_tx(user_id, Moment.epoch(), role.rank())
   make_edit(edit after)
   saved_state.run_rules(before, after, edit tx)
@@ -64,6 +66,62 @@ test "only a technician starts or calls off a picking, and one at a time" {
 
   ended = Plan { ..fresh, status: each(:called_off(Moment.epoch()), :agreed(Moment.epoch())) }
   expect rule_against_saving("ann", :crew, [], ended).contains("call off")
+}
+
+test "a turn can't drop an earlier pick" {
+  honest = plan_after([:pick("Gym"), :pick("Cinema")])
+  expect rule_against_saving("bo", :crew, [:pick("Gym")], honest) == ""
+  without_gym = Plan { ..honest, powered: plan_after([:pick("Cinema")]).powered }
+  expect rule_against_saving("bo", :crew, [:pick("Gym")], without_gym).contains("taken away")
+}
+
+// Ann's first turn records `choice` and `recorded`, and really switches on `added`.
+fn rule_against_turn(choice: Choice, added: [Text], recorded: [Text]) -> Text {
+  fresh = plan_after([])
+  turn = Turn { person_id: "ann", choice, added: Set.of(recorded), at: Moment.epoch() }
+  taken = Plan { ..fresh, powered: fresh.powered.union(Set.of(added)), turns: [turn] }
+  rule_against_saving("ann", :crew, [], taken)
+}
+
+test "a turn switches on just what was chosen, and records it" {
+  expect rule_against_turn(:pick("Gym"), ["Gym"], ["Gym"]) == ""
+  for rule in [
+    rule_against_turn(:pass, ["Gym"], ["Gym"]),
+    rule_against_turn(:pick("Gym"), [], []),
+    rule_against_turn(:pick("Gym"), ["Cinema"], ["Cinema"]),
+    rule_against_turn(:pick("Gym"), ["Gym", "Cinema"], ["Gym", "Cinema"]),
+    rule_against_turn(:pick("Gym"), ["Gym"], ["Gym", "Heating"]),
+    rule_against_turn(:pick("Melter"), ["Melter"], ["Melter"]),
+  ] {
+    expect rule.contains("just the comfort that it records")
+  }
+}
+
+fn rule_against_starting(plan: Plan) -> Text {
+  broken_rule("tech", :technician, all_passed, db => db.plans.put(2, plan))
+}
+
+test "a plan starts from the station as it is, with each person once" {
+  fresh = plan_after([])
+  expect rule_against_starting(fresh) == ""
+  for rigged in [
+    Plan { ..fresh, capacity: 20_000 },
+    Plan { ..fresh, loads: fresh.loads.filter((id, _) => id != "Sauna") },
+    Plan { ..fresh, powered: fresh.powered_with("Gym") },
+  ] {
+    expect rule_against_starting(rigged).contains("the station's loads")
+  }
+
+  expect rule_against_starting(Plan { ..fresh, crew: ["ann", "bo", "ann"] }).contains("twice")
+}
+
+test "a plan can't be agreed early, even by a technician, or go on too long" {
+  cut_short = Plan { ..plan_after([:pick("Gym")]), status: :agreed(Moment.epoch()) }
+  expect rule_against_saving("ann", :crew, [], cut_short).contains("agreed just when")
+  expect rule_against_saving("bo", :technician, [:pick("Gym")], cut_short)
+    .contains("agreed just when")
+  drawn_out = Plan { ..plan_after(all_passed), status: :picking }
+  expect rule_against_saving("cy", :crew, [:pass, :pass], drawn_out).contains("agreed just when")
 }
 
 test "nobody can tick a load off in someone else's name" {
