@@ -57,8 +57,16 @@ export mutation load_station(_: Staff, edit db: State, edit tx: Tx) {
   }
 
   ids = Example.all.map(_ => tx.new_id())
-  for example in Example.all {
-    db.loads.insert(ids[Int(example)], Load {
+  for done, example in Example.all {
+    invariant db.loads.size() <= done
+    invariant every earlier in 0..done { db.loads.row(ids[earlier]) is not none }
+    invariant every id: Text {
+      if db.loads.row(id) is some(load) {
+        every need in load.needs { ids.has(need) }
+      }
+    }
+
+    db.loads.insert(ids[done], Load {
       name: example.title,
       watts: example.watts,
       place: example.place,

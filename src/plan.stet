@@ -89,6 +89,14 @@ pub fn Plan.fits(self, load_id: Text) -> Bool {
 pub fn Plan.is_used_up(self) -> Bool { not @loads.any((id, _) => @is_on_offer(id) and @fits(id)) }
 
 pub fn Plan.switches_off(self, load_id: Text) -> Bool {
+  // What a plan switches off is never essential, or needed by a load that stays on.
+  claim if result {
+    every id, load in @loads {
+      (id != load_id or load.kind != :essential)
+        and not (@powered.has(id) and load.needs.has(load_id))
+    }
+  }
+
   @loads.has(load_id) and not @powered.has(load_id)
 }
 

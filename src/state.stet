@@ -32,7 +32,11 @@ pub type State {
 
 pub State is store.Tables
 
-pub fn State.current_loads(self) -> Loads { @loads.all().to_map() }
+pub fn State.current_loads(self) -> Loads {
+  claim every id: Text { result.get(id) == @loads.row(id) }
+
+  @loads.all().to_map()
+}
 
 pub fn State.plan(self, number: Int) -> Plan {
   @plans.get(number) else fail calls.not_found("There's no such plan.")
@@ -67,18 +71,33 @@ pub State is saved_state.Stored {
   // This runs after every change, whichever mutation, job or sign-up made it. If a rule is broken,
   // nothing is saved. The rules about power are the `where` on Plan.
   fn rules(before: State, after: State, edit tx: saved_state.Tx) {
-    State { names, loads, capacity, plans: _, ticks, shortlists } = after
+    State { names, loads, capacity, plans, ticks, shortlists } = after
     is_technician = tx.role >= Role.technician.rank()
 
     only_own_name = names.all_changes(before.names, (id, _, _) => id == tx.user_id)
-    tx.guard_rule("only a technician can set someone else's name", only_own_name or is_technician)
+    kept_names =
+      tx.keeps_rule("only a technician can set someone else's name", only_own_name or is_technician)
+    proved require kept_names
 
     only_own_ticks =
       ticks.all_new_values(before.ticks, tick => tick.person_id, id => id == tx.user_id)
-    tx.guard_rule("nobody can tick a load off in someone else's name", only_own_ticks)
+    kept_tickers =
+      tx.keeps_rule("nobody can tick a load off in someone else's name", only_own_ticks)
+    proved require kept_tickers
+
+    are_on_a_list = ticks.all_changes(before.ticks, ((number, load_id), _, tick) => {
+      tick is none
+        or (plans.get(number) is some(plan)
+          and plan.status is :agreed(_)
+          and plan.switches_off(load_id))
+    })
+
+    kept_ticks = tx.keeps_rule("only a load on an agreed list can be ticked off", are_on_a_list)
+    proved require kept_ticks
 
     only_own_shortlist = shortlists.all_changes(before.shortlists, (id, _, _) => id == tx.user_id)
-    tx.guard_rule("only its owner can change a shortlist", only_own_shortlist)
+    kept_shortlists = tx.keeps_rule("only its owner can change a shortlist", only_own_shortlist)
+    proved require kept_shortlists
 
     same_station =
       capacity == before.capacity and loads.all_changes(before.loads, (_, _, _) => false)
@@ -94,9 +113,12 @@ pub State is saved_state.Stored {
     )
     proved require kept_lock
 
-    needs_exist =
-      same_station or loads.all().values().all(load => load.needs.all(need => loads.has(need)))
-    tx.guard_rule("a load needs only loads that are listed", needs_exist)
+    // The switch-off list couldn't be shown without one.
+    kept_capacity = tx.keeps_rule(
+      "the capacity is never cleared",
+      capacity is not none or before.capacity is none,
+    )
+    proved require kept_capacity
 
     kept_turns = tx.keeps_rule(
       "only the person whose turn it is can pick or pass",
@@ -157,5 +179,23 @@ pub State is saved_state.Stored {
       plan_changes.end_when_due(before, after),
     )
     proved require kept_ending
+  }
+
+  // These are true of all the rows, so a new release also tests those that it starts with.
+  fn invariants(before: State, after: State, edit checks: saved_state.Checks) {
+    State { loads, .. } = after
+    kept_limit = checks.keeps_rule(
+      "a station has no more loads than the limit",
+      loads.size() <= max(before.loads.size(), wiring.max_loads),
+    )
+    proved require kept_limit
+
+    needs_exist = loads.all_changes(before.loads, (id, _, new_load) => match new_load {
+      some(load) => load.needs.all(need => loads.has(need))
+      none => loads.all().values().all(other => not other.needs.has(id))
+    })
+
+    kept_needs = checks.keeps_rule("a load needs only loads that are listed", needs_exist)
+    proved require kept_needs
   }
 }

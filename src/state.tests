@@ -140,4 +140,29 @@ test "a load needs only loads that are listed" {
   needy = Load { ..gym, needs: ["gone"] }
   expect broken_rule("bo", :technician, all_passed, db => db.loads.put("1", needy))
     .contains("listed")
+  expect broken_rule("bo", :technician, all_passed, db => db.loads.remove("Melter"))
+    .contains("listed")
+  expect broken_rule("bo", :technician, all_passed, db => db.loads.remove("Sauna")) == ""
+}
+
+test "only a load on an agreed list can be ticked off" {
+  tick = Tick { person_id: "ann", at: Moment.epoch() }
+  key = each((1, "Heating"), (1, "Fuel pump"), (1, "Pool"), (2, "Gym"))
+  expect broken_rule("ann", :crew, all_passed, db => db.ticks.put(key, tick))
+    .contains("agreed list")
+  expect broken_rule("ann", :crew, [], db => db.ticks.put((1, "Gym"), tick)).contains("agreed list")
+}
+
+test "the capacity can't be cleared" {
+  expect broken_rule("bo", :technician, all_passed, db => { db.capacity = none })
+    .contains("cleared")
+}
+
+test "a station can have 300 loads, but no more" {
+  (count, expected) = each((300, ""), (301, "a station has no more loads than the limit"))
+  rule = broken_rule("bo", :technician, all_passed, db => {
+    for number in db.loads.size()..count { db.loads.put("{number}", gym) }
+  })
+
+  expect rule == expected
 }
