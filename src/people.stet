@@ -21,8 +21,20 @@ pub fn add_first_technician() {
     "ADMIN_PASSWORD",
     database,
     Role.technician.rank(),
-    (draft, member) => { draft.state.names.insert(member.id, "Technician") },
+    (draft, member) => {
+      draft.state.names.insert(member.id, unused_name(draft.state))
+    },
   )
+}
+
+fn unused_name(db: State) -> UserName {
+  var name: UserName = "Technician", number = 1
+  while db.count_named(name) > 0 {
+    number += 1
+    name = "Technician {number}"
+  }
+
+  name
 }
 
 pub data Person {

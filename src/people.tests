@@ -63,3 +63,13 @@ test "a technician can disable another, even the first, but not themselves" with
     expect ann.send(Server.people.set_disabled(ann_id, true)) fails e and e.kind is :forbidden
   })
 }
+
+test "each technician who comes from the settings gets a name of their own" with scenarios {
+  play(() => {
+    scenarios.start(["ADMIN_EMAIL=second@example.com"])
+    _ = signed_in("tech").send(Server.people.invite("technician 3", "ann@example.com", :crew))
+    scenarios.start(["ADMIN_EMAIL=third@example.com"])
+    expect signed_in("third").send(Server.people.list()).map(person => person.name).sorted()
+      == ["Technician", "Technician 2", "Technician 4", "technician 3"]
+  })
+}

@@ -1,6 +1,7 @@
 // What the server saves, and the rules that it follows. Rows are held in memory, and each change is
 // synced to a log on disk before the reply is sent.
 import calls
+import unicode
 import server/members
 import server/private_rows { Private }
 import server/saved_state
@@ -31,6 +32,11 @@ pub type State {
 }
 
 pub State is store.Tables
+
+pub fn State.count_named(self, name: Str) -> Int {
+  key = unicode.name_key(name)
+  @names.all().values().count(other => unicode.name_key(other) == key)
+}
 
 pub fn State.current_loads(self) -> Loads {
   claim every id: Text { result.get(id) == @loads.row(id) }
@@ -78,6 +84,10 @@ pub State is saved_state.Stored {
     kept_names =
       tx.keeps_rule("only a technician can set someone else's name", only_own_name or is_technician)
     proved require kept_names
+
+    are_names_apart =
+      names.all_new_values(before.names, name => name, name => after.count_named(name) == 1)
+    tx.guard_rule("two people can't take the same name", are_names_apart)
 
     only_own_ticks =
       ticks.all_new_values(before.ticks, tick => tick.person_id, id => id == tx.user_id)

@@ -28,6 +28,15 @@ test "only a technician can set someone else's name" {
   expect broken_rule("bo", :crew, [], db => db.names.put("ann", "Ann")).contains("else's name")
 }
 
+test "two people can't take the same name" {
+  rule = broken_rule("bo", :technician, [], db => {
+    db.names.put("ann", "Ann")
+    db.names.put("bo", " ANN")
+  })
+
+  expect rule.contains("same name")
+}
+
 test "only a technician can change the station, and not during a picking" {
   expect broken_rule("ann", :technician, all_passed, db => db.loads.put("1", gym)) == ""
   expect broken_rule("ann", :crew, all_passed, db => db.loads.put("1", gym)).contains("technician")
