@@ -1,21 +1,15 @@
 // What the crew see of a plan, while they pick and afterward.
-import extra/text_order
 import server/backend { User }
-import ../share/load { Symbol }
+import ../share/bundle { Bundle }
 import ./account
 import ./lineup { Lineup }
+import ./offers { Offers }
 import ./plan { Plan, Turn }
 import ./state { State }
 import ./turn_order
 import ./wiring
 
 pub type Stage = picking | agreed | called_off
-
-pub data Item { key id: Text, name: Text, symbol: Symbol, watts: Int }
-
-// A comfort, and the loads that it `brings` with it because nothing else has kept them on. `watts`
-// is for all of those together.
-pub data Bundle { comfort: Item, brings: List<Item>, watts: Int }
 
 // `picked` is none for a pass.
 pub data TakenTurn { key number: Int, round: Int, person: Text, picked: Bundle?, at: Moment }
@@ -47,24 +41,39 @@ export query is_my_turn(user: User, db: State) -> Bool {
 }
 
 fn Board.new(db: State, user: User, number: Int) -> Board {
+  claim if db.plans.row(number) is some(saved) {
+    succeeds and result.shows(number, saved, user)
+  } else {
+    fails
+  }
+
   plan = db.plan(number)
   essentials = wiring.essentials(plan.loads)
-  (on_offer, spare_watts) = (offers(plan), plan.spare_watts())
+  Offers { fitting, too_big } = Offers(plan)
   Board {
     number,
     stage: stage_of(plan),
     capacity: plan.capacity,
-    always_on: essentials.map(id => Item(plan, id).name),
+    always_on: essentials.map(id => Text(plan.loads[id].name)),
     essential_watts: wiring.watts(plan.loads, essentials),
-    spare_watts,
-    fitting: on_offer.filter(bundle => bundle.watts <= spare_watts),
-    too_big: on_offer.filter(bundle => bundle.watts > spare_watts),
+    spare_watts: plan.spare_watts(),
+    fitting,
+    too_big,
     turns: List.filled_by(plan.turns.size, turn => TakenTurn(db, plan, turn)),
     lineup: if plan.status is :picking { Lineup(db, user, plan) } else { none },
     started_by: account.name_of(db, plan.start.technician_id),
     started_at: plan.start.at,
     drew_lots: plan.start.drew_lots,
   }
+}
+
+spec fn Board.shows(self, number: Int, plan: Plan, user: User) -> Bool {
+  @number == number
+    and @capacity == plan.capacity
+    and @spare_watts == plan.capacity - wiring.watts(plan.loads, plan.powered)
+    and offers.are_right(plan, @fitting, @too_big)
+    and (@lineup?.current.is_mine == true) == plan.is_turn_of(user.id)
+    and if @lineup is some(lineup) { lineup.current.turn == plan.turns.size } else { true }
 }
 
 pub fn stage_of(plan: Plan) -> Stage {
@@ -75,33 +84,13 @@ pub fn stage_of(plan: Plan) -> Stage {
   }
 }
 
-fn offers(plan: Plan) -> List<Bundle> {
-  ids = plan.loads.keys().filter(id => plan.is_on_offer(id))
-  var bundles = ids.map(id => Bundle(plan, id, plan.powered_with(id).difference(plan.powered)))
-  text_order.sort_by(edit bundles, bundle => bundle.comfort.name)
-  bundles
-}
-
 fn TakenTurn.new(db: State, plan: Plan, number: Size) -> TakenTurn {
   Turn { person_id, choice, added, at } = plan.turns[number]
   TakenTurn {
     number,
     round: turn_order.round_of(plan.crew.size, number) + 1,
     person: account.name_of(db, person_id),
-    picked: if choice is :pick(id) { Bundle(plan, id, added) } else { none },
+    picked: if choice is :pick(id) { offers.bundle_of(plan, id, added) } else { none },
     at,
   }
-}
-
-fn Bundle.new(plan: Plan, comfort_id: Text, added: Set<Text>) -> Bundle {
-  Bundle {
-    comfort: Item(plan, comfort_id),
-    brings: added.keys().filter(id => id != comfort_id).map(id => Item(plan, id)),
-    watts: wiring.watts(plan.loads, added),
-  }
-}
-
-fn Item.new(plan: Plan, id: Text) -> Item {
-  load = plan.loads.get(id) else panic("a load needs only others that are listed")
-  Item { id, name: load.name, symbol: load.symbol, watts: load.watts }
 }

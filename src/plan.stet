@@ -185,7 +185,7 @@ pub fn Plan.take_turn(edit self, person_id: Str, turn: Int, choice: Choice, now:
   if @is_due_to_end() { @status = :agreed(now) }
 }
 
-spec fn Plan.allows(self, choice: Choice) -> Bool {
+pub spec fn Plan.allows(self, choice: Choice) -> Bool {
   :pick(load_id) = choice else return true
   @loads.get(load_id)?.kind == :comfort
     and not @powered.has(load_id)

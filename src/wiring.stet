@@ -87,3 +87,19 @@ pub proof fn each_load_counts_once(loads: Loads, before: Set<Text>, after: Set<T
   spec added = if before.has(id) { 0 } else { loads.get(id)?.watts else 0 }
   claim watts(loads, after) == watts(loads, before) + added
 }
+
+// The total rises by the watts of the loads that are added.
+pub proof fn watts_add_up(loads: Loads, before: Set<Text>, added: Set<Text>, after: Set<Text>) {
+  require every id: Text { after.has(id) == (before.has(id) or added.has(id)) }
+  require every id in added { not before.has(id) }
+  claim watts(loads, after) == watts(loads, before) + watts(loads, added)
+}
+
+// Adding up a list of loads, in any order, gives the same total.
+pub proof fn watts_of_a_list(loads: Loads, ids: [Text]) {
+  require ids.all_distinct(id => id)
+  claim ids.sum(id => loads.get(id)?.watts else 0)
+    == loads.entry_list().sum(entry => if ids.has(entry.key) { entry.value.watts } else { 0 })
+
+  if ids.size > 0 { watts_of_a_list(loads, ids[..ids.size - 1]) }
+}

@@ -1,8 +1,9 @@
 // A card for each comfort, grouped by whether it's staying on, still fits or doesn't.
 import icons { Icon }
 import locale
+import ../../share/bundle { Bundle, Item }
 import ../../share/units { power }
-import ../../src/board { Board, Bundle, Item }
+import ../../src/board { Board }
 import ../../src/lineup { Seat }
 import ../../src/shortlist
 import ./load_icon { LoadIcon }

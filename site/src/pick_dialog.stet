@@ -1,19 +1,22 @@
 // Shows all that a pick would mean, before it's made.
 import locale
 import widgets/dialog { AlertDialog }
+import ../../share/bundle { Bundle }
 import ../../share/units { power }
-import ../../src/board { Board, Bundle, Item }
+import ../../src/board { Board }
 import ../../src/picking
 import ./load_icon { LoadIcon }
 
 pub view PickDialog(board: Board, turn: Int, bundle: Bundle, on.close) {
-  live squeezed_out = squeezed_out_by(bundle, board)
+  live squeezed_out = board.fitting
+    .filter(other => not other.fits_after(bundle, board.spare_watts))
+    .map(other => other.comfort.name)
 
   <AlertDialog aria-label="Pick {bundle.comfort.name}?" on.close={on.close()}>
     <form on.submit={await Server.picking.pick(board.number, turn, bundle.comfort.id)}>
       <h2>"Pick {bundle.comfort.name}?"</h2>
       <ul class="list">
-        for item in items_in(bundle) {
+        for item in bundle.items() {
           <li>
             <LoadIcon symbol={item.symbol}/>
             <div>
@@ -39,18 +42,4 @@ pub view PickDialog(board: Board, turn: Int, bundle: Bundle, on.close) {
       </footer>
     </form>
   </AlertDialog>
-}
-
-fn items_in(bundle: Bundle) -> List<Item> { [bundle.comfort] + bundle.brings }
-
-// Names the comforts that fit now, but wouldn't after this pick.
-fn squeezed_out_by(picked: Bundle, board: Board) -> List<Text> {
-  paid_for = Set.of(items_in(picked).map(item => item.id))
-  var names = List<Text>()
-  for other in board.fitting {
-    price = items_in(other).filter(item => not paid_for.has(item.id)).sum(item => item.watts)
-    if price > board.spare_watts - picked.watts { names.push(other.comfort.name) }
-  }
-
-  names
 }

@@ -1,0 +1,103 @@
+// The comforts that a plan has left, priced for the board, and the proofs that those prices agree
+// with the plan about what fits.
+import extra/text_order
+import ../share/bundle { Bundle, Item }
+import ./plan { Plan }
+import ./wiring
+
+pub data Offers { fitting: List<Bundle>, too_big: List<Bundle> }
+
+pub fn Offers.new(plan: Plan) -> Offers {
+  claim are_right(plan, result.fitting, result.too_big)
+
+  (bundles, spare_watts) = (in_name_order(plan), plan.spare_watts())
+  prove every bundle in bundles {
+    (bundle.watts <= spare_watts) == plan.allows(:pick(bundle.comfort.id))
+  }
+
+  Offers {
+    fitting: bundles.filter(bundle => bundle.watts <= spare_watts),
+    too_big: bundles.filter(bundle => bundle.watts > spare_watts),
+  }
+}
+
+// What's said to fit is exactly what the plan would accept, and every other comfort that's off is
+// said not to.
+pub spec fn are_right(plan: Plan, fitting: [Bundle], too_big: [Bundle]) -> Bool {
+  is_sorted_out = every id: Text {
+    lists(fitting, id) == plan.allows(:pick(id))
+      and lists(too_big, id) == (plan.is_on_offer(id) and not plan.allows(:pick(id)))
+  }
+
+  is_sorted_out
+    and every bundle in fitting { is_true_to(plan, bundle) }
+    and every bundle in too_big { is_true_to(plan, bundle) }
+}
+
+spec fn lists(bundles: [Bundle], id: Text) -> Bool {
+  any bundle in bundles { bundle.comfort.id == id }
+}
+
+// Whether it costs what picking it would add to the total, and has just the loads that would come
+// on.
+spec fn is_true_to(plan: Plan, bundle: Bundle) -> Bool {
+  powered = plan.powered_with(bundle.comfort.id)
+  bundle.watts == wiring.watts(plan.loads, powered) - wiring.watts(plan.loads, plan.powered)
+    and has_its_loads(plan, bundle)
+}
+
+spec fn has_its_loads(plan: Plan, bundle: Bundle) -> Bool {
+  opaque
+
+  (powered, items) = (plan.powered_with(bundle.comfort.id), bundle.items())
+  items.all_distinct(item => item.id)
+    and every item in items {
+      plan.loads.get(item.id) is some(load) and load.watts == item.watts
+    }
+    and every id: Text {
+      items.any(item => item.id == id) == (powered.has(id) and not plan.powered.has(id))
+    }
+}
+
+fn in_name_order(plan: Plan) -> List<Bundle> {
+  claim every id: Text {
+    if plan.is_on_offer(id) { lists(result, id) }
+  }
+
+  claim every bundle in result {
+    plan.is_on_offer(bundle.comfort.id) and is_true_to(plan, bundle)
+  }
+
+  var bundles = plan.loads.keys().filter(id => plan.is_on_offer(id)).map(id => offer(plan, id))
+  text_order.sort_by(edit bundles, bundle => bundle.comfort.name)
+  bundles
+}
+
+fn offer(plan: Plan, id: Text) -> Bundle {
+  claim result.comfort.id == id
+  claim if not plan.powered.has(id) { is_true_to(plan, result) }
+
+  powered = plan.powered_with(id)
+  added = powered.difference(plan.powered)
+  proof wiring.watts_add_up(plan.loads, plan.powered, added, powered)
+  bundle_of(plan, id, added)
+}
+
+pub fn bundle_of(plan: Plan, comfort_id: Text, added: Set<Text>) -> Bundle {
+  claim result.comfort.id == comfort_id and result.watts == wiring.watts(plan.loads, added)
+  claim result.brings.all_distinct(item => item.id)
+  claim every id: Text {
+    result.brings.any(item => item.id == id) == (added.has(id) and id != comfort_id)
+  }
+
+  Bundle {
+    comfort: item_of(plan, comfort_id),
+    brings: added.keys().filter(id => id != comfort_id).map(id => item_of(plan, id)),
+    watts: wiring.watts(plan.loads, added),
+  }
+}
+
+fn item_of(plan: Plan, id: Text) -> Item {
+  load = plan.loads.get(id) else panic("a load needs only others that are listed")
+  Item { id, name: load.name, symbol: load.symbol, watts: load.watts }
+}
