@@ -11,7 +11,23 @@ pub fn Bundle.items(self) -> List<Item> { [@comfort] + @brings }
 
 // Whether there would be room for this once `picked` had paid for the loads that they share.
 pub fn Bundle.fits_after(self, picked: Bundle, spare_watts: Int) -> Bool {
+  price_of(@items_beyond(picked)) <= spare_watts - picked.watts
+}
+
+pub fn Bundle.items_beyond(self, picked: Bundle) -> List<Item> {
+  claim every item in result { @items().has(item) }
+  claim every id: Text {
+    has_item(result, id) == (has_item(@items(), id) and not has_item(picked.items(), id))
+  }
+
+  claim if @items().all_distinct(item => item.id) { result.all_distinct(item => item.id) }
+
   paid_for = Set.of(picked.items().map(item => item.id))
-  price = @items().filter(item => not paid_for.has(item.id)).sum(item => item.watts)
-  price <= spare_watts - picked.watts
+  @items().filter(item => not paid_for.has(item.id))
+}
+
+pub fn price_of(items: [Item]) -> Int { items.sum(item => item.watts) }
+
+pub spec fn has_item(items: [Item], id: Text) -> Bool {
+  any item in items { item.id == id }
 }

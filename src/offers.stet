@@ -1,9 +1,11 @@
 // The comforts that a plan has left, priced for the board, and the proofs that those prices agree
 // with the plan about what fits.
+part proofs/preview
+
 import extra/text_order
-import ../share/bundle { Bundle, Item }
+import ../share/bundle { Bundle, Item, has_item, price_of }
 import ./plan { Plan }
-import ./wiring
+import ./wiring { Loads }
 
 pub data Offers { fitting: List<Bundle>, too_big: List<Bundle> }
 
@@ -13,6 +15,8 @@ pub fn Offers.new(plan: Plan) -> Offers {
   (bundles, spare_watts) = (in_name_order(plan), plan.spare_watts())
   prove every bundle in bundles {
     (bundle.watts <= spare_watts) == plan.allows(:pick(bundle.comfort.id))
+  } by {
+    price_says_what_fits(plan, bundle)
   }
 
   Offers {
@@ -41,22 +45,27 @@ spec fn lists(bundles: [Bundle], id: Text) -> Bool {
 // Whether it costs what picking it would add to the total, and has just the loads that would come
 // on.
 spec fn is_true_to(plan: Plan, bundle: Bundle) -> Bool {
-  powered = plan.powered_with(bundle.comfort.id)
-  bundle.watts == wiring.watts(plan.loads, powered) - wiring.watts(plan.loads, plan.powered)
-    and has_its_loads(plan, bundle)
-}
-
-spec fn has_its_loads(plan: Plan, bundle: Bundle) -> Bool {
   opaque
 
-  (powered, items) = (plan.powered_with(bundle.comfort.id), bundle.items())
+  powered = plan.powered_with(bundle.comfort.id)
+  bundle.watts == wiring.watts(plan.loads, powered) - wiring.watts(plan.loads, plan.powered)
+    and describe(plan.loads, bundle.items(), powered.difference(plan.powered))
+}
+
+// Whether there's one item for each of `ids`, with that load's watts, and no others.
+spec fn describe(loads: Loads, items: [Item], ids: Set<Text>) -> Bool {
+  opaque
+
   items.all_distinct(item => item.id)
     and every item in items {
-      plan.loads.get(item.id) is some(load) and load.watts == item.watts
+      loads.get(item.id) is some(load) and load.watts == item.watts
     }
-    and every id: Text {
-      items.any(item => item.id == id) == (powered.has(id) and not plan.powered.has(id))
-    }
+    and every id: Text { has_item(items, id) == ids.has(id) }
+}
+
+proof fn price_says_what_fits(plan: Plan, bundle: Bundle) {
+  require plan.is_on_offer(bundle.comfort.id) and is_true_to(plan, bundle)
+  claim (bundle.watts <= plan.spare_watts()) == plan.allows(:pick(bundle.comfort.id))
 }
 
 fn in_name_order(plan: Plan) -> List<Bundle> {
@@ -87,7 +96,7 @@ pub fn bundle_of(plan: Plan, comfort_id: Text, added: Set<Text>) -> Bundle {
   claim result.comfort.id == comfort_id and result.watts == wiring.watts(plan.loads, added)
   claim result.brings.all_distinct(item => item.id)
   claim every id: Text {
-    result.brings.any(item => item.id == id) == (added.has(id) and id != comfort_id)
+    has_item(result.brings, id) == (added.has(id) and id != comfort_id)
   }
 
   Bundle {

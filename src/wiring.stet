@@ -88,6 +88,12 @@ pub proof fn each_load_counts_once(loads: Loads, before: Set<Text>, after: Set<T
   claim watts(loads, after) == watts(loads, before) + added
 }
 
+// It doesn't matter in what order they came on.
+pub proof fn same_loads_draw_the_same(loads: Loads, first: Set<Text>, second: Set<Text>) {
+  require first == second
+  claim watts(loads, first) == watts(loads, second)
+}
+
 // The total rises by the watts of the loads that are added.
 pub proof fn watts_add_up(loads: Loads, before: Set<Text>, added: Set<Text>, after: Set<Text>) {
   require every id: Text { after.has(id) == (before.has(id) or added.has(id)) }
