@@ -1,9 +1,10 @@
 // The agreed list of what to switch off. The plan decides which loads are on it, but they're
 // described as they are today, so that nobody is sent to a breaker that has been relabeled.
-import extra/text_order
+import extra/text_order { sort_key }
 import server/backend { User }
 import ./drift
 import ./loads { ListedLoad }
+import ./plan { Plan }
 import ./state { State }
 import ./wiring { Loads }
 
@@ -20,6 +21,11 @@ pub data SwitchOffList {
 // The newest plan that was agreed is in force, even while the crew are picking another.
 // Returns its number, and when it was agreed.
 pub fn newest_agreement(db: State) -> (Int, Moment)? {
+  claim if result is some((number, at)) { db.plans.row(number)?.status == :agreed(at) }
+  claim every number: Int {
+    if is_agreed(db, number) { result is some((newest, _)) and number <= newest }
+  }
+
   for row in db.plans.all().reversed() {
     if row.value().status is :agreed(at) { return (row.key(), at) }
   }
@@ -27,12 +33,27 @@ pub fn newest_agreement(db: State) -> (Int, Moment)? {
   none
 }
 
+spec fn is_agreed(db: State, number: Int) -> Bool {
+  db.plans.row(number)?.status is some(:agreed(_))
+}
+
 export query in_force(_user: User, db: State) -> SwitchOffList? {
+  claim succeeds and every number: Int {
+    if is_agreed(db, number) { result is some(list) and number <= list.plan_number }
+  }
+
+  claim if succeeds and result is some(list) {
+    is_agreed(db, list.plan_number) and list.is_true_to(db)
+  }
+
   (plan_number, agreed_at) = try newest_agreement(db)
   SwitchOffList(db, plan_number, agreed_at)
 }
 
 fn SwitchOffList.new(db: State, plan_number: Int, agreed_at: Moment) -> SwitchOffList {
+  claim succeeds == (db.plans.row(plan_number) is not none)
+  claim if succeeds { result.plan_number == plan_number and result.is_true_to(db) }
+
   (plan, today) = (db.plan(plan_number), db.current_loads())
   capacity = db.capacity else panic("a picking needs a capacity, which can't be cleared")
   listed = in_walking_order(today)
@@ -47,10 +68,41 @@ fn SwitchOffList.new(db: State, plan_number: Int, agreed_at: Moment) -> SwitchOf
   }
 }
 
+spec fn SwitchOffList.is_true_to(self, db: State) -> Bool {
+  plan = db.plans.row(@plan_number) else return false
+  today = db.current_loads()
+  @capacity == db.capacity
+    and are_shared_out(plan, today, @going_off, @staying_on)
+    and @dangers.is_empty() == drift.is_safe_to_follow(plan, @capacity, today)
+    and @changes.is_empty() == drift.is_unchanged(plan, @capacity, today)
+}
+
+// Each of today's loads has one line, and goes off just if the plan has it and didn't keep it on.
+spec fn are_shared_out(
+  plan: Plan,
+  today: Loads,
+  going_off: [ListedLoad],
+  staying_on: [ListedLoad],
+) -> Bool {
+  are_from(today, going_off) and are_from(today, staying_on) and every id, _ in today {
+    goes_off = plan.loads.has(id) and not plan.powered.has(id)
+    lists(going_off, id) == goes_off and lists(staying_on, id) != goes_off
+  }
+}
+
+spec fn are_from(today: Loads, lines: [ListedLoad]) -> Bool {
+  lines.all_distinct(line => line.id) and every line in lines { today.get(line.id) == line.load }
+}
+
+spec fn lists(lines: [ListedLoad], id: Text) -> Bool {
+  any line in lines { line.id == id }
+}
+
 // Sorts by place, and then by breaker.
 fn in_walking_order(today: Loads) -> List<ListedLoad> {
+  claim are_from(today, result) and every id, _ in today { lists(result, id) }
+
   var listed = today.map((id, load) => ListedLoad { id, load })
-  text_order.sort_by(edit listed, line => line.load.breaker)
-  text_order.sort_by(edit listed, line => line.load.place)
+  listed.sort_by(line => (sort_key(line.load.place), sort_key(line.load.breaker)))
   listed
 }
