@@ -31,6 +31,10 @@ pub data Board {
 }
 
 export query latest(user: User, db: State) -> Board? {
+  claim if db.plans.size() > 0 and db.plans.row(db.plans.size()) is some(newest) {
+    succeeds and result is some(board) and board.shows(db.plans.size(), newest, user)
+  }
+
   if db.plans.size() == 0 { none } else { Board(db, user, db.plans.size()) }
 }
 

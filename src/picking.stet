@@ -3,7 +3,7 @@ import calls { Seen }
 import random
 import server/backend { After, Staff, Tx, User }
 import ./generator { Budget }
-import ./plan { Crew, Plan, Start }
+import ./plan { Choice, Crew, Plan, Start }
 import ./state { State }
 
 // What a technician sees before they start. With the plan's number in it, a request that comes late
@@ -61,19 +61,38 @@ fn check_crew(tx: Tx, crew: [Text]) {
 }
 
 export mutation pick(edit db: State, edit tx: Tx, plan_number: Int, turn: Int, load_id: Text) {
+  claim succeeds == may_take(old db, plan_number, turn, old tx.user_id, :pick(load_id))
+  claim if succeeds { is_last_turn(db, plan_number, turn, :pick(load_id)) }
+
   var plan = db.plan(plan_number)
   plan.take_turn(tx.user_id, turn, :pick(load_id), tx.now)
   db.plans.put(plan_number, plan)
 }
 
 export mutation pass(edit db: State, edit tx: Tx, plan_number: Int, turn: Int) {
+  claim succeeds == may_take(old db, plan_number, turn, old tx.user_id, :pass)
+  claim if succeeds { is_last_turn(db, plan_number, turn, :pass) }
+
   var plan = db.plan(plan_number)
   plan.take_turn(tx.user_id, turn, :pass, tx.now)
   db.plans.put(plan_number, plan)
 }
 
+spec fn may_take(db: State, plan_number: Int, turn: Int, person_id: Str, choice: Choice) -> Bool {
+  plan = db.plans.row(plan_number) else return false
+  plan.is_turn_of(person_id) and turn == plan.turns.size and plan.allows(choice)
+}
+
+spec fn is_last_turn(db: State, plan_number: Int, turn: Int, choice: Choice) -> Bool {
+  plan = db.plans.row(plan_number) else return false
+  plan.turns.size == turn + 1 and plan.turns.last()?.choice == choice
+}
+
 // The picks don't stand, or a technician could stop as soon as they had what they wanted.
 export mutation call_off(_: Staff, edit db: State, edit tx: Tx, plan_number: Int) {
+  claim succeeds == ((old db).plans.row(plan_number)?.status == :picking)
+  claim if succeeds { db.plans.row(plan_number)?.status is some(:called_off(_)) }
+
   var plan = db.plan(plan_number)
   if plan.status is not :picking { fail calls.invalid("The picking has already ended.") }
   plan.status = :called_off(tx.now)
