@@ -58,8 +58,34 @@ test "nobody else can tell what's on someone's shortlist" with scenarios {
       () => ann.post_call(Server.shortlist.set(sauna, true)),
     )
 
-    for outsider in [bo, copy tech] { try_calls_about_plans(outsider, tech) }
+    try_calls_about_shortlists(bo, tech)
   })
+}
+
+// A count of stars would get past the test above, whose two worlds each have one.
+test "nobody else can tell whether someone has a shortlist" with scenarios {
+  set_time_limit(5m)
+  two_worlds.run(play, worlds => {
+    (tech, ann, bo, _) = agree_plan()
+    gym = load_named(ann, "Gym").id
+    _ = worlds.secretly(
+      owner: ann,
+      outsiders: [tech, bo],
+      () => ann.post_call(Server.shortlist.set(gym, true)),
+    )
+    try_calls_about_shortlists(bo, tech)
+  })
+}
+
+// This removes each load, starred or not, which also lets the example be loaded.
+fn try_calls_about_shortlists(bo: TestClient, tech: TestClient) {
+  for outsider in [bo, tech] { try_calls_about_plans(outsider, tech) }
+  _ = tech.post_call(Server.picking.call_off(2))
+  for listed in reverse tech.send(Server.loads.list()) {
+    _ = tech.post_call(Server.loads.remove(Seen.of(listed)))
+  }
+
+  _ = tech.post_call(Server.example.load_station())
 }
 
 // These calls' arguments have to agree with what's saved, so two_worlds can't make them up.

@@ -1,5 +1,7 @@
 // The comforts that someone has starred for their coming turns. They're private, since a rival who
 // knew them could leave a shared favorite for that person to spend a turn on.
+part proofs/privacy
+
 import calls
 import server/backend { User }
 import server/private_rows { Private }
