@@ -1,0 +1,96 @@
+// Requests that overlap or meet a fault. The technician is the whole crew, so every turn is theirs,
+// and only its number can stop a second press.
+import calls { Edit }
+import tasks
+import server/scenarios { TestClient }
+import ../share/load { Load }
+import ./account { signed_in }
+import ./board { Board }
+import ./fixtures { starting }
+import ./generator
+import ./loads
+import ./main { play }
+import ./people { id_of }
+import ./picking
+import ./switch_off
+
+with scenarios
+
+// Returns the technician, and the ids of three comforts of 100 W. There's room for two.
+fn tiny_station() -> (TestClient, List<Text>) {
+  tech = signed_in("tech")
+  ids = ["Gym", "Sauna", "Cinema"].map(name => tech.send(Server.loads.add(Load {
+    name,
+    watts: 100,
+    place: "Annex",
+  })))
+
+  _ = tech.send(Server.generator.set_capacity(Edit.of(none, 200)))
+  (tech, ids)
+}
+
+fn tiny_picking() -> (TestClient, List<Text>) {
+  (tech, ids) = tiny_station()
+  tech.send(starting(tech, [id_of(tech, "tech")]))
+  (tech, ids)
+}
+
+fn board_of(person: TestClient) -> Board { person.send(Server.board.numbered(1)) }
+
+test "of several picks for one turn, just the one that's accepted is saved" {
+  play(() => {
+    (tech, ids) = tiny_picking()
+    replies =
+      simulate(only: [], () => tasks.map(ids, id => tech.post_call(Server.picking.pick(1, 0, id))))
+    winner = replies.find_where(reply => reply.status() == 200) else panic("none was accepted")
+    expect replies.count(reply => reply.contains("That turn has already been taken.")) == 2
+    expect board_of(tech).turns.map(turn => turn.picked?.comfort.id) == [some(ids[winner])]
+  })
+}
+
+test "if the last pick races with calling off, there's a list only if the pick won" {
+  play(() => {
+    (tech, ids) = tiny_picking()
+    tech.send(Server.picking.pick(1, 0, ids[0]))
+    requests = [Server.picking.pick(1, 1, ids[1]), Server.picking.call_off(1)]
+    replies = simulate(only: [], () => tasks.map_index(2, i => tech.post_call(requests[i])))
+    (winner, loser) = if tech.send(Server.switch_off.in_force()) is none { (1, 0) } else { (0, 1) }
+    expect replies[winner].status() == 200 and replies[loser].contains("ended")
+  })
+}
+
+test "a picking can't start on a capacity that's being changed" {
+  play(() => {
+    (tech, _) = tiny_station()
+    start = starting(tech, [id_of(tech, "tech")])
+    lower = Server.generator.set_capacity(Edit.of(200, 100))
+    replies = simulate(only: [], () => tasks.map_index(2, i => if i == 0 {
+      tech.post_call(start)
+    } else {
+      tech.post_call(lower)
+    }))
+
+    (planned, capacity) =
+      (tech.send(Server.board.latest())?.capacity, tech.send(Server.generator.budget()).capacity)
+    if replies[0].status() == 200 {
+      expect replies[1].contains("The crew are picking") and planned == 200 and capacity == 200
+    } else {
+      expect replies[0].contains("changed_elsewhere") and planned is none and capacity == 100
+    }
+  })
+}
+
+test "a pick that's pressed again after any fault takes one turn, and isn't lost" {
+  play(() => {
+    (tech, ids) = tiny_picking()
+    press = Server.picking.pick(1, 0, ids[0])
+    was_confirmed = simulate(() => {
+      tech.send(press) catch _ { return false }
+      true
+    })
+
+    if was_confirmed { expect board_of(tech).turns.size == 1 }
+    _ = tech.post_call(press)
+    expect board_of(tech).turns.size == 1 and board_of(tech).spare_watts == 100
+  })
+}
