@@ -2,7 +2,7 @@
 import calls { Edit }
 import test_tabs { BrowserTab, css }
 import server/scenarios { wait }
-import ./fixtures { load_named, set_up_station, start_picking, starting }
+import ./fixtures { agree_plan, load_named, set_up_station, start_picking, starting }
 import ./main { play }
 import ./people { invited }
 import ./picking
@@ -58,9 +58,30 @@ test "a comfort that would use the last watt is still offered" {
     expect tab.is_visible("There would be no room left for Coffee or Greenhouse.")
     tab.click("Keep it on")
     expect cards(tab, "fitting") == "Cinema | 300 W | Leaves 600 W | Gym | 900 W | Leaves 0 W"
+    expect tab.texts(css("#too-big h3")) == ["Coffee", "Greenhouse"]
+    expect tab.texts(css(".group h2")) == ["Still fits", "Staying on", "Doesn't fit", "Always on"]
 
     tab.click("Pass")
     tab.click("Yes, pass")
     expect tab.texts(css("#unpicked h3")) == ["Cinema", "Gym"]
+  })
+}
+
+test "a plan that ran out of room says so" {
+  play(() => {
+    tab = agree_plan().1.open_tab("/")
+    expect tab.texts(css(".banner hgroup > *")) == ["Plan 1 is agreed", "Nothing else would fit."]
+    expect tab.texts(css(".group h2")) == ["Staying on", "Doesn't fit", "Always on"]
+  })
+}
+
+test "a plan that was called off doesn't say that its picks stay on" {
+  play(() => {
+    (tech, ann, _, _) = start_picking()
+    ann.send(Server.picking.pick(1, 0, load_named(ann, "Gym").id))
+    tech.send(Server.picking.call_off(1))
+    tab = ann.open_tab("/")
+    expect tab.texts(css(".group h2")) == ["Had been picked", "Nobody picked", "Always on"]
+    expect not tab.is_visible("See what to switch off")
   })
 }

@@ -38,3 +38,12 @@ test "the capacity can't be set by the crew, from an old screen, or to nothing" 
       and e.message == "Enter the generator's capacity."
   })
 }
+
+test "essentials that take the last watt leave 0 W spare, with no warning" {
+  play(() => {
+    tech = set_up_station()
+    _ = tech.send(Server.generator.set_capacity(Edit.of(10_000, 4_500)))
+    tab = tech.open_tab("/loads")
+    expect figures(tab) == ["13.9 kW", "4.5 kW", "4.5 kW", "0 W"] and tab.count(css(".alert")) == 0
+  })
+}

@@ -21,6 +21,7 @@ test "the history says what became of each plan, and shows it as it was" with sc
     tab = ann.open_tab("/history")
     expect tab.texts(css(".badge")) == ["Being picked", "Called off", "In force", "Replaced"]
     expect tab.texts(css("li p"))[3] == "Sauna, Gym, and Cinema"
+    expect tab.texts(css("li small"))[3].starts_with("Started by Technician on ")
     tab.click("Plan 1")
     expect tab.texts(css(".meter dd")) == ["4.5 kW", "5.2 kW", "300 W", "10 kW"]
     tab.visit("/history/5")

@@ -40,6 +40,7 @@ test "everyone sees whose turn it is, and only that person gets the buttons" {
     expect banner(cys).ends_with("The next turn is yours too.")
     expect bos.texts(css(".rounds li")) == ["Ann", "You", "Cy", "Cy", "You", "Ann"]
     expect bos.texts(css(".rounds .taken")) == ["Ann", "You"]
+    expect bos.texts(css(".rounds [aria-current]")) == ["Cy"]
     expect cys.texts(css(".log p")) == ["Bo passed", "Ann picked Gym", "Technician set the order"]
     expect cys.texts(css(".log small")) == ["Round 1 · now", "Round 1 · now", "Start · now"]
 
@@ -47,6 +48,10 @@ test "everyone sees whose turn it is, and only that person gets the buttons" {
     cys.click("Yes, pass")
     expect cys.texts(css(".rounds > span")) == ["Round 2", "Round 3"]
     expect cys.texts(css(".rounds li")) == ["You", "Bo", "Ann", "Ann", "Bo", "You"]
+
+    cys.click("Pass")
+    cys.click("Yes, pass")
+    expect cys.texts(css(".log small"))[..2] == ["Round 2 · now", "Round 1 · now"]
   })
 }
 
@@ -55,6 +60,8 @@ test "before a pick, its picker sees what it brings and what it would squeeze ou
     tab = start_picking().1.open_tab("/")
     tab.click("Pick Greenhouse")
     expect tab.texts(css("dialog .number")) == ["1.5 kW", "700 W", "800 W"]
+    expect tab.texts(css("dialog li")).map(line => line.contains("Needed too"))
+      == [false, true, true]
 
     // The coffee costs 2.7 kW now, but it shares the pump and the melter, so it would still fit.
     expect tab.texts(css("dialog p")) == [

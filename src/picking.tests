@@ -146,3 +146,15 @@ test "a technician chooses who picks and in what order, and then calls it off" w
     expect tech.open_tab("/loads").is_visible("Add a load")
   })
 }
+
+test "by default the page has lots drawn, among those who can sign in" with test_tabs {
+  play(() => {
+    (tech, _, (_, bo_id)) = (set_up_station(), invited("Ann"), invited("Bo"))
+    tech.send(Server.people.set_disabled(bo_id, true))
+    tech.send(Server.people.invite("Cy", "cy@example.com", :crew))
+    tab = tech.open_tab("/start")
+    tab.click("Start with 2 people")
+    expect tab.texts(css(".rounds li")).sorted() == ["Ann", "Ann", "You", "You"]
+    expect tab.texts(css(".log p")) == ["Technician had lots drawn"]
+  })
+}
