@@ -103,6 +103,6 @@ fn in_walking_order(today: Loads) -> List<ListedLoad> {
   claim are_from(today, result) and every id, _ in today { lists(result, id) }
 
   var listed = today.map((id, load) => ListedLoad { id, load })
-  listed.sort_by(line => (sort_key(line.load.place), sort_key(line.load.breaker)))
+  listed.sort_by(line => (sort_key(line.load.place.trim()), sort_key(line.load.breaker.trim())))
   listed
 }

@@ -1,8 +1,8 @@
 import calls { Edit, Seen }
 import test_tabs { css }
-import server/scenarios { TestClient }
+import server/scenarios { TestClient, wait }
 import ../share/load { Load }
-import ./fixtures { agree_plan, load_named, start_picking, starting }
+import ./fixtures { agree_plan, load_named, set_up_station, start_picking, starting }
 import ./generator
 import ./main { play }
 import ./people { id_of }
@@ -63,6 +63,7 @@ test "a list follows a relabeled breaker, and says what else has changed" {
       "Gym now needs different loads.",
       "Coffee has been removed.",
     ]
+    expect not ann.open_tab("/loads").is_visible("See why")
   })
 }
 
@@ -84,5 +85,47 @@ test "a list warns if it would now overload the generator, or cut off an essenti
       "Water pump is now marked as essential.",
       "Kiln is new, so nobody has agreed to switch it off.",
     ]
+  })
+}
+
+test "a list warns if an essential has come to need something on it" {
+  play(() => {
+    (tech, ann, _, _) = agree_plan()
+    melter = load_named(tech, "Melter").id
+    change_load(tech, "Fuel pump", load => Load { ..load, needs: [melter] })
+    expect ann.open_tab("/switch-off").texts(css(".danger p"))
+      == ["Melter is on this list, but now has to stay on."]
+  })
+}
+
+test "a list has its plan's number, and the day that it was agreed" {
+  play(() => {
+    (_, ann, bo, cy) = start_picking()
+    wait(48h)
+    for turn, person in [copy ann, bo, cy] { person.send(Server.picking.pass(1, turn)) }
+    expect ann.open_tab("/switch-off").texts(css("hgroup p"))
+      == ["Plan 1, agreed by the crew on Mar 3, 2027"]
+  })
+}
+
+test "a stray space in its place doesn't hide a load or move it" {
+  play(() => {
+    (tech, ann, _, _) = agree_plan()
+    change_load(tech, "Water pump", load => Load { ..load, place: each("Plant ", " Plant") })
+    expect ann.open_tab("/switch-off").texts(css(".places h2, .places b"))
+      == ["Annex", "Greenhouse", "Galley", "Coffee", "Plant", "Water pump", "Melter"]
+  })
+}
+
+test "if everything was picked, the list says that nothing goes off" {
+  play(() => {
+    tech = set_up_station()
+    _ = tech.send(Server.generator.set_capacity(Edit.of(10_000, 13_900)))
+    tech.send(starting(tech, [id_of(tech, "tech")]))
+    for turn, name in ["Greenhouse", "Coffee", "Gym", "Cinema", "Sauna"] {
+      tech.send(Server.picking.pick(1, turn, load_named(tech, name).id))
+    }
+
+    expect tech.open_tab("/switch-off").is_visible("Nothing has to be switched off.")
   })
 }

@@ -1,6 +1,7 @@
 import test_tabs { css }
 import server/scenarios { kill, start, wait }
 import ./fixtures { agree_plan, load_named, starting }
+import ./loads
 import ./main { play }
 import ./people { id_of }
 import ./picking
@@ -51,5 +52,32 @@ test "nobody can tick off a load that stays on, or one on a list that's been rep
     ann.send(Server.picking.pass(2, 0))
     expect ann.send(Server.ticks.set(load_named(ann, "Coffee").id, 1, true)) fails e
       and e.message == "That isn't the list that's in force now."
+  })
+}
+
+test "a newly agreed list starts with no ticks, and takes its own" with test_tabs {
+  play(() => {
+    (tech, ann, _, _) = agree_plan()
+    ann.send(Server.ticks.set(load_named(ann, "Coffee").id, 1, true))
+    tech.send(starting(tech, [id_of(tech, "Ann")]))
+    ann.send(Server.picking.pass(2, 0))
+    tab = ann.open_tab("/switch-off")
+    expect tab.is_visible("0 of 7 ticked off, with 9.4 kW to go.")
+    tab.click("Sauna is off")
+    expect tab.is_visible("1 of 7 ticked off, with 5.4 kW to go.")
+  })
+}
+
+test "a tick on a load that's since been removed doesn't count" with test_tabs {
+  play(() => {
+    (tech, ann, _, _) = agree_plan()
+    for name in ["Coffee", "Melter"] {
+      ann.send(Server.ticks.set(load_named(ann, name).id, 1, true))
+    }
+
+    tech.send(Server.loads.remove(Seen.of(load_named(tech, "Coffee"))))
+    tab = ann.open_tab("/switch-off")
+    expect tab.is_visible("1 of 3 ticked off, with 2.2 kW to go.")
+    expect tab.attribute(css("progress"), "value") == "1"
   })
 }
