@@ -2,6 +2,8 @@
 // import that file here.
 import calls { CallError }
 import site
+import widgets/dialog
+import ../../src/picking
 import ./layout { Layout, Porch }
 import ./account_screen
 import ./board_screen
@@ -12,6 +14,9 @@ import ./reset_screens
 import ./sign_in { Welcome }
 import ./start_screen
 import ./switch_off_screen
+
+// Without a question, the second half of a double click could pass the same person's next turn.
+claim before Server.picking.pass(_, _) { dialog.confirm returned true }
 
 // The page's settings, which an ordinary app leaves as they are.
 const config = site.Config {}
