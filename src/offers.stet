@@ -78,7 +78,7 @@ fn in_name_order(plan: Plan) -> List<Bundle> {
   }
 
   var bundles = plan.loads.keys().filter(id => plan.is_on_offer(id)).map(id => offer(plan, id))
-  text_order.sort_by(edit bundles, bundle => bundle.comfort.name)
+  bundles.sort_by(bundle => text_order.sort_key(bundle.comfort.name))
   bundles
 }
 
