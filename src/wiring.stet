@@ -21,7 +21,9 @@ pub fn with_needs(loads: Loads, wanted: [Text]) -> Set<Text> {
   }
 
   var found = Set<Text>()
-  var waiting: List<Text> = wanted
+
+  // These are borrowed, since copying each id would take most of the time.
+  var waiting: List<Str> = wanted.map(id => id[..])
   while waiting.pop() is some(next) {
     decreases (loads.count((id, _) => not found.has(id)), waiting.size)
     invariant every id in wanted { found.has(id) or waiting.has(id) }
@@ -37,7 +39,9 @@ pub fn with_needs(loads: Loads, wanted: [Text]) -> Set<Text> {
       }
     }
 
-    if found.add(next) and loads.get(next) is some(load) { waiting.extend(load.needs) }
+    if found.add(next) and loads.get(next) is some(load) {
+      waiting.append(load.needs.map(need => need[..]))
+    }
   }
 
   found
