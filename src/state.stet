@@ -49,7 +49,32 @@ pub fn State.plan(self, number: Int) -> Plan {
 }
 
 // Only the newest plan can be unfinished.
-pub fn State.is_picking(self) -> Bool { @plans.get(@plans.size())?.status == :picking }
+spec fn State.is_valid(self) -> Bool {
+  every number: Int {
+    if @plans.row(number)?.status == :picking { number == @plans.size() }
+  }
+}
+
+pub proof fn new_state_is_valid() { claim State {}.is_valid() }
+
+fn State.have_older_plans_ended(self) -> Bool {
+  claim if result { @is_valid() }
+
+  for row in @plans.all() {
+    if row.value().status is :picking and row.key() != @plans.size() { return false }
+  }
+
+  true
+}
+
+pub fn State.is_picking(self) -> Bool {
+  // The rules and the mutations both call this, so their proofs wouldn't notice a mistake in it.
+  claim if @is_valid() {
+    result == any number: Int { @plans.row(number)?.status == :picking }
+  }
+
+  @plans.get(@plans.size())?.status == :picking
+}
 
 pub fn State.check_not_picking(self) {
   if @is_picking() {
@@ -189,6 +214,10 @@ pub State is saved_state.Stored {
       plan_changes.end_when_due(before, after),
     )
     proved require kept_ending
+
+    if not tx.skips_proof {
+      proved require if before.is_valid() { after.is_valid() }
+    }
   }
 
   // These are true of all the rows, so a new release also tests those that it starts with.
@@ -207,5 +236,11 @@ pub State is saved_state.Stored {
 
     kept_needs = checks.keeps_rule("a load needs only loads that are listed", needs_exist)
     proved require kept_needs
+
+    // This walks the plans only at a start, where `before` is empty. `rules` covers each change.
+    checks.guard_rule(
+      "only the newest plan can be unfinished",
+      before.plans.size() > 0 or after.have_older_plans_ended(),
+    )
   }
 }

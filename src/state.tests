@@ -175,3 +175,12 @@ test "a station can have 300 loads, but no more" {
 
   expect rule == expected
 }
+
+test "only the newest plan can be unfinished" {
+  var saved = State {}
+  saved.plans.insert(1, plan_after(all_passed))
+  saved.plans.insert(2, plan_after([]))
+  expect saved.have_older_plans_ended()
+  saved.plans.insert(3, plan_after(all_passed))
+  expect not saved.have_older_plans_ended()
+}
