@@ -4,6 +4,7 @@
 - **What if the person whose turn it is can't take it?** The brief lets nobody else pick or pass, so there's no skipping and no time limit. A technician can call the picking off and start again without them, which loses its picks.
 - **When is the spare capacity "used up"?** It seldom reaches zero. So the picking ends when no comfort that's left would fit, or when everyone has passed since the last pick.
 - **What if the loads or the generator change after a list is agreed?** The same loads stay on the list until the crew agree another, but with today's names, breakers and watts. A new load isn't on it. The list says what has changed, and warns if following it would now overload the generator or cut off something essential.
+- **Is a list unsafe if a picked comfort has come to need a load that's on it?** Not as it stands. The list says that the comfort's needs have changed, and keeps "no longer safe" for an overload or an essential.
 - **Is there a margin for motors starting?** No. The technician enters the capacity that they're willing to use.
 
 ## Rules that must always hold
@@ -28,7 +29,7 @@
 - There's only one picking at a time, and the loads and the capacity can't change during it.
 
 ## Other rules
-- Two people can't take the same name, since turns are announced by name.
+- Two people can't take the same name, since turns are announced by name. A technician who comes from the settings is called "Technician", or "Technician 2" and so on if that's taken.
 - A station has up to 300 loads, each with its own name. Two in one place can't share a breaker. A load can't be removed while another needs it.
 - Only a comfort can be picked. A support load, such as a pump, stays on only if something that's on needs it.
 - A pass gives up just that turn. If nothing fits from the start, the plan is agreed at once.

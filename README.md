@@ -10,20 +10,50 @@ Open http://127.0.0.1:8080 and sign in with those, which makes you the technicia
 To check a change, run `stet prove --thorough` and `stet test --thorough --scripts`. The tests need Node 22.15 or later, and Chromium.
 
 ## What's proved
-- A turn switches on the picked comfort and all that it needs, however indirectly, and nothing else.
-- Starting a plan or taking a turn never goes over its capacity, or leaves off an essential or something that a running load needs. That's also a `where` on every saved plan. The sum of the watts, which counts each load once, is only tested.
-- No mutation lets anyone pick or pass out of turn, takes two turns of a plan at once, or changes an earlier turn or a plan that has ended.
-- A plan accepts a turn exactly when it's that person's, it has the next turn's number, and it's a pass or a comfort that's still off and fits. So the same press can't count twice. That the page sends the right number is only tested.
-- The first round's seats are in order, and each round reverses the last. Finding the person in a seat is only tested.
-- Only a technician can change the loads or the capacity, or start or call off a picking. While the newest plan is being picked, the loads and the capacity can't change, and no other can start.
+**Power**
+- A total counts each load that's on exactly once, however many picks need it.
+- A plan starts with the station's loads and capacity, and with nothing on but the essentials and what they need.
+- A turn switches on the picked comfort and all that it needs, however indirectly, and nothing else. No mutation takes away what a plan has kept on.
+- Starting a plan or taking a turn never goes over its capacity, or leaves off an essential or something that a running load needs.
 
-The proofs take Stet's store on trust.
+**Turns**
+- The first round goes in the plan's order, and each round reverses the last. Nobody is in the order twice, or goes twice in a round.
+- The server accepts a turn exactly when it's the caller's, it has the next turn's number, and it's a pass or a comfort that's still off and fits. It saves the choice that was sent. So the same press can't count twice.
+- No mutation lets anyone pick or pass out of turn, takes two turns of a plan at once, or changes an earlier turn or a plan that has ended.
+- Unless it's called off, a plan is agreed exactly when no comfort that's left fits, or everyone has passed since the last pick.
+- The page asks before it sends a pass. That proof rests on Stet's experimental model of a page.
+
+**What the server tells the crew**
+- The board says that a comfort fits exactly when the plan would accept it, and prices it at what it would add to the total. It has the right spare watts and turn number, and tells you that it's your turn exactly when it is.
+- The sum behind a pick's preview finds exactly the comforts that fit now and won't after that pick.
+- The switch-off list comes from the newest agreed plan. It has each of that plan's loads that doesn't stay on and hasn't been removed, once, as it is today. Every other load is under "Leave these on".
+- The list is called unsafe exactly when following it would overload the generator, or cut off an essential or something that an essential needs. It says that the station has changed exactly when a load has come or gone, or the capacity or a load's watts, kind or needs differ.
+
+**Who may do what**
+- Only a technician can change the loads, the capacity or someone else's name, or start or call off a picking.
+- There's one picking at a time, and the loads and the capacity can't change during it.
+- No mutation clears the capacity, goes over 300 loads, or leaves a load needing one that isn't listed.
+- A tick is in the name of whoever made it, and is for a load that an agreed plan switches off.
+- Only you can change your shortlist, and the server opens a saved one only for its owner. Nobody else's makes a difference to what you're told when you read or change yours.
+
+**Where the proofs stop.** They trust Stet's store, and its word for who is calling and whether they're a technician. Most are about calls that return, so they don't rule out a panic. The rules about changes cover this build's mutations, and not rows that another release saved. Apart from the question before a pass and the preview's sum, they end at the server's reply.
+
+## What's checked as it runs
+- That two people can't take the same name is checked on every change, and isn't proved.
+- The proved rules in src/state.stet that have names are also checked on every change, and a `where` holds every saved plan to its capacity, essentials and needs.
+- A new release checks the saved rows for too many loads, a need that isn't listed, or an unfinished plan that isn't the newest.
 
 ## What's only tested
-Everything on the page is, including the switch-off list and its warnings. So are when a picking ends, the drawing of lots, the ticks, the accounts, and that nobody else can see your shortlist. The tests include double clicks, races, lost replies, old screens, restarts and a station of 300 loads.
+- How the page draws each reply, and that it sends back the turn number and the comfort that it showed. src/model.tests plays generated stations through the page, and compares it with a plain model.
+- The words and figures in a warning, the order of a list, the board's log and coming turns, the figures for the essentials, and the history.
+- That a valid request is accepted, apart from a pick, a pass or calling off.
+- The drawing of lots, that loads have their own names and breakers, and signing in and the accounts.
+- That no other route gives away a shortlist, or that someone has one, and that only a technician sees email addresses.
+
+The tests include double clicks, races, lost replies, old screens, crashes, power cuts and a station of 300 loads.
 
 ## Reading the code
-Start with src/plan.stet, which has the rules of a picking, and src/wiring.stet, which follows what loads need. src/state.stet has what's saved and how it may change. The page is in site/src/.
+Start with src/plan.stet, which has the rules of a picking, and src/wiring.stet, which follows what loads need. src/state.stet has what's saved and how it may change. src/offers.stet prices the board, and src/switch_off.stet makes the list. Most claims are beside their code, and two longer proofs are in src/proofs/. The page is in site/src/.
 
 The page uses Stet's look, data table, sortable list, MultiSelect, dialogs, menus and icons. It leaves these:
 - The data table for the switch-off list and the history. Nobody should be able to filter a row out of an emergency checklist, and the history is a short list of links.
