@@ -98,6 +98,17 @@ test "a list warns if an essential has come to need something on it" {
   })
 }
 
+test "a list warns if a picked comfort has come to need something on it" {
+  play(() => {
+    (tech, ann, _, _) = agree_plan()
+    pump = load_named(tech, "Water pump").id
+    change_load(tech, "Sauna", load => Load { ..load, needs: [pump] })
+    expect ann.open_tab("/switch-off").texts(css(".danger p"))
+      == ["Water pump is on this list, but Sauna stays on and now needs it."]
+    expect tech.open_tab("/loads").is_visible("See why")
+  })
+}
+
 test "a list has its plan's number, and the day that it was agreed" {
   play(() => {
     (_, ann, bo, cy) = start_picking()
