@@ -46,6 +46,10 @@ export query in_force(_user: User, db: State) -> SwitchOffList? {
     is_agreed(db, list.plan_number) and list.is_true_to(db)
   }
 
+  claim if succeeds and result is some(list) and list.dangers.is_empty() {
+    list.cuts_off_nothing_needed()
+  }
+
   (plan_number, agreed_at) = try newest_agreement(db)
   SwitchOffList(db, plan_number, agreed_at)
 }
@@ -65,6 +69,14 @@ fn SwitchOffList.new(db: State, plan_number: Int, agreed_at: Moment) -> SwitchOf
     staying_on: listed.filter(line => not plan.switches_off(line.id)),
     changes: drift.changes(plan, capacity, today),
     dangers: drift.dangers(plan, capacity, today),
+  }
+}
+
+// Whether nothing that goes off is essential, or needed by a load that's left on. This reads just
+// the list's own lines, so it doesn't rely on how drift.stet judges a plan.
+spec fn SwitchOffList.cuts_off_nothing_needed(self) -> Bool {
+  every off in @going_off {
+    off.load.kind != :essential and every kept in @staying_on { not kept.load.needs.has(off.id) }
   }
 }
 
