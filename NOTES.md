@@ -3,8 +3,7 @@
 ## Open questions
 - **What if the person whose turn it is can't take it?** The brief lets nobody else pick or pass, so there's no skipping and no time limit. A technician can call the picking off and start again without them, which loses its picks.
 - **When is the spare capacity "used up"?** It seldom reaches zero. So the picking ends when no comfort that's left would fit, or when everyone has passed since the last pick.
-- **What if the loads or the generator change after a list is agreed?** The same loads stay on the list until the crew agree another, but with today's names, breakers and watts. A new load isn't on it. The list says what has changed, and warns if following it would now overload the generator or cut off something essential.
-- **Is a list unsafe if a picked comfort has come to need a load that's on it?** Not as it stands. The list says that the comfort's needs have changed, and keeps "no longer safe" for an overload or an essential.
+- **What if the loads or the generator change after a list is agreed?** The same loads stay on the list until the crew agree another, but with today's names, breakers and watts. A new load isn't on it. The list says what has changed, and warns if following it would now overload the generator, or cut off an essential or anything that a load that's left on needs.
 - **Is there a margin for motors starting?** No. The technician enters the capacity that they're willing to use.
 
 ## Rules that must always hold

@@ -48,8 +48,19 @@ pub fn dangers(plan: Plan, capacity: Int, today: Loads) -> List<Text> {
   claim result.is_empty() == is_safe_to_follow(plan, capacity, today)
 
   essentials = wiring.essentials(today)
-  cut_off = today.filter((id, _) => essentials.has(id) and plan.switches_off(id))
-  var found = cut_off.map((_, load) => Text("{load.name} is on this list, but now has to stay on."))
+  var found = List<Text>()
+  for id, load in today {
+    invariant found.is_empty()
+      == every done, _ in today { _rest.has(done) or not is_wrongly_off(plan, today, done) }
+
+    if not plan.switches_off(id) { continue }
+    if essentials.has(id) {
+      found.push("{load.name} is on this list, but now has to stay on.")
+    } else if left_needing(plan, today, id) is some(name) {
+      found.push("{load.name} is on this list, but {name} stays on and now needs it.")
+    }
+  }
+
   excess = wiring.watts(today, left_on(plan, today)) - capacity
   if excess > 0 {
     found.push("Following this list would overload the generator by {power(excess)}.")
@@ -58,11 +69,29 @@ pub fn dangers(plan: Plan, capacity: Int, today: Loads) -> List<Text> {
   found
 }
 
-// Whether what's left on fits the generator, and has every essential and all that those need.
-pub spec fn is_safe_to_follow(plan: Plan, capacity: Int, today: Loads) -> Bool {
-  wiring.watts(today, left_on(plan, today)) <= capacity and every id, _ in today {
-    if wiring.essentials(today).has(id) { not plan.switches_off(id) }
+// Returns the name of a load that's left on, and needs this one.
+fn left_needing(plan: Plan, today: Loads, needed_id: Text) -> Text? {
+  claim (result is none) != is_still_needed(plan, today, needed_id)
+
+  for id, load in today {
+    if not plan.switches_off(id) and load.needs.has(needed_id) { return load.name }
   }
+
+  none
+}
+
+spec fn is_still_needed(plan: Plan, today: Loads, needed_id: Text) -> Bool {
+  any id, load in today { not plan.switches_off(id) and load.needs.has(needed_id) }
+}
+
+// Whether what's left on fits the generator, has every essential, and has all that it needs.
+pub spec fn is_safe_to_follow(plan: Plan, capacity: Int, today: Loads) -> Bool {
+  wiring.watts(today, left_on(plan, today)) <= capacity
+    and every id, _ in today { not is_wrongly_off(plan, today, id) }
+}
+
+spec fn is_wrongly_off(plan: Plan, today: Loads, id: Text) -> Bool {
+  plan.switches_off(id) and (wiring.essentials(today).has(id) or is_still_needed(plan, today, id))
 }
 
 // Names, places, breakers and symbols make no difference to a picking.

@@ -57,6 +57,7 @@ export query in_force(_user: User, db: State) -> SwitchOffList? {
 fn SwitchOffList.new(db: State, plan_number: Int, agreed_at: Moment) -> SwitchOffList {
   claim succeeds == (db.plans.row(plan_number) is not none)
   claim if succeeds { result.plan_number == plan_number and result.is_true_to(db) }
+  claim if succeeds and result.dangers.is_empty() { result.cuts_off_nothing_needed() }
 
   (plan, today) = (db.plan(plan_number), db.current_loads())
   capacity = db.capacity else panic("a picking needs a capacity, which can't be cleared")
