@@ -52,3 +52,13 @@ test "people can change their own name, but not to someone else's" with scenario
     expect tab.has_text(css(".own-account"), "Tomas")
   })
 }
+
+test "a character that doesn't show can't make a name different, or be one" with scenarios {
+  play(() => {
+    (_, (bo, _)) = (invited("Ann"), invited("Bo"))
+    expect bo.send(Server.account.rename(Edit.of("Bo", "Ann\u{200b}"))) fails e
+      and e.message.starts_with("Someone else is called Ann.")
+    expect bo.send(Server.account.rename(Edit.of("Bo", "\u{ad}"))) fails e
+      and e.message == "Enter a name that can be seen."
+  })
+}

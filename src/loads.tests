@@ -82,6 +82,24 @@ test "a load has its own name and breaker, and needs only others that are listed
   })
 }
 
+test "a doubled space doesn't put a comfort on an essential's breaker" {
+  play(() => {
+    tech = signed_in("tech")
+    surgery = Load {
+      name: "Surgery",
+      watts: 900,
+      place: "Main block",
+      kind: :essential,
+      breaker: "M1",
+    }
+
+    _ = tech.send(Server.loads.add(surgery))
+    kettle = Load { ..surgery, name: "Kettle", place: "Main  block", kind: :comfort }
+    expect tech.send(Server.loads.add(kettle)) fails e
+      and e.message == "That breaker also switches Surgery, so list them as one load."
+  })
+}
+
 test "a screen that's out of date can't overwrite or remove a load" {
   play(() => {
     tech = set_up_station()

@@ -119,10 +119,15 @@ test "a list has its plan's number, and the day that it was agreed" {
   })
 }
 
-test "a stray space in its place doesn't hide a load or move it" {
+test "a stray space or a small letter in its place doesn't hide a load or move it" {
   play(() => {
     (tech, ann, _, _) = agree_plan()
     change_load(tech, "Water pump", load => Load { ..load, place: each("Plant ", " Plant") })
+    change_load(tech, "Melter", load => Load {
+      ..load,
+      place: each("Plant", "plant", "\u{a0}Plant"),
+    })
+
     expect ann.open_tab("/switch-off").texts(css(".places h2, .places b"))
       == ["Annex", "Greenhouse", "Galley", "Coffee", "Plant", "Water pump", "Melter"]
   })
