@@ -30,6 +30,7 @@
 ## Other rules
 - Two people can't take the same name, since turns are announced by name. A technician who comes from the settings is called "Technician", or "Technician 2" and so on if that's taken.
 - A station has up to 300 loads, each with its own name. Two in one place can't share a breaker. A load can't be removed while another needs it.
+- Names, places and breakers are compared without regard to capitals, extra spaces or characters that don't show. "M1", "M 1" and "M-1" are still three breakers.
 - Only a comfort can be picked. A support load, such as a pump, stays on only if something that's on needs it.
 - A pass gives up just that turn. If nothing fits from the start, the plan is agreed at once.
 - Only people who can sign in can be put in the order. A picking that's called off counts for nothing.

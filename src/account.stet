@@ -1,7 +1,7 @@
 // Signing in, and a user's own account.
 import calls { Edit }
-import unicode
 import server/backend { Password, Session, User }
+import ../share/typed
 import ./access
 import ./state { database, State }
 
@@ -19,8 +19,9 @@ export query is_technician(user: User) -> Bool { access.is_technician(user) }
 
 // Turns are announced by name, so two people can't share one.
 pub fn set_name(edit db: State, user_id: Str, name: UserName) {
+  if typed.shows_nothing(name) { fail calls.invalid("Enter a name that can be seen.") }
   for row in db.names.all() {
-    if row.key() != user_id and unicode.name_key(row.value()) == unicode.name_key(name) {
+    if row.key() != user_id and typed.is_same(row.value(), name) {
       fail calls.invalid("Someone else is called {row.value()}. Add a surname or an initial.")
     }
   }

@@ -1,8 +1,8 @@
 // The station's electrical loads, as they are today. Only a technician can change them.
 import calls { Edit, Seen }
-import unicode
 import server/backend { Staff, Tx, User }
 import ../share/load { Load }
+import ../share/typed
 import ./state { State }
 import ./wiring { max_loads }
 
@@ -47,6 +47,10 @@ export mutation remove(_: Staff, edit db: State, seen: Seen<ListedLoad>) {
 }
 
 fn save(edit db: State, id: Str, load: Load) {
+  if typed.shows_nothing(load.name) or typed.shows_nothing(load.place) {
+    fail calls.invalid("Enter a name and a place that can be seen.")
+  }
+
   check_needs(db, id, load.needs)
   for row in db.loads.all() {
     if row.key() != id { check_apart(load, row.value()) }
@@ -65,15 +69,13 @@ fn check_needs(db: State, id: Str, needs: [Text]) {
 
 // If two loads shared a breaker, switching one off would cut the other, which may have to stay on.
 fn check_apart(load: Load, other: Load) {
-  if is_same(load.name, other.name) {
+  if typed.is_same(load.name, other.name) {
     fail calls.invalid("There's already a load called {other.name}.")
   }
 
-  if not load.breaker.is_blank()
-      and is_same(load.breaker, other.breaker)
-      and is_same(load.place, other.place) {
+  if not typed.shows_nothing(load.breaker)
+      and typed.is_same(load.breaker, other.breaker)
+      and typed.is_same(load.place, other.place) {
     fail calls.invalid("That breaker also switches {other.name}, so list them as one load.")
   }
 }
-
-fn is_same(first: Str, second: Str) -> Bool { unicode.name_key(first) == unicode.name_key(second) }

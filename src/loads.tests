@@ -100,6 +100,14 @@ test "a doubled space doesn't put a comfort on an essential's breaker" {
   })
 }
 
+test "a load's name and place can't be invisible" {
+  play(() => {
+    (name, place) = each(("\u{ad}", "Annex"), ("Gym", "\u{200e}"))
+    expect signed_in("tech").send(Server.loads.add(Load { name, watts: 900, place })) fails e
+      and e.message == "Enter a name and a place that can be seen."
+  })
+}
+
 test "a screen that's out of date can't overwrite or remove a load" {
   play(() => {
     tech = set_up_station()

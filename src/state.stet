@@ -1,12 +1,12 @@
 // What the server saves, and the rules that it follows. Rows are held in memory, and each change is
 // synced to a log on disk before the reply is sent.
 import calls
-import unicode
 import server/members
 import server/private_rows { Private }
 import server/saved_state
 import server/store
 import ../share/load { Load, Watts }
+import ../share/typed
 import ./plan { Plan }
 import ./plan_changes
 import ./roles { Role }
@@ -34,8 +34,7 @@ pub type State {
 pub State is store.Tables
 
 pub fn State.count_named(self, name: Str) -> Int {
-  key = unicode.name_key(name)
-  @names.all().values().count(other => unicode.name_key(other) == key)
+  @names.all().values().count(other => typed.is_same(other, name))
 }
 
 pub fn State.current_loads(self) -> Loads {

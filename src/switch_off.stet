@@ -2,6 +2,7 @@
 // described as they are today, so that nobody is sent to a breaker that has been relabeled.
 import extra/text_order { sort_key }
 import server/backend { User }
+import ../share/typed
 import ./drift
 import ./loads { ListedLoad }
 import ./plan { Plan }
@@ -116,6 +117,8 @@ fn in_walking_order(today: Loads) -> List<ListedLoad> {
   claim are_from(today, result) and every id, _ in today { lists(result, id) }
 
   var listed = today.map((id, load) => ListedLoad { id, load })
-  listed.sort_by(line => (sort_key(line.load.place.trim()), sort_key(line.load.breaker.trim())))
+  listed.sort_by(
+    line => (sort_key(typed.key(line.load.place)), sort_key(typed.key(line.load.breaker)))
+  )
   listed
 }

@@ -2,6 +2,7 @@
 import calls { Seen }
 import widgets/dialog
 import widgets/relative_time { RelativeTime }
+import ../../share/typed
 import ../../share/units { power }
 import ../../src/loads { ListedLoad }
 import ../../src/switch_off { SwitchOffList }
@@ -9,8 +10,21 @@ import ../../src/ticks { Tick }
 
 pub fn watts_of(lines: [ListedLoad]) -> Int { lines.sum(line => Int(line.load.watts)) }
 
+data Place { key name: Text, lines: List<ListedLoad> = [] }
+
+// A place that's been typed in several ways is named as its first load has it.
+fn by_place(lines: [ListedLoad]) -> List<Place> {
+  var places = Map<Text, Place>()
+  for line in lines {
+    name = line.load.place
+    places.get_or_insert(typed.key(name), Place { name }).lines.push(line)
+  }
+
+  places.values()
+}
+
 pub view Checklist(list: SwitchOffList, ticks: List<Tick>) {
-  live places = Set.of(list.going_off.map(line => Text(line.load.place.trim()))).keys()
+  live places = by_place(list.going_off)
 
   if @places.is_empty() {
     <p class="empty">"Nothing has to be switched off."</p>
@@ -20,8 +34,8 @@ pub view Checklist(list: SwitchOffList, ticks: List<Tick>) {
   <div class="places">
     for place in @places {
       <div class="card">
-        <h2>{place}</h2>
-        for line in list.going_off if line.load.place.trim() == place {
+        <h2>{place.name}</h2>
+        for line in place.lines {
           <Breaker
             plan_number={list.plan_number}
             line={line}
