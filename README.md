@@ -39,7 +39,7 @@ To check a change, run `stet prove --thorough` and `stet test --thorough --scrip
 **Where the proofs stop.** They trust Stet's store, and its word for who is calling and whether they're a technician. Most are about calls that return, so they don't rule out a panic. The rules about changes cover this build's mutations, and not rows that another release saved. Apart from the question before a pass and the preview's sum, they end at the server's reply.
 
 ## What's checked as it runs
-- That two people can't take the same name is checked on every change, and isn't proved.
+- That two people can't take the same name, or two loads the same breaker, is checked on every change, and isn't proved.
 - The proved rules in src/state.stet that have names are also checked on every change, and a `where` holds every saved plan to its capacity, essentials and needs.
 - A new release checks the saved rows for too many loads, a need that isn't listed, or an unfinished plan that isn't the newest.
 
@@ -47,7 +47,7 @@ To check a change, run `stet prove --thorough` and `stet test --thorough --scrip
 - How the page draws each reply, and that it sends back the turn number and the comfort that it showed. src/model.tests plays generated stations through the page, and compares it with a plain model.
 - The words and figures in a warning, the order of a list, the board's log and coming turns, the figures for the essentials, and the history.
 - That a valid request is accepted, apart from a pick, a pass or calling off.
-- The drawing of lots, that loads have their own names and breakers, and signing in and the accounts.
+- The drawing of lots, that loads have their own names, which typed words count as the same, and signing in and the accounts.
 - That no other route gives away a shortlist, or that someone has one, and that only a technician sees email addresses.
 
 The tests include double clicks, races, lost replies, old screens, crashes, power cuts and a station of 300 loads.

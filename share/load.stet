@@ -1,5 +1,6 @@
 // An electrical load, as a technician describes it. A form shows the message after each `where`.
 import json { Json }
+import ./typed
 
 pub type Name = Text
   where not it.is_blank() and it.char_count() <= 60, "Enter a name of up to 60 characters."
@@ -55,3 +56,9 @@ pub data Load {
 
 // The crew may see all of a saved load, and a technician may set all of it.
 pub Load is Json
+
+pub fn Load.shares_breaker_with(self, other: Load) -> Bool {
+  not typed.shows_nothing(@breaker)
+    and typed.is_same(@breaker, other.breaker)
+    and typed.is_same(@place, other.place)
+}

@@ -73,9 +73,7 @@ fn check_apart(load: Load, other: Load) {
     fail calls.invalid("There's already a load called {other.name}.")
   }
 
-  if not typed.shows_nothing(load.breaker)
-      and typed.is_same(load.breaker, other.breaker)
-      and typed.is_same(load.place, other.place) {
+  if load.shares_breaker_with(other) {
     fail calls.invalid("That breaker also switches {other.name}, so list them as one load.")
   }
 }

@@ -147,6 +147,14 @@ pub State is saved_state.Stored {
     )
     proved require kept_lock
 
+    // The proofs about power take it that each load can be switched off by itself.
+    are_breakers_apart = loads.all_changes(before.loads, (_, _, new_load) => {
+      load = new_load else return true
+      loads.all().values().count(other => load.shares_breaker_with(other)) <= 1
+    })
+
+    tx.guard_rule("two loads can't share a breaker", are_breakers_apart)
+
     // The switch-off list couldn't be shown without one.
     kept_capacity = tx.keeps_rule(
       "the capacity is never cleared",

@@ -37,6 +37,14 @@ test "two people can't take the same name" {
   expect rule.contains("same name")
 }
 
+test "two loads can't share a breaker" {
+  on_saunas = Load { ..gym, breaker: "a2" }
+  rule = broken_rule("bo", :technician, all_passed, db => db.loads.put(each("Gym", "1"), on_saunas))
+  expect rule.contains("share a breaker")
+  elsewhere = Load { ..on_saunas, place: "Galley" }
+  expect broken_rule("bo", :technician, all_passed, db => db.loads.put("Gym", elsewhere)) == ""
+}
+
 test "only a technician can change the station, and not during a picking" {
   expect broken_rule("ann", :technician, all_passed, db => db.loads.put("1", gym)) == ""
   expect broken_rule("ann", :crew, all_passed, db => db.loads.put("1", gym)).contains("technician")
