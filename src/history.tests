@@ -28,3 +28,18 @@ test "the history says what became of each plan, and shows it as it was" with sc
     expect tab.is_visible("There's no such plan.")
   })
 }
+
+test "a plan that's been replaced doesn't say that its picks stay on" with scenarios, test_tabs {
+  play(() => {
+    (tech, ann, _, _) = agree_plan()
+    tech.send(starting(tech, [id_of(tech, "Ann")]))
+    tab = ann.open_tab("/history/1")
+    expect tab.is_visible("Plan 1 is agreed") and tab.texts(css("#picked h2")) == ["Staying on"]
+
+    ann.send(Server.picking.pass(2, 0))
+    tab.reload()
+    expect tab.texts(css("#picked h2")) == ["Had been picked"]
+    expect tab.texts(css(".banner hgroup > *"))
+      == ["Plan 1 has been replaced", "Its picks no longer count."]
+  })
+}
