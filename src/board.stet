@@ -6,6 +6,7 @@ import ./lineup { Lineup }
 import ./offers { Offers }
 import ./plan { Plan, Turn }
 import ./state { State }
+import ./switch_off
 import ./turn_order
 import ./wiring
 
@@ -49,6 +50,11 @@ fn Board.new(db: State, user: User, number: Int) -> Board {
     succeeds and result.shows(number, saved, user)
   } else {
     fails
+  }
+
+  // Only the plan that the switch-off list comes from is shown as the one that stands.
+  claim if succeeds {
+    (result.stage is :agreed) == switch_off.is_in_force(db, number)
   }
 
   plan = db.plan(number)

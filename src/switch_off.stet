@@ -38,6 +38,10 @@ spec fn is_agreed(db: State, number: Int) -> Bool {
   db.plans.row(number)?.status is some(:agreed(_))
 }
 
+pub spec fn is_in_force(db: State, number: Int) -> Bool {
+  is_agreed(db, number) and every other: Int { other <= number or not is_agreed(db, other) }
+}
+
 export query in_force(_user: User, db: State) -> SwitchOffList? {
   claim succeeds and every number: Int {
     if is_agreed(db, number) { result is some(list) and number <= list.plan_number }
