@@ -24,7 +24,7 @@ To check a change, run `stet prove --thorough` and `stet test --thorough --scrip
 - The page asks before it sends a pass. That proof rests on Stet's experimental model of a page.
 
 **What the server tells the crew**
-- The board says that a comfort fits exactly when the plan would accept it, and prices it at what it would add to the total. It has the right spare watts and turn number, and tells you that it's your turn exactly when it is.
+- The board says that a comfort fits exactly when the plan would accept it, and prices it at what it would add to the total. It has the right spare watts and turn number, and tells you that it's your turn exactly when it is. It calls a plan agreed exactly while that plan is in force.
 - The sum behind a pick's preview finds exactly the comforts that fit now and won't after that pick.
 - The switch-off list comes from the newest agreed plan. It has each of that plan's loads that doesn't stay on and hasn't been removed, once, as it is today. Every other load is under "Leave these on".
 - The list is called unsafe exactly when following it would overload the generator, or cut off an essential or anything that's needed by a load that it leaves on. It says that the station has changed exactly when a load has come or gone, or the capacity or a load's watts, kind or needs differ.

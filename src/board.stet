@@ -10,7 +10,8 @@ import ./switch_off
 import ./turn_order
 import ./wiring
 
-pub type Stage = picking | agreed | called_off
+// An agreed plan is replaced once a later one is agreed.
+pub type Stage = picking | agreed | replaced | called_off
 
 // `picked` is none for a pass.
 pub data TakenTurn { key number: Int, round: Int, person: Text, picked: Bundle?, at: Moment }
@@ -62,7 +63,7 @@ fn Board.new(db: State, user: User, number: Int) -> Board {
   Offers { fitting, too_big } = Offers(plan)
   Board {
     number,
-    stage: stage_of(plan),
+    stage: stage_of(plan, number == switch_off.newest_agreement(db)?.0),
     capacity: plan.capacity,
     always_on: essentials.map(id => Text(plan.loads[id].name)),
     essential_watts: wiring.watts(plan.loads, essentials),
@@ -86,10 +87,10 @@ spec fn Board.shows(self, number: Int, plan: Plan, user: User) -> Bool {
     and if @lineup is some(lineup) { lineup.current.turn == plan.turns.size } else { true }
 }
 
-pub fn stage_of(plan: Plan) -> Stage {
+pub fn stage_of(plan: Plan, is_in_force: Bool) -> Stage {
   match plan.status {
     :picking => :picking
-    :agreed(_) => :agreed
+    :agreed(_) => if is_in_force { :agreed } else { :replaced }
     :called_off(_) => :called_off
   }
 }

@@ -9,7 +9,6 @@ import ./switch_off
 pub data Entry {
   key number: Int,
   stage: Stage,
-  is_in_force: Bool,
   started_by: Text,
   started_at: Moment,
   picks: List<Text>,
@@ -21,8 +20,7 @@ export query list(_user: User, db: State) -> List<Entry> {
     plan = row.value()
     Entry {
       number: row.key(),
-      stage: board.stage_of(plan),
-      is_in_force: row.key() == in_force,
+      stage: board.stage_of(plan, row.key() == in_force),
       started_by: account.name_of(db, plan.start.technician_id),
       started_at: plan.start.at,
       picks: plan.turns.filter_map(turn => if turn.choice is :pick(id) {

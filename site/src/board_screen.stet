@@ -73,6 +73,9 @@ view Outcome(board: Board) {
     if board.stage is :called_off {
       <h1>"Plan {board.number} was called off"</h1>
       <p>"Its picks don't count."</p>
+    } else if board.stage is :replaced {
+      <h1>"Plan {board.number} has been replaced"</h1>
+      <p>"Its picks no longer count."</p>
     } else {
       <h1>"Plan {board.number} is agreed"</h1>
       <p>

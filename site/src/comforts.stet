@@ -82,7 +82,7 @@ view Star(comfort: Item, is_saved: Bool) {
 view Picked(board: Board) {
   <Group
     id="picked"
-    title={if board.stage is :called_off { "Had been picked" } else { "Staying on" }}
+    title={if board.stage is :called_off | :replaced { "Had been picked" } else { "Staying on" }}
   >
     for turn in board.turns {
       bundle = turn.picked else continue

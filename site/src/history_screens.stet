@@ -31,8 +31,8 @@ view EntryRow(entry: Entry) {
     </div>
     match entry.stage {
       :picking => <span class="badge primary">"Being picked"</span>
-      :agreed if entry.is_in_force => <span class="badge success">"In force"</span>
-      :agreed => <span class="badge">"Replaced"</span>
+      :agreed => <span class="badge success">"In force"</span>
+      :replaced => <span class="badge">"Replaced"</span>
       :called_off => <span class="badge">"Called off"</span>
     }
   </li>
