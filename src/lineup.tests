@@ -113,3 +113,20 @@ test "the last person to pass is warned that it ends the picking" {
     }
   })
 }
+
+test "someone who passes is warned that the others may use up what's left" {
+  play(() => {
+    (_, ann, bo, cy) = start_picking()
+    tab = ann.open_tab("/")
+    tab.click("Pass")
+    warning = tab.texts(css("dialog p"))
+    tab.click("Yes, pass")
+    bo.send(Server.picking.pick(1, 1, load_named(bo, "Sauna").id))
+    cy.send(Server.picking.pick(1, 2, load_named(cy, "Gym").id))
+    cy.send(Server.picking.pick(1, 3, load_named(cy, "Cinema").id))
+    wait(15s)
+    expect banner(tab) == "Plan 1 is agreed. Nothing else would fit."
+    expect warning
+      == ["This could be your last turn, if the others use up what's left or everyone passes."]
+  })
+}
