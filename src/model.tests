@@ -93,6 +93,15 @@ fn pick_on_page(tab: BrowserTab, model: Model, pick: Int) {
   tab.click("Keep it on")
 }
 
+// Nobody can count on another turn, unless it's the very next one.
+fn pass_on_page(tab: BrowserTab, ends_it: Bool, goes_next: Bool) {
+  tab.click("Pass")
+  question = tab.texts(css("dialog")).join("")
+  expect question.contains("ends the picking") == ends_it
+  expect question.contains("could be your last turn") != (ends_it or goes_next)
+  tab.click("Yes, pass")
+}
+
 test "any picking ends with the list that the model gives" (
   draws: [Draw; 6],
   links: Links,
@@ -122,9 +131,9 @@ test "any picking ends with the list that the model gives" (
         model = model.after(pick)
         passed.clear()
       } else {
-        tab.click("Pass")
-        tab.click("Yes, pass")
         passed.add(seat)
+        next_seat = two_rounds[(turn + 1) % two_rounds.size]
+        pass_on_page(tab, passed.size == crew_size, next_seat == seat)
       }
 
       tab.close()
