@@ -16,7 +16,7 @@ pub view TurnBanner(plan_number: Int, lineup: Lineup) {
     <p>{advice(lineup)}</p>
   </hgroup>
   if lineup.current.is_mine {
-    <button on.click={await pass(plan_number, lineup.current.turn, lineup.pass_would_end_it)}>
+    <button on.click={await pass(plan_number, lineup.current.turn, pass_warning(lineup))}>
       "Pass"
     </button>
   }
@@ -35,16 +35,21 @@ fn advice(lineup: Lineup) -> Text {
   }
 }
 
+fn pass_warning(lineup: Lineup) -> Text {
+  seats = lineup.rounds.flat_map(round => round.seats)
+  if lineup.pass_would_end_it {
+    "Everyone else has passed, so this ends the picking. Whatever is left gets switched off."
+  } else if seats.any(seat => seat.is_mine and seat.turn == lineup.current.turn + 1) {
+    "The next turn is yours too, so you can still pick then."
+  } else {
+    "This could be your last turn, if the others use up what's left or everyone passes."
+  }
+}
+
 // The turn is fixed before the question is asked. Without the question, the second half of a double
 // click could land after the screen had moved on, and pass the same person's next turn too.
-fn pass(plan_number: Int, turn: Int, would_end_it: Bool) {
-  detail = if would_end_it {
-    "Everyone else has passed, so this ends the picking. Whatever is left gets switched off."
-  } else {
-    "You can still pick on a later turn, unless everyone passes."
-  }
-
-  if await dialog.confirm("Pass this turn?", detail: detail, accept: "Yes, pass") {
+fn pass(plan_number: Int, turn: Int, warning: Text) {
+  if await dialog.confirm("Pass this turn?", detail: warning, accept: "Yes, pass") {
     await Server.picking.pass(plan_number, turn)
   }
 }
