@@ -81,3 +81,13 @@ test "a tick on a load that's since been removed doesn't count" with test_tabs {
     expect tab.attribute(css("progress"), "value") == "1"
   })
 }
+
+test "a tick from a drill isn't printed" with test_tabs {
+  play(() => {
+    tab = agree_plan().1.open_tab("/switch-off")
+    tab.click("Coffee is off")
+    expect tab.is_visible(css("input:checked"))
+    tab.set_printing(true)
+    expect tab.is_visible("Coffee") and not tab.is_visible(css("input:checked"))
+  })
+}
