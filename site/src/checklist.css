@@ -9,5 +9,10 @@
 /* A box is large enough to hit with a glove on. */
 .breaker input { width: 1.6rem; height: 1.6rem; margin: 0 }
 
+/* A printout is for a later day, so its boxes are always empty. */
+@media print {
+  .breaker::before { content: ""; flex: none; width: 1.6rem; height: 1.6rem; border: 1px solid; border-radius: .25rem }
+}
+
 .progress { display: flex; flex-wrap: wrap; gap: .5rem; align-items: baseline; justify-content: space-between; font-weight: 500 }
 .progress progress { width: 100% }

@@ -82,6 +82,7 @@ view Breaker(plan_number: Int, line: ListedLoad, tick: Tick?) {
   <label class="breaker">
     <input
       type="checkbox"
+      class="screen-only"
       aria-label="{line.load.name} is off"
       checked={@is_off}
       on.change={Server.ticks.set(line.id, plan_number, checked)}
