@@ -34,28 +34,36 @@ pub data Board {
 
 export query latest(user: User, db: State) -> Board? {
   claim if db.plans.size() > 0 and db.plans.row(db.plans.size()) is some(newest) {
-    succeeds and result is some(board) and board.shows(db.plans.size(), newest, user)
+    succeeds and result is some(board) and board.shows(db, db.plans.size(), newest, user)
   }
 
   if db.plans.size() == 0 { none } else { Board(db, user, db.plans.size()) }
 }
 
-export query numbered(user: User, db: State, number: Int) -> Board { Board(db, user, number) }
+export query numbered(user: User, db: State, number: Int) -> Board {
+  claim if db.plans.row(number) is some(saved) {
+    succeeds and result.shows(db, number, saved, user)
+  }
+
+  Board(db, user, number)
+}
 
 export query is_my_turn(user: User, db: State) -> Bool {
+  claim if db.is_valid() {
+    succeeds
+      and result == any number: Int {
+        db.plans.row(number) is some(saved) and saved.is_turn_of(user.id)
+      }
+  }
+
   db.plans.get(db.plans.size()) is some(plan) and plan.is_turn_of(user.id)
 }
 
 fn Board.new(db: State, user: User, number: Int) -> Board {
   claim if db.plans.row(number) is some(saved) {
-    succeeds and result.shows(number, saved, user)
+    succeeds and result.shows(db, number, saved, user)
   } else {
     fails
-  }
-
-  // Only the plan that the switch-off list comes from is shown as the one that stands.
-  claim if succeeds {
-    (result.stage is :agreed) == switch_off.is_in_force(db, number)
   }
 
   plan = db.plan(number)
@@ -78,8 +86,9 @@ fn Board.new(db: State, user: User, number: Int) -> Board {
   }
 }
 
-spec fn Board.shows(self, number: Int, plan: Plan, user: User) -> Bool {
+spec fn Board.shows(self, db: State, number: Int, plan: Plan, user: User) -> Bool {
   @number == number
+    and (@stage is :agreed) == switch_off.is_in_force(db, number)
     and @capacity == plan.capacity
     and @spare_watts == plan.capacity - wiring.watts(plan.loads, plan.powered)
     and offers.are_right(plan, @fitting, @too_big)

@@ -48,7 +48,7 @@ pub fn State.plan(self, number: Int) -> Plan {
 }
 
 // Only the newest plan can be unfinished.
-spec fn State.is_valid(self) -> Bool {
+pub spec fn State.is_valid(self) -> Bool {
   every number: Int {
     if @plans.row(number)?.status == :picking { number == @plans.size() }
   }
