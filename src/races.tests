@@ -10,7 +10,7 @@ import ./fixtures { starting }
 import ./generator
 import ./loads
 import ./main { play }
-import ./people { id_of }
+import ./people { id_of, invited }
 import ./picking
 import ./switch_off
 
@@ -92,5 +92,19 @@ test "a pick that's pressed again after any fault takes one turn, and isn't lost
     if was_confirmed { expect board_of(tech).turns.size == 1 }
     _ = tech.post_call(press)
     expect board_of(tech).turns.size == 1 and board_of(tech).spare_watts == 100
+  })
+}
+
+test "if two technicians remove each other at once, one is left" {
+  play(() => {
+    ((ann, ann_id), tech) = (invited("Ann", :technician), signed_in("tech"))
+    against_ann =
+      each(Server.people.set_role(ann_id, :crew), Server.people.set_disabled(ann_id, true))
+    requests = [against_ann, Server.people.set_disabled(id_of(tech, "tech"), true)]
+    both = [tech, ann]
+    replies = simulate(only: [], () => tasks.map_index(2, i => both[i].post_call(requests[i])))
+    winner = replies.find_where(reply => reply.status() == 200) else panic("none was accepted")
+    expect replies.count(reply => reply.status() == 200) == 1
+    expect both[winner].send(Server.account.is_technician())
   })
 }
