@@ -31,6 +31,7 @@ To check a change, run `stet prove --thorough` and `stet test --thorough --scrip
 
 **Who may do what**
 - Only a technician can change the loads, the capacity or someone else's name, or start or call off a picking.
+- Nobody can take a name that someone else has. Which spellings count as the same is only tested.
 - There's one picking at a time, and the loads and the capacity can't change during it.
 - No mutation clears the capacity, goes over 300 loads, or leaves a load needing one that isn't listed.
 - A tick is in the name of whoever made it, and is for a load that an agreed plan switches off.
@@ -39,7 +40,7 @@ To check a change, run `stet prove --thorough` and `stet test --thorough --scrip
 **Where the proofs stop.** They trust Stet's store, and its word for who is calling and whether they're a technician. Most are about calls that return, so they don't rule out a panic. The rules about changes cover this build's mutations, and not rows that another release saved. Apart from the question before a pass and the preview's sum, they end at the server's reply.
 
 ## What's checked as it runs
-- That two people can't take the same name, or two loads the same breaker, is checked on every change, and isn't proved.
+- That two loads can't be given the same breaker is checked on every change, and isn't proved.
 - The proved rules in src/state.stet that have names are also checked on every change, and a `where` holds every saved plan to its capacity, essentials and needs.
 - A new release checks the saved rows for too many loads, a need that isn't listed, or an unfinished plan that isn't the newest.
 

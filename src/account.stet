@@ -20,10 +20,8 @@ export query is_technician(user: User) -> Bool { access.is_technician(user) }
 // Turns are announced by name, so two people can't share one.
 pub fn set_name(edit db: State, user_id: Str, name: UserName) {
   if typed.shows_nothing(name) { fail calls.invalid("Enter a name that can be seen.") }
-  for row in db.names.all() {
-    if row.key() != user_id and typed.is_same(row.value(), name) {
-      fail calls.invalid("Someone else is called {row.value()}. Add a surname or an initial.")
-    }
+  if db.namesake(user_id, name) is some(other) {
+    fail calls.invalid("Someone else is called {other}. Add a surname or an initial.")
   }
 
   db.names.put(user_id, name)

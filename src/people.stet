@@ -22,14 +22,14 @@ pub fn add_first_technician() {
     database,
     Role.technician.rank(),
     (draft, member) => {
-      draft.state.names.insert(member.id, unused_name(draft.state))
+      draft.state.names.insert(member.id, unused_name(draft.state, member.id))
     },
   )
 }
 
-fn unused_name(db: State) -> UserName {
+fn unused_name(db: State, user_id: Str) -> UserName {
   var name: UserName = "Technician", number = 1
-  while db.count_named(name) > 0 {
+  while db.namesake(user_id, name) is not none {
     number += 1
     name = "Technician {number}"
   }

@@ -33,8 +33,17 @@ pub type State {
 
 pub State is store.Tables
 
-pub fn State.count_named(self, name: Str) -> Int {
-  @names.all().values().count(other => typed.is_same(other, name))
+// If anyone but this user has the name, this returns it as they wrote it.
+pub fn State.namesake(self, user_id: Str, name: Str) -> Text? {
+  claim (result is not none) == any id: Text {
+    id != user_id and @names.row(id) is some(other) and typed.is_same(other, name)
+  }
+
+  for row in @names.all() {
+    if row.key() != user_id and typed.is_same(row.value(), name) { return row.value() }
+  }
+
+  none
 }
 
 pub fn State.current_loads(self) -> Loads {
@@ -109,9 +118,13 @@ pub State is saved_state.Stored {
       tx.keeps_rule("only a technician can set someone else's name", only_own_name or is_technician)
     proved require kept_names
 
-    are_names_apart =
-      names.all_new_values(before.names, name => name, name => after.count_named(name) == 1)
-    tx.guard_rule("two people can't take the same name", are_names_apart)
+    are_names_apart = names.all_changes(before.names, (id, _, new_name) => {
+      name = new_name else return true
+      after.namesake(id, name) is none
+    })
+
+    kept_apart = tx.keeps_rule("two people can't take the same name", are_names_apart)
+    proved require kept_apart
 
     only_own_ticks =
       ticks.all_new_values(before.ticks, tick => tick.person_id, id => id == tx.user_id)
