@@ -4,6 +4,12 @@
 - **What if the person whose turn it is can't take it?** The brief lets nobody else pick or pass, so there's no skipping and no time limit. A technician can call the picking off and start again without them, which loses its picks.
 - **When is the spare capacity "used up"?** It seldom reaches zero. So the picking ends when no comfort that's left would fit, or when everyone has passed since the last pick.
 - **What if the loads or the generator change after a list is agreed?** The same loads stay on the list until the crew agree another, but with today's names, breakers and watts. A new load isn't on it. The list says what has changed, and warns if following it would now overload the generator, or cut off an essential or anything that a load that's left on needs.
+- **Can a technician agree a list without the crew?** Yes, as it stands. They can start a picking with only themselves in it, and its list replaces the crew's and says "agreed by the crew". The alternative is to need most of the crew in the order.
+- **Should the first screen warn that the list is unsafe?** It doesn't. It shows the plan's figures as they were agreed, and the warning is on the switch-off list and the loads.
+- **Should a list say that a load has been renamed or moved?** It doesn't. So nothing says that a printout has an old breaker, and a technician can swap two loads' names, places and breakers unannounced. The alternative is to list those as changes.
+- **How long should a tick last?** Until someone clears it, even if the load's breaker changes. After a drill, the screen can say "Everything on the list is off" for weeks. The alternative is to let ticks expire.
+- **Should ticking work while the server is down?** It doesn't. After a long outage, the page says that those ticks weren't saved, and they go. The alternative is to keep them on the device.
+- **Should disabling a technician end the invitations that they sent?** It doesn't, so one to their own second address would let them back in. It shows under Crew, where it can be withdrawn.
 - **Is there a margin for motors starting?** No. The technician enters the capacity that they're willing to use.
 
 ## Rules that must always hold
@@ -30,7 +36,7 @@
 ## Other rules
 - Two people can't take the same name, since turns are announced by name. A technician who comes from the settings is called "Technician", or "Technician 2" and so on if that's taken.
 - A station has up to 300 loads, each with its own name. Two in one place can't share a breaker. A load can't be removed while another needs it.
-- Names, places and breakers are compared without regard to capitals, extra spaces or characters that don't show. "M1", "M 1" and "M-1" are still three breakers.
+- Names, places and breakers are compared without regard to capitals, extra spaces or characters that don't show. "M1", "M 1" and "M-1" are still three breakers, and letters from different alphabets differ even if they look alike.
 - Only a comfort can be picked. A support load, such as a pump, stays on only if something that's on needs it.
 - A pass gives up just that turn. If nothing fits from the start, the plan is agreed at once.
 - Only people who can sign in can be put in the order. A picking that's called off counts for nothing.

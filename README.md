@@ -46,9 +46,9 @@ To check a change, run `stet prove --thorough` and `stet test --thorough --scrip
 
 ## What's only tested
 - How the page draws each reply, and that it sends back the turn number and the comfort that it showed. src/model.tests plays generated stations through the page, and compares it with a plain model.
-- The words and figures in a warning, the order of a list, the board's log and coming turns, the figures for the essentials, and the history.
+- The words and figures in a warning, the order of a list, the board's log and coming turns, the figures for the essentials, the history, the ticks that are shown, and the printout.
 - That a valid request is accepted, apart from a pick, a pass or calling off.
-- The drawing of lots, that loads have their own names, which typed words count as the same, and signing in and the accounts.
+- That a plan has the people and the order that the technician chose, the drawing of lots, that loads have their own names, which typed words count as the same, and signing in and the accounts.
 - That no other route gives away a shortlist, or that someone has one, and that only a technician sees email addresses.
 
 The tests include double clicks, races, lost replies, old screens, crashes, power cuts and a station of 300 loads.
