@@ -92,16 +92,16 @@ test "a tick from a drill isn't printed" with test_tabs {
   })
 }
 
-test "a printout is the same whatever has been ticked" (are_off: [Bool; 4]) with test_tabs {
+test "a printout is the same whatever has been ticked" with test_tabs {
   set_time_limit(5m)
   play(() => {
     tab = agree_plan().1.open_tab("/switch-off")
     tab.set_printing(true)
     blank = tab.screen()
     tab.set_printing(false)
-    for i, name in ["Greenhouse", "Coffee", "Water pump", "Melter"] {
+    for name in ["Greenhouse", "Coffee", "Water pump", "Melter"] {
       expect blank.contains(name)
-      if are_off[i] { tab.click("{name} is off") }
+      if each(false, true) { tab.click("{name} is off") }
     }
 
     tab.set_printing(true)
