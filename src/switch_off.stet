@@ -67,7 +67,7 @@ fn SwitchOffList.new(db: State, plan_number: Int, agreed_at: Moment) -> SwitchOf
   (plan, today) = (db.plan(plan_number), db.current_loads())
   capacity = db.capacity else panic("a picking needs a capacity, which can't be cleared")
   listed = in_walking_order(today)
-  SwitchOffList {
+  list = SwitchOffList {
     plan_number,
     agreed_at,
     capacity,
@@ -76,6 +76,9 @@ fn SwitchOffList.new(db: State, plan_number: Int, agreed_at: Moment) -> SwitchOf
     changes: drift.changes(plan, capacity, today),
     dangers: drift.dangers(plan, capacity, today),
   }
+
+  proof safe_list_cuts_off_nothing_needed(list, plan, today)
+  list
 }
 
 // Whether nothing that goes off is essential, or needed by a load that's left on. This reads just
@@ -93,6 +96,12 @@ spec fn SwitchOffList.is_true_to(self, db: State) -> Bool {
     and are_shared_out(plan, today, @going_off, @staying_on)
     and @dangers.is_empty() == drift.is_safe_to_follow(plan, @capacity, today)
     and @changes.is_empty() == drift.is_unchanged(plan, @capacity, today)
+}
+
+proof fn safe_list_cuts_off_nothing_needed(list: SwitchOffList, plan: Plan, today: Loads) {
+  require are_shared_out(plan, today, list.going_off, list.staying_on)
+  require wiring.essentials(today) returns _
+  claim if drift.is_safe_to_follow(plan, list.capacity, today) { list.cuts_off_nothing_needed() }
 }
 
 // Each of today's loads has one line, and goes off just if the plan has it and didn't keep it on.
