@@ -1,13 +1,15 @@
-// The small station that the scenes share.
+// The stations that the scenes share.
 import calls { Edit, ExportCall, Seen }
 import server/scenarios { TestClient }
 import ../share/load { Load }
 import ./account { signed_in }
+import ./example
 import ./loads { ListedLoad }
-import ./people { invited }
+import ./people { id_of, invited }
 import ./picking
 import ./plan { Crew }
 import ./generator
+import ./ticks
 
 // Each load's needs are given by name, and come before it. The essentials draw 4,500 W with the
 // fuel pump. The water pump and the melter add 1,500 W to whichever pick needs them first.
@@ -48,6 +50,11 @@ pub fn load_named(person: TestClient, name: Str) -> ListedLoad {
   all_loads.first_where(listed => listed.load.name == name) else panic("there's no such load")
 }
 
+pub fn change_load(tech: TestClient, name: Str, change: fn(Load) -> Load) {
+  ListedLoad { id, load } = load_named(tech, name)
+  _ = tech.send(Server.loads.update(id, Edit.of(load, change(load))))
+}
+
 // The call that starts a picking, from a screen that's up to date.
 pub fn starting(tech: TestClient, crew: Crew, draws_lots: Bool = false) -> ExportCall<()> {
   Server.picking.start(Seen.of(tech.send(Server.picking.proposal())), crew, draws_lots)
@@ -69,4 +76,21 @@ pub fn agree_plan() -> (TestClient, TestClient, TestClient, TestClient) {
   bo.send(Server.picking.pick(1, 1, load_named(bo, "Gym").id))
   cy.send(Server.picking.pick(1, 2, load_named(cy, "Cinema").id))
   (tech, ann, bo, cy)
+}
+
+// Agrees plan 1 for the example station, and returns the technician, Ann and Bo. It has 35.95 kW on,
+// and six loads of 11.55 kW in all to switch off.
+pub fn agree_example() -> (TestClient, TestClient, TestClient) {
+  (tech, (ann, ann_id), (bo, bo_id)) = (signed_in("tech"), invited("Ann"), invited("Bo"))
+  tech.send(Server.example.load_station())
+  tech.send(starting(tech, [id_of(tech, "tech"), ann_id, bo_id]))
+  tech.send(Server.picking.pick(1, 0, load_named(tech, "Greenhouse").id))
+  ann.send(Server.picking.pick(1, 1, load_named(ann, "Laundry").id))
+  bo.send(Server.picking.pick(1, 2, load_named(bo, "Video calls home").id))
+  bo.send(Server.picking.pick(1, 3, load_named(bo, "Gym").id))
+  (tech, ann, bo)
+}
+
+pub fn tick_off(person: TestClient, name: Str) {
+  person.send(Server.ticks.set(load_named(person, name).id, 1, true))
 }

@@ -1,19 +1,14 @@
 import calls { Edit, Seen }
 import test_tabs { css }
-import server/scenarios { TestClient, wait }
+import server/scenarios { wait }
 import ../share/load { Load }
-import ./fixtures { agree_plan, load_named, set_up_station, start_picking, starting }
+import ./fixtures { agree_plan, change_load, load_named, set_up_station, start_picking, starting }
 import ./generator
 import ./main { play }
 import ./people { id_of }
 import ./picking
 
 with scenarios, test_tabs
-
-fn change_load(tech: TestClient, name: Str, change: fn(Load) -> Load) {
-  ListedLoad { id, load } = load_named(tech, name)
-  _ = tech.send(Server.loads.update(id, Edit.of(load, change(load))))
-}
 
 test "there's no list until one is agreed" {
   play(() => {

@@ -1,6 +1,7 @@
 import test_tabs { css }
 import server/scenarios { kill, start, wait }
-import ./fixtures { agree_plan, load_named, starting }
+import ../share/load { Load }
+import ./fixtures { agree_example, agree_plan, change_load, load_named, starting, tick_off }
 import ./loads
 import ./main { play }
 import ./people { id_of }
@@ -106,5 +107,65 @@ test "a printout is the same whatever has been ticked" with test_tabs {
 
     tab.set_printing(true)
     expect tab.screen() == blank
+  })
+}
+
+test "a tick counts for 12 hours, and then anyone can make it afresh" with test_tabs {
+  play(() => {
+    (_, ann, bo) = agree_example()
+    tick_off(ann, "Sauna")
+    wait(6h)
+    tick_off(bo, "Music room")
+    tick_off(bo, "Sauna")
+    wait(5h + 59m)
+    left_open = bo.open_tab("/switch-off")
+    expect left_open.is_visible("2 of 6 ticked off, with 5.05 kW to go.")
+
+    wait(1m)
+    opened = ann.open_tab("/switch-off")
+    expect opened.is_visible("1 of 6 ticked off, with 11.05 kW to go.")
+    expect not opened.is_checked("Sauna is off")
+    expect opened.texts(css(".breaker small")) == ["Bo, 6 hours ago"]
+
+    wait(1m)
+    expect left_open.is_visible("1 of 6 ticked off, with 11.05 kW to go.")
+    left_open.click("Sauna is off")
+    expect left_open.is_visible("2 of 6 ticked off, with 5.05 kW to go.")
+    expect left_open.texts(css(".breaker small")) == ["Bo, now", "Bo, 6 hours ago"]
+  })
+}
+
+test "a drill's ticks are gone five days later, and don't get in the way of clearing"
+    with test_tabs {
+  play(() => {
+    (_, ann, bo) = agree_example()
+    for line in ann.send(Server.switch_off.in_force())?.going_off else [] {
+      tick_off(ann, line.load.name)
+    }
+
+    expect ann.send(Server.ticks.list()).size == 6
+    kill()
+    start([])
+    wait(120h)
+    tab = bo.open_tab("/switch-off")
+    expect tab.is_visible("0 of 6 ticked off, with 11.55 kW to go.")
+    expect not tab.is_visible("Clear ticks")
+
+    tab.click("Sauna is off")
+    expect tab.is_visible("1 of 6 ticked off, with 5.55 kW to go.")
+    tab.click("Clear ticks")
+    tab.click("Clear them")
+    expect tab.is_visible("0 of 6 ticked off, with 11.55 kW to go.")
+  })
+}
+
+test "a tick ends for good when its load moves" with test_tabs {
+  play(() => {
+    (tech, ann, _) = agree_example()
+    for name in ["Hot showers", "Sauna"] { tick_off(ann, name) }
+    for breaker in ["M9", "M7"] {
+      change_load(tech, "Hot showers", load => Load { ..load, breaker })
+      expect ann.open_tab("/switch-off").is_visible("1 of 6 ticked off, with 5.55 kW to go.")
+    }
   })
 }
