@@ -62,3 +62,12 @@ pub fn Load.shares_breaker_with(self, other: Load) -> Bool {
     and typed.is_same(@breaker, other.breaker)
     and typed.is_same(@place, other.place)
 }
+
+// Where a load is switched off.
+pub data Spot { place: Place, breaker: Breaker }
+
+pub fn Load.spot(self) -> Spot { Spot { place: @place, breaker: @breaker } }
+
+pub fn Load.is_at(self, spot: Spot) -> Bool {
+  typed.is_same(@place, spot.place) and typed.is_same(@breaker, spot.breaker)
+}

@@ -142,6 +142,14 @@ pub State is saved_state.Stored {
     kept_ticks = tx.keeps_rule("only a load on an agreed list can be ticked off", are_on_a_list)
     proved require kept_ticks
 
+    moves_end_ticks = loads.all_changes(before.loads, (id, old_load, new_load) => {
+      (some(was), some(now)) = (old_load, new_load) else return true
+      now.is_at(was.spot()) or ticks.all().keys().all(key => key.1 != id)
+    })
+
+    kept_moves = tx.keeps_rule("a tick ends when its load moves", moves_end_ticks)
+    proved require kept_moves
+
     only_own_shortlist = shortlists.all_changes(before.shortlists, (id, _, _) => id == tx.user_id)
     kept_shortlists = tx.keeps_rule("only its owner can change a shortlist", only_own_shortlist)
     proved require kept_shortlists
