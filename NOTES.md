@@ -7,7 +7,6 @@
 - **Can a technician agree a list without the crew?** Yes, as it stands. They can start a picking with only themselves in it, and its list replaces the crew's and says "agreed by the crew". The alternative is to need most of the crew in the order.
 - **Should the first screen warn that the list is unsafe?** It doesn't. It shows the plan's figures as they were agreed, and the warning is on the switch-off list and the loads.
 - **Should a list say that a load has been renamed or moved?** It doesn't. So nothing says that a printout has an old breaker, and a technician can swap two loads' names, places and breakers unannounced. The alternative is to list those as changes.
-- **How long should a tick last?** Until someone clears it, even if the load's breaker changes. After a drill, the screen can say "Everything on the list is off" for weeks. The alternative is to let ticks expire.
 - **Should ticking work while the server is down?** It doesn't. After a long outage, the page says that those ticks weren't saved, and they go. The alternative is to keep them on the device.
 - **Should disabling a technician end the invitations that they sent?** It doesn't, so one to their own second address would let them back in. It shows under Crew, where it can be withdrawn.
 - **Is there a margin for motors starting?** No. The technician enters the capacity that they're willing to use.
@@ -33,6 +32,9 @@
 - A turn that's been taken is never changed, and nor is a plan that has ended.
 - There's only one picking at a time, and the loads and the capacity can't change during it.
 
+### What the screens say
+- A load shows as off only if someone ticked it within the last 12 hours, and it hasn't moved since.
+
 ## Other rules
 - Two people can't take the same name, since turns are announced by name. A technician who comes from the settings is called "Technician", or "Technician 2" and so on if that's taken.
 - A station has up to 300 loads, each with its own name. Two in one place can't share a breaker. A load can't be removed while another needs it.
@@ -41,3 +43,6 @@
 - A pass gives up just that turn. If nothing fits from the start, the plan is agreed at once.
 - Only people who can sign in can be put in the order. A picking that's called off counts for nothing.
 - Any of the crew can tick or untick a load, or clear all the ticks. A newly agreed list starts with none, and a printout never has any.
+- A tick counts for 12 hours, and then it's as if nobody had ticked that load. An open page follows within a minute, even if the server is down. Ticking a load whose tick still counts changes nothing.
+- A tick ends for good when its load's place or breaker changes. One that's made on a screen which still shows the old place or breaker is refused.
+- A tick's age goes by the server's clock. If that's set back, a tick doesn't count while it's over two minutes in the future.

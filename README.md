@@ -29,6 +29,10 @@ To check a change, run `stet prove --thorough` and `stet test --thorough --scrip
 - The switch-off list comes from the newest agreed plan. It has each of that plan's loads that doesn't stay on and hasn't been removed, once, as it is today. Every other load is under "Leave these on".
 - The list is called unsafe exactly when following it would overload the generator, or cut off an essential or anything that's needed by a load that it leaves on. It says that the station has changed exactly when a load has come or gone, or the capacity or a load's watts, kind or needs differ.
 
+**Ticks**
+- The server sends the list's ticks from the last 12 hours by its clock, and no older one. A tick is dated when it's made, and ticking the load again within those hours changes nothing.
+- No mutation changes a load's place or breaker and leaves it ticked. Which spellings count as the same is only tested.
+
 **Who may do what**
 - Only a technician can change the loads, the capacity or someone else's name, or start or call off a picking.
 - Nobody can take a name that someone else has. Which spellings count as the same is only tested.
@@ -46,7 +50,8 @@ To check a change, run `stet prove --thorough` and `stet test --thorough --scrip
 
 ## What's only tested
 - How the page draws each reply, and that it sends back the turn number and the comfort that it showed. src/model.tests plays generated stations through the page, and compares it with a plain model.
-- The words and figures in a warning, the order of a list, the board's log and coming turns, the figures for the essentials, the history, the ticks that are shown, and the printout.
+- The words and figures in a warning, the order of a list, the board's log and coming turns, the figures for the essentials, the history, the name beside a tick, and the printout.
+- That an open page drops a tick when it runs out, that a tick from before a move is refused if it arrives late, and that other edits leave a tick alone. src/tick_model.tests compares generated ticks, moves and waits with a plain model.
 - That a valid request is accepted, apart from a pick, a pass or calling off.
 - That a plan has the people and the order that the technician chose, the drawing of lots, that loads have their own names, which typed words count as the same, and signing in and the accounts.
 - That no other route gives away a shortlist, or that someone has one, and that only a technician sees email addresses.

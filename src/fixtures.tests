@@ -78,8 +78,8 @@ pub fn agree_plan() -> (TestClient, TestClient, TestClient, TestClient) {
   (tech, ann, bo, cy)
 }
 
-// Agrees plan 1 for the example station, and returns the technician, Ann and Bo. It has 35.95 kW on,
-// and six loads of 11.55 kW in all to switch off.
+// Agrees plan 1 for the example station, and returns the technician, Ann and Bo. It has 35.95 kW
+// on, and six loads of 11.55 kW in all to switch off.
 pub fn agree_example() -> (TestClient, TestClient, TestClient) {
   (tech, (ann, ann_id), (bo, bo_id)) = (signed_in("tech"), invited("Ann"), invited("Bo"))
   tech.send(Server.example.load_station())

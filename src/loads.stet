@@ -56,7 +56,20 @@ fn save(edit db: State, id: Str, load: Load) {
     if row.key() != id { check_apart(load, row.value()) }
   }
 
+  if db.loads.get(id) is some(saved) and not load.is_at(saved.spot()) { end_ticks(edit db, id) }
   db.loads.put(id, load)
+}
+
+// A tick was for the old breaker, and doesn't come back if the load does.
+fn end_ticks(edit db: State, load_id: Str) {
+  claim every number in db.plans.all().keys() { db.ticks.row((number, load_id)) is none }
+
+  numbers = db.plans.all().keys()
+  for done, number in numbers {
+    invariant every earlier in 0..done { db.ticks.row((numbers[earlier], load_id)) is none }
+
+    db.ticks.remove((number, load_id))
+  }
 }
 
 fn check_needs(db: State, id: Str, needs: [Text]) {

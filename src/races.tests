@@ -6,13 +6,14 @@ import server/scenarios { TestClient }
 import ../share/load { Load }
 import ./account { signed_in }
 import ./board { Board }
-import ./fixtures { starting }
+import ./fixtures { load_named, starting }
 import ./generator
 import ./loads
 import ./main { play }
 import ./people { id_of, invited }
 import ./picking
 import ./switch_off
+import ./ticks
 
 with scenarios
 
@@ -92,6 +93,24 @@ test "a pick that's pressed again after any fault takes one turn, and isn't lost
     if was_confirmed { expect board_of(tech).turns.size == 1 }
     _ = tech.post_call(press)
     expect board_of(tech).turns.size == 1 and board_of(tech).spare_watts == 100
+  })
+}
+
+test "if a tick races with its load's move, the load doesn't show as off" {
+  play(() => {
+    (tech, _) = tiny_picking()
+    tech.send(Server.picking.pass(1, 0))
+    gym = load_named(tech, "Gym")
+    tick = Server.ticks.set(gym.id, 1, true, gym.load.spot())
+    move = Server.loads.update(gym.id, Edit.of(gym.load, Load { ..gym.load, breaker: "A9" }))
+    replies = simulate(only: [], () => tasks.map_index(2, i => if i == 0 {
+      tech.post_call(tick)
+    } else {
+      tech.post_call(move)
+    }))
+
+    expect replies[0].status() == 200 or replies[0].contains("Gym has moved.")
+    expect replies[1].status() == 200 and tech.send(Server.ticks.list()).is_empty()
   })
 }
 

@@ -132,6 +132,10 @@ pub State is saved_state.Stored {
       tx.keeps_rule("nobody can tick a load off in someone else's name", only_own_ticks)
     proved require kept_tickers
 
+    are_dated_now = ticks.all_new_values(before.ticks, tick => tick.at, at => at == tx.now)
+    kept_dates = tx.keeps_rule("a tick is dated when it's made", are_dated_now)
+    proved require kept_dates
+
     are_on_a_list = ticks.all_changes(before.ticks, ((number, load_id), _, tick) => {
       tick is none
         or (plans.get(number) is some(plan)
@@ -144,7 +148,7 @@ pub State is saved_state.Stored {
 
     moves_end_ticks = loads.all_changes(before.loads, (id, old_load, new_load) => {
       (some(was), some(now)) = (old_load, new_load) else return true
-      now.is_at(was.spot()) or ticks.all().keys().all(key => key.1 != id)
+      now.is_at(was.spot()) or plans.all().keys().all(number => not ticks.has((number, id)))
     })
 
     kept_moves = tx.keeps_rule("a tick ends when its load moves", moves_end_ticks)

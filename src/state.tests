@@ -147,6 +147,27 @@ test "nobody can tick a load off in someone else's name" {
   expect broken_rule("bo", :crew, all_passed, db => db.ticks.put((1, "Gym"), tick)).contains("tick")
 }
 
+test "a tick can't be given another time" {
+  tick = Tick { person_id: "ann", at: Moment.epoch() + each(-1s, 1s) }
+  expect broken_rule("ann", :crew, all_passed, db => db.ticks.put((1, "Gym"), tick))
+    .contains("dated")
+}
+
+test "a load can't move and keep its tick" {
+  (place, breaker, expected) = each(
+    ("annex", " a1", ""),
+    ("Annex", "A7", "a tick ends when its load moves"),
+    ("Shed", "A1", "a tick ends when its load moves"),
+  )
+
+  rule = broken_rule("ann", :technician, all_passed, db => {
+    db.ticks.put((1, "Gym"), Tick { person_id: "ann", at: Moment.epoch() })
+    db.loads.put("Gym", Load { ..gym, place, breaker })
+  })
+
+  expect rule == expected
+}
+
 test "only its owner can change a shortlist" {
   anns = Private("ann", Shortlist {})
   expect broken_rule("ann", :crew, [], db => db.shortlists.put("ann", anns)) == ""

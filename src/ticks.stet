@@ -1,28 +1,68 @@
 // In a failure or a drill, the crew split up and tick off each load as they switch it off.
 import calls { Seen }
-import server/backend { Tx, User }
+import server/backend { Now, Tx, User }
+import ../share/load { Spot }
+import ../share/tick_life
 import ./account
 import ./state { State }
 import ./switch_off
 
 pub data Tick { key load_id: Text, person: Text, at: Moment }
 
-// Gives the ticks on the list that's in force.
-export query list(_user: User, db: State) -> List<Tick> {
+// Gives the ticks that still count, on the list that's in force.
+export query list(_user: User, db: State, now: Now) -> List<Tick> {
+  claim succeeds and (result.is_empty() or any number: Int { switch_off.is_in_force(db, number) })
+  claim succeeds and every number: Int {
+    if switch_off.is_in_force(db, number) { are_the_recent_ticks(result, db, number, now) }
+  }
+
   (plan_number, _) = switch_off.newest_agreement(db) else return []
-  ticks_on(db, plan_number)
+  ticks_on(db, plan_number, now)
 }
 
-fn ticks_on(db: State, plan_number: Int) -> List<Tick> {
-  db.ticks.all().under(plan_number).map(row => Tick {
-    load_id: row.key().1,
-    person: account.name_of(db, row.value().person_id),
-    at: row.value().at,
+// Each was made in the last 12 hours, and none that was is missing.
+spec fn are_the_recent_ticks(shown: [Tick], db: State, plan_number: Int, now: Moment) -> Bool {
+  every tick in shown {
+    db.ticks.row((plan_number, tick.load_id))?.at == tick.at and -2m <= now - tick.at < 12h
+  }
+    and every load_id: Text {
+      if is_recent(db, plan_number, load_id, now) {
+        any tick in shown { tick.load_id == load_id }
+      }
+    }
+}
+
+spec fn is_recent(db: State, plan_number: Int, load_id: Text, now: Moment) -> Bool {
+  db.ticks.row((plan_number, load_id)) is some(tick) and 0s <= now - tick.at < 12h
+}
+
+fn ticks_on(db: State, plan_number: Int, now: Moment) -> List<Tick> {
+  claim are_the_recent_ticks(result, db, plan_number, now)
+
+  db.ticks.all().under(plan_number).keys().filter_map(((_, load_id)) => {
+    tick = try db.ticks.get((plan_number, load_id))
+    if not tick_life.counts(tick.at, now) { return none }
+    Tick { load_id, person: account.name_of(db, tick.person_id), at: tick.at }
   })
 }
 
-// If two people tick the same load, the first one's tick stays.
-export mutation set(edit db: State, edit tx: Tx, load_id: Text, plan_number: Int, is_off: Bool) {
+// What a page ages its ticks from. This is rounded down, so that it's seldom sent.
+export query server_time(_user: User, now: Now) -> Moment {
+  now - Duration.from_ms(now.ms().floor_mod(20_000))
+}
+
+// If two people tick the same load, the first one's tick stays for as long as it counts. `shown_at`
+// is where the person was sent, which a page from an earlier release doesn't say.
+export mutation set(
+  edit db: State,
+  edit tx: Tx,
+  load_id: Text,
+  plan_number: Int,
+  is_off: Bool,
+  shown_at: Spot? = none,
+) {
+  claim if is_off and is_recent(old db, plan_number, load_id, old tx.now) { identical(db, old db) }
+
   check_in_force(db, plan_number)
   if not db.plan(plan_number).switches_off(load_id) {
     fail calls.invalid("That load isn't on the switch-off list.")
@@ -31,17 +71,27 @@ export mutation set(edit db: State, edit tx: Tx, load_id: Text, plan_number: Int
   key = (plan_number, load_id)
   if not is_off {
     db.ticks.remove(key)
-  } else if not db.ticks.has(key) {
-    db.ticks.insert(key, state.Tick { person_id: tx.user_id, at: tx.now })
+    return
   }
+
+  if shown_at is some(spot) and db.loads.get(load_id) is some(load) and not load.is_at(spot) {
+    fail calls.invalid("{load.name} has moved. Switch it off where it is now, and tick it again.")
+  }
+
+  if db.ticks.get(key) is some(earlier) and tick_life.counts(earlier.at, tx.now) { return }
+  db.ticks.put(key, state.Tick { person_id: tx.user_id, at: tx.now })
 }
 
 // For when everything has been switched back on.
-export mutation clear(_user: User, edit db: State, plan_number: Int, seen: Seen<List<Tick>>) {
+export mutation clear(edit db: State, edit tx: Tx, plan_number: Int, seen: Seen<List<Tick>>) {
   check_in_force(db, plan_number)
-  ticks = ticks_on(db, plan_number)
-  seen.check_unchanged(ticks, message: "Someone is still ticking loads off. Check with them first.")
-  for tick in ticks { db.ticks.remove((plan_number, tick.load_id)) }
+
+  // A tick that has run out since they saw it is nobody's change.
+  Seen.of(seen.value.filter(tick => tick_life.counts(tick.at, tx.now))).check_unchanged(
+    ticks_on(db, plan_number, tx.now),
+    message: "Someone is still ticking loads off. Check with them first.",
+  )
+  for key in db.ticks.all().under(plan_number).keys() { db.ticks.remove(key) }
 }
 
 fn check_in_force(db: State, plan_number: Int) {

@@ -1,5 +1,5 @@
 import test_tabs { css }
-import server/scenarios { kill, start, wait }
+import server/scenarios { kill, move_clock, start, wait }
 import ../share/load { Load }
 import ./fixtures { agree_example, agree_plan, change_load, load_named, starting, tick_off }
 import ./loads
@@ -167,5 +167,66 @@ test "a tick ends for good when its load moves" with test_tabs {
       change_load(tech, "Hot showers", load => Load { ..load, breaker })
       expect ann.open_tab("/switch-off").is_visible("1 of 6 ticked off, with 5.55 kW to go.")
     }
+  })
+}
+
+test "a tick that's on its way as its load moves is refused" with test_tabs {
+  play(() => {
+    (tech, ann, _) = agree_example()
+    tab = ann.open_tab("/switch-off")
+    tab.set_network(:offline)
+    tab.click("Hot showers is off")
+    change_load(tech, "Hot showers", load => Load { ..load, breaker: "M9" })
+    tab.set_network(:ok)
+    wait(20s)
+    expect tab.has_text(css("body"), "Hot showers has moved. Switch it off where it is now")
+    expect not tab.is_checked("Hot showers is off")
+    tab.click("Hot showers is off")
+    expect tab.is_visible("1 of 6 ticked off, with 11.15 kW to go.")
+  })
+}
+
+test "a tick runs out on an open page even while the server is down" with test_tabs {
+  play(() => {
+    (_, ann, _) = agree_example()
+    tick_off(ann, "Sauna")
+    wait(11h + 55m)
+    tab = ann.open_tab("/switch-off")
+    kill()
+    wait(4m)
+    expect tab.is_visible("1 of 6 ticked off, with 5.55 kW to go.")
+    wait(2m)
+    expect tab.is_visible("0 of 6 ticked off, with 11.55 kW to go.")
+  })
+}
+
+test "the server's clock decides a tick's age, and one from the future doesn't count"
+    with test_tabs {
+  play(() => {
+    (_, ann, _) = agree_example()
+    move_clock(each(-48h, 48h))
+    tab = ann.open_tab("/switch-off")
+    tab.click("Sauna is off")
+    wait(1m)
+    expect tab.is_visible("1 of 6 ticked off, with 5.55 kW to go.")
+    move_clock(-1h)
+    wait(1m)
+    expect tab.is_visible("0 of 6 ticked off, with 11.55 kW to go.")
+    tab.click("Sauna is off")
+    expect tab.is_visible("1 of 6 ticked off, with 5.55 kW to go.")
+  })
+}
+
+test "a tick that runs out during the question doesn't stop the rest from being cleared" {
+  play(() => {
+    (_, ann, bo) = agree_example()
+    tick_off(ann, "Sauna")
+    wait(11h + 59m)
+    tick_off(bo, "Music room")
+    seen = Seen.of(bo.send(Server.ticks.list()))
+    expect seen.value.size == 2
+    wait(2m)
+    bo.send(Server.ticks.clear(1, seen))
+    expect bo.send(Server.ticks.list()).is_empty()
   })
 }

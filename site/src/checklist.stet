@@ -2,6 +2,7 @@
 import calls { Seen }
 import widgets/dialog
 import widgets/relative_time { RelativeTime }
+import ../../share/tick_life
 import ../../share/typed
 import ../../share/units { power }
 import ../../src/loads { ListedLoad }
@@ -23,13 +24,27 @@ fn by_place(lines: [ListedLoad]) -> List<Place> {
   places.values()
 }
 
-pub view Checklist(list: SwitchOffList, ticks: List<Tick>) {
+pub view Checklist(list: SwitchOffList, sent_ticks: List<Tick>, server_time: Moment) {
+  var silence = 0s
   live places = by_place(list.going_off)
+  live ticks = sent_ticks.filter(tick => tick_life.counts(tick.at, server_time + @silence))
+
+  // Ticks run out even while the server is down. This device's clock may be set wrong, so it only
+  // measures how long it's been since the server told the time.
+  task measure_silence {
+    restart on server_time
+
+    heard_at = Clock.now()
+    loop {
+      @silence = Clock.now() - heard_at
+      await sleep(20s)
+    }
+  }
 
   if @places.is_empty() {
     <p class="empty">"Nothing has to be switched off."</p>
   } else {
-    <Progress list={list} ticks={ticks}/>
+    <Progress list={list} ticks={@ticks}/>
   }
   <div class="places">
     for place in @places {
@@ -39,7 +54,7 @@ pub view Checklist(list: SwitchOffList, ticks: List<Tick>) {
           <Breaker
             plan_number={list.plan_number}
             line={line}
-            tick={ticks.first_where(tick => tick.load_id == line.id)}
+            tick={@ticks.first_where(tick => tick.load_id == line.id)}
           />
         }
       </div>
@@ -85,7 +100,7 @@ view Breaker(plan_number: Int, line: ListedLoad, tick: Tick?) {
       class="screen-only"
       aria-label="{line.load.name} is off"
       checked={@is_off}
-      on.change={Server.ticks.set(line.id, plan_number, checked)}
+      on.change={Server.ticks.set(line.id, plan_number, checked, line.load.spot())}
     />
     if not line.load.breaker.is_blank() { <kbd>{line.load.breaker}</kbd> }
     <span class="name">

@@ -12,6 +12,7 @@ import ../../src/ticks
 view SwitchOffScreen() at "/switch-off" in Shell {
   live in_force = await Server.switch_off.in_force()
   live all_ticks = await Server.ticks.list()
+  live server_time = await Server.ticks.server_time()
 
   <title>"Switch-off list"</title>
   if @in_force is some(list) {
@@ -26,7 +27,7 @@ view SwitchOffScreen() at "/switch-off" in Shell {
     </header>
     <Warnings list={list}/>
     <Totals list={list}/>
-    <Checklist list={list} ticks={@all_ticks}/>
+    <Checklist list={list} sent_ticks={@all_ticks} server_time={@server_time}/>
     <StayingOn lines={list.staying_on}/>
   } else {
     <h1>"Switch-off list"</h1>
