@@ -2,7 +2,10 @@ import calls { Edit, Seen }
 import test_tabs { css }
 import server/scenarios { wait }
 import ../share/load { Load }
-import ./fixtures { agree_plan, change_load, load_named, set_up_station, start_picking, starting }
+import ./fixtures {
+  agree_example, agree_plan, change_load, load_named, set_up_station, start_picking, starting,
+  tick_off,
+}
 import ./generator
 import ./main { play }
 import ./people { id_of }
@@ -138,5 +141,64 @@ test "if everything was picked, the list says that nothing goes off" {
     }
 
     expect tech.open_tab("/switch-off").is_visible("Nothing has to be switched off.")
+  })
+}
+
+const print_again = "Print the list again if your copy doesn't show all of these."
+const printout_notice = "A printed switch-off list may be out of date."
+
+test "a list and its printout say which breakers have moved, until they move back" {
+  play(() => {
+    (tech, ann, _) = agree_example()
+    for name in ["Hot showers", "Sauna"] { tick_off(ann, name) }
+    change_load(tech, "Hot showers", load => Load { ..load, breaker: "M9" })
+    change_load(tech, "Surgery", load => Load { ..load, breaker: "M7" })
+    moves: List<Text> = [
+      "Surgery has moved from Main block M3 to Main block M7.",
+      "Hot showers has moved from Main block M7 to Main block M9.",
+    ]
+
+    tab = ann.open_tab("/")
+    expect tab.count(css(".alert")) == 0
+    tab.click("Loads")
+    expect tab.is_visible(printout_notice)
+    tab.click("See what has changed")
+    expect tab.texts(css(".alert p")) == moves + [print_again] and tab.count(css(".danger")) == 0
+    expect tab.is_visible("1 of 6 ticked off, with 5.55 kW to go.")
+    tab.set_printing(true)
+    expect moves.all(line => tab.is_visible(line)) and not tab.is_visible(print_again)
+    tab.set_printing(false)
+
+    change_load(tech, "Surgery", load => Load { ..load, breaker: "M3" })
+    change_load(tech, "Hot showers", load => Load { ..load, breaker: "M7" })
+    tab.reload()
+    expect tab.count(css(".alert")) == 0
+    expect tab.is_visible("1 of 6 ticked off, with 5.55 kW to go.")
+    tab.click("Loads")
+    expect not tab.is_visible(printout_notice)
+  })
+}
+
+test "a list reports a new name or a cleared breaker, but not capitals or a symbol" {
+  play(() => {
+    (tech, ann, _) = agree_example()
+    tick_off(ann, "Sauna")
+    change_load(tech, "Sauna", load => Load {
+      ..load,
+      name: "SAUNA",
+      place: "annex",
+      breaker: "a4",
+      symbol: :bathing,
+    })
+
+    tab = ann.open_tab("/switch-off")
+    expect tab.count(css(".alert")) == 0 and tab.is_checked("SAUNA is off")
+
+    change_load(tech, "SAUNA", load => Load { ..load, name: "Banya" })
+    change_load(tech, "Gym", load => Load { ..load, breaker: each("", " \u{200b}") })
+    tab.reload()
+    expect tab.texts(css(".alert p"))
+      == ["Gym has moved from Annex A3 to Annex.", "Sauna is now called Banya.", print_again]
+    expect tab.is_checked("Banya is off") and tab.texts(css(".breaker small")) == ["Ann, now"]
   })
 }
