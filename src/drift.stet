@@ -1,5 +1,6 @@
 // How the station has moved on since a plan was agreed, in sentences for the crew.
 import ../share/load { Load }
+import ../share/typed
 import ../share/units { power }
 import ./plan { Plan }
 import ./wiring { Loads }
@@ -94,12 +95,14 @@ spec fn is_wrongly_off(plan: Plan, today: Loads, id: Text) -> Bool {
   plan.switches_off(id) and (wiring.essentials(today).has(id) or is_still_needed(plan, today, id))
 }
 
-// Names, places, breakers and symbols make no difference to a picking.
+// A symbol makes no difference to a picking, or to someone who follows a printout.
 pub spec fn is_unchanged(plan: Plan, capacity: Int, today: Loads) -> Bool {
   capacity == plan.capacity
     and every id, _ in plan.loads { today.has(id) }
     and every id, load in today {
-      plan.loads.get(id) is some(agreed) and works_the_same(agreed, load)
+      plan.loads.get(id) is some(agreed)
+        and works_the_same(agreed, load)
+        and reads_the_same(agreed, load)
     }
 }
 
@@ -107,6 +110,12 @@ spec fn works_the_same(agreed: Load, load: Load) -> Bool {
   load.watts == agreed.watts
     and load.kind == agreed.kind
     and every id: Text { load.needs.has(id) == agreed.needs.has(id) }
+}
+
+spec fn reads_the_same(agreed: Load, load: Load) -> Bool {
+  typed.is_same(load.name, agreed.name)
+    and typed.is_same(load.place, agreed.place)
+    and typed.is_same(load.breaker, agreed.breaker)
 }
 
 // A list is safe for the station that it was agreed for.
