@@ -6,7 +6,6 @@
 - **What if the loads or the generator change after a list is agreed?** The same loads stay on the list until the crew agree another, but with today's names, breakers and watts. A new load isn't on it. The list says what has changed, and warns if following it would now overload the generator, or cut off an essential or anything that a load that's left on needs.
 - **Can a technician agree a list without the crew?** Yes, as it stands. They can start a picking with only themselves in it, and its list replaces the crew's and says "agreed by the crew". The alternative is to need most of the crew in the order.
 - **Should the first screen warn that the list is unsafe?** It doesn't. It shows the plan's figures as they were agreed, and the warning is on the switch-off list and the loads.
-- **Should a list say that a load has been renamed or moved?** It doesn't. So nothing says that a printout has an old breaker, and a technician can swap two loads' names, places and breakers unannounced. The alternative is to list those as changes.
 - **Should ticking work while the server is down?** It doesn't. After a long outage, the page says that those ticks weren't saved, and they go. The alternative is to keep them on the device.
 - **Should disabling a technician end the invitations that they sent?** It doesn't, so one to their own second address would let them back in. It shows under Crew, where it can be withdrawn.
 - **Is there a margin for motors starting?** No. The technician enters the capacity that they're willing to use.
@@ -34,6 +33,7 @@
 
 ### What the screens say
 - A load shows as off only if someone ticked it within the last 12 hours, and it hasn't moved since.
+- A list reports a change whenever a load's name, place or breaker differs from its plan's.
 
 ## Other rules
 - Two people can't take the same name, since turns are announced by name. A technician who comes from the settings is called "Technician", or "Technician 2" and so on if that's taken.
@@ -42,6 +42,7 @@
 - Only a comfort can be picked. A support load, such as a pump, stays on only if something that's on needs it.
 - A pass gives up just that turn. If nothing fits from the start, the plan is agreed at once.
 - Only people who can sign in can be put in the order. A picking that's called off counts for nothing.
+- A rename or a move of any of a plan's loads, on or off, gets a line on the list and its printout, and doesn't make the list unsafe. While there's such a line, the list's screen says to print it again, and the Loads screen says that a printout may be out of date.
 - Any of the crew can tick or untick a load, or clear all the ticks. A newly agreed list starts with none, and a printout never has any.
 - A tick counts for 12 hours, and then it's as if nobody had ticked that load. An open page follows within a minute, even if the server is down. Ticking a load whose tick still counts changes nothing.
 - A tick ends for good when its load's place or breaker changes. One that's made on a screen which still shows the old place or breaker is refused.

@@ -27,7 +27,7 @@ To check a change, run `stet prove --thorough` and `stet test --thorough --scrip
 - The board says that a comfort fits exactly when the plan would accept it, and prices it at what it would add to the total. It has the right spare watts and turn number, and tells you that it's your turn exactly when it is. It calls a plan agreed exactly while that plan is in force.
 - The sum behind a pick's preview finds exactly the comforts that fit now and won't after that pick.
 - The switch-off list comes from the newest agreed plan. It has each of that plan's loads that doesn't stay on and hasn't been removed, once, as it is today. Every other load is under "Leave these on".
-- The list is called unsafe exactly when following it would overload the generator, or cut off an essential or anything that's needed by a load that it leaves on. It says that the station has changed exactly when a load has come or gone, or the capacity or a load's watts, kind or needs differ.
+- The list is called unsafe exactly when following it would overload the generator, or cut off an essential or anything that's needed by a load that it leaves on. It says that the station has changed exactly when a load has come or gone, or the capacity or a load's name, place, breaker, watts, kind or needs differ from the plan's. It flags a printout as out of date exactly when a name, a place or a breaker does.
 
 **Ticks**
 - The server sends the list's ticks from the last 12 hours by its clock, and no older one. A tick is dated when it's made, and ticking the load again within those hours changes nothing.
@@ -68,6 +68,8 @@ The page uses Stet's look, data table, sortable list, MultiSelect, dialogs, menu
 
 ## Putting it online
 One server is for one station. It may lose power with everything else, so keep a printed list by the breakers.
+
+A list compares today's loads with its plan's, and doesn't know what's been printed. **A change that's been undone gets no line,** so a copy that was printed while it stood is wrong, and nothing says so. Print the list again after you undo one.
 
 For a hosting service, run `stet release --verify --target x86_64-linux-gnu` and then `stet deploy docker`, which adds a Dockerfile and out/backup. Ship everything in out/, and give it these settings. `stet doc DEPLOY BACKUPS` has the rest.
 - HOST=0.0.0.0 serves other machines, and PORT is 8080 by default. HOSTS lists the names that people call it by, separated by commas, such as notes.example.com or a router's nas.lan or nas.fritz.box. The server refuses any other, apart from an address or a local name such as localhost.

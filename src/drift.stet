@@ -1,11 +1,12 @@
 // How the station has moved on since a plan was agreed, in sentences for the crew.
+import unicode
 import ../share/load { Load }
 import ../share/typed
 import ../share/units { power }
 import ./plan { Plan }
 import ./wiring { Loads }
 
-// Lists the changes that could have made the picking go differently.
+// Lists the changes that could have made the picking go differently, or put a printout out of date.
 pub fn changes(plan: Plan, capacity: Int, today: Loads) -> List<Text> {
   claim result.is_empty() == is_unchanged(plan, capacity, today)
 
@@ -16,7 +17,7 @@ pub fn changes(plan: Plan, capacity: Int, today: Loads) -> List<Text> {
 
   for id, load in today {
     match plan.loads.get(id) {
-      some(agreed) => found.append(changes_to_load(agreed, load))
+      some(agreed) => found.append(relabelings(agreed, load) + changes_to_load(agreed, load))
       none => found.push("{load.name} is new, so nobody has agreed to switch it off.")
     }
   }
@@ -26,6 +27,37 @@ pub fn changes(plan: Plan, capacity: Int, today: Loads) -> List<Text> {
   }
 
   found
+}
+
+// Whether any of the plan's loads has another name, place or breaker.
+pub fn is_relabeled(plan: Plan, today: Loads) -> Bool {
+  claim result == any id, load in today {
+    plan.loads.get(id) is some(agreed) and not reads_the_same(agreed, load)
+  }
+
+  today.any((id, load) => {
+    plan.loads.get(id) is some(agreed) and not relabelings(agreed, load).is_empty()
+  })
+}
+
+fn relabelings(agreed: Load, load: Load) -> List<Text> {
+  claim result.is_empty() == reads_the_same(agreed, load)
+
+  var found = List<Text>()
+  if not typed.is_same(load.name, agreed.name) {
+    found.push("{agreed.name} is now called {unicode.trim(load.name)}.")
+  }
+
+  if not load.is_at(agreed.spot()) {
+    found.push("{load.name} has moved from {spot_in_words(agreed)} to {spot_in_words(load)}.")
+  }
+
+  found
+}
+
+fn spot_in_words(load: Load) -> Text {
+  place = unicode.trim(load.place)
+  if typed.shows_nothing(load.breaker) { place } else { "{place} {unicode.trim(load.breaker)}" }
 }
 
 fn changes_to_load(agreed: Load, load: Load) -> List<Text> {

@@ -16,6 +16,7 @@ pub data SwitchOffList {
   going_off: List<ListedLoad>,
   staying_on: List<ListedLoad>,
   changes: List<Text>,
+  is_relabeled: Bool,
   dangers: List<Text>,
 }
 
@@ -74,6 +75,7 @@ fn SwitchOffList.new(db: State, plan_number: Int, agreed_at: Moment) -> SwitchOf
     going_off: listed.filter(line => plan.switches_off(line.id)),
     staying_on: listed.filter(line => not plan.switches_off(line.id)),
     changes: drift.changes(plan, capacity, today),
+    is_relabeled: drift.is_relabeled(plan, today),
     dangers: drift.dangers(plan, capacity, today),
   }
 
@@ -96,6 +98,7 @@ spec fn SwitchOffList.is_true_to(self, db: State) -> Bool {
     and are_shared_out(plan, today, @going_off, @staying_on)
     and @dangers.is_empty() == drift.is_safe_to_follow(plan, @capacity, today)
     and @changes.is_empty() == drift.is_unchanged(plan, @capacity, today)
+    and @is_relabeled == drift.is_relabeled(plan, today)
 }
 
 proof fn safe_list_cuts_off_nothing_needed(list: SwitchOffList, plan: Plan, today: Loads) {

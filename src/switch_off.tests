@@ -13,6 +13,9 @@ import ./picking
 
 with scenarios, test_tabs
 
+const print_again = "Print the list again if your copy doesn't show all of these."
+const printout_notice = "A printed switch-off list may be out of date."
+
 test "there's no list until one is agreed" {
   play(() => {
     tab = start_picking().1.open_tab("/switch-off")
@@ -57,9 +60,11 @@ test "a list follows a relabeled breaker, and says what else has changed" {
     tab = ann.open_tab("/switch-off")
     expect tab.texts(css(".places kbd")) == ["P1", "P2"]
     expect tab.texts(css(".alert p")) == [
+      "Melter has moved from Plant P10 to Plant P1.",
       "Gym now draws 1.2 kW, and not 900 W.",
       "Gym now needs different loads.",
       "Coffee has been removed.",
+      print_again,
     ]
     expect not ann.open_tab("/loads").is_visible("See why")
   })
@@ -72,6 +77,7 @@ test "a list warns if it would now overload the generator, or cut off an essenti
     _ = tech.send(Server.loads.add(Load { name: "Kiln", watts: 450, place: "Annex" }))
     change_load(tech, "Water pump", load => Load { ..load, kind: :essential })
     tab = ann.open_tab("/loads")
+    expect not tab.is_visible(printout_notice)
     tab.click("See why")
     expect tab.texts(css(".danger p")) == [
       "Melter is on this list, but now has to stay on.",
@@ -144,9 +150,6 @@ test "if everything was picked, the list says that nothing goes off" {
   })
 }
 
-const print_again = "Print the list again if your copy doesn't show all of these."
-const printout_notice = "A printed switch-off list may be out of date."
-
 test "a list and its printout say which breakers have moved, until they move back" {
   play(() => {
     (tech, ann, _) = agree_example()
@@ -200,5 +203,28 @@ test "a list reports a new name or a cleared breaker, but not capitals or a symb
     expect tab.texts(css(".alert p"))
       == ["Gym has moved from Annex A3 to Annex.", "Sauna is now called Banya.", print_again]
     expect tab.is_checked("Banya is off") and tab.texts(css(".breaker small")) == ["Ann, now"]
+  })
+}
+
+test "a load that's been renamed and moved goes by today's name, and a new one has no such lines" {
+  play(() => {
+    (tech, ann, _, _) = agree_plan()
+    _ = tech.send(Server.loads.add(Load { name: "Kiln", watts: 10, place: "Annex" }))
+    change_load(tech, "Kiln", load => Load { ..load, name: "Fan", place: "Shed" })
+    expect not ann.open_tab("/loads").is_visible(printout_notice)
+
+    change_load(tech, "Coffee", load => Load {
+      ..load,
+      name: "Urn ",
+      place: "Shed",
+      breaker: "S1 ",
+    })
+
+    expect ann.open_tab("/switch-off").texts(css(".alert p")) == [
+      "Coffee is now called Urn.",
+      "Urn has moved from Galley to Shed S1.",
+      "Fan is new, so nobody has agreed to switch it off.",
+      print_again,
+    ]
   })
 }

@@ -5,11 +5,13 @@ import unicode
 import server/scenarios
 import ../share/load { Load }
 import ./account { signed_in }
-import ./fixtures { starting }
+import ./fixtures { change_load, starting, tick_off }
 import ./generator
 import ./loads
 import ./main { play }
 import ./people { id_of }
+import ./switch_off
+import ./ticks
 
 with scenarios
 
@@ -77,5 +79,24 @@ test "however it's typed, a place has one card, with its breakers in order" (typ
     tech.send(starting(tech, [id_of(tech, "tech")]))
     expect tech.open_tab("/switch-off").texts(css(".places h2, .places b"))
       == ["Annex", "Gym", "Café hut", "Tea urn", "Grill", "Oven", "Workshop", "Drill"]
+  })
+}
+
+test "however it's typed again, a load hasn't changed, and keeps its tick" (typing: Typing) {
+  play(() => {
+    tech = signed_in("tech")
+    _ = tech.send(Server.loads.add(urn))
+    _ = tech.send(Server.generator.set_capacity(Edit.of(none, 1)))
+    tech.send(starting(tech, [id_of(tech, "tech")]))
+    tick_off(tech, urn.name)
+    change_load(tech, urn.name, load => Load {
+      ..load,
+      name: typing.of(urn.name),
+      place: typing.of(urn.place),
+      breaker: typing.of(urn.breaker),
+    })
+
+    expect tech.send(Server.switch_off.in_force()) is some(list) and list.changes.is_empty()
+    expect tech.send(Server.ticks.list()).size == 1
   })
 }

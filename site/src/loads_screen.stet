@@ -48,6 +48,14 @@ view LoadsScreen() at "/loads" in Shell {
       </span>
     </p>
   }
+  if @in_force is some(list) and list.is_relabeled {
+    <p class="alert warning">
+      <span>
+        <span>"A printed switch-off list may be out of date."</span>
+        " " <a href="/switch-off">"See what has changed"</a>
+      </span>
+    </p>
+  }
   <GeneratorCard budget={@budget} may_edit={@may_edit}/>
   <LoadTable all_loads={@all_loads} may_edit={@may_edit} on.open={@editing_id = value}/>
   if @may_edit and @all_loads.is_empty() {

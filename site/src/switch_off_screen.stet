@@ -50,15 +50,22 @@ view Warnings(list: SwitchOffList) {
       class="alert warning"
       title="The station has changed since this was agreed."
       lines={list.changes}
-    />
+    >
+      if list.is_relabeled {
+        <p class="screen-only">
+          <strong>"Print the list again if your copy doesn't show all of these."</strong>
+        </p>
+      }
+    </Warning>
   }
 }
 
-view Warning(title: Str, lines: List<Text>, ...div) {
+view Warning(title: Str, lines: List<Text>, children: view(), ...div) {
   <div ...>
     <div>
       <strong>{title}</strong>
       for i, line in lines key i { <p>{line}</p> }
+      children()
     </div>
   </div>
 }
