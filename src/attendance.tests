@@ -2,7 +2,8 @@ import calls { Edit }
 import test_tabs { BrowserTab, css }
 import server/scenarios
 import ./account
-import ./fixtures { agree_example, load_named, starting }
+import ./fixtures { agree_example, load_named, set_up_station, starting }
+import ./generator
 import ./main { play }
 import ./people { id_of, invited }
 import ./picking
@@ -42,5 +43,74 @@ test "a list that one person picked says so, and names those who were left out" 
 
     list.visit("/history/1")
     expect attendance_on(list) == ["Taking part: Technician, Zoe, and Bo"]
+  })
+}
+
+// How things stand with someone as a picking starts. The order goes by `rank`.
+type Standing = taking_part(rank: u8) | left_out | unaccepted | disabled
+
+// They join in this order, which isn't the alphabet's. Nor is the order of their bytes.
+const joining: [Str] = ["Zed", "bo", "Cy", "ann"]
+const alphabetical: [Str] = ["ann", "bo", "Cy", "Technician", "Zed"]
+
+fn line(label: Str, names: [Text]) -> List<Text> {
+  match names {
+    [] => []
+    [only] => ["{label}: {only}"]
+    [first, second] => ["{label}: {first} and {second}"]
+    [.., last] => ["{label}: {names[..names.size - 1].join(", ")}, and {last}"]
+  }
+}
+
+test "every plan names those who took part, and all the others who could have" (
+  standings: [Standing; 4],
+  technicians_rank: u8?,
+) {
+  set_time_limit(5m)
+  play(() => {
+    tech = set_up_station()
+    var order = List<(u8, Text, Text)>(), left_out = List<Text>()
+    for i, name in joining {
+      match standings[i] {
+        :taking_part(rank) => order.push((rank, Text(name), invited(name).1))
+        :left_out => {
+          _ = invited(name)
+          left_out.push(name)
+        }
+        :unaccepted => tech.send(Server.people.invite(name, "{name}@example.com", :crew))
+        :disabled => tech.send(Server.people.set_disabled(invited(name).1, true))
+      }
+    }
+
+    if technicians_rank is none and not order.is_empty() {
+      left_out.push("Technician")
+    } else {
+      order.push((technicians_rank else 0, "Technician", id_of(tech, "tech")))
+    }
+
+    order.sort()
+    expected = line("Taking part", order.map(seat => seat.1))
+      + line("Left out", alphabetical.map(name => Text(name)).filter(name => left_out.has(name)))
+
+    // Nothing fits in plan 1, so it's agreed at once. Plan 2 is called off, and plan 3 goes on.
+    _ = tech.send(Server.generator.set_capacity(Edit.of(10_000, 4_500)))
+    tech.send(starting(tech, order.map(seat => seat.2)))
+    _ = tech.send(Server.generator.set_capacity(Edit.of(4_500, 10_000)))
+    tech.send(starting(tech, order.map(seat => seat.2)))
+    tech.send(Server.picking.call_off(2))
+    tech.send(starting(tech, order.map(seat => seat.2)))
+
+    // What becomes of the accounts afterward makes no difference.
+    for person in tech.send(Server.people.list()) {
+      if person.is_invited {
+        tech.send(Server.people.withdraw(person.id))
+      } else if person.may_change {
+        tech.send(Server.people.set_disabled(person.id, not person.is_disabled))
+      }
+    }
+
+    for address in ["/switch-off", "/history/1", "/history/2", "/"] {
+      expect attendance_on(tech.open_tab(address)) == expected
+    }
   })
 }
