@@ -4,7 +4,6 @@
 - **What if the person whose turn it is can't take it?** The brief lets nobody else pick or pass, so there's no skipping and no time limit. A technician can call the picking off and start again without them, which loses its picks.
 - **When is the spare capacity "used up"?** It seldom reaches zero. So the picking ends when no comfort that's left would fit, or when everyone has passed since the last pick.
 - **What if the loads or the generator change after a list is agreed?** The same loads stay on the list until the crew agree another, but with today's names, breakers and watts. A new load isn't on it. The list says what has changed, and warns if following it would now overload the generator, or cut off an essential or anything that a load that's left on needs.
-- **Can a technician agree a list without the crew?** Yes, as it stands. They can start a picking with only themselves in it, and its list replaces the crew's and says "agreed by the crew". The alternative is to need most of the crew in the order.
 - **Should the first screen warn that the list is unsafe?** It doesn't. It shows the plan's figures as they were agreed, and the warning is on the switch-off list and the loads.
 - **Should ticking work while the server is down?** It doesn't. After a long outage, the page says that those ticks weren't saved, and they go. The alternative is to keep them on the device.
 - **Should disabling a technician end the invitations that they sent?** It doesn't, so one to their own second address would let them back in. It shows under Crew, where it can be withdrawn.
@@ -42,6 +41,7 @@
 - Only a comfort can be picked. A support load, such as a pump, stays on only if something that's on needs it.
 - A pass gives up just that turn. If nothing fits from the start, the plan is agreed at once.
 - Only people who can sign in can be put in the order. A picking that's called off counts for nothing.
+- A technician chooses who takes part, and may even pick alone. The list, its printout and each plan's board name those taking part, in the first round's order. They also name, alphabetically, anyone who could sign in when the picking started and was left out, unless the plan was saved before that was recorded. Both lines use today's names.
 - A rename or a move of any of a plan's loads, on or off, gets a line on the list and its printout, and doesn't make the list unsafe. While there's such a line, the list's screen says to print it again, and the Loads screen says that a printout may be out of date.
 - Any of the crew can tick or untick a load, or clear all the ticks. A newly agreed list starts with none, and a printout never has any.
 - A tick counts for 12 hours, and then it's as if nobody had ticked that load. An open page follows within a minute, even if the server is down. Ticking a load whose tick still counts changes nothing.

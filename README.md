@@ -28,6 +28,7 @@ To check a change, run `stet prove --thorough` and `stet test --thorough --scrip
 - The sum behind a pick's preview finds exactly the comforts that fit now and won't after that pick.
 - The switch-off list comes from the newest agreed plan. It has each of that plan's loads that doesn't stay on and hasn't been removed, once, as it is today. Every other load is under "Leave these on".
 - The list is called unsafe exactly when following it would overload the generator, or cut off an essential or anything that's needed by a load that it leaves on. It says that the station has changed exactly when a load has come or gone, or the capacity or a load's name, place, breaker, watts, kind or needs differ from the plan's. It flags a printout as out of date exactly when a name, a place or a breaker does.
+- The list and each board name the plan's people in the first round's order, and all those whom it recorded as left out. Finding who was left out, and sorting them, is only tested.
 
 **Ticks**
 - The server sends the list's ticks from the last 12 hours by its clock, and no older one. A tick is dated when it's made, and ticking the load again within those hours changes nothing.

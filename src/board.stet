@@ -2,6 +2,7 @@
 import server/backend { User }
 import ../share/bundle { Bundle }
 import ./account
+import ./attendance { Attendance }
 import ./lineup { Lineup }
 import ./offers { Offers }
 import ./plan { Plan, Turn }
@@ -27,6 +28,7 @@ pub data Board {
   too_big: List<Bundle>,
   turns: List<TakenTurn>,
   lineup: Lineup?,  // This is none once the picking has ended.
+  attendance: Attendance,
   started_by: Text,
   started_at: Moment,
   drew_lots: Bool,
@@ -80,6 +82,7 @@ fn Board.new(db: State, user: User, number: Int) -> Board {
     too_big,
     turns: List.filled_by(plan.turns.size, turn => TakenTurn(db, plan, turn)),
     lineup: if plan.status is :picking { Lineup(db, user, plan) } else { none },
+    attendance: Attendance(db, plan),
     started_by: account.name_of(db, plan.start.technician_id),
     started_at: plan.start.at,
     drew_lots: plan.start.drew_lots,
@@ -89,6 +92,7 @@ fn Board.new(db: State, user: User, number: Int) -> Board {
 spec fn Board.shows(self, db: State, number: Int, plan: Plan, user: User) -> Bool {
   @number == number
     and (@stage is :agreed) == switch_off.is_in_force(db, number)
+    and @attendance.is_of(db, plan)
     and @capacity == plan.capacity
     and @spare_watts == plan.capacity - wiring.watts(plan.loads, plan.powered)
     and offers.are_right(plan, @fitting, @too_big)

@@ -2,6 +2,7 @@
 import calls { Seen }
 import random
 import server/backend { After, Staff, Tx, User }
+import server/members { Member }
 import ./generator { Budget }
 import ./plan { Choice, Crew, Plan, Start }
 import ./state { State }
@@ -44,7 +45,8 @@ Opening is backend.Change {
     if db.loads.size() == 0 { fail calls.invalid("List the station's loads first.") }
     check_crew(tx, @crew)
 
-    opened = Start { technician_id: tx.user_id, at: tx.now, drew_lots: @drew_lots }
+    left_out = left_out_of(@crew, tx.members.list().items)
+    opened = Start { technician_id: tx.user_id, at: tx.now, drew_lots: @drew_lots, left_out }
     db.plans.insert(db.plans.size() + 1, Plan(capacity, db.current_loads(), @crew, opened))
   }
 }
@@ -53,12 +55,19 @@ Opening is backend.Change {
 fn check_crew(tx: Tx, crew: [Text]) {
   if Set.of(crew).size < crew.size { fail calls.invalid("Nobody can be in the order twice.") }
   for id in crew {
-    can_sign_in = tx.members.get(id) is some(member) and not member.invited and not member.disabled
-    if not can_sign_in {
+    if not (tx.members.get(id) is some(member) and can_sign_in(member)) {
       fail calls.invalid("Someone in the order can't sign in. Leave them out.")
     }
   }
 }
+
+fn left_out_of(crew: [Text], everyone: [Member]) -> List<Text> {
+  everyone
+    .filter(member => can_sign_in(member) and not crew.has(member.id))
+    .map(member => member.id)
+}
+
+fn can_sign_in(member: Member) -> Bool { not member.invited and not member.disabled }
 
 export mutation pick(edit db: State, edit tx: Tx, plan_number: Int, turn: Int, load_id: Text) {
   claim succeeds == may_take(old db, plan_number, turn, old tx.user_id, :pick(load_id))

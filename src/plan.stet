@@ -15,7 +15,9 @@ pub type Status = picking | agreed(at: Moment) | called_off(at: Moment)
 // The ids of the people who take part, in the order of the first round.
 pub type Crew = List<Text> where it.size > 0, "Choose at least one person to take part."
 
-pub data Start { technician_id: Text, at: Moment, drew_lots: Bool }
+// `left_out` has the ids of those who could sign in then, and weren't put in the order. It's empty
+// in a plan that was saved before that was recorded.
+pub data Start { technician_id: Text, at: Moment, drew_lots: Bool, left_out: List<Text> = [] }
 
 // A plan has its own copy of the capacity and the loads, so later edits don't change what was
 // agreed. `powered` has the ids of the loads that stay on.

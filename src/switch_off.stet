@@ -3,6 +3,7 @@
 import extra/text_order { sort_key }
 import server/backend { User }
 import ../share/typed
+import ./attendance { Attendance }
 import ./drift
 import ./loads { ListedLoad }
 import ./plan { Plan }
@@ -12,6 +13,7 @@ import ./wiring { Loads }
 pub data SwitchOffList {
   plan_number: Int,
   agreed_at: Moment,
+  attendance: Attendance,
   capacity: Int,
   going_off: List<ListedLoad>,
   staying_on: List<ListedLoad>,
@@ -71,6 +73,7 @@ fn SwitchOffList.new(db: State, plan_number: Int, agreed_at: Moment) -> SwitchOf
   list = SwitchOffList {
     plan_number,
     agreed_at,
+    attendance: Attendance(db, plan),
     capacity,
     going_off: listed.filter(line => plan.switches_off(line.id)),
     staying_on: listed.filter(line => not plan.switches_off(line.id)),
@@ -95,6 +98,7 @@ spec fn SwitchOffList.is_true_to(self, db: State) -> Bool {
   plan = db.plans.row(@plan_number) else return false
   today = db.current_loads()
   @capacity == db.capacity
+    and @attendance.is_of(db, plan)
     and are_shared_out(plan, today, @going_off, @staying_on)
     and @dangers.is_empty() == drift.is_safe_to_follow(plan, @capacity, today)
     and @changes.is_empty() == drift.is_unchanged(plan, @capacity, today)

@@ -118,8 +118,7 @@ test "a list has its plan's number, and the day that it was agreed" {
     (_, ann, bo, cy) = start_picking()
     wait(48h)
     for turn, person in [copy ann, bo, cy] { person.send(Server.picking.pass(1, turn)) }
-    expect ann.open_tab("/switch-off").texts(css("hgroup p"))
-      == ["Plan 1, agreed by the crew on Mar 3, 2027"]
+    expect ann.open_tab("/switch-off").texts(css("hgroup p")) == ["Plan 1, agreed on Mar 3, 2027"]
   })
 }
 

@@ -3,6 +3,7 @@ import widgets/dialog
 import ../../src/account
 import ../../src/board { Board }
 import ../../src/picking
+import ./attendance_lines { AttendanceLines }
 import ./comforts { Comforts }
 import ./getting_ready { GettingReady }
 import ./layout { Shell }
@@ -59,6 +60,7 @@ pub view BoardView(board: Board, starred: List<Text>, children: view()) {
       }
       children()
     </div>
+    <AttendanceLines attendance={board.attendance}/>
     if board.lineup is some(lineup) { <ComingTurns lineup={lineup}/> }
     <Meter board={board}/>
   </div>

@@ -4,6 +4,7 @@ import locale
 import ../../share/units { power }
 import ../../src/loads { ListedLoad }
 import ../../src/switch_off { SwitchOffList }
+import ./attendance_lines { AttendanceLines }
 import ./checklist { Checklist, watts_of }
 import ./layout { Shell }
 import ./load_icon { LoadIcon }
@@ -19,12 +20,13 @@ view SwitchOffScreen() at "/switch-off" in Shell {
     <header>
       <hgroup>
         <h1>"If the generator fails, switch these off"</h1>
-        <p>"Plan {list.plan_number}, agreed by the crew on {locale.moment_date(list.agreed_at)}"</p>
+        <p>"Plan {list.plan_number}, agreed on {locale.moment_date(list.agreed_at)}"</p>
       </hgroup>
       <button class="screen-only" on.click={Window.print()}>
         <Icon name={icons.printer}/>"Print"
       </button>
     </header>
+    <AttendanceLines attendance={list.attendance}/>
     <Warnings list={list}/>
     <Totals list={list}/>
     <Checklist list={list} sent_ticks={@all_ticks} server_time={@server_time}/>

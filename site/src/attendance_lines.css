@@ -1,0 +1,2 @@
+.attendance { margin: 0; overflow-wrap: anywhere }
+.left-out { font-weight: 600 }
