@@ -1,0 +1,20 @@
+import test_tabs { css }
+import server/scenarios { move_clock }
+import ./account { signed_in }
+import ./attendance { attendance_on }
+import ./main { play }
+
+// The store of a scene that ran on the first release, whose types are in saved/0001. Cy joined, and
+// was left out of `agree_example`. Ann ticked the sauna at once, and Bo the music room 23 hours on.
+const first_release: [u8] = embed "old_data/state.0"
+
+test "a plan and its ticks from the first release still open" with scenarios, test_tabs {
+  play(files: [("data/state.0", first_release)], () => {
+    move_clock(24h)
+    tab = signed_in("Cy").open_tab("/switch-off")
+    expect tab.is_visible("Plan 1, agreed on Mar 1, 2027") and tab.count(css(".alert")) == 0
+    expect attendance_on(tab) == ["Taking part: Technician, Ann, and Bo"]
+    expect tab.is_visible("1 of 6 ticked off, with 11.05 kW to go.")
+    expect tab.is_checked("Music room is off") and not tab.is_checked("Sauna is off")
+  })
+}
