@@ -14,6 +14,7 @@ import ./picking
 with scenarios, test_tabs
 
 const print_again = "Print the list again if your copy doesn't show all of these."
+const unsafe_notice = "The switch-off list is no longer safe."
 const printout_notice = "A printed switch-off list may be out of date."
 
 test "there's no list until one is agreed" {
@@ -225,5 +226,38 @@ test "a load that's been renamed and moved goes by today's name, and a new one h
       "Fan is new, so nobody has agreed to switch it off.",
       print_again,
     ]
+  })
+}
+
+test "everyone's first screen warns of an unsafe list, until another is agreed" {
+  play(() => {
+    (tech, ann, _) = agree_example()
+    _ = tech.send(Server.generator.set_capacity(Edit.of(36_000, 35_950)))
+    tabs = [ann.open_tab("/"), tech.open_tab("/")]
+    expect tabs.all(tab => tab.count(css(".alert")) == 0)
+
+    _ = tech.send(Server.generator.set_capacity(Edit.of(35_950, 35_949)))
+    wait(5s)
+    expect tabs.all(tab => tab.is_visible(unsafe_notice) and tab.is_visible("Plan 1 is agreed"))
+    expect tabs[0].texts(css(".meter dd")) == ["24.45 kW", "11.5 kW", "50 W", "36 kW"]
+    expect tabs[0].count(css(".alert + .panel")) == 1
+    tabs[0].click("See why")
+    expect tabs[0].texts(css(".danger p"))
+      == ["Following this list would overload the generator by 1 W."]
+    tabs[0].click("Picking")
+
+    tech.send(starting(tech, [id_of(tech, "Ann")]))
+    wait(5s)
+    expect tabs.all(tab => tab.is_visible(unsafe_notice) and tab.is_visible("Round 1"))
+    tech.send(Server.picking.call_off(2))
+    wait(5s)
+    expect tabs.all(
+      tab => tab.is_visible(unsafe_notice) and tab.is_visible("Plan 2 was called off")
+    )
+
+    tech.send(starting(tech, [id_of(tech, "Ann")]))
+    ann.send(Server.picking.pass(3, 0))
+    wait(5s)
+    expect tabs.all(tab => tab.count(css(".alert")) == 0 and tab.is_visible("Plan 3 is agreed"))
   })
 }
