@@ -1,5 +1,5 @@
 import calls { Edit, Seen }
-import test_tabs { css }
+import test_tabs { BrowserTab, css }
 import server/scenarios { wait }
 import ../share/load { Load }
 import ./fixtures {
@@ -260,4 +260,57 @@ test "everyone's first screen warns of an unsafe list, until another is agreed" 
     wait(5s)
     expect tabs.all(tab => tab.count(css(".alert")) == 0 and tab.is_visible("Plan 3 is agreed"))
   })
+}
+
+type Capacity = Int where 9_000 <= it <= 11_000
+
+// Each of these can make the small station's list unsafe or safe again, or looks as if it could.
+type Event =
+  | set_capacity(Capacity)
+  | mark_melter(is_essential: Bool)
+  | wire_sauna(needs_pump: Bool)
+  | move_gym
+  | start_and_call_off
+  | agree_another
+
+test "whatever happens, the first screen warns just when the list does" (events: [Event; 8]) {
+  set_time_limit(5m)
+  play(() => {
+    (tech, ann, _, _) = agree_plan()
+    (first_screen, list) = (ann.open_tab("/"), ann.open_tab("/switch-off"))
+    (ann_id, pump) = (id_of(tech, "Ann"), load_named(tech, "Water pump").id)
+    for i, event in events {
+      next = tech.send(Server.picking.proposal())
+      match event {
+        :set_capacity(watts) => {
+          _ = tech.send(Server.generator.set_capacity(Edit.of(next.budget.capacity, watts)))
+        }
+        :mark_melter(is_essential) => change_load(tech, "Melter", load => Load {
+          ..load,
+          kind: if is_essential { :essential } else { :support },
+        })
+        :wire_sauna(needs_pump) => change_load(tech, "Sauna", load => Load {
+          ..load,
+          needs: if needs_pump { [pump] } else { [] },
+        })
+        :move_gym => change_load(tech, "Gym", load => Load { ..load, breaker: "B{i}" })
+        :start_and_call_off | :agree_another => {
+          tech.send(starting(tech, [ann_id]))
+          expect_the_same_warning(first_screen, list)
+          if event is :agree_another {
+            ann.send(Server.picking.pass(next.plan_number, 0))
+          } else {
+            tech.send(Server.picking.call_off(next.plan_number))
+          }
+        }
+      }
+
+      expect_the_same_warning(first_screen, list)
+    }
+  })
+}
+
+fn expect_the_same_warning(first_screen: BrowserTab, list: BrowserTab) {
+  wait(2s)
+  expect first_screen.is_visible(unsafe_notice) == list.is_visible(css(".danger"))
 }
