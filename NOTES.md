@@ -4,7 +4,6 @@
 - **What if the person whose turn it is can't take it?** The brief lets nobody else pick or pass, so there's no skipping and no time limit. A technician can call the picking off and start again without them, which loses its picks.
 - **When is the spare capacity "used up"?** It seldom reaches zero. So the picking ends when no comfort that's left would fit, or when everyone has passed since the last pick.
 - **What if the loads or the generator change after a list is agreed?** The same loads stay on the list until the crew agree another, but with today's names, breakers and watts. A new load isn't on it. The list says what has changed, and warns if following it would now overload the generator, or cut off an essential or anything that a load that's left on needs.
-- **Should the first screen warn that the list is unsafe?** It doesn't. It shows the plan's figures as they were agreed, and the warning is on the switch-off list and the loads.
 - **Should ticking work while the server is down?** It doesn't. After a long outage, the page says that those ticks weren't saved, and they go. The alternative is to keep them on the device.
 - **Should disabling a technician end the invitations that they sent?** It doesn't, so one to their own second address would let them back in. It shows under Crew, where it can be withdrawn.
 - **Is there a margin for motors starting?** No. The technician enters the capacity that they're willing to use.
@@ -33,6 +32,7 @@
 ### What the screens say
 - A load shows as off only if someone ticked it within the last 12 hours, and it hasn't moved since.
 - A list reports a change whenever a load's name, place or breaker differs from its plan's.
+- The first screen warns exactly when the list in force is unsafe, even during a later picking or after one is called off. A plan's figures stay as they were agreed.
 
 ## Other rules
 - Two people can't take the same name, since turns are announced by name. A technician who comes from the settings is called "Technician", or "Technician 2" and so on if that's taken.

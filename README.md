@@ -27,7 +27,8 @@ To check a change, run `stet prove --thorough` and `stet test --thorough --scrip
 - The board says that a comfort fits exactly when the plan would accept it, and prices it at what it would add to the total. It has the right spare watts and turn number, and tells you that it's your turn exactly when it is. It calls a plan agreed exactly while that plan is in force.
 - The sum behind a pick's preview finds exactly the comforts that fit now and won't after that pick.
 - The switch-off list comes from the newest agreed plan. It has each of that plan's loads that doesn't stay on and hasn't been removed, once, as it is today. Every other load is under "Leave these on".
-- The list is called unsafe exactly when following it would overload the generator, or cut off an essential or anything that's needed by a load that it leaves on. It says that the station has changed exactly when a load has come or gone, or the capacity or a load's name, place, breaker, watts, kind or needs differ from the plan's. It flags a printout as out of date exactly when a name, a place or a breaker does.
+- The list is called unsafe exactly when following it would overload the generator, or cut off an essential or anything that's needed by a load that it leaves on. The first screen is told so in just the same cases.
+- The list says that the station has changed exactly when a load has come or gone, or the capacity or a load's name, place, breaker, watts, kind or needs differ from the plan's. It flags a printout as out of date exactly when a name, a place or a breaker does.
 - The list and each board name the plan's people in the first round's order, and all those whom it recorded as left out. Finding who was left out, and sorting them, is only tested.
 
 **Ticks**

@@ -62,13 +62,30 @@ export query in_force(_user: User, db: State) -> SwitchOffList? {
   SwitchOffList(db, plan_number, agreed_at)
 }
 
+// For the first screen, which doesn't need the whole list.
+export query is_unsafe(_user: User, db: State) -> Bool {
+  claim succeeds
+    and result == any number: Int {
+      is_in_force(db, number)
+        and db.plans.row(number) is some(plan)
+        and db.capacity is some(capacity)
+        and not drift.is_safe_to_follow(plan, capacity, db.current_loads())
+    }
+
+  (plan_number, _) = newest_agreement(db) else return false
+  not drift.dangers(db.plan(plan_number), capacity_of(db), db.current_loads()).is_empty()
+}
+
+fn capacity_of(db: State) -> Int {
+  db.capacity else panic("a picking needs a capacity, which can't be cleared")
+}
+
 fn SwitchOffList.new(db: State, plan_number: Int, agreed_at: Moment) -> SwitchOffList {
   claim succeeds == (db.plans.row(plan_number) is not none)
   claim if succeeds { result.plan_number == plan_number and result.is_true_to(db) }
   claim if succeeds and result.dangers.is_empty() { result.cuts_off_nothing_needed() }
 
-  (plan, today) = (db.plan(plan_number), db.current_loads())
-  capacity = db.capacity else panic("a picking needs a capacity, which can't be cleared")
+  (plan, capacity, today) = (db.plan(plan_number), capacity_of(db), db.current_loads())
   listed = in_walking_order(today)
   list = SwitchOffList {
     plan_number,

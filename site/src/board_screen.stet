@@ -3,6 +3,7 @@ import widgets/dialog
 import ../../src/account
 import ../../src/board { Board }
 import ../../src/picking
+import ../../src/switch_off
 import ./attendance_lines { AttendanceLines }
 import ./comforts { Comforts }
 import ./getting_ready { GettingReady }
@@ -16,7 +17,16 @@ view BoardScreen() at "/" in Shell {
   live latest = await Server.board.latest()
   live starred = await Server.shortlist.mine()
   live is_technician = await Server.account.is_technician()
+  live is_list_unsafe = await Server.switch_off.is_unsafe()
 
+  if @is_list_unsafe {
+    <div class="alert danger">
+      <span>
+        <strong>"The switch-off list is no longer safe."</strong>
+        " " <a href="/switch-off">"See why"</a>
+      </span>
+    </div>
+  }
   if @latest is some(board) {
     <BoardView board={board} starred={@starred} key={board.number}>
       if @is_technician { <TechnicianButton board={board}/> }
