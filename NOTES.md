@@ -1,12 +1,7 @@
 # Notes
 
 ## Open questions
-- **What if the person whose turn it is can't take it?** The brief lets nobody else pick or pass, so there's no skipping and no time limit. A technician can call the picking off and start again without them, which loses its picks.
-- **When is the spare capacity "used up"?** It seldom reaches zero. So the picking ends when no comfort that's left would fit, or when everyone has passed since the last pick.
-- **What if the loads or the generator change after a list is agreed?** The same loads stay on the list until the crew agree another, but with today's names, breakers and watts. A new load isn't on it. The list says what has changed, and warns if following it would now overload the generator, or cut off an essential or anything that a load that's left on needs.
-- **Should ticking work while the server is down?** It doesn't. After a long outage, the page says that those ticks weren't saved, and they go. The alternative is to keep them on the device.
-- **Should disabling a technician end the invitations that they sent?** It doesn't, so one to their own second address would let them back in. It shows under Crew, where it can be withdrawn.
-- **Is there a margin for motors starting?** No. The technician enters the capacity that they're willing to use.
+None.
 
 ## Rules that must always hold
 ### Who may see and do what
@@ -39,11 +34,17 @@
 - A station has up to 300 loads, each with its own name. Two in one place can't share a breaker. A load can't be removed while another needs it.
 - Names, places and breakers are compared without regard to capitals, extra spaces or characters that don't show. "M1", "M 1" and "M-1" are still three breakers, and letters from different alphabets differ even if they look alike.
 - Only a comfort can be picked. A support load, such as a pump, stays on only if something that's on needs it.
+- There's no margin for motors starting. The technician enters the capacity that they're willing to use.
+- Nobody takes an absent person's turn, and there's no skipping and no time limit. A technician can call the picking off and start again without them, which loses its picks.
+- A picking ends when no comfort that's left would fit, or when everyone has passed since the last pick.
 - A pass gives up just that turn. If nothing fits from the start, the plan is agreed at once.
 - Only people who can sign in can be put in the order. A picking that's called off counts for nothing.
 - A technician chooses who takes part, and may even pick alone. The list, its printout and each plan's board name those taking part, in the first round's order. They also name, alphabetically, anyone who could sign in when the picking started and was left out, unless the plan was saved before that was recorded. Both lines use today's names.
+- A list stays in force after the station changes, until another is agreed. It keeps the same loads, but with today's names, breakers and watts, and a new load isn't on it. It says what has changed. It's unsafe if following it would now overload the generator, or cut off an essential or anything that's needed by a load that's left on.
 - A rename or a move of any of a plan's loads, on or off, gets a line on the list and its printout, and doesn't make the list unsafe. While there's such a line, the list's screen says to print it again, and the Loads screen says that a printout may be out of date.
 - Any of the crew can tick or untick a load, or clear all the ticks. A newly agreed list starts with none, and a printout never has any.
 - A tick counts for 12 hours, and then it's as if nobody had ticked that load. An open page follows within a minute, even if the server is down. Ticking a load whose tick still counts changes nothing.
 - A tick ends for good when its load's place or breaker changes. One that's made on a screen which still shows the old place or breaker is refused.
 - A tick's age goes by the server's clock. If that's set back, a tick doesn't count while it's over two minutes in the future.
+- There's no ticking while the server is down. After a long outage, the page says that those ticks weren't saved, and they go.
+- An invitation outlives its sender's account. It shows under Crew, where it can be withdrawn.

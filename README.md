@@ -7,6 +7,8 @@ An Antarctic crew take turns to choose which comforts keep their power if a gene
 
 Open http://127.0.0.1:8080 and sign in with those, which makes you the technician. List the loads or start from the example, invite the crew, and start a picking. `stet run` prints each invitation's link instead of mailing it.
 
+**If you disable a technician, look over the pending invitations** under Crew, and withdraw any that you don't trust. Those that they sent still work, so one to a second address of theirs would let them back in.
+
 To check a change, run `stet prove --thorough` and `stet test --thorough --scripts`. The tests need Node 22.15 or later, and Chromium.
 
 ## What's proved
