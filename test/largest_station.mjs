@@ -1,6 +1,6 @@
 #!/usr/bin/env node
 // Picks through the built server at the largest station that it allows. There are 300 loads of 10 W,
-// and each needs all the earlier ones.
+// and each needs all the earlier ones. It then ticks off the list, and renames and moves every load.
 import assert from "node:assert/strict";
 import { spawn } from "node:child_process";
 import { once } from "node:events";
@@ -54,6 +54,31 @@ async function pickAll(ids) {
   assert.equal((await call("switch_off/in_force")).going_off.length, 100);
 }
 
+async function timed(name) {
+  console.time(name);
+  const reply = await call(name);
+  console.timeEnd(name);
+  return reply;
+}
+
+async function tickAndMoveAll() {
+  const list = await timed("switch_off/in_force");
+  for (const { id } of list.going_off) {
+    await call("ticks/set", { load_id: id, plan_number: 1, is_off: true });
+  }
+  assert.equal((await timed("ticks/list")).length, 100);
+
+  console.time("300 moves");
+  for (const { id, load } of await call("loads/list")) {
+    const now = { ...load, name: load.name.padEnd(60, "é"), place: "é".repeat(40) };
+    await call("loads/update", { id, change: { was: load, now } });
+  }
+  console.timeEnd("300 moves");
+  assert.equal((await timed("switch_off/in_force")).changes.length, 600);
+  assert.equal(await timed("switch_off/is_unsafe"), false);
+  assert.deepEqual(await call("ticks/list"), []);
+}
+
 const server = spawn(PROGRAM, {
   env: { ...process.env, ADMIN_EMAIL: login.email, ADMIN_PASSWORD: login.password },
   stdio: "ignore",
@@ -64,6 +89,7 @@ try {
   await waitForServer();
   await call("account/sign_in", login);
   await pickAll(await listLoads());
+  await tickAndMoveAll();
 } finally {
   server.kill();
   await exited;
