@@ -31,7 +31,7 @@ To check a change, run `stet prove --thorough` and `stet test --thorough --scrip
 - The switch-off list comes from the newest agreed plan. It has each of that plan's loads that doesn't stay on and hasn't been removed, once, as it is today. Every other load is under "Leave these on".
 - The list is called unsafe exactly when following it would overload the generator, or cut off an essential or anything that's needed by a load that it leaves on. The first screen is told so in just the same cases.
 - The list says that the station has changed exactly when a load has come or gone, or the capacity or a load's name, place, breaker, watts, kind or needs differ from the plan's. It flags a printout as out of date exactly when a name, a place or a breaker does.
-- The list and each board name the plan's people in the first round's order, and all those whom it recorded as left out. Finding who was left out, and sorting them, is only tested.
+- The list and each board name the plan's people in the first round's order, and all those whom it recorded as left out. Finding who was left out, and looking up and sorting the names, is only tested.
 
 **Ticks**
 - The server sends the list's ticks from the last 12 hours by its clock, and no older one. A tick is dated when it's made, and ticking the load again within those hours changes nothing.
@@ -60,10 +60,10 @@ To check a change, run `stet prove --thorough` and `stet test --thorough --scrip
 - That a plan has the people and the order that the technician chose, the drawing of lots, that loads have their own names, which typed words count as the same, and signing in and the accounts.
 - That no other route gives away a shortlist, or that someone has one, and that only a technician sees email addresses.
 
-The tests include double clicks, races, lost replies, old screens, crashes, power cuts and a station of 300 loads.
+The tests include double clicks, races, lost replies, old screens, crashes, power cuts, a station of 300 loads, and the first release's data.
 
 ## Reading the code
-Start with src/plan.stet, which has the rules of a picking, and src/wiring.stet, which follows what loads need. src/state.stet has what's saved and how it may change. src/offers.stet prices the board, and src/switch_off.stet makes the list. Most claims are beside their code, and two longer proofs are in src/proofs/. The page is in site/src/.
+Start with src/plan.stet, which has the rules of a picking, and src/wiring.stet, which follows what loads need. src/state.stet has what's saved and how it may change. src/offers.stet prices the board, src/switch_off.stet makes the list, and src/ticks.stet keeps its ticks. Most claims are beside their code, and two longer proofs are in src/proofs/. The page is in site/src/.
 
 The page uses Stet's look, data table, sortable list, MultiSelect, dialogs, menus and icons. It leaves these:
 - The data table for the switch-off list and the history. Nobody should be able to filter a row out of an emergency checklist, and the history is a short list of links.
@@ -74,6 +74,8 @@ The page uses Stet's look, data table, sortable list, MultiSelect, dialogs, menu
 One server is for one station. It may lose power with everything else, so keep a printed list by the breakers.
 
 A list compares today's loads with its plan's, and doesn't know what's been printed. **A change that's been undone gets no line,** so a copy that was printed while it stood is wrong, and nothing says so. Print the list again after you undo one.
+
+Ticks go by the server's clock, so keep it right. Clear the ticks when you upgrade from the first release, which didn't end them when a load moved. Take a backup first, since that release may refuse the plans that this one saves.
 
 For a hosting service, run `stet release --verify --target x86_64-linux-gnu` and then `stet deploy docker`, which adds a Dockerfile and out/backup. Ship everything in out/, and give it these settings. `stet doc DEPLOY BACKUPS` has the rest.
 - HOST=0.0.0.0 serves other machines, and PORT is 8080 by default. HOSTS lists the names that people call it by, separated by commas, such as notes.example.com or a router's nas.lan or nas.fritz.box. The server refuses any other, apart from an address or a local name such as localhost.
