@@ -79,6 +79,7 @@ fn changes_to_load(agreed: Load, load: Load) -> List<Text> {
 // Lists what would go wrong if the crew followed the plan today.
 pub fn dangers(plan: Plan, capacity: Int, today: Loads) -> List<Text> {
   claim result.is_empty() == is_safe_to_follow(plan, capacity, today)
+  claim wiring.essentials(today) returns _  // The list's proof needs this.
 
   essentials = wiring.essentials(today)
   var found = List<Text>()

@@ -64,12 +64,7 @@ fn save(edit db: State, id: Str, load: Load) {
 fn end_ticks(edit db: State, load_id: Str) {
   claim every number in db.plans.all().keys() { db.ticks.row((number, load_id)) is none }
 
-  numbers = db.plans.all().keys()
-  for done, number in numbers {
-    invariant every earlier in 0..done { db.ticks.row((numbers[earlier], load_id)) is none }
-
-    db.ticks.remove((number, load_id))
-  }
+  for number in db.plans.all().keys() { db.ticks.remove((number, load_id)) }
 }
 
 fn check_needs(db: State, id: Str, needs: [Text]) {
