@@ -1,13 +1,13 @@
 # Notes
 
 ## Open questions
-None.
+- **Should any change to a load flag a printout as out of date?** Today only a rename or a move does. But the printed steps also depend on kinds, needs and watts. If Gym is marked essential, the list stays safe and loses Gym's step, while the copy on the wall still says to switch Gym off. The list reports that change, but nothing says to print it again.
 
 ## Rules that must always hold
 ### Who may see and do what
 - A visitor sees only the forms for signing in. Nobody joins without an invitation.
 - The crew see the loads, the picking, the switch-off list and earlier plans. They take their own turns, and tick loads off the list.
-- A technician is one of the crew. Only a technician can change the loads or the capacity, start or call off a picking, manage accounts or see email addresses.
+- A technician is one of the crew. Only a technician can change the loads or the capacity, enter or end a shortfall, start or call off a picking, manage accounts or see email addresses.
 - Nobody else can see or change my shortlist, not even a technician.
 
 ### Power
@@ -15,7 +15,12 @@ None.
 - A pick brings every load that it needs, however indirectly, and nothing else.
 - A load is counted once, however many picks need it.
 - What a plan keeps on, with the essentials, never comes to more than its capacity.
-- The switch-off list has exactly the plan's loads that don't stay on, apart from any that have since been removed.
+- The switch-off list has exactly the plan's loads that don't stay on, apart from any that have since been removed, and the loads of the steps that are due.
+
+### If the backup gives less
+- No step switches off an essential, or anything that's needed by a load that's still on after it.
+- In a shortfall, what's left on fits the figure whenever the essentials and their needs do, and no more steps are due than that takes. With no shortfall, none is due.
+- A shortfall never changes a plan.
 
 ### Turns
 - Everyone has one turn in each round, and the order reverses every round.
@@ -25,7 +30,7 @@ None.
 - There's only one picking at a time, and the loads and the capacity can't change during it.
 
 ### What the screens say
-- A load shows as off only if someone ticked it within the last 12 hours, and it hasn't moved since.
+- A load shows as off only if someone ticked it within the last 12 hours, and it hasn't moved since. A step's load also has to have been due ever since.
 - A list reports a change whenever a load's name, place or breaker differs from its plan's.
 - The first screen warns exactly when the list in force is unsafe, even during a later picking or after one is called off. A plan's figures stay as they were agreed.
 
@@ -40,11 +45,20 @@ None.
 - A pass gives up just that turn. If nothing fits from the start, the plan is agreed at once.
 - Only people who can sign in can be put in the order. A picking that's called off counts for nothing.
 - A technician chooses who takes part, and may even pick alone. The list, its printout and each plan's board name those taking part, in the first round's order. They also name, alphabetically, anyone who could sign in when the picking started and was left out, unless the plan was saved before that was recorded. Both lines use today's names.
-- A list stays in force after the station changes, until another is agreed. It keeps the same loads, but with today's names, breakers and watts, and a new load isn't on it. It says what has changed. It's unsafe if following it would now overload the generator, or cut off an essential or anything that's needed by a load that's left on.
+- A list stays in force after the station changes, until another is agreed. It keeps the same loads, but with today's names, breakers and watts, and a new load isn't on it unless its step is due. It says what has changed. It's unsafe if following it would now overload the generator, or cut off an essential or anything that's needed by a load that's left on.
 - A rename or a move of any of a plan's loads, on or off, gets a line on the list and its printout, and doesn't make the list unsafe. While there's such a line, the list's screen says to print it again, and the Loads screen says that a printout may be out of date.
+- "Leave these on" gives each load's place and breaker. A yellow symbol marks any load that's a comfort today, picked or not, and the list says so.
+- The list and its printout have numbered steps under "If the backup gives less". They take the loads that the agreed list leaves on, with today's names, kinds, needs and watts. The first, "Nobody picked these", has those that aren't essential or picked, and that no essential or pick needs, however indirectly. Then each pick is given up, the latest first, with whatever is still on and isn't an essential, an earlier pick, or needed by one of those.
+- An empty step is left out and gets no number, and with no steps there's no section. A step lists its loads by place and breaker, and says what it leaves on.
+- A shortfall is what the backup is giving now, in whole watts from 1 to the capacity. It needs an agreed list, can be entered during a picking, and lasts until it's ended, through restarts and newly agreed lists. It can't be changed or ended from a screen that shows an older figure.
+- While the capacity is below a shortfall's figure, the capacity counts and is shown in its place. If the capacity rises again, the figure that was entered counts again.
+- During a shortfall, everyone's first screen gives the figure. The list and its printout also say who last entered one, by today's name, and when. "Backup generator" there shows the figure.
+- The fewest steps, from the first, that bring what's on within the figure are due, or all of them if that isn't enough. A due step stays off even if it would fit beside what's left. Its loads count as on the list, for its places, totals and progress, and the section keeps all its steps and figures.
+- During a shortfall, the list is judged safe or unsafe against the figure, with its due steps off. The warnings on the first screen and the Loads screen follow that. A shortfall isn't among the station's changes, and pickings, boards and the Loads screen's figures use the capacity.
 - Any of the crew can tick or untick a load, or clear all the ticks. A newly agreed list starts with none, and a printout never has any.
 - A tick counts for 12 hours, and then it's as if nobody had ticked that load. An open page follows within a minute, even if the server is down. Ticking a load whose tick still counts changes nothing.
 - A tick ends for good when its load's place or breaker changes. One that's made on a screen which still shows the old place or breaker is refused.
+- A step's load can be ticked only while it's due. Its tick ends for good when it stops being due, for whatever reason, and stays if it only goes from one due step to another.
 - A tick's age goes by the server's clock. If that's set back, a tick doesn't count while it's over two minutes in the future.
 - There's no ticking while the server is down. After a long outage, the page says that those ticks weren't saved, and they go.
 - An invitation outlives its sender's account. It shows under Crew, where it can be withdrawn.
