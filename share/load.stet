@@ -1,5 +1,6 @@
 // An electrical load, as a technician describes it. A form shows the message after each `where`.
 import json { Json }
+import unicode
 import ./typed
 
 pub type Name = Text
@@ -65,6 +66,11 @@ pub fn Load.shares_breaker_with(self, other: Load) -> Bool {
 
 // Where a load is switched off.
 pub data Spot { place: Place, breaker: Breaker }
+
+pub fn Spot.in_words(self) -> Text {
+  place = unicode.trim(@place)
+  if typed.shows_nothing(@breaker) { place } else { "{place} {unicode.trim(@breaker)}" }
+}
 
 pub fn Load.spot(self) -> Spot { Spot { place: @place, breaker: @breaker } }
 

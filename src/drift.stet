@@ -49,15 +49,10 @@ fn relabelings(agreed: Load, load: Load) -> List<Text> {
   }
 
   if not load.is_at(agreed.spot()) {
-    found.push("{load.name} has moved from {spot_in_words(agreed)} to {spot_in_words(load)}.")
+    found.push("{load.name} has moved from {agreed.spot().in_words()} to {load.spot().in_words()}.")
   }
 
   found
-}
-
-fn spot_in_words(load: Load) -> Text {
-  place = unicode.trim(load.place)
-  if typed.shows_nothing(load.breaker) { place } else { "{place} {unicode.trim(load.breaker)}" }
 }
 
 fn changes_to_load(agreed: Load, load: Load) -> List<Text> {

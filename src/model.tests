@@ -142,7 +142,7 @@ test "any picking ends with the list that the model gives" (
 
     list = tech.open_tab("/switch-off")
     expect list.texts(css(".places b")) == names(positions(n => not model.loads_on().has(n)))
-    expect list.texts(css(".staying-on li")) == names(model.loads_on())
+    expect list.texts(css(".staying-on b")) == names(model.loads_on())
     expect list.count(css(".alert")) == 0
   })
 }

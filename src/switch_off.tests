@@ -32,9 +32,20 @@ test "the list has all that wasn't kept on, by place and breaker" {
       == ["Annex", "Greenhouse", "Galley", "Coffee", "Plant", "Water pump", "Melter"]
     expect tab.texts(css(".places kbd")) == ["P2", "P10"]
     expect tab.texts(css(".places .number")) == ["1.5 kW", "1.2 kW", "700 W", "800 W"]
-    expect tab.texts(css(".staying-on li")) == ["Gym", "Sauna", "Cinema", "Fuel pump", "Heating"]
+    expect tab.texts(css(".staying-on b")) == ["Gym", "Sauna", "Cinema", "Fuel pump", "Heating"]
     expect tab.texts(css(".stats dd")) == ["4.2 kW", "9.7 kW", "10 kW"]
     expect tab.count(css(".alert")) == 0
+  })
+}
+
+test "what's left on has its place and breaker, and the yellow symbols are explained" {
+  play(() => {
+    tab = agree_plan().1.open_tab("/switch-off")
+    expect tab.texts(css(".staying-on small"))
+      == ["Annex A1", "Annex A2", "Galley", "Plant", "Plant"]
+    expect tab.texts(css(".staying-on .comfort b")) == ["Gym", "Sauna", "Cinema"]
+    tab.set_printing(each(false, true))
+    expect tab.is_visible("Annex A2") and tab.screen().contains("A yellow symbol marks a comfort.")
   })
 }
 

@@ -83,10 +83,16 @@ view Totals(list: SwitchOffList) {
 view StayingOn(lines: List<ListedLoad>) {
   <section>
     <h2>"Leave these on"</h2>
+    <p class="muted">
+      "A yellow symbol marks a comfort. The rest are essentials and support loads."
+    </p>
     <ul class="staying-on">
       for line in lines {
         <li class="load-name" class.comfort={line.load.kind is :comfort}>
-          <LoadIcon symbol={line.load.symbol}/>{line.load.name}
+          <LoadIcon symbol={line.load.symbol}/>
+          <span class="words">
+            <b>{line.load.name}</b><small class="muted">{line.load.spot().in_words()}</small>
+          </span>
         </li>
       }
     </ul>
