@@ -24,6 +24,8 @@
 @media (min-width: 60rem) { .with-aside { grid-template-columns: minmax(0, 1fr) 20rem } }
 
 .load-name { display: inline-flex; gap: .6rem; align-items: center; font-weight: 500 }
+.load-words { display: grid; line-height: 1.3; overflow-wrap: anywhere }
+.load-words b { font-weight: 500 }
 .load-icon {
   display: inline-grid; flex: none; place-items: center; width: 2em; height: 2em;
   border-radius: 30%; background: var(--secondary); color: var(--primary-text);

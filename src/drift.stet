@@ -90,7 +90,7 @@ pub fn dangers(plan: Plan, capacity: Int, today: Loads) -> List<Text> {
     }
   }
 
-  excess = wiring.watts(today, left_on(plan, today)) - capacity
+  excess = wiring.watts(today, plan.left_on(today)) - capacity
   if excess > 0 {
     found.push("Following this list would overload the generator by {power(excess)}.")
   }
@@ -115,7 +115,7 @@ spec fn is_still_needed(plan: Plan, today: Loads, needed_id: Text) -> Bool {
 
 // Whether what's left on fits the generator, has every essential, and has all that it needs.
 pub spec fn is_safe_to_follow(plan: Plan, capacity: Int, today: Loads) -> Bool {
-  wiring.watts(today, left_on(plan, today)) <= capacity
+  wiring.watts(today, plan.left_on(today)) <= capacity
     and every id, _ in today { not is_wrongly_off(plan, today, id) }
 }
 
@@ -151,10 +151,4 @@ pub proof fn starts_out_safe(plan: Plan) {
   claim if wiring.essentials(plan.loads) returns _ {
     is_safe_to_follow(plan, plan.capacity, plan.loads)
   }
-}
-
-fn left_on(plan: Plan, today: Loads) -> Set<Text> {
-  claim every id, _ in today { result.has(id) != plan.switches_off(id) }
-
-  Set.of(today.keys().filter(id => not plan.switches_off(id)))
 }

@@ -55,6 +55,11 @@ pub fn change_load(tech: TestClient, name: Str, change: fn(Load) -> Load) {
   _ = tech.send(Server.loads.update(id, Edit.of(load, change(load))))
 }
 
+pub fn add_need(tech: TestClient, name: Str, needed: Str) {
+  needed_id = load_named(tech, needed).id
+  change_load(tech, name, load => Load { ..load, needs: load.needs + [needed_id] })
+}
+
 // The call that starts a picking, from a screen that's up to date.
 pub fn starting(tech: TestClient, crew: Crew, draws_lots: Bool = false) -> ExportCall<()> {
   Server.picking.start(Seen.of(tech.send(Server.picking.proposal())), crew, draws_lots)
@@ -89,6 +94,20 @@ pub fn agree_example() -> (TestClient, TestClient, TestClient) {
   bo.send(Server.picking.pick(1, 2, load_named(bo, "Video calls home").id))
   bo.send(Server.picking.pick(1, 3, load_named(bo, "Gym").id))
   (tech, ann, bo)
+}
+
+// Starts another picking in the example's order.
+pub fn start_plan_2(tech: TestClient) {
+  tech.send(starting(tech, ["tech", "Ann", "Bo"].map(name => id_of(tech, name))))
+}
+
+// Changes the example so that a comfort is new, and an essential and the first pick need more.
+pub fn add_hot_tub_and_rewire(tech: TestClient) {
+  hot_tub = Load { name: "Hot tub", watts: 2_000, place: "Annex", breaker: "A6" }
+  _ = tech.send(Server.loads.add(hot_tub))
+  add_need(tech, "Hot tub", "Hot water tank")
+  add_need(tech, "Surgery", "Satellite dish")
+  add_need(tech, "Greenhouse", "Wi-Fi")
 }
 
 pub fn tick_off(person: TestClient, name: Str) {

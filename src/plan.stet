@@ -10,6 +10,8 @@ pub type Choice = pass | pick(load_id: Text)
 // `added` has the loads that this turn switched on.
 pub data Turn { person_id: Text, choice: Choice, added: Set<Text>, at: Moment }
 
+pub data Pick { person_id: Text, load_id: Text }
+
 pub type Status = picking | agreed(at: Moment) | called_off(at: Moment)
 
 // The ids of the people who take part, in the order of the first round.
@@ -102,7 +104,22 @@ pub fn Plan.switches_off(self, load_id: Text) -> Bool {
   @loads.has(load_id) and not @powered.has(load_id)
 }
 
+// Those of today's loads that the plan doesn't switch off, including any that are new.
+pub fn Plan.left_on(self, today: Loads) -> Set<Text> {
+  claim every id: Text { result.has(id) == (today.has(id) and not @switches_off(id)) }
+
+  Set.of(today.keys().filter(id => not @switches_off(id)))
+}
+
 // ## Turns
+
+// In the order that they were made.
+pub fn Plan.picks(self) -> List<Pick> {
+  @turns.filter_map(turn => {
+    :pick(load_id) = turn.choice else return none
+    Pick { person_id: turn.person_id, load_id }
+  })
+}
 
 pub fn Plan.person_at(self, turn: Size) -> Str {
   claim @crew.has(result)

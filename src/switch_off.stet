@@ -7,6 +7,8 @@ import ./attendance { Attendance }
 import ./drift
 import ./loads { ListedLoad }
 import ./plan { Plan }
+import ./shedding
+import ./shown_steps { ShownStep }
 import ./state { State }
 import ./wiring { Loads }
 
@@ -17,6 +19,7 @@ pub data SwitchOffList {
   capacity: Int,
   going_off: List<ListedLoad>,
   staying_on: List<ListedLoad>,
+  steps: List<ShownStep>,
   changes: List<Text>,
   is_relabeled: Bool,
   dangers: List<Text>,
@@ -86,7 +89,7 @@ fn SwitchOffList.new(db: State, plan_number: Int, agreed_at: Moment) -> SwitchOf
   claim if succeeds and result.dangers.is_empty() { result.cuts_off_nothing_needed() }
 
   (plan, capacity, today) = (db.plan(plan_number), capacity_of(db), db.current_loads())
-  listed = in_walking_order(today)
+  (listed, picks) = (in_walking_order(today), plan.picks())
   list = SwitchOffList {
     plan_number,
     agreed_at,
@@ -94,6 +97,7 @@ fn SwitchOffList.new(db: State, plan_number: Int, agreed_at: Moment) -> SwitchOf
     capacity,
     going_off: listed.filter(line => plan.switches_off(line.id)),
     staying_on: listed.filter(line => not plan.switches_off(line.id)),
+    steps: shedding.steps(plan, today).map(step => ShownStep(db, picks, today, listed, step)),
     changes: drift.changes(plan, capacity, today),
     is_relabeled: drift.is_relabeled(plan, today),
     dangers: drift.dangers(plan, capacity, today),

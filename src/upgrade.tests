@@ -3,6 +3,7 @@ import server/scenarios { move_clock }
 import ./account { signed_in }
 import ./attendance { attendance_on }
 import ./main { play }
+import ./shedding { example_steps, steps_on }
 
 // The store of a scene that ran on the first release, whose types are in saved/0001. Cy joined, and
 // was left out of `agree_example`. Ann ticked the sauna at once, and Bo the music room 23 hours on.
@@ -16,5 +17,6 @@ test "a plan and its ticks from the first release still open" with scenarios, te
     expect attendance_on(tab) == ["Taking part: Technician, Ann, and Bo"]
     expect tab.is_visible("1 of 6 ticked off, with 11.05 kW to go.")
     expect tab.is_checked("Music room is off") and not tab.is_checked("Sauna is off")
+    expect steps_on(tab) == example_steps
   })
 }

@@ -21,6 +21,20 @@ pub fn with_needs(loads: Loads, wanted: [Text]) -> Set<Text> {
   }
 
   var found = Set<Text>()
+  add_with_needs(edit found, loads, wanted)
+  found
+}
+
+// Adds `wanted` and all that those need. It doesn't go over what had been found again.
+pub fn add_with_needs(edit found: Set<Text>, loads: Loads, wanted: [Text]) {
+  proved require has_all_needs(loads, found)
+  claim terminates
+  claim is_enough(loads, wanted, found) and found.has_all(old found)
+  claim every other: Set<Text> {
+    if is_enough(loads, wanted, other) {
+      every id in found { (old found).has(id) or other.has(id) }
+    }
+  }
 
   // These are borrowed, since copying each id would take most of the time.
   var waiting: List<Str> = wanted.map(id => id[..])
@@ -35,7 +49,8 @@ pub fn with_needs(loads: Loads, wanted: [Text]) -> Set<Text> {
 
     invariant every other: Set<Text> {
       if is_enough(loads, wanted, other) {
-        every id in found { other.has(id) } and every id in waiting { other.has(id) }
+        every id in found { (old found).has(id) or other.has(id) }
+          and every id in waiting { other.has(id) }
       }
     }
 
@@ -43,8 +58,6 @@ pub fn with_needs(loads: Loads, wanted: [Text]) -> Set<Text> {
       waiting.append(load.needs.map(need => need[..]))
     }
   }
-
-  found
 }
 
 // Whether every load that's on has all that it needs.

@@ -2,8 +2,6 @@
 
 .staying-on { display: grid; gap: .6rem; grid-template-columns: repeat(auto-fill, minmax(10rem, 1fr)); padding: 0 }
 .staying-on li { margin: 0; break-inside: avoid }
-.words { display: grid; line-height: 1.3; overflow-wrap: anywhere }
-.words b { font-weight: 500 }
 
 /* A printer would otherwise leave out the yellow, which the list explains. */
 .comfort :global(.load-icon) { background: var(--lamp); color: var(--night); print-color-adjust: exact }

@@ -8,6 +8,7 @@ import ./attendance_lines { AttendanceLines }
 import ./checklist { Checklist, watts_of }
 import ./layout { Shell }
 import ./load_icon { LoadIcon }
+import ./steps { Steps }
 import ../../src/ticks
 
 view SwitchOffScreen() at "/switch-off" in Shell {
@@ -30,6 +31,7 @@ view SwitchOffScreen() at "/switch-off" in Shell {
     <Warnings list={list}/>
     <Totals list={list}/>
     <Checklist list={list} sent_ticks={@all_ticks} server_time={@server_time}/>
+    if not list.steps.is_empty() { <Steps steps={list.steps}/> }
     <StayingOn lines={list.staying_on}/>
   } else {
     <h1>"Switch-off list"</h1>
@@ -90,7 +92,7 @@ view StayingOn(lines: List<ListedLoad>) {
       for line in lines {
         <li class="load-name" class.comfort={line.load.kind is :comfort}>
           <LoadIcon symbol={line.load.symbol}/>
-          <span class="words">
+          <span class="load-words">
             <b>{line.load.name}</b><small class="muted">{line.load.spot().in_words()}</small>
           </span>
         </li>
