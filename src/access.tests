@@ -25,6 +25,7 @@ test "each route keeps users apart" with scenarios {
     :shared("/_calls/history/*"),
     :shared("/_calls/switch_off/*"),
     :shared("/_calls/ticks/*"),
+    :shared("/_calls/shortfall/current"),
     :shared_input("/_calls/shortlist/set", "load_id"),
     :shared("/_calls/generator/budget"),
   ])
@@ -114,6 +115,7 @@ fn set_up_users(name: Str) -> Customer {
       "/_calls/people/*",
       "/_calls/loads/* except /_calls/loads/list",
       "/_calls/generator/set_capacity",
+      "/_calls/shortfall/* except /_calls/shortfall/current",
       "/_calls/example/*",
       "/_calls/picking/proposal",
       "/_calls/picking/start",

@@ -1,7 +1,7 @@
 // The stations that the scenes share.
 import calls { Edit, ExportCall, Seen }
 import server/scenarios { TestClient }
-import ../share/load { Load }
+import ../share/load { Load, Watts }
 import ./account { signed_in }
 import ./example
 import ./loads { ListedLoad }
@@ -9,6 +9,7 @@ import ./people { id_of, invited }
 import ./picking
 import ./plan { Crew }
 import ./generator
+import ./shortfall
 import ./ticks
 
 // Each load's needs are given by name, and come before it. The essentials draw 4,500 W with the
@@ -108,6 +109,21 @@ pub fn add_hot_tub_and_rewire(tech: TestClient) {
   add_need(tech, "Hot tub", "Hot water tank")
   add_need(tech, "Surgery", "Satellite dish")
   add_need(tech, "Greenhouse", "Wi-Fi")
+}
+
+pub fn set_capacity(tech: TestClient, watts: Watts) {
+  shown = tech.send(Server.generator.budget()).capacity
+  _ = tech.send(Server.generator.set_capacity(Edit.of(shown, watts)))
+}
+
+pub fn enter_shortfall(person: TestClient, watts: Int) {
+  shown = person.send(Server.shortfall.current())?.watts
+  _ = person.send(Server.shortfall.enter(Edit.of(shown, watts)))
+}
+
+pub fn end_shortfall(person: TestClient) {
+  shown = person.send(Server.shortfall.current()) else return
+  person.send(Server.shortfall.end(Seen.of(shown)))
 }
 
 pub fn tick_off(person: TestClient, name: Str) {

@@ -11,6 +11,7 @@ import ./loads
 import ./people
 import ./picking
 import ./reset
+import ./shortfall
 import ./shortlist
 import ./state { database }
 import ./switch_off
@@ -34,6 +35,7 @@ pub fn add(edit router: backend.Router) {
   people.add_routes(edit router)
   picking.add_routes(edit router)
   reset.add_routes(edit router)
+  shortfall.add_routes(edit router)
   shortlist.add_routes(edit router)
   switch_off.add_routes(edit router)
   ticks.add_routes(edit router)

@@ -19,6 +19,9 @@ pub type UserName = Text
 // Who switched a load off, and when.
 pub data Tick { person_id: Text, at: Moment }
 
+// What a technician said that the backup is giving, and when.
+pub data Shortfall { watts: Watts, technician_id: Text, at: Moment }
+
 pub data Shortlist { load_ids: List<Text> = [] }
 
 pub type State {
@@ -29,6 +32,7 @@ pub type State {
   pub plans: store.Table<Int, Plan> = store.Table(),  // numbered from 1
   pub ticks: store.Table<(Int, Text), Tick> = store.Table(),  // by plan and load
   pub shortlists: store.Table<Text, Private<Shortlist>> = store.Table(),  // by user id
+  pub shortfall: Shortfall? = none,
 }
 
 pub State is store.Tables
@@ -51,6 +55,9 @@ pub fn State.current_loads(self) -> Loads {
 
   @loads.all().to_map()
 }
+
+// The figure that counts during a shortfall. The capacity may have been lowered since it began.
+pub fn State.shortfall_watts(self) -> Int? { min(try @shortfall?.watts, try @capacity) }
 
 pub fn State.plan(self, number: Int) -> Plan {
   @plans.get(number) else fail calls.not_found("There's no such plan.")
@@ -110,7 +117,7 @@ pub State is saved_state.Stored {
   // This runs after every change, whichever mutation, job or sign-up made it. If a rule is broken,
   // nothing is saved. The rules about power are the `where` on Plan.
   fn rules(before: State, after: State, edit tx: saved_state.Tx) {
-    State { names, loads, capacity, plans, ticks, shortlists } = after
+    State { names, loads, capacity, plans, ticks, shortlists, shortfall } = after
     is_technician = tx.role >= Role.technician.rank()
 
     only_own_name = names.all_changes(before.names, (id, _, _) => id == tx.user_id)
@@ -186,6 +193,30 @@ pub State is saved_state.Stored {
       capacity is not none or before.capacity is none,
     )
     proved require kept_capacity
+
+    same_shortfall = shortfall == before.shortfall
+    kept_shortfall = tx.keeps_rule(
+      "only a technician can enter or end a shortfall",
+      same_shortfall or is_technician,
+    )
+    proved require kept_shortfall
+
+    is_well_entered = same_shortfall
+      or shortfall is none
+      or (shortfall is some(entered)
+        and (entered.technician_id, entered.at) == (tx.user_id, tx.now)
+        and entered.watts <= (capacity else 0))
+    kept_entry = tx.keeps_rule(
+      "a shortfall is within the capacity, and says who entered it and when",
+      is_well_entered,
+    )
+    proved require kept_entry
+
+    kept_plans = tx.keeps_rule(
+      "a shortfall never changes a plan",
+      same_shortfall or plans.all_changes(before.plans, (_, _, _) => false),
+    )
+    proved require kept_plans
 
     kept_turns = tx.keeps_rule(
       "only the person whose turn it is can pick or pass",

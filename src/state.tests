@@ -191,6 +191,31 @@ test "only a load on an agreed list can be ticked off" {
   expect broken_rule("ann", :crew, [], db => db.ticks.put((1, "Gym"), tick)).contains("agreed list")
 }
 
+const entered = Shortfall { watts: 10_000, technician_id: "bo", at: Moment.epoch() }
+
+test "only a technician can enter a shortfall, in their own name, now and within the capacity" {
+  expect broken_rule("bo", :technician, all_passed, db => { db.shortfall = entered }) == ""
+  expect broken_rule("bo", :crew, all_passed, db => { db.shortfall = entered })
+    .contains("enter or end")
+  for forged in [
+    Shortfall { ..entered, watts: 10_001 },
+    Shortfall { ..entered, technician_id: "ann" },
+    Shortfall { ..entered, at: Moment.epoch() + 1s },
+  ] {
+    expect broken_rule("bo", :technician, all_passed, db => { db.shortfall = forged })
+      .contains("who entered it")
+  }
+}
+
+test "a shortfall can't change a plan" {
+  rule = broken_rule("bo", :technician, [], db => {
+    db.shortfall = entered
+    db.plans.put(1, Plan { ..plan_after([]), status: :called_off(Moment.epoch()) })
+  })
+
+  expect rule == "a shortfall never changes a plan"
+}
+
 test "the capacity can't be cleared" {
   expect broken_rule("bo", :technician, all_passed, db => { db.capacity = none })
     .contains("cleared")

@@ -8,6 +8,7 @@ import ./drift
 import ./loads { ListedLoad }
 import ./plan { Plan }
 import ./shedding
+import ./shortfall { Notice }
 import ./shown_steps { ShownStep }
 import ./state { State }
 import ./wiring { Loads }
@@ -17,6 +18,7 @@ pub data SwitchOffList {
   agreed_at: Moment,
   attendance: Attendance,
   capacity: Int,
+  shortfall: Notice?,
   going_off: List<ListedLoad>,
   staying_on: List<ListedLoad>,
   steps: List<ShownStep>,
@@ -79,7 +81,7 @@ export query is_unsafe(_user: User, db: State) -> Bool {
   not drift.dangers(db.plan(plan_number), capacity_of(db), db.current_loads()).is_empty()
 }
 
-fn capacity_of(db: State) -> Int {
+pub fn capacity_of(db: State) -> Int {
   db.capacity else panic("a picking needs a capacity, which can't be cleared")
 }
 
@@ -95,6 +97,7 @@ fn SwitchOffList.new(db: State, plan_number: Int, agreed_at: Moment) -> SwitchOf
     agreed_at,
     attendance: Attendance(db, plan),
     capacity,
+    shortfall: shortfall.notice_of(db),
     going_off: listed.filter(line => plan.switches_off(line.id)),
     staying_on: listed.filter(line => not plan.switches_off(line.id)),
     steps: shedding.steps(plan, today).map(step => ShownStep(db, picks, today, listed, step)),

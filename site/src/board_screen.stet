@@ -3,12 +3,14 @@ import widgets/dialog
 import ../../src/account
 import ../../src/board { Board }
 import ../../src/picking
+import ../../src/shortfall
 import ../../src/switch_off
 import ./attendance_lines { AttendanceLines }
 import ./comforts { Comforts }
 import ./getting_ready { GettingReady }
 import ./layout { Shell }
 import ./meter { Meter }
+import ./shortfall_banner
 import ./turn_banner { TurnBanner }
 import ./turns { ComingTurns, TakenTurns }
 import ../../src/shortlist
@@ -18,7 +20,16 @@ view BoardScreen() at "/" in Shell {
   live starred = await Server.shortlist.mine()
   live is_technician = await Server.account.is_technician()
   live is_list_unsafe = await Server.switch_off.is_unsafe()
+  live notice = await Server.shortfall.current()
 
+  if @notice is some(notice) {
+    <div class="alert warning">
+      <span>
+        <strong>{shortfall_banner.headline(notice)}</strong>
+        " " <a href="/switch-off">"See the list"</a>
+      </span>
+    </div>
+  }
   if @is_list_unsafe {
     <div class="alert danger">
       <span>

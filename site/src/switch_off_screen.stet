@@ -2,12 +2,14 @@
 import icons { Icon }
 import locale
 import ../../share/units { power }
+import ../../src/account
 import ../../src/loads { ListedLoad }
 import ../../src/switch_off { SwitchOffList }
 import ./attendance_lines { AttendanceLines }
 import ./checklist { Checklist, watts_of }
 import ./layout { Shell }
 import ./load_icon { LoadIcon }
+import ./shortfall_banner { ShortfallBanner }
 import ./steps { Steps }
 import ../../src/ticks
 
@@ -15,6 +17,7 @@ view SwitchOffScreen() at "/switch-off" in Shell {
   live in_force = await Server.switch_off.in_force()
   live all_ticks = await Server.ticks.list()
   live server_time = await Server.ticks.server_time()
+  live is_technician = await Server.account.is_technician()
 
   <title>"Switch-off list"</title>
   if @in_force is some(list) {
@@ -28,6 +31,7 @@ view SwitchOffScreen() at "/switch-off" in Shell {
       </button>
     </header>
     <AttendanceLines attendance={list.attendance}/>
+    <ShortfallBanner notice={list.shortfall} capacity={list.capacity} is_technician={@is_technician}/>
     <Warnings list={list}/>
     <Totals list={list}/>
     <Checklist list={list} sent_ticks={@all_ticks} server_time={@server_time}/>
@@ -78,7 +82,7 @@ view Totals(list: SwitchOffList) {
   <dl class="stats">
     <div><dt>"To switch off"</dt><dd>{power(watts_of(list.going_off))}</dd></div>
     <div><dt>"Stays on"</dt><dd>{power(watts_of(list.staying_on))}</dd></div>
-    <div><dt>"Backup generator"</dt><dd>{power(list.capacity)}</dd></div>
+    <div><dt>"Backup generator"</dt><dd>{power(list.shortfall?.watts else list.capacity)}</dd></div>
   </dl>
 }
 

@@ -1,0 +1,43 @@
+// While the backup gives less than its capacity, a technician says what it's giving.
+import calls { Edit, Seen }
+import server/backend { Staff, Tx, User }
+import ./account
+import ./state { Shortfall, State }
+import ./switch_off
+
+// `watts` is the figure that counts, which is never over the capacity.
+pub data Notice { watts: Int, entered_by: Text, at: Moment }
+
+pub fn notice_of(db: State) -> Notice? {
+  saved = try db.shortfall
+  Notice {
+    watts: try db.shortfall_watts(),
+    entered_by: account.name_of(db, saved.technician_id),
+    at: saved.at,
+  }
+}
+
+export query current(_user: User, db: State) -> Notice? { notice_of(db) }
+
+// Starts a shortfall, or changes its figure. A failure doesn't wait for a picking to end, so this
+// doesn't either.
+export mutation enter(_: Staff, edit db: State, edit tx: Tx, change: Edit<Int?>) -> Int? {
+  if switch_off.newest_agreement(db) is none {
+    fail calls.invalid("A shortfall needs an agreed list.")
+  }
+
+  (typed, capacity) = (change.over(db.shortfall_watts()), switch_off.capacity_of(db))
+  if typed is some(watts) and 1 <= watts <= capacity {
+    db.shortfall = Shortfall { watts, technician_id: tx.user_id, at: tx.now }
+    return watts
+  }
+
+  fail calls.invalid("Enter a whole number of watts, from 1 to {capacity.with_commas()}.")
+}
+
+// The notice has its time, so a late request can't end another shortfall with the same figure.
+export mutation end(_: Staff, edit db: State, seen: Seen<Notice>) {
+  notice = notice_of(db) else return
+  seen.check_unchanged(notice, message: "The shortfall has changed. Check its figure first.")
+  db.shortfall = none
+}
