@@ -71,26 +71,26 @@ fn changes_to_load(agreed: Load, load: Load) -> List<Text> {
   found
 }
 
-// Lists what would go wrong if the crew followed the plan today.
-pub fn dangers(plan: Plan, capacity: Int, today: Loads) -> List<Text> {
-  claim result.is_empty() == is_safe_to_follow(plan, capacity, today)
+// Lists what would go wrong if the crew switched off all but `left_on`, and the backup gave `supply`.
+pub fn dangers(left_on: Set<Text>, supply: Int, today: Loads) -> List<Text> {
+  claim result.is_empty() == is_safe_to_follow(left_on, supply, today)
   claim wiring.essentials(today) returns _  // The list's proof needs this.
 
   essentials = wiring.essentials(today)
   var found = List<Text>()
   for id, load in today {
     invariant found.is_empty()
-      == every done, _ in today { _rest.has(done) or not is_wrongly_off(plan, today, done) }
+      == every done, _ in today { _rest.has(done) or not is_wrongly_off(left_on, today, done) }
 
-    if not plan.switches_off(id) { continue }
+    if left_on.has(id) { continue }
     if essentials.has(id) {
       found.push("{load.name} is on this list, but now has to stay on.")
-    } else if left_needing(plan, today, id) is some(name) {
+    } else if left_needing(left_on, today, id) is some(name) {
       found.push("{load.name} is on this list, but {name} stays on and now needs it.")
     }
   }
 
-  excess = wiring.watts(today, plan.left_on(today)) - capacity
+  excess = wiring.watts(today, left_on) - supply
   if excess > 0 {
     found.push("Following this list would overload the generator by {power(excess)}.")
   }
@@ -99,28 +99,28 @@ pub fn dangers(plan: Plan, capacity: Int, today: Loads) -> List<Text> {
 }
 
 // Returns the name of a load that's left on, and needs this one.
-fn left_needing(plan: Plan, today: Loads, needed_id: Text) -> Text? {
-  claim (result is none) != is_still_needed(plan, today, needed_id)
+fn left_needing(left_on: Set<Text>, today: Loads, needed_id: Text) -> Text? {
+  claim (result is none) != is_still_needed(left_on, today, needed_id)
 
   for id, load in today {
-    if not plan.switches_off(id) and load.needs.has(needed_id) { return load.name }
+    if left_on.has(id) and load.needs.has(needed_id) { return load.name }
   }
 
   none
 }
 
-spec fn is_still_needed(plan: Plan, today: Loads, needed_id: Text) -> Bool {
-  any id, load in today { not plan.switches_off(id) and load.needs.has(needed_id) }
+spec fn is_still_needed(left_on: Set<Text>, today: Loads, needed_id: Text) -> Bool {
+  any id, load in today { left_on.has(id) and load.needs.has(needed_id) }
 }
 
-// Whether what's left on fits the generator, has every essential, and has all that it needs.
-pub spec fn is_safe_to_follow(plan: Plan, capacity: Int, today: Loads) -> Bool {
-  wiring.watts(today, plan.left_on(today)) <= capacity
-    and every id, _ in today { not is_wrongly_off(plan, today, id) }
+// Whether what's left on fits the supply, has every essential, and has all that it needs.
+pub spec fn is_safe_to_follow(left_on: Set<Text>, supply: Int, today: Loads) -> Bool {
+  wiring.watts(today, left_on) <= supply
+    and every id, _ in today { not is_wrongly_off(left_on, today, id) }
 }
 
-spec fn is_wrongly_off(plan: Plan, today: Loads, id: Text) -> Bool {
-  plan.switches_off(id) and (wiring.essentials(today).has(id) or is_still_needed(plan, today, id))
+spec fn is_wrongly_off(left_on: Set<Text>, today: Loads, id: Text) -> Bool {
+  not left_on.has(id) and (wiring.essentials(today).has(id) or is_still_needed(left_on, today, id))
 }
 
 // A symbol makes no difference to a picking, or to someone who follows a printout.
@@ -149,6 +149,6 @@ spec fn reads_the_same(agreed: Load, load: Load) -> Bool {
 // A list is safe for the station that it was agreed for.
 pub proof fn starts_out_safe(plan: Plan) {
   claim if wiring.essentials(plan.loads) returns _ {
-    is_safe_to_follow(plan, plan.capacity, plan.loads)
+    is_safe_to_follow(plan.left_on(plan.loads), plan.capacity, plan.loads)
   }
 }

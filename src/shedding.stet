@@ -30,3 +30,25 @@ fn needed_by_stage(picks: [Pick], today: Loads) -> List<Set<Text>> {
 
   stages
 }
+
+// How many of the steps are due. `figure` is none unless there's a shortfall.
+pub fn due_count(plan: Plan, today: Loads, all_steps: [Step], figure: Int?) -> Size {
+  limit = figure else return 0
+  for taken in 0..all_steps.size {
+    if wiring.watts(today, on_after(plan, today, all_steps, taken)) <= limit { return taken }
+  }
+
+  all_steps.size
+}
+
+// What's on once the agreed list has been followed, and this many steps.
+pub fn on_after(plan: Plan, today: Loads, all_steps: [Step], taken: Size) -> Set<Text> {
+  if taken == 0 { plan.left_on(today) } else { all_steps[taken - 1].left_on }
+}
+
+// What's on once the agreed list has been followed, and the steps that are due.
+pub fn left_on(plan: Plan, today: Loads, figure: Int?) -> Set<Text> {
+  if figure is none { return plan.left_on(today) }
+  all_steps = steps(plan, today)
+  on_after(plan, today, all_steps, due_count(plan, today, all_steps, figure))
+}

@@ -1,10 +1,11 @@
 import calls { Edit, Seen }
 import test_tabs { BrowserTab, css }
-import server/scenarios { TestClient }
+import server/scenarios { wait }
 import ../share/load { Load }
 import ./account
 import ./fixtures {
-  add_hot_tub_and_rewire, add_need, agree_example, change_load, load_named, start_plan_2,
+  add_hot_tub_and_rewire, add_need, agree_example, change_load, enter_shortfall, load_named,
+  start_plan_2,
 }
 import ./loads
 import ./main { play }
@@ -24,6 +25,12 @@ pub fn steps_on(tab: BrowserTab) -> List<Text> {
   })
 }
 
+// Gives the numbers of the steps that are marked as due.
+pub fn due_on(tab: BrowserTab) -> List<Text> {
+  expect tab.texts(css(".step .badge")) == tab.texts(css(".due")).map(_ => Text("Due"))
+  tab.texts(css(".due .step-number"))
+}
+
 pub const example_steps: List<Text> = [
   "1. Gym, picked by Bo: Gym. That leaves 34.65 kW on.",
   "2. Video calls home, picked by Bo: Satellite dish, Wi-Fi, Video calls home. "
@@ -38,7 +45,7 @@ test "the list and its printout give up the picks in steps, the latest first" {
     (_, ann, bo) = agree_example()
     tab = ann.open_tab("/switch-off")
     tab.set_printing(each(false, true))
-    expect tab.is_visible(heading) and steps_on(tab) == example_steps
+    expect tab.is_visible(heading) and steps_on(tab) == example_steps and due_on(tab).is_empty()
     expect tab.screen().contains("go down these steps until the backup can carry what's left.")
     expect tab.is_visible("That leaves 34.65 kW on.") and tab.is_visible("Annex A3")
     expect tab.texts(css(".step:first-child .step-line :is(b, small, .number)"))
@@ -104,5 +111,98 @@ test "a plan in which everyone passes has no steps, and no section for them" {
     for turn, person in [tech, copy ann, bo] { person.send(Server.picking.pass(2, turn)) }
     tab = ann.open_tab("/switch-off")
     expect tab.is_visible("Plan 2, agreed on Mar 1, 2027") and not tab.is_visible(heading)
+  })
+}
+
+test "the fewest steps that fit the figure are due, and their loads count as on the list" {
+  play(() => {
+    (tech, ann, _) = agree_example()
+    (list, first_screen) = (ann.open_tab("/switch-off"), ann.open_tab("/"))
+    for (watts, due, loads, to_go, stays_on, figure) in [
+      (35_950, 0, 6, "11.55 kW", "35.95 kW", "35.95 kW"),
+      (35_949, 1, 7, "12.85 kW", "34.65 kW", "35.949 kW"),
+      (33_750, 2, 10, "13.75 kW", "33.75 kW", "33.75 kW"),
+      (33_749, 3, 12, "18.95 kW", "28.55 kW", "33.749 kW"),
+      (24_450, 4, 15, "23.05 kW", "24.45 kW", "24.45 kW"),
+    ] {
+      enter_shortfall(tech, watts)
+      wait(5s)
+      expect due_on(list) == List.filled_by(due, i => Text("{i + 1}"))
+      expect list.is_visible("0 of {loads} ticked off, with {to_go} to go.")
+      expect list.texts(css(".stats dd")) == [to_go, stays_on, figure]
+      expect list.texts(css(".staying-on b")).has("Gym") == (due == 0)
+      expect list.is_visible("Gym is off") == (due > 0) and steps_on(list) == example_steps
+      for tab in [list, first_screen] {
+        expect tab.texts(css(".alert strong")) == ["The backup is giving only {figure}."]
+      }
+    }
+
+    enter_shortfall(tech, 24_449)
+    wait(5s)
+    expect due_on(list).size == 4
+    expect list.texts(css(".danger p"))
+      == ["Following this list would overload the generator by 1 W."]
+    expect first_screen.texts(css(".alert strong"))
+      == ["The backup is giving only 24.449 kW.", "The switch-off list is no longer safe."]
+    expect ann.open_tab("/loads").is_visible("See why")
+  })
+}
+
+test "a due step's loads join their places, on the printout too" {
+  play(() => {
+    (tech, ann, _) = agree_example()
+    enter_shortfall(tech, 33_749)
+    tab = ann.open_tab("/switch-off")
+    tab.set_printing(true)
+    expect tab.texts(css(".places h2, .places kbd")).join(" ")
+      == "Annex A3 A4 A5 Galley G2 G3 G4 Main block M4 M5 M6 M7 M8 Plant room P5"
+    expect tab.is_visible(css(".step:nth-child(3) .badge")) and due_on(tab) == ["1", "2", "3"]
+  })
+}
+
+test "a due step can make a list safe, by taking a new load that needs something on it" {
+  play(() => {
+    (tech, ann, _) = agree_example()
+    _ = tech.send(Server.loads.add(Load { name: "Towel rail", watts: 50, place: "Annex" }))
+    add_need(tech, "Towel rail", "Hot showers")
+    for (watts, is_unsafe) in [(36_000, true), (35_999, false)] {
+      enter_shortfall(tech, watts)
+      for address in ["/switch-off", "/", "/loads"] {
+        expect ann.open_tab(address).is_visible(css(".alert.danger")) == is_unsafe
+      }
+    }
+  })
+}
+
+test "a shortfall leaves a picking alone, and carries over to the list that it agrees" {
+  play(() => {
+    (tech, ann, bo) = agree_example()
+    start_plan_2(tech)
+    enter_shortfall(tech, 32_000)
+    (list, board) = (ann.open_tab("/switch-off"), ann.open_tab("/"))
+    expect due_on(list) == ["1", "2", "3"]
+    expect board.texts(css(".meter dd"))[2..] == ["11.55 kW", "36 kW"]
+    expect ann.open_tab("/loads").texts(css(".stats dt + dd"))
+      == ["47.5 kW", "36 kW", "24.45 kW", "11.55 kW"]
+
+    tech.send(Server.picking.pick(2, 0, load_named(tech, "Sauna").id))
+    ann.send(Server.picking.pass(2, 1))
+    bo.send(Server.picking.pick(2, 2, load_named(bo, "Bread oven").id))
+    bo.send(Server.picking.pick(2, 3, load_named(bo, "Film projector").id))
+    for i, person in [copy ann, copy tech, tech, ann, bo] {
+      person.send(Server.picking.pass(2, 4 + i))
+    }
+
+    wait(5s)
+    expect steps_on(list) == [
+      "1. Film projector, picked by Bo: Film projector. That leaves 33.85 kW on.",
+      "2. Bread oven, picked by Bo: Bread oven. That leaves 31.05 kW on.",
+      "3. Sauna, picked by Technician: Annex ventilation, Sauna. That leaves 24.45 kW on.",
+    ]
+    expect due_on(list) == ["1", "2"]
+      and list.is_visible("0 of 13 ticked off, with 16.45 kW to go.")
+    expect board.texts(css(".meter dd"))[2..] == ["1.7 kW", "36 kW"]
+    expect board.is_visible("Plan 2 is agreed")
+      and board.is_visible("The backup is giving only 32 kW.")
   })
 }

@@ -1,5 +1,5 @@
-// The agreed list of what to switch off. The plan decides which loads are on it, but they're
-// described as they are today, so that nobody is sent to a breaker that has been relabeled.
+// The agreed list of what to switch off. The plan and any due steps decide which loads are on it,
+// but they're described as they are today, so that nobody is sent to a relabeled breaker.
 import extra/text_order { sort_key }
 import server/backend { User }
 import ../share/typed
@@ -22,6 +22,7 @@ pub data SwitchOffList {
   going_off: List<ListedLoad>,
   staying_on: List<ListedLoad>,
   steps: List<ShownStep>,
+  due_count: Int,  // The loads of this many steps are among those going off.
   changes: List<Text>,
   is_relabeled: Bool,
   dangers: List<Text>,
@@ -74,11 +75,17 @@ export query is_unsafe(_user: User, db: State) -> Bool {
       is_in_force(db, number)
         and db.plans.row(number) is some(plan)
         and db.capacity is some(capacity)
-        and not drift.is_safe_to_follow(plan, capacity, db.current_loads())
+        and not is_safe(plan, capacity, db.shortfall_watts(), db.current_loads())
     }
 
   (plan_number, _) = newest_agreement(db) else return false
-  not drift.dangers(db.plan(plan_number), capacity_of(db), db.current_loads()).is_empty()
+  (today, figure) = (db.current_loads(), db.shortfall_watts())
+  left_on = shedding.left_on(db.plan(plan_number), today, figure)
+  not drift.dangers(left_on, figure else capacity_of(db), today).is_empty()
+}
+
+spec fn is_safe(plan: Plan, capacity: Int, figure: Int?, today: Loads) -> Bool {
+  drift.is_safe_to_follow(shedding.left_on(plan, today, figure), figure else capacity, today)
 }
 
 pub fn capacity_of(db: State) -> Int {
@@ -91,22 +98,26 @@ fn SwitchOffList.new(db: State, plan_number: Int, agreed_at: Moment) -> SwitchOf
   claim if succeeds and result.dangers.is_empty() { result.cuts_off_nothing_needed() }
 
   (plan, capacity, today) = (db.plan(plan_number), capacity_of(db), db.current_loads())
-  (listed, picks) = (in_walking_order(today), plan.picks())
+  (listed, picks, figure) = (in_walking_order(today), plan.picks(), db.shortfall_watts())
+  steps = shedding.steps(plan, today)
+  due_count = shedding.due_count(plan, today, steps, figure)
+  left_on = shedding.on_after(plan, today, steps, due_count)
   list = SwitchOffList {
     plan_number,
     agreed_at,
     attendance: Attendance(db, plan),
     capacity,
     shortfall: shortfall.notice_of(db),
-    going_off: listed.filter(line => plan.switches_off(line.id)),
-    staying_on: listed.filter(line => not plan.switches_off(line.id)),
-    steps: shedding.steps(plan, today).map(step => ShownStep(db, picks, today, listed, step)),
+    going_off: listed.filter(line => not left_on.has(line.id)),
+    staying_on: listed.filter(line => left_on.has(line.id)),
+    steps: steps.map(step => ShownStep(db, picks, today, listed, step)),
+    due_count,
     changes: drift.changes(plan, capacity, today),
     is_relabeled: drift.is_relabeled(plan, today),
-    dangers: drift.dangers(plan, capacity, today),
+    dangers: drift.dangers(left_on, figure else capacity, today),
   }
 
-  proof safe_list_cuts_off_nothing_needed(list, plan, today)
+  proof safe_list_cuts_off_nothing_needed(list, left_on, figure else capacity, today)
   list
 }
 
@@ -123,28 +134,37 @@ spec fn SwitchOffList.is_true_to(self, db: State) -> Bool {
   today = db.current_loads()
   @capacity == db.capacity
     and @attendance.is_of(db, plan)
-    and are_shared_out(plan, today, @going_off, @staying_on)
-    and @dangers.is_empty() == drift.is_safe_to_follow(plan, @capacity, today)
+    and are_shared_out(
+      shedding.left_on(plan, today, db.shortfall_watts()),
+      today,
+      @going_off,
+      @staying_on,
+    )
+    and @dangers.is_empty() == is_safe(plan, @capacity, db.shortfall_watts(), today)
     and @changes.is_empty() == drift.is_unchanged(plan, @capacity, today)
     and @is_relabeled == drift.is_relabeled(plan, today)
 }
 
-proof fn safe_list_cuts_off_nothing_needed(list: SwitchOffList, plan: Plan, today: Loads) {
-  require are_shared_out(plan, today, list.going_off, list.staying_on)
+proof fn safe_list_cuts_off_nothing_needed(
+  list: SwitchOffList,
+  left_on: Set<Text>,
+  supply: Int,
+  today: Loads,
+) {
+  require are_shared_out(left_on, today, list.going_off, list.staying_on)
   require wiring.essentials(today) returns _
-  claim if drift.is_safe_to_follow(plan, list.capacity, today) { list.cuts_off_nothing_needed() }
+  claim if drift.is_safe_to_follow(left_on, supply, today) { list.cuts_off_nothing_needed() }
 }
 
-// Each of today's loads has one line, and goes off just if the plan has it and didn't keep it on.
+// Each of today's loads has one line, and goes off just if it isn't left on.
 spec fn are_shared_out(
-  plan: Plan,
+  left_on: Set<Text>,
   today: Loads,
   going_off: [ListedLoad],
   staying_on: [ListedLoad],
 ) -> Bool {
   are_from(today, going_off) and are_from(today, staying_on) and every id, _ in today {
-    goes_off = plan.loads.has(id) and not plan.powered.has(id)
-    lists(going_off, id) == goes_off and lists(staying_on, id) != goes_off
+    lists(going_off, id) != left_on.has(id) and lists(staying_on, id) == left_on.has(id)
   }
 }
 

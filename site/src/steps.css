@@ -10,3 +10,4 @@
 .step-line { display: flex; gap: .7rem; align-items: center; justify-content: space-between; padding: .45rem 0; border-top: 1px solid var(--border) }
 .step-line .number { white-space: nowrap }
 .leaves { margin: 0; padding-top: .6rem; border-top: 1px solid var(--border); font-weight: 600 }
+.due { border-color: var(--warning) }
