@@ -1,17 +1,18 @@
 // Requests that overlap or meet a fault. The technician is the whole crew, so every turn is theirs,
 // and only its number can stop a second press.
-import calls { Edit }
+import calls { Edit, Seen }
 import tasks
 import server/scenarios { TestClient }
 import ../share/load { Load }
 import ./account { signed_in }
 import ./board { Board }
-import ./fixtures { load_named, starting }
+import ./fixtures { enter_shortfall, load_named, starting }
 import ./generator
 import ./loads
 import ./main { play }
 import ./people { id_of, invited }
 import ./picking
+import ./shortfall
 import ./switch_off
 import ./ticks
 
@@ -111,6 +112,47 @@ test "if a tick races with its load's move, the load doesn't show as off" {
 
     expect replies[0].status() == 200 or replies[0].contains("Gym has moved.")
     expect replies[1].status() == 200 and tech.send(Server.ticks.list()).is_empty()
+  })
+}
+
+// The sauna's step is due.
+fn tiny_shortfall() -> (TestClient, List<Text>) {
+  (tech, ids) = tiny_picking()
+  for turn in 0..2 { tech.send(Server.picking.pick(1, turn, ids[turn])) }
+  enter_shortfall(tech, 100)
+  (tech, ids)
+}
+
+test "if a tick races with its step's ceasing to be due, it isn't there when that's due again" {
+  play(() => {
+    (tech, ids) = tiny_shortfall()
+    (tick, raise) = (Server.ticks.set(ids[1], 1, true), Server.shortfall.enter(Edit.of(100, 200)))
+    replies = simulate(only: [], () => tasks.map_index(2, i => if i == 0 {
+      tech.post_call(tick)
+    } else {
+      tech.post_call(raise)
+    }))
+
+    expect replies[0].status() == 200 or replies[0].contains("isn't on the switch-off list")
+    enter_shortfall(tech, 100)
+    expect replies[1].status() == 200 and tech.send(Server.ticks.list()).is_empty()
+  })
+}
+
+test "if one technician changes a shortfall as another ends it, just one of them is accepted" {
+  play(() => {
+    ((tech, _), (ann, _)) = (tiny_shortfall(), invited("Ann", :technician))
+    seen = Seen.of(ann.send(Server.shortfall.current()) else panic("there's a shortfall"))
+    replies = simulate(only: [], () => tasks.map_index(2, i => if i == 0 {
+      tech.post_call(Server.shortfall.enter(Edit.of(100, 50)))
+    } else {
+      ann.post_call(Server.shortfall.end(seen))
+    }))
+
+    figure = tech.send(Server.shortfall.current())?.watts
+    expect figure is none or figure == 50
+    expect replies[if figure is none { 0 } else { 1 }].contains("changed_elsewhere")
+    expect replies.count(reply => reply.status() < 300) == 1
   })
 }
 

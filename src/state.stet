@@ -7,6 +7,7 @@ import server/saved_state
 import server/store
 import ../share/load { Load, Watts }
 import ../share/typed
+import ./due_ticks
 import ./plan { Plan }
 import ./plan_changes
 import ./roles { Role }
@@ -114,6 +115,11 @@ pub State is saved_state.Stored {
   keeps_jobs = true
   staff_role = Role.technician.rank()  // The lowest rank for an export that takes `Staff`.
 
+  // Many changes can stop a step from being due, so none of them has to remember its ticks.
+  fn add_to_change(before: State, edit after: State, edit _tx: saved_state.Tx) {
+    if before.shortfall is not none { due_ticks.end_lapsed(edit after) }
+  }
+
   // This runs after every change, whichever mutation, job or sign-up made it. If a rule is broken,
   // nothing is saved. The rules about power are the `where` on Plan.
   fn rules(before: State, after: State, edit tx: saved_state.Tx) {
@@ -147,7 +153,7 @@ pub State is saved_state.Stored {
       tick is none
         or (plans.get(number) is some(plan)
           and plan.status is :agreed(_)
-          and plan.switches_off(load_id))
+          and due_ticks.is_listed(after, plan, load_id))
     })
 
     kept_ticks = tx.keeps_rule("only a load on an agreed list can be ticked off", are_on_a_list)
@@ -160,6 +166,12 @@ pub State is saved_state.Stored {
 
     kept_moves = tx.keeps_rule("a tick ends when its load moves", moves_end_ticks)
     proved require kept_moves
+
+    kept_due = tx.keeps_rule(
+      "a step's tick ends when it stops being due",
+      before.shortfall is none or due_ticks.lapsed(after).is_empty(),
+    )
+    proved require kept_due
 
     only_own_shortlist = shortlists.all_changes(before.shortlists, (id, _, _) => id == tx.user_id)
     kept_shortlists = tx.keeps_rule("only its owner can change a shortlist", only_own_shortlist)

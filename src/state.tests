@@ -8,14 +8,18 @@ const all_passed: List<Choice> = [:pass, :pass, :pass]
 // Returns the rule that an edit breaks, or "". It starts from the small station and one plan, in
 // which Ann, Bo and Cy have made these `choices`.
 fn broken_rule(user_id: Str, role: Role, choices: [Choice], make_edit: fn(edit State)) -> Text {
-  plan = plan_after(choices)
-  var before = State { capacity: plan.capacity }
-  for id, load in plan.loads { before.loads.insert(id, load) }
-  before.plans.insert(1, plan)
+  before = station_with(plan_after(choices))
   var after = copy before, tx = saved_state.fake_tx(user_id, Moment.epoch(), role.rank())
   make_edit(edit after)
   saved_state.run_rules(before, after, edit tx)
   if tx.broken_rule is some(rule) { "{rule.text()}" } else { "" }
+}
+
+fn station_with(plan: Plan) -> State {
+  var db = State { capacity: plan.capacity }
+  for id, load in plan.loads { db.loads.insert(id, load) }
+  db.plans.insert(1, plan)
+  db
 }
 
 fn rule_against_saving(user_id: Str, role: Role, choices: [Choice], plan: Plan) -> Text {
@@ -205,6 +209,33 @@ test "only a technician can enter a shortfall, in their own name, now and within
     expect broken_rule("bo", :technician, all_passed, db => { db.shortfall = forged })
       .contains("who entered it")
   }
+}
+
+// The cinema's step takes what's on from 9,700 W to 9,400 W, and the gym's comes next.
+const three_picks: List<Choice> = [:pick("Sauna"), :pick("Gym"), :pick("Cinema")]
+
+test "a step's load can only be ticked while it's due" {
+  (name, expected) =
+    each(("Cinema", ""), ("Gym", "only a load on an agreed list can be ticked off"))
+  rule = broken_rule("bo", :technician, three_picks, db => {
+    db.shortfall = Shortfall { ..entered, watts: 9_400 }
+    db.ticks.put((1, name), Tick { person_id: "bo", at: Moment.epoch() })
+  })
+
+  expect rule == expected
+}
+
+// `add_to_change` ends such a tick before the rules run, so this tries the rule's own test.
+test "a step's load can't keep its tick once it isn't due" {
+  var db = station_with(plan_after(three_picks))
+  db.shortfall = Shortfall { ..entered, watts: 9_400 }
+  for name in ["Cinema", "Coffee"] {
+    db.ticks.put((1, name), Tick { person_id: "bo", at: Moment.epoch() })
+  }
+
+  expect due_ticks.lapsed(db).is_empty()
+  db.shortfall = each(none, some(entered))
+  expect due_ticks.lapsed(db) == [(1, "Cinema")]
 }
 
 test "a shortfall can't change a plan" {

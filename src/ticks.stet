@@ -4,6 +4,7 @@ import server/backend { Now, Tx, User }
 import ../share/load { Spot }
 import ../share/tick_life
 import ./account
+import ./due_ticks
 import ./state { State }
 import ./switch_off
 
@@ -64,7 +65,7 @@ export mutation set(
   claim if is_off and is_recent(old db, plan_number, load_id, old tx.now) { identical(db, old db) }
 
   check_in_force(db, plan_number)
-  if not db.plan(plan_number).switches_off(load_id) {
+  if not due_ticks.is_listed(db, db.plan(plan_number), load_id) {
     fail calls.invalid("That load isn't on the switch-off list.")
   }
 

@@ -1,0 +1,31 @@
+// A step's load can only have a tick while it's due, since someone may then switch it back on.
+import ./plan { Plan }
+import ./shedding
+import ./state { State }
+import ./switch_off
+
+// Whether the plan switches this load off, or one of its steps that are due does.
+pub fn is_listed(db: State, plan: Plan, load_id: Text) -> Bool {
+  plan.switches_off(load_id) or due_loads(db, plan).has(load_id)
+}
+
+fn due_loads(db: State, plan: Plan) -> Set<Text> {
+  figure = db.shortfall_watts() else return Set()
+  today = db.current_loads()
+  plan.left_on(today).difference(shedding.left_on(plan, today, figure))
+}
+
+// Gives the keys of the ticks on the list in force whose loads are no longer on it.
+pub fn lapsed(db: State) -> List<(Int, Text)> {
+  (number, _) = switch_off.newest_agreement(db) else return []
+  plan = db.plans.get(number) else panic("that plan has just been found")
+  due = due_loads(db, plan)
+  db.ticks.all()
+    .under(number)
+    .keys()
+    .filter(((_, id)) => not plan.switches_off(id) and not due.has(id))
+}
+
+pub fn end_lapsed(edit db: State) {
+  for key in lapsed(db) { db.ticks.remove(key) }
+}
