@@ -1,6 +1,7 @@
 #!/usr/bin/env node
 // Picks through the built server at the largest station that it allows. There are 300 loads of 10 W,
 // and each needs all the earlier ones. It then ticks off the list, and renames and moves every load.
+// Last, it picks every load in turn, which makes 300 steps, and enters a shortfall that needs 299.
 import assert from "node:assert/strict";
 import { spawn } from "node:child_process";
 import { once } from "node:events";
@@ -54,9 +55,9 @@ async function pickAll(ids) {
   assert.equal((await call("switch_off/in_force")).going_off.length, 100);
 }
 
-async function timed(name) {
+async function timed(name, args) {
   console.time(name);
-  const reply = await call(name);
+  const reply = await call(name, args);
   console.timeEnd(name);
   return reply;
 }
@@ -79,17 +80,44 @@ async function tickAndMoveAll() {
   assert.deepEqual(await call("ticks/list"), []);
 }
 
+async function giveUpAllButOne(ids) {
+  await call("generator/set_capacity", { change: { was: 2000, now: 3000 } });
+  const crew = (await call("people/list")).map(person => person.id);
+  await call("picking/start", { seen: await call("picking/proposal"), crew, draws_lots: false });
+  for (const [turn, load_id] of ids.entries()) {
+    await call("picking/pick", { plan_number: 2, turn, load_id });
+  }
+  assert.equal((await timed("switch_off/in_force")).steps.length, 300);
+
+  await timed("shortfall/enter", { change: { was: null, now: 19 } });
+  const list = await timed("switch_off/in_force");
+  assert.deepEqual([list.due_count, list.going_off.length], [299, 299]);
+  assert.equal(await timed("switch_off/is_unsafe"), false);
+
+  console.time("299 ticks");
+  for (const { id } of list.going_off) {
+    await call("ticks/set", { load_id: id, plan_number: 2, is_off: true });
+  }
+  console.timeEnd("299 ticks");
+  await timed("shortfall/enter", { change: { was: 19, now: 2000 } });
+  assert.equal((await call("ticks/list")).length, 100);
+  await timed("shortfall/end", { seen: await timed("shortfall/current") });
+  assert.deepEqual(await call("ticks/list"), []);
+}
+
 const server = spawn(PROGRAM, {
   env: { ...process.env, ADMIN_EMAIL: login.email, ADMIN_PASSWORD: login.password },
   stdio: "ignore",
-  timeout: 120_000,
+  timeout: 300_000,
 });
 const exited = once(server, "exit");
 try {
   await waitForServer();
   await call("account/sign_in", login);
-  await pickAll(await listLoads());
+  const ids = await listLoads();
+  await pickAll(ids);
   await tickAndMoveAll();
+  await giveUpAllButOne(ids);
 } finally {
   server.kill();
   await exited;
