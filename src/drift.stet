@@ -71,7 +71,8 @@ fn changes_to_load(agreed: Load, load: Load) -> List<Text> {
   found
 }
 
-// Lists what would go wrong if the crew switched off all but `left_on`, and the backup gave `supply`.
+// Lists what would go wrong if the crew switched off all but `left_on`, and the backup gave
+// `supply`.
 pub fn dangers(left_on: Set<Text>, supply: Int, today: Loads) -> List<Text> {
   claim result.is_empty() == is_safe_to_follow(left_on, supply, today)
   claim wiring.essentials(today) returns _  // The list's proof needs this.

@@ -8,10 +8,14 @@ pub view Steps(steps: List<ShownStep>, due_count: Int) {
     <p class="muted">
       "Switch off everything above first. "
       "Then go down these steps until the backup can carry what's left."
-      if due_count > 0 { " The loads of the steps that are due are also listed above." }
+      if due_count > 0 {
+        " The loads of the steps that are due are also listed above."
+      }
     </p>
     <ol class="steps">
-      for i, step in steps key i { <StepCard number={i + 1} step={step} is_due={i < due_count}/> }
+      for i, step in steps key i {
+        <StepCard number={i + 1} step={step} is_due={i < due_count}/>
+      }
     </ol>
   </section>
 }

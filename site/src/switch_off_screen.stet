@@ -31,7 +31,11 @@ view SwitchOffScreen() at "/switch-off" in Shell {
       </button>
     </header>
     <AttendanceLines attendance={list.attendance}/>
-    <ShortfallBanner notice={list.shortfall} capacity={list.capacity} is_technician={@is_technician}/>
+    <ShortfallBanner
+      notice={list.shortfall}
+      capacity={list.capacity}
+      is_technician={@is_technician}
+    />
     <Warnings list={list}/>
     <Totals list={list}/>
     <Checklist list={list} sent_ticks={@all_ticks} server_time={@server_time}/>
