@@ -17,6 +17,10 @@ fn due_loads(db: State, plan: Plan) -> Set<Text> {
 
 // Gives the keys of the ticks on the list in force whose loads are no longer on it.
 pub fn lapsed(db: State) -> List<(Int, Text)> {
+  claim every key: (Int, Text) {
+    result.has(key) == (db.ticks.row(key) is not none and is_off_the_list(db, key.0, key.1))
+  }
+
   (number, _) = switch_off.newest_agreement(db) else return []
   plan = db.plans.get(number) else panic("that plan has just been found")
   due = due_loads(db, plan)
@@ -26,6 +30,22 @@ pub fn lapsed(db: State) -> List<(Int, Text)> {
     .filter(((_, id)) => not plan.switches_off(id) and not due.has(id))
 }
 
+spec fn is_off_the_list(db: State, number: Int, load_id: Text) -> Bool {
+  switch_off.is_in_force(db, number)
+    and db.plans.row(number) is some(plan)
+    and not is_listed(db, plan, load_id)
+}
+
 pub fn end_lapsed(edit db: State) {
+  claim if lapsed(db) returns left { left.is_empty() }
+
+  // It adds no tick, and the others stay.
+  claim every key: (Int, Text) {
+    identical(
+      db.ticks.row(key),
+      if lapsed(old db).has(key) { none } else { (old db).ticks.row(key) },
+    )
+  }
+
   for key in lapsed(db) { db.ticks.remove(key) }
 }

@@ -63,6 +63,9 @@ fn save(edit db: State, id: Str, load: Load) {
 // A tick was for the old breaker, and doesn't come back if the load does.
 fn end_ticks(edit db: State, load_id: Str) {
   claim every number in db.plans.all().keys() { db.ticks.row((number, load_id)) is none }
+  claim every key: (Int, Text) {
+    db.ticks.row(key) is none or identical(db.ticks.row(key), (old db).ticks.row(key))
+  }
 
   for number in db.plans.all().keys() { db.ticks.remove((number, load_id)) }
 }

@@ -8,22 +8,101 @@ import ./wiring { Loads }
 pub data Step { picks_kept: Size, going_off: Set<Text>, left_on: Set<Text> }
 
 pub fn steps(plan: Plan, today: Loads) -> List<Step> {
+  claim are_in_sequence(plan, today, result)
+  claim every i in 1..result.size { result[i].picks_kept < result[i - 1].picks_kept }
+  claim every step in result {
+    gives_up_one_pick(plan.left_on(today), needed_by_stage(plan.picks(), today), step)
+  }
+
+  // No step switches off an essential, or anything needed by a load that's still on after it.
+  claim every step in result { does_no_harm(today, step) }
+
+  // After the last step, nothing is on but essentials and what they need.
+  claim wiring.essentials(today) returns _
+  claim every id: Text {
+    if is_still_on(plan, today, result, result.size, id) { wiring.essentials(today).has(id) }
+  }
+
+  stages = needed_by_stage(plan.picks(), today)
   var still_on = plan.left_on(today), found = List<Step>()
-  for picks_kept, needed in reverse needed_by_stage(plan.picks(), today) {
+  for picks_kept, needed in reverse stages {
+    invariant are_in_sequence(plan, today, found)
+    invariant every i in 1..found.size { found[i].picks_kept < found[i - 1].picks_kept }
+    invariant every step in found { step.picks_kept >= picks_kept }
+    invariant every step in found { gives_up_one_pick(plan.left_on(today), stages, step) }
+    invariant every step in found { does_no_harm(today, step) }
+    invariant every id: Text {
+      still_on.has(id) == is_still_on(plan, today, found, found.size, id)
+    }
+
+    invariant every id: Text {
+      still_on.has(id) == (plan.left_on(today).has(id) and is_kept(stages, picks_kept, id))
+    }
+
     going_off = still_on.difference(needed)
     if going_off.is_empty() { continue }
     still_on = still_on.intersection(needed)
-    found.push(Step { picks_kept, going_off, left_on: still_on })
+    step = Step { picks_kept, going_off, left_on: still_on }
+    prove wiring.has_all_essentials(today, needed) and wiring.has_all_needs(today, needed)
+    prove does_no_harm(today, step)
+    found.push(step)
   }
 
   found
 }
 
+// Whether the step isn't empty, and has just the loads that were only on for what it gives up.
+spec fn gives_up_one_pick(on_at_first: Set<Text>, stages: [Set<Text>], step: Step) -> Bool {
+  not step.going_off.is_empty() and every id: Text {
+    step.going_off.has(id)
+      == (on_at_first.has(id)
+        and is_kept(stages, step.picks_kept + 1, id)
+        and not is_kept(stages, step.picks_kept, id))
+  }
+}
+
+// Before any step has been taken, everything is kept.
+spec fn is_kept(stages: [Set<Text>], picks_kept: Int, id: Text) -> Bool {
+  picks_kept >= stages.size or stages[picks_kept].has(id)
+}
+
+spec fn does_no_harm(today: Loads, step: Step) -> Bool {
+  every id, load in today {
+    (load.kind != :essential or not step.going_off.has(id))
+      and (not step.left_on.has(id) or every need in load.needs { not step.going_off.has(need) })
+  }
+}
+
+// Whether neither the plan nor any of the first `taken` steps switches this load off.
+pub spec fn is_still_on(plan: Plan, today: Loads, all_steps: [Step], taken: Int, id: Text) -> Bool {
+  today.has(id)
+    and (plan.powered.has(id) or not plan.loads.has(id))
+    and every i, step in all_steps { i >= taken or not step.going_off.has(id) }
+}
+
+spec fn are_in_sequence(plan: Plan, today: Loads, all_steps: [Step]) -> Bool {
+  every i, step in all_steps {
+    every id: Text {
+      step.left_on.has(id) == is_still_on(plan, today, all_steps, i + 1, id)
+    }
+  }
+}
+
 // Gives what has to stay on for the essentials alone, then for those and the first pick, and so on.
 fn needed_by_stage(picks: [Pick], today: Loads) -> List<Set<Text>> {
+  claim result.size == picks.size + 1
+  claim wiring.essentials(today) returns _ and result[0] == wiring.essentials(today)
+  claim every count, stage in result { is_just_enough(today, picks, count, stage) }
+  claim every count in 1..result.size { result[count].has_all(result[count - 1]) }
+
   var needed = wiring.essentials(today)
   var stages: List<Set<Text>> = [copy needed]
-  for pick in picks {
+  for done, pick in picks {
+    invariant stages.size == done + 1 and identical(stages[done], needed)
+    invariant stages[0] == wiring.essentials(today)
+    invariant every count, stage in stages { is_just_enough(today, picks, count, stage) }
+    invariant every count in 1..stages.size { stages[count].has_all(stages[count - 1]) }
+
     wiring.add_with_needs(edit needed, today, [pick.load_id])
     stages.push(needed)
   }
@@ -31,8 +110,34 @@ fn needed_by_stage(picks: [Pick], today: Loads) -> List<Set<Text>> {
   stages
 }
 
+// Whether `on` has the essentials, the first `count` picks and all that those need.
+spec fn is_enough(today: Loads, picks: [Pick], count: Int, on: Set<Text>) -> Bool {
+  wiring.has_all_essentials(today, on)
+    and wiring.has_all_needs(today, on)
+    and every n in 0..count { on.has(picks[n].load_id) }
+}
+
+spec fn is_just_enough(today: Loads, picks: [Pick], count: Int, on: Set<Text>) -> Bool {
+  is_enough(today, picks, count, on) and every other: Set<Text> {
+    if is_enough(today, picks, count, other) {
+      every id in on { other.has(id) }
+    }
+  }
+}
+
 // How many of the steps are due. `figure` is none unless there's a shortfall.
 pub fn due_count(plan: Plan, today: Loads, all_steps: [Step], figure: Int?) -> Size {
+  claim result <= all_steps.size and (figure is not none or result == 0)
+
+  // They're enough unless they're all due, and fewer wouldn't be.
+  claim if figure is some(limit) {
+    (result == all_steps.size
+        or wiring.watts(today, on_after(plan, today, all_steps, result)) <= limit)
+      and every fewer in 0..result {
+        wiring.watts(today, on_after(plan, today, all_steps, fewer)) > limit
+      }
+  }
+
   limit = figure else return 0
   for taken in 0..all_steps.size {
     if wiring.watts(today, on_after(plan, today, all_steps, taken)) <= limit { return taken }
@@ -43,12 +148,36 @@ pub fn due_count(plan: Plan, today: Loads, all_steps: [Step], figure: Int?) -> S
 
 // What's on once the agreed list has been followed, and this many steps.
 pub fn on_after(plan: Plan, today: Loads, all_steps: [Step], taken: Size) -> Set<Text> {
+  claim if are_in_sequence(plan, today, all_steps) {
+    every id: Text {
+      result.has(id) == is_still_on(plan, today, all_steps, taken, id)
+    }
+  }
+
   if taken == 0 { plan.left_on(today) } else { all_steps[taken - 1].left_on }
 }
 
 // What's on once the agreed list has been followed, and the steps that are due.
 pub fn left_on(plan: Plan, today: Loads, figure: Int?) -> Set<Text> {
+  claim if figure is none {
+    every id: Text { result.has(id) == is_still_on(plan, today, [], 0, id) }
+  } else {
+    taken = steps(plan, today)
+    due = due_count(plan, today, taken, figure)
+    every id: Text { result.has(id) == is_still_on(plan, today, taken, due, id) }
+  }
+
+  // What's left on fits the figure whenever the essentials and their needs do.
+  claim if figure is some(limit) and wiring.watts(today, wiring.essentials(today)) <= limit {
+    wiring.watts(today, result) <= limit
+  }
+
   if figure is none { return plan.left_on(today) }
   all_steps = steps(plan, today)
+  proof wiring.fewer_loads_draw_no_more(
+    today,
+    on_after(plan, today, all_steps, all_steps.size),
+    wiring.essentials(today),
+  )
   on_after(plan, today, all_steps, due_count(plan, today, all_steps, figure))
 }

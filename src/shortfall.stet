@@ -17,11 +17,19 @@ pub fn notice_of(db: State) -> Notice? {
   }
 }
 
-export query current(_user: User, db: State) -> Notice? { notice_of(db) }
+export query current(_user: User, db: State) -> Notice? {
+  claim succeeds and result?.watts == db.shortfall_watts()
+
+  notice_of(db)
+}
 
 // Starts a shortfall, or changes its figure. A failure doesn't wait for a picking to end, so this
 // doesn't either.
 export mutation enter(_: Staff, edit db: State, edit tx: Tx, change: Edit<Int?>) -> Int? {
+  claim identical(db, State { ..old db, shortfall: db.shortfall })
+  claim if succeeds { db.shortfall is not none and db.shortfall_watts() == result }
+  claim if succeeds { switch_off.newest_agreement(old db) is not none }
+
   if switch_off.newest_agreement(db) is none {
     fail calls.invalid("A shortfall needs an agreed list.")
   }
@@ -37,6 +45,11 @@ export mutation enter(_: Staff, edit db: State, edit tx: Tx, change: Edit<Int?>)
 
 // The notice has its time, so a late request can't end another shortfall with the same figure.
 export mutation end(_: Staff, edit db: State, seen: Seen<Notice>) {
+  claim identical(db, State { ..old db, shortfall: db.shortfall })
+  claim if succeeds and (old db).shortfall_watts() is some(watts) {
+    seen.value.watts == watts and db.shortfall is none
+  }
+
   notice = notice_of(db) else return
   seen.check_unchanged(notice, message: "The shortfall has changed. Check its figure first.")
   db.shortfall = none

@@ -6,6 +6,7 @@ import ./loads { ListedLoad }
 import ./plan { Pick }
 import ./shedding { Step }
 import ./state { State }
+import ./switch_off
 import ./wiring { Loads }
 
 // This leaves out a load's needs, which can be most of a reply.
@@ -21,6 +22,8 @@ pub fn ShownStep.new(
   listed: [ListedLoad],
   step: Step,
 ) -> ShownStep {
+  claim if switch_off.lists_each_once(today, listed) { result.shows(today, step) }
+
   ShownStep {
     title: title_of(db, today, picks.get(step.picks_kept)),
     lines: listed.filter(line => step.going_off.has(line.id)).map(line => StepLine {
@@ -31,6 +34,21 @@ pub fn ShownStep.new(
     }),
     watts_left: wiring.watts(today, step.left_on),
   }
+}
+
+// Whether it has one line for each of the step's loads, as that is today, and the right total.
+pub spec fn ShownStep.shows(self, today: Loads, step: Step) -> Bool {
+  @watts_left == wiring.watts(today, step.left_on)
+    and @lines.all_distinct(line => line.id)
+    and every id, _ in today {
+      step.going_off.has(id) == any line in @lines { line.id == id }
+    }
+    and every line in @lines {
+      today.get(line.id) is some(load)
+        and line.name == load.name
+        and line.spot == load.spot()
+        and line.watts == load.watts
+    }
 }
 
 fn title_of(db: State, today: Loads, given_up: Pick?) -> Text {

@@ -58,7 +58,15 @@ pub fn State.current_loads(self) -> Loads {
 }
 
 // The figure that counts during a shortfall. The capacity may have been lowered since it began.
-pub fn State.shortfall_watts(self) -> Int? { min(try @shortfall?.watts, try @capacity) }
+pub fn State.shortfall_watts(self) -> Int? {
+  claim if @shortfall is some(entered) and @capacity is some(capacity) {
+    result == if capacity < entered.watts { capacity } else { entered.watts }
+  } else {
+    result is none
+  }
+
+  min(try @shortfall?.watts, try @capacity)
+}
 
 pub fn State.plan(self, number: Int) -> Plan {
   @plans.get(number) else fail calls.not_found("There's no such plan.")
@@ -149,16 +157,6 @@ pub State is saved_state.Stored {
     kept_dates = tx.keeps_rule("a tick is dated when it's made", are_dated_now)
     proved require kept_dates
 
-    are_on_a_list = ticks.all_changes(before.ticks, ((number, load_id), _, tick) => {
-      tick is none
-        or (plans.get(number) is some(plan)
-          and plan.status is :agreed(_)
-          and due_ticks.is_listed(after, plan, load_id))
-    })
-
-    kept_ticks = tx.keeps_rule("only a load on an agreed list can be ticked off", are_on_a_list)
-    proved require kept_ticks
-
     moves_end_ticks = loads.all_changes(before.loads, (id, old_load, new_load) => {
       (some(was), some(now)) = (old_load, new_load) else return true
       now.is_at(was.spot()) or plans.all().keys().all(number => not ticks.has((number, id)))
@@ -166,12 +164,6 @@ pub State is saved_state.Stored {
 
     kept_moves = tx.keeps_rule("a tick ends when its load moves", moves_end_ticks)
     proved require kept_moves
-
-    kept_due = tx.keeps_rule(
-      "a step's tick ends when it stops being due",
-      before.shortfall is none or due_ticks.lapsed(after).is_empty(),
-    )
-    proved require kept_due
 
     only_own_shortlist = shortlists.all_changes(before.shortlists, (id, _, _) => id == tx.user_id)
     kept_shortlists = tx.keeps_rule("only its owner can change a shortlist", only_own_shortlist)
@@ -289,6 +281,23 @@ pub State is saved_state.Stored {
       plan_changes.end_when_due(before, after),
     )
     proved require kept_ending
+
+    // These two come last, since all that's known about the steps would slow the other proofs.
+    are_on_a_list = ticks.all_changes(before.ticks, ((number, load_id), _, tick) => {
+      tick is none
+        or (plans.get(number) is some(plan)
+          and plan.status is :agreed(_)
+          and due_ticks.is_listed(after, plan, load_id))
+    })
+
+    kept_ticks = tx.keeps_rule("only a load on an agreed list can be ticked off", are_on_a_list)
+    proved require kept_ticks
+
+    kept_due = tx.keeps_rule(
+      "a step's tick ends when it stops being due",
+      before.shortfall is none or due_ticks.lapsed(after).is_empty(),
+    )
+    proved require kept_due
 
     if not tx.skips_proof {
       proved require if before.is_valid() { after.is_valid() }

@@ -134,6 +134,8 @@ spec fn SwitchOffList.is_true_to(self, db: State) -> Bool {
   today = db.current_loads()
   @capacity == db.capacity
     and @attendance.is_of(db, plan)
+    and @shortfall?.watts == db.shortfall_watts()
+    and @shows_steps(plan, today, db.shortfall_watts())
     and are_shared_out(
       shedding.left_on(plan, today, db.shortfall_watts()),
       today,
@@ -143,6 +145,13 @@ spec fn SwitchOffList.is_true_to(self, db: State) -> Bool {
     and @dangers.is_empty() == is_safe(plan, @capacity, db.shortfall_watts(), today)
     and @changes.is_empty() == drift.is_unchanged(plan, @capacity, today)
     and @is_relabeled == drift.is_relabeled(plan, today)
+}
+
+spec fn SwitchOffList.shows_steps(self, plan: Plan, today: Loads, figure: Int?) -> Bool {
+  steps = shedding.steps(plan, today)
+  @due_count == shedding.due_count(plan, today, steps, figure)
+    and @steps.size == steps.size
+    and every i, shown in @steps { shown.shows(today, steps[i]) }
 }
 
 proof fn safe_list_cuts_off_nothing_needed(
@@ -168,6 +177,10 @@ spec fn are_shared_out(
   }
 }
 
+pub spec fn lists_each_once(today: Loads, lines: [ListedLoad]) -> Bool {
+  are_from(today, lines) and every id, _ in today { lists(lines, id) }
+}
+
 spec fn are_from(today: Loads, lines: [ListedLoad]) -> Bool {
   lines.all_distinct(line => line.id) and every line in lines { today.get(line.id) == line.load }
 }
@@ -178,7 +191,7 @@ spec fn lists(lines: [ListedLoad], id: Text) -> Bool {
 
 // Sorts by place, and then by breaker.
 fn in_walking_order(today: Loads) -> List<ListedLoad> {
-  claim are_from(today, result) and every id, _ in today { lists(result, id) }
+  claim lists_each_once(today, result)
 
   var listed = today.map((id, load) => ListedLoad { id, load })
   listed.sort_by(

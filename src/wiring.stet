@@ -111,6 +111,11 @@ pub proof fn same_loads_draw_the_same(loads: Loads, first: Set<Text>, second: Se
   claim watts(loads, first) == watts(loads, second)
 }
 
+pub proof fn fewer_loads_draw_no_more(loads: Loads, fewer: Set<Text>, more: Set<Text>) {
+  require every id in fewer { more.has(id) }
+  claim watts(loads, fewer) <= watts(loads, more)
+}
+
 // The total rises by the watts of the loads that are added.
 pub proof fn watts_add_up(loads: Loads, before: Set<Text>, added: Set<Text>, after: Set<Text>) {
   require every id: Text { after.has(id) == (before.has(id) or added.has(id)) }
