@@ -50,7 +50,7 @@
 - "Leave these on" gives each load's place and breaker. A yellow symbol marks any load that's a comfort today, picked or not, and the list says so.
 - The list and its printout have numbered steps under "If the backup gives less". They take the loads that the agreed list leaves on, with today's names, kinds, needs and watts. The first, "Nobody picked these", has those that aren't essential or picked, and that no essential or pick needs, however indirectly. Then each pick is given up, the latest first, with whatever is still on and isn't an essential, an earlier pick, or needed by one of those.
 - An empty step is left out and gets no number, and with no steps there's no section. A step lists its loads by place and breaker, and says what it leaves on.
-- A shortfall is what the backup is giving now, in whole watts from 1 to the capacity. It needs an agreed list, can be entered during a picking, and lasts until it's ended, through restarts and newly agreed lists. It can't be changed or ended from a screen that shows an older figure.
+- A shortfall is what the backup is giving now, in whole watts from 1 to the capacity. It needs an agreed list, can be entered during a picking, and lasts until it's ended, through restarts and newly agreed lists. It can't be changed or ended from a screen that shows an older figure, or ended from one that shows an earlier entry of the same figure.
 - While the capacity is below a shortfall's figure, the capacity counts and is shown in its place. If the capacity rises again, the figure that was entered counts again.
 - During a shortfall, everyone's first screen gives the figure. The list and its printout also say who last entered one, by today's name, and when. "Backup generator" there shows the figure.
 - The fewest steps, from the first, that bring what's on within the figure are due, or all of them if that isn't enough. A due step stays off even if it would fit beside what's left. Its loads count as on the list, for its places, totals and progress, and the section keeps all its steps and figures.

@@ -1,6 +1,6 @@
 # What Stays Switched On
 
-An Antarctic crew take turns to choose which comforts keep their power if a generator fails. A technician lists the station's loads and the backup generator's capacity. Each person then picks a comfort or passes, in an order that reverses every round, until nothing else fits. What's left is the switch-off list, which the crew can print, or tick off together when the day comes. NOTES.md has the rules.
+An Antarctic crew take turns to choose which comforts keep their power if a generator fails. A technician lists the station's loads and the backup generator's capacity. Each person then picks a comfort or passes, in an order that reverses every round, until nothing else fits. What's left is the switch-off list, which the crew can print, or tick off together when the day comes. If the backup gives less on the day, the list has steps that give up the picks, the latest first, and a technician can enter a shortfall to put as many of those on it as it takes. NOTES.md has the rules.
 
 ## Starting it
     ADMIN_EMAIL=you@example.com ADMIN_PASSWORD=a-long-winter stet run
@@ -28,21 +28,30 @@ To check a change, run `stet prove --thorough` and `stet test --thorough --scrip
 **What the server tells the crew**
 - The board says that a comfort fits exactly when the plan would accept it, and prices it at what it would add to the total. It has the right spare watts and turn number, and tells you that it's your turn exactly when it is. It calls a plan agreed exactly while that plan is in force.
 - The sum behind a pick's preview finds exactly the comforts that fit now and won't after that pick.
-- The switch-off list comes from the newest agreed plan. It has each of that plan's loads that doesn't stay on and hasn't been removed, once, as it is today. Every other load is under "Leave these on".
-- The list is called unsafe exactly when following it would overload the generator, or cut off an essential or anything that's needed by a load that it leaves on. The first screen is told so in just the same cases.
+- The switch-off list comes from the newest agreed plan. It has each of that plan's loads that doesn't stay on and hasn't been removed, and each load of a step that's due, once, as it is today. Every other load is under "Leave these on".
+- The list is called unsafe exactly when following it would go over the capacity or a shortfall's figure, or cut off an essential or anything that's needed by a load that it leaves on. The first screen is told so in just the same cases.
 - The list says that the station has changed exactly when a load has come or gone, or the capacity or a load's name, place, breaker, watts, kind or needs differ from the plan's. It flags a printout as out of date exactly when a name, a place or a breaker does.
 - The list and each board name the plan's people in the first round's order, and all those whom it recorded as left out. Finding who was left out, and looking up and sorting the names, is only tested.
 
+**If the backup gives less**
+- No step switches off an essential, or anything that's needed by a load that's still on after it.
+- Each step has just the loads that were only on for its pick, or for no pick, by today's kinds and needs. None is empty, they go from the latest pick to the earliest, and after the last one nothing is on but essentials and what they need. Reading the picks out of a plan's turns, and the steps' titles, are only tested.
+- The list gives each step's loads with today's names, places, breakers and watts, and the right total for what it leaves on.
+- In a shortfall, what's left on fits the figure whenever the essentials and their needs do, and no more steps are due than that takes. With no shortfall, none is due.
+- The figure that counts, and that the list and the first screen are sent, is the one that was entered or the capacity, whichever is less.
+- A shortfall can only be entered once a list has been agreed, and within the capacity. It's saved with who entered it and when. Entering or ending one changes no plan, load or capacity, and a request to end it that gives another figure is refused.
+
 **Ticks**
 - The server sends the list's ticks from the last 12 hours by its clock, and no older one. A tick is dated when it's made, and ticking the load again within those hours changes nothing.
+- No mutation during a shortfall, including the one that ends it, leaves the list in force with a tick on a step's load that isn't due.
 - No mutation changes a load's place or breaker and leaves it ticked. Which spellings count as the same is only tested.
 
 **Who may do what**
-- Only a technician can change the loads, the capacity or someone else's name, or start or call off a picking.
+- Only a technician can change the loads, the capacity or someone else's name, start or call off a picking, or enter or end a shortfall.
 - Nobody can take a name that someone else has. Which spellings count as the same is only tested.
 - There's one picking at a time, and the loads and the capacity can't change during it.
 - No mutation clears the capacity, goes over 300 loads, or leaves a load needing one that isn't listed.
-- A tick is in the name of whoever made it, and is for a load that an agreed plan switches off.
+- A tick is in the name of whoever made it, and is for a load that an agreed plan switches off, or that's in one of its steps that are due.
 - Only you can change your shortlist, and the server opens a saved one only for its owner. Nobody else's makes a difference to what you're told when you read or change yours.
 
 **Where the proofs stop.** They trust Stet's store, and its word for who is calling and whether they're a technician. Most are about calls that return, so they don't rule out a panic. The rules about changes cover this build's mutations, and not rows that another release saved. Apart from the question before a pass and the preview's sum, they end at the server's reply.
@@ -54,8 +63,9 @@ To check a change, run `stet prove --thorough` and `stet test --thorough --scrip
 
 ## What's only tested
 - How the page draws each reply, and that it sends back the turn number and the comfort that it showed. src/model.tests plays generated stations through the page, and compares it with a plain model.
-- The words and figures in a warning, the order of a list, the board's log and coming turns, the figures for the essentials, the history, the name beside a tick, and the printout.
+- The words and figures in a warning, the order of a list, the board's log and coming turns, the figures for the essentials, the history, the name beside a tick, the name and time beside a shortfall, and the printout.
 - That an open page drops a tick when it runs out, that a tick from before a move is refused if it arrives late, and that other edits leave a tick alone. src/tick_model.tests compares generated ticks, moves and waits with a plain model.
+- That a shortfall's figure can't be changed from an old screen, and that a shortfall lasts until it's ended. src/shedding_model.tests compares generated edits, plans, shortfalls and ticks with a plain model.
 - That a valid request is accepted, apart from a pick, a pass or calling off.
 - That a plan has the people and the order that the technician chose, the drawing of lots, that loads have their own names, which typed words count as the same, and signing in and the accounts.
 - That no other route gives away a shortlist, or that someone has one, and that only a technician sees email addresses.
@@ -63,19 +73,19 @@ To check a change, run `stet prove --thorough` and `stet test --thorough --scrip
 The tests include double clicks, races, lost replies, old screens, crashes, power cuts, a station of 300 loads, and the first release's data.
 
 ## Reading the code
-Start with src/plan.stet, which has the rules of a picking, and src/wiring.stet, which follows what loads need. src/state.stet has what's saved and how it may change. src/offers.stet prices the board, src/switch_off.stet makes the list, and src/ticks.stet keeps its ticks. Most claims are beside their code, and two longer proofs are in src/proofs/. The page is in site/src/.
+Start with src/plan.stet, which has the rules of a picking, and src/wiring.stet, which follows what loads need. src/state.stet has what's saved and how it may change. src/offers.stet prices the board, src/switch_off.stet makes the list, and src/ticks.stet keeps its ticks. src/shedding.stet works out the steps and which are due, src/shortfall.stet takes the figure, and src/due_ticks.stet ends the ticks of steps that are no longer due. Most claims are beside their code, and two longer proofs are in src/proofs/. The page is in site/src/.
 
 The page uses Stet's look, data table, sortable list, MultiSelect, dialogs, menus and icons. It leaves these:
-- The data table for the switch-off list and the history. Nobody should be able to filter a row out of an emergency checklist, and the history is a short list of links.
+- The data table for the switch-off list, its steps and the history. Nobody should be able to filter a row out of an emergency checklist, and the history is a short list of links.
 - The tree view for what a load needs, since needs can be shared or circular.
 - Toasts, tabs and tooltips. Each result shows in place, each screen has its own address, and nothing important needs hovering.
 
 ## Putting it online
 One server is for one station. It may lose power with everything else, so keep a printed list by the breakers.
 
-A list compares today's loads with its plan's, and doesn't know what's been printed. **A change that's been undone gets no line,** so a copy that was printed while it stood is wrong, and nothing says so. Print the list again after you undo one.
+A list compares today's loads with its plan's, and doesn't know what's been printed. **A change that's been undone gets no line,** so a copy that was printed while it stood is wrong, and nothing says so. Print the list again after you undo one. **The printed steps also go by the loads' kinds, needs and watts,** so print it again after any change to a load, and after a shortfall if you printed it during one.
 
-Ticks go by the server's clock, so keep it right. Clear the ticks when you upgrade from the first release, which didn't end them when a load moved. Take a backup first, since that release may refuse the plans that this one saves.
+Ticks go by the server's clock, so keep it right. Clear the ticks when you upgrade from the first release, which didn't end them when a load moved. Take a backup first, since an earlier release may refuse the plans that this one saves, or its shortfall.
 
 For a hosting service, run `stet release --verify --target x86_64-linux-gnu` and then `stet deploy docker`, which adds a Dockerfile and out/backup. Ship everything in out/, and give it these settings. `stet doc DEPLOY BACKUPS` has the rest.
 - HOST=0.0.0.0 serves other machines, and PORT is 8080 by default. HOSTS lists the names that people call it by, separated by commas, such as notes.example.com or a router's nas.lan or nas.fritz.box. The server refuses any other, apart from an address or a local name such as localhost.
