@@ -9,6 +9,17 @@ pub fn is_listed(db: State, plan: Plan, load_id: Text) -> Bool {
   plan.switches_off(load_id) or due_loads(db, plan).has(load_id)
 }
 
+// The rules and the mutations both call `is_listed`, so this ties it to what the list is proved to
+// leave on.
+pub proof fn ticks_are_for_what_goes_off(db: State, plan: Plan, load_id: Text) {
+  require db.loads.row(load_id) is not none
+  claim if db.current_loads() returns today
+      and shedding.left_on(plan, today, db.shortfall_watts()) returns left_on
+      and is_listed(db, plan, load_id) returns may_be_ticked {
+    may_be_ticked != left_on.has(load_id)
+  }
+}
+
 fn due_loads(db: State, plan: Plan) -> Set<Text> {
   figure = db.shortfall_watts() else return Set()
   today = db.current_loads()
