@@ -1,12 +1,13 @@
 # Notes
 
 ## Open questions
-- **Should any change to a load flag a printout as out of date?** Today only a rename or a move does. But the printed steps also depend on kinds, needs and watts. If Gym is marked essential, the list stays safe and loses Gym's step, while the copy on the wall still says to switch Gym off. The list reports that change, but nothing says to print it again.
+- **Should an offered step leave behind the loads that other picks need?** The ticket moves a step "with its loads", but no step may switch off what a running load needs. In the example, Greenhouse's step has the water pump and the ventilation, which Laundry and Gym need. So today Greenhouse goes first alone, and those two go off with Laundry and Gym. If the pick itself is needed, as Wi-Fi is by Video calls home, it can't go first at all. Its offer then stands, and it goes off with the last pick that needs it.
 
 ## Rules that must always hold
 ### Who may see and do what
 - A visitor sees only the forms for signing in. Nobody joins without an invitation.
 - The crew see the loads, the picking, the switch-off list and earlier plans. They take their own turns, and tick loads off the list.
+- Only whoever made a pick can offer it or take the offer back. A technician can't do it for them.
 - A technician is one of the crew. Only a technician can change the loads or the capacity, enter or end a shortfall, start or call off a picking, manage accounts or see email addresses.
 - Nobody else can see or change my shortlist, not even a technician.
 
@@ -21,6 +22,8 @@
 - No step switches off an essential, or anything that's needed by a load that's still on after it.
 - In a shortfall, what's left on fits the figure whenever the essentials and their needs do, and no more steps are due than that takes. With no shortfall, none is due.
 - A shortfall never changes a plan.
+- A pick never moves ahead unless whoever picked it has offered it.
+- With no shortfall, the steps are in their usual order.
 
 ### Turns
 - Everyone has one turn in each round, and the order reverses every round.
@@ -46,15 +49,22 @@
 - Only people who can sign in can be put in the order. A picking that's called off counts for nothing.
 - A technician chooses who takes part, and may even pick alone. The list, its printout and each plan's board name those taking part, in the first round's order. They also name, alphabetically, anyone who could sign in when the picking started and was left out, unless the plan was saved before that was recorded. Both lines use today's names.
 - A list stays in force after the station changes, until another is agreed. It keeps the same loads, but with today's names, breakers and watts, and a new load isn't on it unless its step is due. It says what has changed. It's unsafe if following it would now overload the generator, or cut off an essential or anything that's needed by a load that's left on.
-- A rename or a move of any of a plan's loads, on or off, gets a line on the list and its printout, and doesn't make the list unsafe. While there's such a line, the list's screen says to print it again, and the Loads screen says that a printout may be out of date.
+- A rename or a move of any of a plan's loads, on or off, gets a line on the list and its printout, and doesn't make the list unsafe.
+- Whenever the list reports any change to the station, its screen says to print it again, and the Loads screen says that a printout may be out of date. Shortfalls and offers aren't such changes.
 - "Leave these on" gives each load's place and breaker. A yellow symbol marks any load that's a comfort today, picked or not, and the list says so.
-- The list and its printout have numbered steps under "If the backup gives less". They take the loads that the agreed list leaves on, with today's names, kinds, needs and watts. The first, "Nobody picked these", has those that aren't essential or picked, and that no essential or pick needs, however indirectly. Then each pick is given up, the latest first, with whatever is still on and isn't an essential, an earlier pick, or needed by one of those.
+- The list and its printout have numbered steps under "If the backup gives less". They take the loads that the agreed list leaves on, with today's names, kinds, needs and watts. The first, "Nobody picked these", has those that aren't essential or picked, and that no essential or pick needs, however indirectly. Then each pick is given up, with whatever is still on and isn't an essential, a pick that's yet to be given up, or needed by one of those. The usual order is the latest pick first.
 - An empty step is left out and gets no number, and with no steps there's no section. A step lists its loads by place and breaker, and says what it leaves on.
 - A shortfall is what the backup is giving now, in whole watts from 1 to the capacity. It needs an agreed list, can be entered during a picking, and lasts until it's ended, through restarts and newly agreed lists. It can't be changed or ended from a screen that shows an older figure, or ended from one that shows an earlier entry of the same figure.
 - While the capacity is below a shortfall's figure, the capacity counts and is shown in its place. If the capacity rises again, the figure that was entered counts again.
 - During a shortfall, everyone's first screen gives the figure. The list and its printout also say who last entered one, by today's name, and when. "Backup generator" there shows the figure.
 - The fewest steps, from the first, that bring what's on within the figure are due, or all of them if that isn't enough. A due step stays off even if it would fit beside what's left. Its loads count as on the list, for its places, totals and progress, and the section keeps all its steps and figures.
 - During a shortfall, the list is judged safe or unsafe against the figure, with its due steps off. The warnings on the first screen and the Loads screen follow that. A shortfall isn't among the station's changes, and pickings, boards and the Loads screen's figures use the capacity.
+- During a shortfall, each step for a pick of yours has "Give this up first". Offered steps are marked "Offered", and come after "Nobody picked these" in the order that they were offered. The rest keep their order. The steps' numbers, loads and figures, what's due and the ticks all follow that order, for everyone. A printout has the marks and no buttons.
+- "Take it back" returns a step to its usual place, and if it's offered again it goes after the other offers. Doing either twice changes nothing.
+- An offered pick that has to stay on for an essential or for another pick has no step. The list and its printout say so above the steps, where it can be taken back.
+- If an earlier pick has come to need a later one, the later one goes off in the earlier one's step. When that step is offered, the later pick stays behind in its place, as a step of its own.
+- Offers last through restarts, changes to the figure and a picking. They end for good when the shortfall ends or another list is agreed.
+- An offer is refused when there's no shortfall. Offering and taking back are both refused for a list that's no longer in force.
 - Any of the crew can tick or untick a load, or clear all the ticks. A newly agreed list starts with none, and a printout never has any.
 - A tick counts for 12 hours, and then it's as if nobody had ticked that load. An open page follows within a minute, even if the server is down. Ticking a load whose tick still counts changes nothing.
 - A tick ends for good when its load's place or breaker changes. One that's made on a screen which still shows the old place or breaker is refused.
