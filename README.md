@@ -30,7 +30,7 @@ To check a change, run `stet prove --thorough` and `stet test --thorough --scrip
 - The sum behind a pick's preview finds exactly the comforts that fit now and won't after that pick.
 - The switch-off list comes from the newest agreed plan. It has each of that plan's loads that doesn't stay on and hasn't been removed, and each load of a step that's due, once, as it is today. Every other load is under "Leave these on".
 - The list is called unsafe exactly when following it would go over the capacity or a shortfall's figure, or cut off an essential or anything that's needed by a load that it leaves on. The first screen is told so in just the same cases.
-- The list says that the station has changed exactly when a load has come or gone, or the capacity or a load's name, place, breaker, watts, kind or needs differ from the plan's. It flags a printout as out of date exactly when a name, a place or a breaker does.
+- The list says that the station has changed exactly when a load has come or gone, or the capacity or a load's name, place, breaker, watts, kind or needs differ from the plan's.
 - The list and each board name the plan's people in the first round's order, and all those whom it recorded as left out. Finding who was left out, and looking up and sorting the names, is only tested.
 
 **If the backup gives less**
@@ -63,7 +63,7 @@ To check a change, run `stet prove --thorough` and `stet test --thorough --scrip
 
 ## What's only tested
 - How the page draws each reply, and that it sends back the turn number and the comfort that it showed. src/model.tests plays generated stations through the page, and compares it with a plain model.
-- The words and figures in a warning, the order of a list, the board's log and coming turns, the figures for the essentials, the history, the name beside a tick, the name and time beside a shortfall, and the printout.
+- The words and figures in a warning, the order of a list, the board's log and coming turns, the figures for the essentials, the history, the name beside a tick, the name and time beside a shortfall, the printout, and the notices to print it again.
 - That an open page drops a tick when it runs out, that a tick from before a move is refused if it arrives late, and that other edits leave a tick alone. src/tick_model.tests compares generated ticks, moves and waits with a plain model.
 - That a shortfall's figure can't be changed from an old screen, and that a shortfall lasts until it's ended. src/shedding_model.tests compares generated edits, plans, shortfalls and ticks with a plain model.
 - That a valid request is accepted, apart from a pick, a pass or calling off.
@@ -83,7 +83,7 @@ The page uses Stet's look, data table, sortable list, MultiSelect, dialogs, menu
 ## Putting it online
 One server is for one station. It may lose power with everything else, so keep a printed list by the breakers.
 
-A list compares today's loads with its plan's, and doesn't know what's been printed. **A change that's been undone gets no line,** so a copy that was printed while it stood is wrong, and nothing says so. Print the list again after you undo one. **The printed steps also go by the loads' kinds, needs and watts,** so print it again after any change to a load, and after a shortfall if you printed it during one.
+A list compares today's loads with its plan's, and doesn't know what's been printed. **A change that's been undone gets no line,** so a copy that was printed while it stood is wrong, and nothing says so. Print the list again after you undo one. Print it again after a shortfall too, if you printed it during one.
 
 Ticks go by the server's clock, so keep it right. Clear the ticks when you upgrade from the first release, which didn't end them when a load moved. Take a backup first, since an earlier release may refuse the plans that this one saves, or its shortfall.
 

@@ -29,17 +29,6 @@ pub fn changes(plan: Plan, capacity: Int, today: Loads) -> List<Text> {
   found
 }
 
-// Whether any of the plan's loads has another name, place or breaker.
-pub fn is_relabeled(plan: Plan, today: Loads) -> Bool {
-  claim result == any id, load in today {
-    plan.loads.get(id) is some(agreed) and not reads_the_same(agreed, load)
-  }
-
-  today.any((id, load) => {
-    plan.loads.get(id) is some(agreed) and not relabelings(agreed, load).is_empty()
-  })
-}
-
 fn relabelings(agreed: Load, load: Load) -> List<Text> {
   claim result.is_empty() == reads_the_same(agreed, load)
 

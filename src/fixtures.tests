@@ -111,6 +111,10 @@ pub fn add_hot_tub_and_rewire(tech: TestClient) {
   add_need(tech, "Greenhouse", "Wi-Fi")
 }
 
+pub fn add_reading_lamp(tech: TestClient) {
+  _ = tech.send(Server.loads.add(Load { name: "Reading lamp", watts: 200, place: "Main block" }))
+}
+
 pub fn set_capacity(tech: TestClient, watts: Watts) {
   shown = tech.send(Server.generator.budget()).capacity
   _ = tech.send(Server.generator.set_capacity(Edit.of(shown, watts)))

@@ -24,7 +24,6 @@ pub data SwitchOffList {
   steps: List<ShownStep>,
   due_count: Int,  // The loads of this many steps are among those going off.
   changes: List<Text>,
-  is_relabeled: Bool,
   dangers: List<Text>,
 }
 
@@ -113,7 +112,6 @@ fn SwitchOffList.new(db: State, plan_number: Int, agreed_at: Moment) -> SwitchOf
     steps: steps.map(step => ShownStep(db, picks, today, listed, step)),
     due_count,
     changes: drift.changes(plan, capacity, today),
-    is_relabeled: drift.is_relabeled(plan, today),
     dangers: drift.dangers(left_on, figure else capacity, today),
   }
 
@@ -144,7 +142,6 @@ spec fn SwitchOffList.is_true_to(self, db: State) -> Bool {
     )
     and @dangers.is_empty() == is_safe(plan, @capacity, db.shortfall_watts(), today)
     and @changes.is_empty() == drift.is_unchanged(plan, @capacity, today)
-    and @is_relabeled == drift.is_relabeled(plan, today)
 }
 
 spec fn SwitchOffList.shows_steps(self, plan: Plan, today: Loads, figure: Int?) -> Bool {

@@ -1,10 +1,10 @@
 import calls { Edit, Seen }
 import test_tabs { BrowserTab, css }
-import server/scenarios { wait }
+import server/scenarios { TestClient, wait }
 import ../share/load { Load }
 import ./fixtures {
-  agree_example, agree_plan, change_load, load_named, set_up_station, start_picking, starting,
-  tick_off,
+  add_need, add_reading_lamp, agree_example, agree_plan, change_load, enter_shortfall, load_named,
+  set_capacity, set_up_station, start_picking, starting, tick_off,
 }
 import ./generator
 import ./main { play }
@@ -89,7 +89,7 @@ test "a list warns if it would now overload the generator, or cut off an essenti
     _ = tech.send(Server.loads.add(Load { name: "Kiln", watts: 450, place: "Annex" }))
     change_load(tech, "Water pump", load => Load { ..load, kind: :essential })
     tab = ann.open_tab("/loads")
-    expect not tab.is_visible(printout_notice)
+    expect tab.is_visible(printout_notice)
     tab.click("See why")
     expect tab.texts(css(".danger p")) == [
       "Melter is on this list, but now has to stay on.",
@@ -100,6 +100,7 @@ test "a list warns if it would now overload the generator, or cut off an essenti
       "The generator now carries 9.9 kW, and not 10 kW.",
       "Water pump is now marked as essential.",
       "Kiln is new, so nobody has agreed to switch it off.",
+      print_again,
     ]
   })
 }
@@ -222,7 +223,8 @@ test "a load that's been renamed and moved goes by today's name, and a new one h
     (tech, ann, _, _) = agree_plan()
     _ = tech.send(Server.loads.add(Load { name: "Kiln", watts: 10, place: "Annex" }))
     change_load(tech, "Kiln", load => Load { ..load, name: "Fan", place: "Shed" })
-    expect not ann.open_tab("/loads").is_visible(printout_notice)
+    expect ann.open_tab("/switch-off").texts(css(".alert p"))
+      == ["Fan is new, so nobody has agreed to switch it off.", print_again]
 
     change_load(tech, "Coffee", load => Load {
       ..load,
@@ -237,6 +239,45 @@ test "a load that's been renamed and moved goes by today's name, and a new one h
       "Fan is new, so nobody has agreed to switch it off.",
       print_again,
     ]
+  })
+}
+
+// Whether the list says to print it again, and whether the Loads screen says why.
+fn printout_notices(person: TestClient) -> (Bool, Bool) {
+  (list, loads_screen) = (person.open_tab("/switch-off"), person.open_tab("/loads"))
+  (list.is_visible(print_again), loads_screen.is_visible(printout_notice))
+}
+
+test "a change of kind puts a printout out of date, until it's undone" {
+  play(() => {
+    (tech, ann, _) = agree_example()
+    change_load(tech, "Gym", load => Load { ..load, kind: :essential })
+    expect printout_notices(ann) == (true, true)
+    change_load(tech, "Gym", load => Load { ..load, kind: :comfort })
+    expect printout_notices(ann) == (false, false)
+  })
+}
+
+test "so does any other change to the station" {
+  play(() => {
+    (tech, ann, _) = agree_example()
+    match each("watts", "capacity", "add", "remove", "need") {
+      "watts" => change_load(tech, "Heating", load => Load { ..load, watts: 8_000 })
+      "capacity" => set_capacity(tech, 37_000)
+      "add" => add_reading_lamp(tech)
+      "remove" => tech.send(Server.loads.remove(Seen.of(load_named(tech, "Music room"))))
+      else => add_need(tech, "Gym", "Wi-Fi")
+    }
+
+    expect printout_notices(ann) == (true, true)
+  })
+}
+
+test "a shortfall doesn't put a printout out of date" {
+  play(() => {
+    (tech, ann, _) = agree_example()
+    enter_shortfall(tech, 31_000)
+    expect printout_notices(ann) == (false, false)
   })
 }
 

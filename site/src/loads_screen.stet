@@ -48,7 +48,7 @@ view LoadsScreen() at "/loads" in Shell {
       </span>
     </p>
   }
-  if @in_force is some(list) and list.is_relabeled {
+  if @in_force is some(list) and not list.changes.is_empty() {
     <p class="alert warning">
       <span>
         <span>"A printed switch-off list may be out of date."</span>

@@ -63,11 +63,9 @@ view Warnings(list: SwitchOffList) {
       title="The station has changed since this was agreed."
       lines={list.changes}
     >
-      if list.is_relabeled {
-        <p class="screen-only">
-          <strong>"Print the list again if your copy doesn't show all of these."</strong>
-        </p>
-      }
+      <p class="screen-only">
+        <strong>"Print the list again if your copy doesn't show all of these."</strong>
+      </p>
     </Warning>
   }
 }
