@@ -4,7 +4,7 @@ import server/scenarios { TestClient, anonymous }
 import server/two_worlds
 import ../share/load { Load }
 import ./account { signed_in }
-import ./fixtures { agree_plan, load_named, starting }
+import ./fixtures { agree_plan, enter_shortfall, load_named, starting }
 import ./main { play }
 import ./people { invited }
 import ./loads
@@ -12,6 +12,7 @@ import ./generator
 import ./picking
 import ./ticks
 import ./shortlist
+import ./step_offers
 import ./example
 
 // This fails if a user can see or change what's another's, or use what's only for technicians. It
@@ -140,4 +141,7 @@ fn agree_and_follow_a_plan(tech: TestClient, user: TestClient, user_id: Str, nam
   user.send(Server.picking.pass(number, 1))
   user.send(Server.ticks.clear(number, Seen.of([])))
   user.send(Server.ticks.set(fern_id, number, true))
+  enter_shortfall(tech, 10_000)
+  user.send(Server.step_offers.take_back(number, lamp_id))
+  user.send(Server.step_offers.offer(number, lamp_id))
 }

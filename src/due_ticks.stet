@@ -14,7 +14,7 @@ pub fn is_listed(db: State, plan: Plan, load_id: Text) -> Bool {
 pub proof fn ticks_are_for_what_goes_off(db: State, plan: Plan, load_id: Text) {
   require db.loads.row(load_id) is not none
   claim if db.current_loads() returns today
-      and shedding.left_on(plan, today, db.shortfall_watts()) returns left_on
+      and shedding.left_on(plan, today, db.shortfall_watts(), db.offered) returns left_on
       and is_listed(db, plan, load_id) returns may_be_ticked {
     may_be_ticked != left_on.has(load_id)
   }
@@ -23,7 +23,7 @@ pub proof fn ticks_are_for_what_goes_off(db: State, plan: Plan, load_id: Text) {
 fn due_loads(db: State, plan: Plan) -> Set<Text> {
   figure = db.shortfall_watts() else return Set()
   today = db.current_loads()
-  plan.left_on(today).difference(shedding.left_on(plan, today, figure))
+  plan.left_on(today).difference(shedding.left_on(plan, today, figure, db.offered))
 }
 
 // Gives the keys of the ticks on the list in force whose loads are no longer on it.

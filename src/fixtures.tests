@@ -10,6 +10,7 @@ import ./picking
 import ./plan { Crew }
 import ./generator
 import ./shortfall
+import ./step_offers
 import ./ticks
 
 // Each load's needs are given by name, and come before it. The essentials draw 4,500 W with the
@@ -90,11 +91,15 @@ pub fn agree_example() -> (TestClient, TestClient, TestClient) {
   (tech, (ann, ann_id), (bo, bo_id)) = (signed_in("tech"), invited("Ann"), invited("Bo"))
   tech.send(Server.example.load_station())
   tech.send(starting(tech, [id_of(tech, "tech"), ann_id, bo_id]))
-  tech.send(Server.picking.pick(1, 0, load_named(tech, "Greenhouse").id))
-  ann.send(Server.picking.pick(1, 1, load_named(ann, "Laundry").id))
-  bo.send(Server.picking.pick(1, 2, load_named(bo, "Video calls home").id))
-  bo.send(Server.picking.pick(1, 3, load_named(bo, "Gym").id))
+  make_example_picks(1, tech, ann, bo)
   (tech, ann, bo)
+}
+
+pub fn make_example_picks(plan_number: Int, tech: TestClient, ann: TestClient, bo: TestClient) {
+  tech.send(Server.picking.pick(plan_number, 0, load_named(tech, "Greenhouse").id))
+  ann.send(Server.picking.pick(plan_number, 1, load_named(ann, "Laundry").id))
+  bo.send(Server.picking.pick(plan_number, 2, load_named(bo, "Video calls home").id))
+  bo.send(Server.picking.pick(plan_number, 3, load_named(bo, "Gym").id))
 }
 
 // Starts another picking in the example's order.
@@ -132,4 +137,12 @@ pub fn end_shortfall(person: TestClient) {
 
 pub fn tick_off(person: TestClient, name: Str) {
   person.send(Server.ticks.set(load_named(person, name).id, 1, true))
+}
+
+pub fn offer(person: TestClient, name: Str, plan_number: Int = 1) {
+  person.send(Server.step_offers.offer(plan_number, load_named(person, name).id))
+}
+
+pub fn take_back(person: TestClient, name: Str, plan_number: Int = 1) {
+  person.send(Server.step_offers.take_back(plan_number, load_named(person, name).id))
 }

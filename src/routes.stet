@@ -14,6 +14,7 @@ import ./reset
 import ./shortfall
 import ./shortlist
 import ./state { database }
+import ./step_offers
 import ./switch_off
 import ./ticks
 
@@ -37,6 +38,7 @@ pub fn add(edit router: backend.Router) {
   reset.add_routes(edit router)
   shortfall.add_routes(edit router)
   shortlist.add_routes(edit router)
+  step_offers.add_routes(edit router)
   switch_off.add_routes(edit router)
   ticks.add_routes(edit router)
   backend.add_sign_out(edit router, database)

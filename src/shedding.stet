@@ -1,17 +1,33 @@
-// What goes off next if the backup gives less than its capacity. The order of the picks says what
-// the crew would give up first, and today's kinds and needs say what can go with each.
+// What goes off next if the backup gives less than its capacity. The order of the picks and any
+// offers say what the crew would give up first, and today's kinds and needs say what can go with
+// each.
 import ./plan { Pick, Plan }
 import ./wiring { Loads }
+
+// The picks, from the one that's kept longest to the one that's given up first. `offered` is in the
+// order that the offers were made.
+pub fn ranked(plan: Plan, today: Loads, offered: [Pick]) -> List<Pick> {
+  picks = plan.picks()
+  if offered.is_empty() { return picks }
+
+  // A pick that an earlier one has come to need goes off in that one's step. It's ranked there, so
+  // that it doesn't move ahead when that step is offered.
+  usual = needed_by_stage(picks, today)
+  var others = picks.filter(pick => not offered.has(pick))
+  others.sort_by(pick => usual.partition_point(needed => not needed.has(pick.load_id)))
+  others + offered.reversed()
+}
 
 // A step gives up the pick that follows the first `picks_kept`. If that's all of them, it has the
 // loads that nobody picked. `left_on` is what's still on after it.
 pub data Step { picks_kept: Size, going_off: Set<Text>, left_on: Set<Text> }
 
-pub fn steps(plan: Plan, today: Loads) -> List<Step> {
+// `picks` are ranked, and the last is given up first.
+pub fn steps(plan: Plan, today: Loads, picks: [Pick]) -> List<Step> {
   claim are_in_sequence(plan, today, result)
   claim every i in 1..result.size { result[i].picks_kept < result[i - 1].picks_kept }
   claim every step in result {
-    gives_up_one_pick(plan.left_on(today), needed_by_stage(plan.picks(), today), step)
+    gives_up_one_pick(plan.left_on(today), needed_by_stage(picks, today), step)
   }
 
   // No step switches off an essential, or anything needed by a load that's still on after it.
@@ -23,7 +39,7 @@ pub fn steps(plan: Plan, today: Loads) -> List<Step> {
     if is_still_on(plan, today, result, result.size, id) { wiring.essentials(today).has(id) }
   }
 
-  stages = needed_by_stage(plan.picks(), today)
+  stages = needed_by_stage(picks, today)
   var still_on = plan.left_on(today), found = List<Step>()
   for picks_kept, needed in reverse stages {
     invariant are_in_sequence(plan, today, found)
@@ -158,11 +174,11 @@ pub fn on_after(plan: Plan, today: Loads, all_steps: [Step], taken: Size) -> Set
 }
 
 // What's on once the agreed list has been followed, and the steps that are due.
-pub fn left_on(plan: Plan, today: Loads, figure: Int?) -> Set<Text> {
+pub fn left_on(plan: Plan, today: Loads, figure: Int?, offered: [Pick]) -> Set<Text> {
   claim if figure is none {
     every id: Text { result.has(id) == is_still_on(plan, today, [], 0, id) }
   } else {
-    taken = steps(plan, today)
+    taken = steps(plan, today, ranked(plan, today, offered))
     due = due_count(plan, today, taken, figure)
     every id: Text { result.has(id) == is_still_on(plan, today, taken, due, id) }
   }
@@ -173,7 +189,7 @@ pub fn left_on(plan: Plan, today: Loads, figure: Int?) -> Set<Text> {
   }
 
   if figure is none { return plan.left_on(today) }
-  all_steps = steps(plan, today)
+  all_steps = steps(plan, today, ranked(plan, today, offered))
   proof wiring.fewer_loads_draw_no_more(
     today,
     on_after(plan, today, all_steps, all_steps.size),

@@ -8,9 +8,10 @@ import server/store
 import ../share/load { Load, Watts }
 import ../share/typed
 import ./due_ticks
-import ./plan { Plan }
+import ./plan { Pick, Plan }
 import ./plan_changes
 import ./roles { Role }
+import ./step_offers
 import ./wiring { Loads }
 
 // A form shows the message that follows each `where`.
@@ -34,6 +35,7 @@ pub type State {
   pub ticks: store.Table<(Int, Text), Tick> = store.Table(),  // by plan and load
   pub shortlists: store.Table<Text, Private<Shortlist>> = store.Table(),  // by user id
   pub shortfall: Shortfall? = none,
+  pub offered: List<Pick> = [],  // the picks to give up first, in the order that they were offered
 }
 
 pub State is store.Tables
@@ -123,15 +125,16 @@ pub State is saved_state.Stored {
   keeps_jobs = true
   staff_role = Role.technician.rank()  // The lowest rank for an export that takes `Staff`.
 
-  // Many changes can stop a step from being due, so none of them has to remember its ticks.
+  // Many changes can end an offer or stop a step from being due, so none of them has to remember.
   fn add_to_change(before: State, edit after: State, edit _tx: saved_state.Tx) {
+    if step_offers.have_lapsed(before, after) { after.offered.clear() }
     if before.shortfall is not none { due_ticks.end_lapsed(edit after) }
   }
 
   // This runs after every change, whichever mutation, job or sign-up made it. If a rule is broken,
   // nothing is saved. The rules about power are the `where` on Plan.
   fn rules(before: State, after: State, edit tx: saved_state.Tx) {
-    State { names, loads, capacity, plans, ticks, shortlists, shortfall } = after
+    State { names, loads, capacity, plans, ticks, shortlists, shortfall, offered: _ } = after
     is_technician = tx.role >= Role.technician.rank()
 
     only_own_name = names.all_changes(before.names, (id, _, _) => id == tx.user_id)

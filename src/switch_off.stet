@@ -1,12 +1,13 @@
 // The agreed list of what to switch off. The plan and any due steps decide which loads are on it,
 // but they're described as they are today, so that nobody is sent to a relabeled breaker.
+import calls
 import extra/text_order { sort_key }
 import server/backend { User }
 import ../share/typed
 import ./attendance { Attendance }
 import ./drift
 import ./loads { ListedLoad }
-import ./plan { Plan }
+import ./plan { Pick, Plan }
 import ./shedding
 import ./shortfall { Notice }
 import ./shown_steps { ShownStep }
@@ -50,6 +51,12 @@ pub spec fn is_in_force(db: State, number: Int) -> Bool {
   is_agreed(db, number) and every other: Int { other <= number or not is_agreed(db, other) }
 }
 
+pub fn check_in_force(db: State, plan_number: Int) {
+  if newest_agreement(db)?.0 != plan_number {
+    fail calls.invalid("That isn't the list that's in force now.")
+  }
+}
+
 export query in_force(_user: User, db: State) -> SwitchOffList? {
   claim succeeds and every number: Int {
     if is_agreed(db, number) { result is some(list) and number <= list.plan_number }
@@ -74,17 +81,18 @@ export query is_unsafe(_user: User, db: State) -> Bool {
       is_in_force(db, number)
         and db.plans.row(number) is some(plan)
         and db.capacity is some(capacity)
-        and not is_safe(plan, capacity, db.shortfall_watts(), db.current_loads())
+        and not is_safe(plan, capacity, db.shortfall_watts(), db.offered, db.current_loads())
     }
 
   (plan_number, _) = newest_agreement(db) else return false
   (today, figure) = (db.current_loads(), db.shortfall_watts())
-  left_on = shedding.left_on(db.plan(plan_number), today, figure)
+  left_on = shedding.left_on(db.plan(plan_number), today, figure, db.offered)
   not drift.dangers(left_on, figure else capacity_of(db), today).is_empty()
 }
 
-spec fn is_safe(plan: Plan, capacity: Int, figure: Int?, today: Loads) -> Bool {
-  drift.is_safe_to_follow(shedding.left_on(plan, today, figure), figure else capacity, today)
+spec fn is_safe(plan: Plan, capacity: Int, figure: Int?, offered: [Pick], today: Loads) -> Bool {
+  left_on = shedding.left_on(plan, today, figure, offered)
+  drift.is_safe_to_follow(left_on, figure else capacity, today)
 }
 
 pub fn capacity_of(db: State) -> Int {
@@ -97,8 +105,9 @@ fn SwitchOffList.new(db: State, plan_number: Int, agreed_at: Moment) -> SwitchOf
   claim if succeeds and result.dangers.is_empty() { result.cuts_off_nothing_needed() }
 
   (plan, capacity, today) = (db.plan(plan_number), capacity_of(db), db.current_loads())
-  (listed, picks, figure) = (in_walking_order(today), plan.picks(), db.shortfall_watts())
-  steps = shedding.steps(plan, today)
+  (listed, figure) = (in_walking_order(today), db.shortfall_watts())
+  picks = shedding.ranked(plan, today, db.offered)
+  steps = shedding.steps(plan, today, picks)
   due_count = shedding.due_count(plan, today, steps, figure)
   left_on = shedding.on_after(plan, today, steps, due_count)
   list = SwitchOffList {
@@ -133,20 +142,20 @@ spec fn SwitchOffList.is_true_to(self, db: State) -> Bool {
   @capacity == db.capacity
     and @attendance.is_of(db, plan)
     and @shortfall?.watts == db.shortfall_watts()
-    and @shows_steps(plan, today, db.shortfall_watts())
+    and @shows_steps(db, plan, today)
     and are_shared_out(
-      shedding.left_on(plan, today, db.shortfall_watts()),
+      shedding.left_on(plan, today, db.shortfall_watts(), db.offered),
       today,
       @going_off,
       @staying_on,
     )
-    and @dangers.is_empty() == is_safe(plan, @capacity, db.shortfall_watts(), today)
+    and @dangers.is_empty() == is_safe(plan, @capacity, db.shortfall_watts(), db.offered, today)
     and @changes.is_empty() == drift.is_unchanged(plan, @capacity, today)
 }
 
-spec fn SwitchOffList.shows_steps(self, plan: Plan, today: Loads, figure: Int?) -> Bool {
-  steps = shedding.steps(plan, today)
-  @due_count == shedding.due_count(plan, today, steps, figure)
+spec fn SwitchOffList.shows_steps(self, db: State, plan: Plan, today: Loads) -> Bool {
+  steps = shedding.steps(plan, today, shedding.ranked(plan, today, db.offered))
+  @due_count == shedding.due_count(plan, today, steps, db.shortfall_watts())
     and @steps.size == steps.size
     and every i, shown in @steps { shown.shows(today, steps[i]) }
 }

@@ -3,7 +3,7 @@ import test_tabs { BrowserTab, css }
 import server/scenarios { TestClient, wait }
 import ../share/load { Load }
 import ./fixtures {
-  add_need, add_reading_lamp, agree_example, agree_plan, change_load, enter_shortfall, load_named,
+  add_need, add_reading_lamp, agree_example, agree_plan, change_load, enter_shortfall, load_named, offer,
   set_capacity, set_up_station, start_picking, starting, tick_off,
 }
 import ./generator
@@ -273,10 +273,11 @@ test "so does any other change to the station" {
   })
 }
 
-test "a shortfall doesn't put a printout out of date" {
+test "a shortfall and an offer don't put a printout out of date" {
   play(() => {
     (tech, ann, _) = agree_example()
     enter_shortfall(tech, 31_000)
+    offer(ann, "Laundry")
     expect printout_notices(ann) == (false, false)
   })
 }

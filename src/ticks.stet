@@ -64,7 +64,7 @@ export mutation set(
 ) {
   claim if is_off and is_recent(old db, plan_number, load_id, old tx.now) { identical(db, old db) }
 
-  check_in_force(db, plan_number)
+  switch_off.check_in_force(db, plan_number)
   if not due_ticks.is_listed(db, db.plan(plan_number), load_id) {
     fail calls.invalid("That load isn't on the switch-off list.")
   }
@@ -85,7 +85,7 @@ export mutation set(
 
 // For when everything has been switched back on.
 export mutation clear(edit db: State, edit tx: Tx, plan_number: Int, seen: Seen<List<Tick>>) {
-  check_in_force(db, plan_number)
+  switch_off.check_in_force(db, plan_number)
 
   // A tick that has run out since they saw it is nobody's change.
   Seen.of(seen.value.filter(tick => tick_life.counts(tick.at, tx.now))).check_unchanged(
@@ -93,10 +93,4 @@ export mutation clear(edit db: State, edit tx: Tx, plan_number: Int, seen: Seen<
     message: "Someone is still ticking loads off. Check with them first.",
   )
   for key in db.ticks.all().under(plan_number).keys() { db.ticks.remove(key) }
-}
-
-fn check_in_force(db: State, plan_number: Int) {
-  if switch_off.newest_agreement(db)?.0 != plan_number {
-    fail calls.invalid("That isn't the list that's in force now.")
-  }
 }
