@@ -27,7 +27,8 @@ pub fn steps_on(tab: BrowserTab) -> List<Text> {
 
 // Gives the numbers of the steps that are marked as due.
 pub fn due_on(tab: BrowserTab) -> List<Text> {
-  expect tab.texts(css(".step .badge")) == tab.texts(css(".due")).map(_ => Text("Due"))
+  expect tab.texts(css(".step .badge:not(.offered)"))
+    == tab.texts(css(".due")).map(_ => Text("Due"))
   tab.texts(css(".due .step-number"))
 }
 

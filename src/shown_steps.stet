@@ -1,5 +1,6 @@
 // The steps under "If the backup gives less", as the list shows them.
 import unicode
+import server/backend { User }
 import ../share/load { Spot }
 import ./account
 import ./loads { ListedLoad }
@@ -12,11 +13,23 @@ import ./wiring { Loads }
 // This leaves out a load's needs, which can be most of a reply.
 pub data StepLine { key id: Text, name: Text, spot: Spot, watts: Int }
 
-pub data ShownStep { title: Text, lines: List<StepLine>, watts_left: Int }
+pub data ShownPick { load_id: Text, is_mine: Bool, is_offered: Bool }
+
+fn ShownPick.new(db: State, user: User, pick: Pick) -> ShownPick {
+  ShownPick {
+    load_id: pick.load_id,
+    is_mine: pick.person_id == user.id,
+    is_offered: db.offered.has(pick),
+  }
+}
+
+// `pick` is none for the loads that nobody picked.
+pub data ShownStep { title: Text, pick: ShownPick?, lines: List<StepLine>, watts_left: Int }
 
 // `listed` has today's loads, in the order to show them.
 pub fn ShownStep.new(
   db: State,
+  user: User,
   picks: [Pick],
   today: Loads,
   listed: [ListedLoad],
@@ -24,8 +37,10 @@ pub fn ShownStep.new(
 ) -> ShownStep {
   claim if switch_off.lists_each_once(today, listed) { result.shows(today, step) }
 
+  given_up = picks.get(step.picks_kept)
   ShownStep {
-    title: title_of(db, today, picks.get(step.picks_kept)),
+    title: title_of(db, today, given_up),
+    pick: given_up.map(pick => ShownPick(db, user, pick)),
     lines: listed.filter(line => step.going_off.has(line.id)).map(line => StepLine {
       id: line.id,
       name: line.load.name,
@@ -49,6 +64,16 @@ pub spec fn ShownStep.shows(self, today: Loads, step: Step) -> Bool {
         and line.spot == load.spot()
         and line.watts == load.watts
     }
+}
+
+// An offered pick that has no step, since it's essential or another load needs it.
+pub data HeldOffer { title: Text, pick: ShownPick }
+
+pub fn held_offers(db: State, user: User, today: Loads, steps: [ShownStep]) -> List<HeldOffer> {
+  db.offered
+    .filter(pick => today.has(pick.load_id))
+    .filter(pick => not steps.any(step => step.pick?.load_id == pick.load_id))
+    .map(pick => HeldOffer { title: title_of(db, today, pick), pick: ShownPick(db, user, pick) })
 }
 
 fn title_of(db: State, today: Loads, given_up: Pick?) -> Text {

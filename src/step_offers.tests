@@ -1,9 +1,12 @@
-import test_tabs { css }
+import calls { Seen }
+import test_tabs { BrowserTab, css }
 import server/scenarios { TestClient, kill, start, wait }
+import ../share/load { Load }
 import ./fixtures {
-  add_need, add_reading_lamp, agree_example, end_shortfall, enter_shortfall, load_named, make_example_picks,
-  offer, start_plan_2, take_back, tick_off,
+  add_need, add_reading_lamp, agree_example, change_load, end_shortfall, enter_shortfall,
+  load_named, make_example_picks, offer, start_plan_2, take_back, tick_off,
 }
+import ./loads
 import ./main { play }
 import ./picking
 import ./shedding { due_on, example_steps, steps_on }
@@ -27,12 +30,18 @@ fn short_of_power() -> (TestClient, TestClient, TestClient) {
 
 fn steps_for(person: TestClient) -> List<Text> { steps_on(person.open_tab("/switch-off")) }
 
+// Gives the numbers of the steps that have such a part.
+fn steps_with(tab: BrowserTab, part: Str) -> List<Int> {
+  numbers = List.filled_by(tab.count(css(".step")), i => i + 1)
+  numbers.filter(number => tab.is_visible(css(".step:nth-child({number}) {part}")))
+}
+
 test "an offered step goes first, for everyone and after a restart" {
   play(() => {
     (_, ann, bo) = short_of_power()
     (tab, phone) = (ann.open_tab("/switch-off"), bo.open_tab("/switch-off", browser: "phone"))
     expect due_on(tab) == ["1", "2", "3"]
-    offer(ann, "Laundry")
+    tab.click("Give this up first")
     if each(false, true) {
       kill()
       start([])
@@ -42,9 +51,50 @@ test "an offered step goes first, for everyone and after a restart" {
     wait(30s)
     for shown in [tab, phone] {
       expect steps_on(shown) == laundry_first and due_on(shown) == ["1"]
+      expect steps_with(shown, ".offered") == [1] and shown.is_visible("Offered")
       expect shown.texts(css(".staying-on b")).has("Gym")
       expect shown.is_visible("0 of 8 ticked off, with 16.75 kW to go.")
     }
+  })
+}
+
+test "a printout has the new order and the mark, and no buttons" {
+  play(() => {
+    (_, ann, bo) = short_of_power()
+    offer(ann, "Laundry")
+    tab = each(ann, bo).open_tab("/switch-off")
+    tab.set_printing(true)
+    expect steps_on(tab) == laundry_first and steps_with(tab, ".offered") == [1]
+    expect steps_with(tab, "button").is_empty()
+  })
+}
+
+test "in a shortfall, everyone has a button on the steps for their own picks" {
+  play(() => {
+    (tech, ann, bo) = agree_example()
+    tabs = [tech, ann, bo].map(person => person.open_tab("/switch-off"))
+    expect tabs.all(tab => steps_with(tab, "button").is_empty())
+    enter_shortfall(tech, 31_000)
+    wait(5s)
+    expect tabs.map(tab => steps_with(tab, "button")) == [[4], [3], [1, 2]]
+    tabs[1].click("Give this up first")
+    wait(5s)
+    expect tabs.map(tab => steps_with(tab, "button")) == [[4], [1], [2, 3]]
+    expect tabs.map(tab => tab.is_visible("Take it back")) == [false, true, false]
+    expect tabs[1].is_focused("Take it back")
+  })
+}
+
+test "a double click offers one step, whatever the network does" {
+  play(() => {
+    (_, _, bo) = short_of_power()
+    tab = bo.open_tab("/switch-off")
+    number = each(1, 2)
+    tab.set_network(each(:ok, :lost_reply(1), :late_request(2s), :repeat(5s)))
+    tab.double_click(css(".step:nth-child({number}) button"))
+    wait(45s)
+    expect steps_with(tab, ".offered") == [1]
+    expect steps_on(tab)[0].starts_with(if number == 1 { "1. Gym" } else { "1. Video calls" })
   })
 }
 
@@ -94,8 +144,8 @@ test "the ticks follow the new order" {
     expect tab.is_visible("2 of 8 ticked off, with 8.55 kW to go.")
     expect tick_off(ann, "Gym") fails e and e.message == "That load isn't on the switch-off list."
 
-    take_back(ann, "Laundry")
-    wait(5s)
+    tab.click("Take it back")
+    expect steps_with(tab, ".offered").is_empty()
     expect steps_on(tab) == example_steps and not tab.is_checked("Gym is off")
     expect tab.is_visible("2 of 12 ticked off, with 10.75 kW to go.")
   })
@@ -138,6 +188,7 @@ test "an offer lasts through a change of figure, and ends for good with the shor
     enter_shortfall(tech, 31_000)
     wait(5s)
     expect steps_on(tab) == example_steps and due_on(tab) == ["1", "2", "3"]
+    expect not tab.is_visible("Offered")
   })
 }
 
@@ -151,6 +202,7 @@ test "an offer lasts through a picking, and ends when another list is agreed" {
     expect offer(ann, "Laundry") fails e and e.message.contains("in force now")
     tab = ann.open_tab("/switch-off")
     expect steps_on(tab) == example_steps and due_on(tab) == ["1", "2", "3"]
+    expect not tab.is_visible("Offered")
 
     offer(ann, "Laundry", plan_number: 2)
     expect take_back(ann, "Laundry") fails e and e.message.contains("in force now")
@@ -172,7 +224,7 @@ test "an offer can be made during a picking, and outlasts one that's called off"
 
 test "what nobody picked stays first" {
   play(() => {
-    (tech, ann, _) = short_of_power()
+    (tech, ann, bo) = short_of_power()
     add_reading_lamp(tech)
     offer(ann, "Laundry")
     tab = ann.open_tab("/switch-off")
@@ -181,6 +233,9 @@ test "what nobody picked stays first" {
         "1. Nobody picked these: Reading lamp. That leaves 35.95 kW on.",
         "2. Laundry, picked by Ann: Laundry, Hot water tank. That leaves 30.75 kW on.",
       ]
+    for person in [tech, ann, bo] {
+      expect not steps_with(person.open_tab("/switch-off"), "button").has(1)
+    }
   })
 }
 
@@ -213,5 +268,63 @@ test "someone else's pick doesn't move ahead when the step that it's in is offer
       "3. Laundry, picked by Ann: Laundry, Water pump, Hot water tank. That leaves 26.35 kW on.",
       "4. Gym, picked by Bo: Annex ventilation, Gym. That leaves 24.45 kW on.",
     ]
+  })
+}
+
+test "an offered pick that another pick needs stays on for it, and can be taken back" {
+  play(() => {
+    (tech, ann, bo) = short_of_power()
+    add_need(tech, "Gym", "Laundry")
+    tab = ann.open_tab("/switch-off")
+    tab.click("Give this up first")
+    expect tab.count(css(".danger")) == 0
+      and steps_on(tab) == [
+        "1. Gym, picked by Bo: Gym, Laundry, Hot water tank. That leaves 29.45 kW on.",
+        "2. Video calls home, picked by Bo: Satellite dish, Wi-Fi, Video calls home. "
+          + "That leaves 28.55 kW on.",
+        "3. Greenhouse, picked by Technician: Annex ventilation, Greenhouse, Water pump. "
+          + "That leaves 24.45 kW on.",
+      ]
+    held = css(".held-offer :is(h3, .badge, button)")
+    expect tab.texts(held) == ["Laundry, picked by Ann", "Offered", "Take it back"]
+    expect bo.open_tab("/switch-off").texts(held) == ["Laundry, picked by Ann", "Offered"]
+
+    tab.click("Take it back")
+    expect steps_on(tab) == example_steps and tab.count(held) == 0
+  })
+}
+
+test "an offered pick can be made essential, or removed" {
+  play(() => {
+    (tech, ann, _) = short_of_power()
+    offer(ann, "Laundry")
+    change_load(tech, "Laundry", load => Load { ..load, kind: :essential })
+    tab = ann.open_tab("/switch-off")
+    expect tab.texts(css(".held-offer h3")) == ["Laundry, picked by Ann"]
+    expect tab.texts(css(".staying-on b")).has("Laundry") and due_on(tab) == ["1", "2", "3"]
+
+    change_load(tech, "Laundry", load => Load { ..load, kind: :comfort })
+    wait(5s)
+    expect steps_on(tab) == laundry_first and tab.count(css(".held-offer")) == 0
+
+    tech.send(Server.loads.remove(Seen.of(load_named(tech, "Laundry"))))
+    wait(5s)
+    expect steps_on(tab)[0] == "1. Nobody picked these: Hot water tank. That leaves 30.75 kW on."
+    expect not tab.is_visible("Offered")
+  })
+}
+
+test "a screen that still shows an earlier list can't make an offer" {
+  play(() => {
+    (tech, ann, bo) = short_of_power()
+    tab = ann.open_tab("/switch-off")
+    tab.set_network(:offline)
+    start_plan_2(tech)
+    make_example_picks(2, tech, ann, bo)
+    tab.click("Give this up first")
+    tab.set_network(:ok)
+    wait(15s)
+    expect tab.has_text(css("body"), "That isn't the list that's in force now.")
+    expect steps_for(ann) == example_steps
   })
 }

@@ -10,7 +10,7 @@ import ./loads { ListedLoad }
 import ./plan { Pick, Plan }
 import ./shedding
 import ./shortfall { Notice }
-import ./shown_steps { ShownStep }
+import ./shown_steps { HeldOffer, ShownStep }
 import ./state { State }
 import ./wiring { Loads }
 
@@ -24,6 +24,7 @@ pub data SwitchOffList {
   staying_on: List<ListedLoad>,
   steps: List<ShownStep>,
   due_count: Int,  // The loads of this many steps are among those going off.
+  held_offers: List<HeldOffer>,
   changes: List<Text>,
   dangers: List<Text>,
 }
@@ -57,7 +58,7 @@ pub fn check_in_force(db: State, plan_number: Int) {
   }
 }
 
-export query in_force(_user: User, db: State) -> SwitchOffList? {
+export query in_force(user: User, db: State) -> SwitchOffList? {
   claim succeeds and every number: Int {
     if is_agreed(db, number) { result is some(list) and number <= list.plan_number }
   }
@@ -71,7 +72,7 @@ export query in_force(_user: User, db: State) -> SwitchOffList? {
   }
 
   (plan_number, agreed_at) = try newest_agreement(db)
-  SwitchOffList(db, plan_number, agreed_at)
+  SwitchOffList(db, user, plan_number, agreed_at)
 }
 
 // For the first screen, which doesn't need the whole list.
@@ -99,7 +100,7 @@ pub fn capacity_of(db: State) -> Int {
   db.capacity else panic("a picking needs a capacity, which can't be cleared")
 }
 
-fn SwitchOffList.new(db: State, plan_number: Int, agreed_at: Moment) -> SwitchOffList {
+fn SwitchOffList.new(db: State, user: User, plan_number: Int, agreed_at: Moment) -> SwitchOffList {
   claim succeeds == (db.plans.row(plan_number) is not none)
   claim if succeeds { result.plan_number == plan_number and result.is_true_to(db) }
   claim if succeeds and result.dangers.is_empty() { result.cuts_off_nothing_needed() }
@@ -110,6 +111,7 @@ fn SwitchOffList.new(db: State, plan_number: Int, agreed_at: Moment) -> SwitchOf
   steps = shedding.steps(plan, today, picks)
   due_count = shedding.due_count(plan, today, steps, figure)
   left_on = shedding.on_after(plan, today, steps, due_count)
+  shown = steps.map(step => ShownStep(db, user, picks, today, listed, step))
   list = SwitchOffList {
     plan_number,
     agreed_at,
@@ -118,7 +120,8 @@ fn SwitchOffList.new(db: State, plan_number: Int, agreed_at: Moment) -> SwitchOf
     shortfall: shortfall.notice_of(db),
     going_off: listed.filter(line => not left_on.has(line.id)),
     staying_on: listed.filter(line => left_on.has(line.id)),
-    steps: steps.map(step => ShownStep(db, picks, today, listed, step)),
+    held_offers: shown_steps.held_offers(db, user, today, shown),
+    steps: shown,
     due_count,
     changes: drift.changes(plan, capacity, today),
     dangers: drift.dangers(left_on, figure else capacity, today),

@@ -11,3 +11,6 @@
 .step-line .number { white-space: nowrap }
 .leaves { margin: 0; padding-top: .6rem; border-top: 1px solid var(--border); font-weight: 600 }
 .due { border-color: var(--warning) }
+.held-offer { max-width: 40rem; border-style: dashed; break-inside: avoid }
+.held-offer p { margin: 0 }
+.offer-button { margin-top: .6rem }

@@ -39,7 +39,7 @@ view SwitchOffScreen() at "/switch-off" in Shell {
     <Warnings list={list}/>
     <Totals list={list}/>
     <Checklist list={list} sent_ticks={@all_ticks} server_time={@server_time}/>
-    if not list.steps.is_empty() { <Steps steps={list.steps} due_count={list.due_count}/> }
+    if not list.steps.is_empty() { <Steps list={list}/> }
     <StayingOn lines={list.staying_on}/>
   } else {
     <h1>"Switch-off list"</h1>
