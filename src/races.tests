@@ -13,6 +13,7 @@ import ./main { play }
 import ./people { id_of, invited }
 import ./picking
 import ./shortfall
+import ./step_offers
 import ./switch_off
 import ./ticks
 
@@ -135,6 +136,47 @@ test "if a tick races with its step's ceasing to be due, it isn't there when tha
 
     expect replies[0].status() == 200 or replies[0].contains("isn't on the switch-off list")
     enter_shortfall(tech, 100)
+    expect replies[1].status() == 200 and tech.send(Server.ticks.list()).is_empty()
+  })
+}
+
+// Gives the ids of the picks that are marked as offered, in the steps' order.
+fn offered_ids(person: TestClient) -> List<Text> {
+  list = person.send(Server.switch_off.in_force()) else panic("a plan has been agreed")
+  list.steps.filter_map(step => step.pick).filter(pick => pick.is_offered).map(pick => pick.load_id)
+}
+
+test "offers that are sent together, and twice, each count once" {
+  play(() => {
+    (tech, ids) = tiny_shortfall()
+    replies = simulate(
+      only: [],
+      () => tasks.map_index(4, i => tech.post_call(Server.step_offers.offer(1, ids[i % 2]))),
+    )
+    expect replies.all(reply => reply.status() == 200)
+    expect offered_ids(tech).sorted() == ids[..2].sorted()
+  })
+}
+
+test "if an offer races with the shortfall's end, it isn't there in the next one" {
+  play(() => {
+    (tech, ids) = tiny_shortfall()
+    seen = Seen.of(tech.send(Server.shortfall.current()) else panic("there's a shortfall"))
+    requests = [Server.step_offers.offer(1, ids[0]), Server.shortfall.end(seen)]
+    replies = simulate(only: [], () => tasks.map_index(2, i => tech.post_call(requests[i])))
+    expect replies[0].status() == 200 or replies[0].contains("There's no shortfall now.")
+    enter_shortfall(tech, 100)
+    expect replies[1].status() == 200 and offered_ids(tech).is_empty()
+  })
+}
+
+test "if a tick races with an offer that spares its load, it isn't there when that's taken back" {
+  play(() => {
+    (tech, ids) = tiny_shortfall()
+    requests = [Server.ticks.set(ids[1], 1, true), Server.step_offers.offer(1, ids[0])]
+    replies = simulate(only: [], () => tasks.map_index(2, i => tech.post_call(requests[i])))
+    expect replies[0].status() == 200 or replies[0].contains("isn't on the switch-off list")
+    tech.send(Server.step_offers.take_back(1, ids[0]))
     expect replies[1].status() == 200 and tech.send(Server.ticks.list()).is_empty()
   })
 }

@@ -1,12 +1,13 @@
-// Edits a generated station, agrees plans, enters shortfalls and ticks loads in generated orders,
-// and compares the list with a model that's written from the ticket. It shares no code with it.
+// Edits a generated station, agrees plans, enters shortfalls, offers picks and ticks loads in
+// generated orders, and compares the list with a model that's written from the tickets. It shares
+// no code with it.
 import calls { Seen }
 import server/scenarios { TestClient }
 import ../share/load { Kind, Load }
 import ./account { signed_in }
 import ./board
 import ./fixtures {
-  change_load, end_shortfall, enter_shortfall, load_named, set_capacity, starting,
+  change_load, end_shortfall, enter_shortfall, load_named, offer, set_capacity, starting, take_back,
 }
 import ./loads
 import ./main { play }
@@ -28,6 +29,8 @@ type Event =
   | set_capacity(Supply)
   | enter(Supply)
   | end
+  | offer(Position)
+  | take_back(Position)
   | tick_everything
   | agree(picks: [Position; 4])
 
@@ -39,6 +42,7 @@ data Model {
   entered: Int? = none,
   plan_number: Int = 0,
   picks: List<Int> = [],
+  offered: List<Int> = [],
   agreed_off: List<Int> = [],
   ticked: List<Int> = [],
 }
@@ -50,6 +54,8 @@ fn name(position: Int) -> Text { "Load {position}" }
 fn Model.all(self) -> List<Int> { @items.keys().sorted() }
 
 fn Model.total(self, positions: [Int]) -> Int { positions.sum(n => @items[n].watts) }
+
+fn Model.pick_at(self, turn: Position) -> Position { @picks[turn % @picks.size] }
 
 fn Model.figure(self) -> Int? { @entered.map(watts => min(watts, @capacity)) }
 
@@ -64,8 +70,17 @@ fn Model.needed_for(self, picks: [Int]) -> List<Int> {
 }
 
 fn Model.steps(self) -> List<ModelStep> {
+  usual = @steps_giving_up(@picks.reversed())
+  if @offered.is_empty() { return usual }
+
+  // The other picks go in the order in which the usual steps switch them off.
+  others = @picks.reversed().filter(n => not @offered.has(n))
+  @steps_giving_up(@offered + usual.flat_map(step => others.filter(n => step.loads.has(n))))
+}
+
+fn Model.steps_giving_up(self, order: [Int]) -> List<ModelStep> {
   var on = @all().filter(n => not @agreed_off.has(n)), found = List<ModelStep>()
-  var picks = copy @picks, title: Text = "Nobody picked these"
+  var picks = order.reversed(), title: Text = "Nobody picked these"
   loop {
     needed = @needed_for(picks)
     going = on.filter(n => not needed.has(n))
@@ -130,6 +145,7 @@ fn Model.follow(edit self, tech: TestClient, event: Event) {
     :add_or_remove(n) if not @items.any((_, item) => item.needs.has(n)) => {
       _ = @items.swap_remove(n)
       @picks.retain(other => other != n)
+      @offered.retain(other => other != n)
       @agreed_off.retain(other => other != n)
       tech.send(Server.loads.remove(Seen.of(load_named(tech, name(n)))))
     }
@@ -142,8 +158,18 @@ fn Model.follow(edit self, tech: TestClient, event: Event) {
       enter_shortfall(tech, min(watts, @capacity))
     }
     :end => {
-      @entered = none
+      (@entered, @offered) = (none, [])
       end_shortfall(tech)
+    }
+    :offer(turn) if @entered is not none and not @picks.is_empty() => {
+      n = @pick_at(turn)
+      if not @offered.has(n) { @offered.push(n) }
+      offer(tech, name(n), plan_number: @plan_number)
+    }
+    :take_back(turn) if not @picks.is_empty() => {
+      n = @pick_at(turn)
+      @offered.retain(other => other != n)
+      take_back(tech, name(n), plan_number: @plan_number)
     }
     :tick_everything => {
       @ticked = @going_off()
@@ -164,7 +190,7 @@ fn Model.follow(edit self, tech: TestClient, event: Event) {
 // The technician picks alone, and takes each of `wanted` that can be picked.
 fn Model.agree(edit self, tech: TestClient, wanted: [Position]) {
   tech.send(starting(tech, [id_of(tech, "tech")]))
-  (@plan_number, @picks, @ticked) = (@plan_number + 1, [], [])
+  (@plan_number, @picks, @offered, @ticked) = (@plan_number + 1, [], [], [])
   for n in wanted {
     fitting = tech.send(Server.board.numbered(@plan_number)).fitting
     bundle = fitting.first_where(offer => offer.comfort.name == name(n)) else continue
@@ -187,6 +213,14 @@ fn Model.expect_list(self, tech: TestClient) {
   expect list.shortfall?.watts == @figure() and list.due_count == due
   expect list.going_off.map(line => Text(line.load.name)) == @going_off().map(name)
   expect list.staying_on.map(line => Text(line.load.name)) == on.map(name)
+
+  // Every offer shows once, and none costs anyone a pick that they haven't offered.
+  marked = list.steps.filter(step => step.pick?.is_offered == true).map(step => copy step.title)
+  expect (marked + list.held_offers.map(held => copy held.title)).sorted()
+    == @offered.sorted().map(n => Text("{name(n)}, picked by Technician"))
+  on_without_offers = Model { ..self, offered: [] }.outcome().1
+  expect @picks.all(n => @offered.has(n) or on.has(n) or not on_without_offers.has(n))
+
   expect list.dangers.is_empty() == @is_safe()
   expect tech.send(Server.switch_off.is_unsafe()) != @is_safe()
 
@@ -200,6 +234,8 @@ test "whatever happens, the steps, what's due and the ticks are as the model say
   links: [(Position, Position); 3],
   picks: [Position; 4],
   figure: Supply,
+  offers: [Position; 2],
+  later_links: [(Position, Position); 2],
   events: [Event; 25],
 ) with scenarios {
   set_time_limit(5m)
@@ -217,7 +253,15 @@ test "whatever happens, the steps, what's due and the ticks are as the model say
     ]
     for event in opening { model.follow(tech, event) }
     model.expect_list(tech)
-    for event in events {
+
+    // A need between two picks is what holds an offer back, or puts two picks in one step.
+    rewiring = if model.picks.is_empty() {
+      []
+    } else {
+      later_links.map(((from, to)) => Event.toggle_need(model.pick_at(from), model.pick_at(to)))
+    }
+
+    for event in offers.map(turn => Event.offer(turn)) + rewiring + events {
       model.follow(tech, event)
       model.expect_list(tech)
     }
