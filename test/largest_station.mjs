@@ -2,6 +2,7 @@
 // Picks through the built server at the largest station that it allows. There are 300 loads of 10 W,
 // and each needs all the earlier ones. It then ticks off the list, and renames and moves every load.
 // Last, it picks every load in turn, which makes 300 steps, and enters a shortfall that needs 299.
+// Then it offers the picks, the earliest first, so that each is held back by those that need it.
 import assert from "node:assert/strict";
 import { spawn } from "node:child_process";
 import { once } from "node:events";
@@ -10,6 +11,10 @@ import { setTimeout as sleep } from "node:timers/promises";
 const { PROGRAM, URL: site } = process.env;
 const login = { email: "tech@example.com", password: "a-long-winter" };
 let cookie = "";
+
+// Ticking every due load and offering every pick takes minutes, so slow/every_load.sh does that.
+const stride = process.env.EVERY_LOAD ? 1 : 10;
+const sample = items => items.filter((_, i) => i % stride === 0);
 
 async function call(name, args = {}) {
   const reply = await fetch(new URL(`/_calls/${name}`, site), {
@@ -80,6 +85,21 @@ async function tickAndMoveAll() {
   assert.deepEqual(await call("ticks/list"), []);
 }
 
+async function offerAll(ids) {
+  await timed("step_offers/offer", { plan_number: 2, load_id: ids[0] });
+  assert.equal((await timed("switch_off/in_force")).steps.length, 299);
+
+  console.time("offers");
+  for (const load_id of sample(ids.slice(0, 299))) {
+    await call("step_offers/offer", { plan_number: 2, load_id });
+  }
+  console.timeEnd("offers");
+  const held = Math.ceil(299 / stride);
+  const list = await timed("switch_off/in_force");
+  assert.deepEqual([list.steps.length, list.held_offers.length], [300 - held, held]);
+  await timed("step_offers/take_back", { plan_number: 2, load_id: ids[0] });
+}
+
 async function giveUpAllButOne(ids) {
   await call("generator/set_capacity", { change: { was: 2000, now: 3000 } });
   const crew = (await call("people/list")).map(person => person.id);
@@ -94,13 +114,14 @@ async function giveUpAllButOne(ids) {
   assert.deepEqual([list.due_count, list.going_off.length], [299, 299]);
   assert.equal(await timed("switch_off/is_unsafe"), false);
 
-  console.time("299 ticks");
-  for (const { id } of list.going_off) {
+  console.time("ticks");
+  for (const id of sample(ids.slice(1).reverse())) {
     await call("ticks/set", { load_id: id, plan_number: 2, is_off: true });
   }
-  console.timeEnd("299 ticks");
+  console.timeEnd("ticks");
   await timed("shortfall/enter", { change: { was: 19, now: 2000 } });
-  assert.equal((await call("ticks/list")).length, 100);
+  assert.equal((await call("ticks/list")).length, 100 / stride);
+  await offerAll(ids);
   await timed("shortfall/end", { seen: await timed("shortfall/current") });
   assert.deepEqual(await call("ticks/list"), []);
 }
