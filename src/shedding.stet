@@ -7,6 +7,13 @@ import ./wiring { Loads }
 // The picks, from the one that's kept longest to the one that's given up first. `offered` is in the
 // order that the offers were made.
 pub fn ranked(plan: Plan, today: Loads, offered: [Pick]) -> List<Pick> {
+  claim if offered.is_empty() { result == plan.picks() }
+  claim result.size >= offered.size
+  claim every i, pick in offered { result[result.size - 1 - i] == pick }
+  claim every pick: Pick {
+    result[..result.size - offered.size].has(pick) == (plan.picks().has(pick) and not offered.has(pick))
+  }
+
   picks = plan.picks()
   if offered.is_empty() { return picks }
 

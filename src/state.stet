@@ -127,14 +127,17 @@ pub State is saved_state.Stored {
 
   // Many changes can end an offer or stop a step from being due, so none of them has to remember.
   fn add_to_change(before: State, edit after: State, edit _tx: saved_state.Tx) {
-    if step_offers.have_lapsed(before, after) { after.offered.clear() }
+    if not after.offered.is_empty() and step_offers.do_offers_end(before, after) {
+      after.offered.clear()
+    }
+
     if before.shortfall is not none { due_ticks.end_lapsed(edit after) }
   }
 
   // This runs after every change, whichever mutation, job or sign-up made it. If a rule is broken,
   // nothing is saved. The rules about power are the `where` on Plan.
   fn rules(before: State, after: State, edit tx: saved_state.Tx) {
-    State { names, loads, capacity, plans, ticks, shortlists, shortfall, offered: _ } = after
+    State { names, loads, capacity, plans, ticks, shortlists, shortfall, offered } = after
     is_technician = tx.role >= Role.technician.rank()
 
     only_own_name = names.all_changes(before.names, (id, _, _) => id == tx.user_id)
@@ -284,6 +287,18 @@ pub State is saved_state.Stored {
       plan_changes.end_when_due(before, after),
     )
     proved require kept_ending
+
+    kept_offers = tx.keeps_rule(
+      "only whoever made a pick can offer it or take it back",
+      step_offers.are_own(before, after, tx.user_id),
+    )
+    proved require kept_offers
+
+    kept_lapses = tx.keeps_rule(
+      "an offer ends with its shortfall, or when another list is agreed",
+      offered.is_empty() or not step_offers.do_offers_end(before, after),
+    )
+    proved require kept_lapses
 
     // These two come last, since all that's known about the steps would slow the other proofs.
     are_on_a_list = ticks.all_changes(before.ticks, ((number, load_id), _, tick) => {

@@ -1,6 +1,6 @@
 // These tests break each rule in `State.rules` on purpose. The mutations never do, so nothing else
 // would notice if a rule were weakened or removed.
-import ./plan { Choice, Turn, plan_after }
+import ./plan { Choice, Pick, Turn, plan_after }
 
 const gym = Load { name: "Gym", watts: 900, place: "Annex" }
 const all_passed: List<Choice> = [:pass, :pass, :pass]
@@ -8,7 +8,10 @@ const all_passed: List<Choice> = [:pass, :pass, :pass]
 // Returns the rule that an edit breaks, or "". It starts from the small station and one plan, in
 // which Ann, Bo and Cy have made these `choices`.
 fn broken_rule(user_id: Str, role: Role, choices: [Choice], make_edit: fn(edit State)) -> Text {
-  before = station_with(plan_after(choices))
+  rule_broken_from(station_with(plan_after(choices)), user_id, role, make_edit)
+}
+
+fn rule_broken_from(before: State, user_id: Str, role: Role, make_edit: fn(edit State)) -> Text {
   var after = copy before, tx = saved_state.fake_tx(user_id, Moment.epoch(), role.rank())
   make_edit(edit after)
   saved_state.run_rules(before, after, edit tx)
@@ -236,6 +239,40 @@ test "a step's load can't keep its tick once it isn't due" {
   expect due_ticks.lapsed(db).is_empty()
   db.shortfall = each(none, some(entered))
   expect due_ticks.lapsed(db) == [(1, "Cinema")]
+}
+
+// Starts from a shortfall in which Ann has offered the sauna.
+fn rule_against_offering(user_id: Str, make_edit: fn(edit State)) -> Text {
+  var before = station_with(plan_after(three_picks))
+  before.shortfall = entered
+  before.offered = [Pick { person_id: "ann", load_id: "Sauna" }]
+  rule_broken_from(before, user_id, :technician, make_edit)
+}
+
+test "even a technician can't make or take back an offer for someone else" {
+  not_theirs = "only whoever made a pick can offer it or take it back"
+  bos = Pick { person_id: "bo", load_id: "Gym" }
+  expect rule_against_offering("bo", db => db.offered.push(bos)) == ""
+  expect rule_against_offering("ann", db => db.offered.push(bos)) == not_theirs
+  expect rule_against_offering("ann", db => db.offered.clear()) == ""
+  expect rule_against_offering("bo", db => db.offered.clear()) == not_theirs
+  expect rule_against_offering("bo", db => { db.shortfall = none }) == ""
+}
+
+// `add_to_change` ends such an offer before the rules run, so this tries the rule's own test.
+test "an offer can't outlast its shortfall or its list" {
+  var before = station_with(plan_after(three_picks))
+  before.shortfall = entered
+  var after = copy before
+  after.plans.put(2, plan_after([]))
+  expect not step_offers.do_offers_end(before, after)
+  if each(true, false) {
+    after.shortfall = none
+  } else {
+    after.plans.put(2, plan_after(all_passed))
+  }
+
+  expect step_offers.do_offers_end(before, after)
 }
 
 test "a shortfall can't change a plan" {

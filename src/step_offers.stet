@@ -6,12 +6,24 @@ import ./state { State }
 import ./switch_off
 
 export mutation offer(edit db: State, edit tx: Tx, plan_number: Int, load_id: Text) {
+  spec mine = Pick { person_id: old tx.user_id, load_id }
+  claim succeeds == (old db.shortfall is not none and is_pick_in_force(old db, plan_number, mine))
+  claim identical(db, State { ..old db, offered: db.offered })
+  claim if succeeds {
+    db.offered == if (old db.offered).has(mine) { old db.offered } else { old db.offered + [mine] }
+  }
+
   pick = own_pick(db, tx.user_id, plan_number, load_id)
   if db.shortfall is none { fail calls.invalid("There's no shortfall now.") }
   if not db.offered.has(pick) { db.offered.push(pick) }
 }
 
 export mutation take_back(edit db: State, edit tx: Tx, plan_number: Int, load_id: Text) {
+  spec mine = Pick { person_id: old tx.user_id, load_id }
+  claim succeeds == is_pick_in_force(old db, plan_number, mine)
+  claim identical(db, State { ..old db, offered: db.offered })
+  claim if succeeds { db.offered == (old db.offered).filter(other => other != mine) }
+
   pick = own_pick(db, tx.user_id, plan_number, load_id)
   db.offered.retain(other => other != pick)
 }
@@ -26,9 +38,27 @@ fn own_pick(db: State, person_id: Str, plan_number: Int, load_id: Text) -> Pick 
   pick
 }
 
-// Whether a change leaves offers that have outlived their shortfall or their list.
-pub fn have_lapsed(before: State, after: State) -> Bool {
-  not after.offered.is_empty()
-    and (after.shortfall is none
-      or switch_off.newest_agreement(after) != switch_off.newest_agreement(before))
+spec fn is_pick_in_force(db: State, plan_number: Int, pick: Pick) -> Bool {
+  switch_off.is_in_force(db, plan_number)
+    and db.plans.row(plan_number) is some(plan)
+    and any turn in plan.turns {
+      turn.person_id == pick.person_id and turn.choice == :pick(pick.load_id)
+    }
+}
+
+// Whether no offer can stand after this change.
+pub fn do_offers_end(before: State, after: State) -> Bool {
+  claim result == (after.shortfall is none or any number: Int {
+    switch_off.is_in_force(before, number) != switch_off.is_in_force(after, number)
+  })
+
+  after.shortfall is none
+    or switch_off.newest_agreement(after)?.0 != switch_off.newest_agreement(before)?.0
+}
+
+// Whether every offer that a change makes or takes back is in this user's name.
+pub fn are_own(before: State, after: State, user_id: Str) -> Bool {
+  after.offered.all(pick => pick.person_id == user_id or before.offered.has(pick))
+    and (before.offered.all(pick => pick.person_id == user_id or after.offered.has(pick))
+      or do_offers_end(before, after))
 }
