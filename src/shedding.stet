@@ -1,17 +1,33 @@
 // What goes off next if the backup gives less than its capacity. The order of the picks and any
 // offers say what the crew would give up first, and today's kinds and needs say what can go with
 // each.
+part proofs/fairness
+
 import ./plan { Pick, Plan }
 import ./wiring { Loads }
 
 // The picks, from the one that's kept longest to the one that's given up first. `offered` is in the
 // order that the offers were made.
 pub fn ranked(plan: Plan, today: Loads, offered: [Pick]) -> List<Pick> {
-  claim if offered.is_empty() { result == plan.picks() }
+  claim if offered.is_empty() { identical(result, plan.picks()) }
+
+  // The offers go first, in the order that they were made, and all the other picks follow.
   claim result.size >= offered.size
   claim every i, pick in offered { result[result.size - 1 - i] == pick }
   claim every pick: Pick {
-    result[..result.size - offered.size].has(pick) == (plan.picks().has(pick) and not offered.has(pick))
+    result[..result.size - offered.size].has(pick)
+      == (plan.picks().has(pick) and not offered.has(pick))
+  }
+
+  // Those go in the order in which the usual steps switch them off.
+  claim if not offered.is_empty() {
+    every needed in needed_by_stage(plan.picks(), today) {
+      every later in 0..result.size - offered.size {
+        every earlier in 0..later {
+          if needed.has(result[later].load_id) { needed.has(result[earlier].load_id) }
+        }
+      }
+    }
   }
 
   picks = plan.picks()
@@ -21,8 +37,22 @@ pub fn ranked(plan: Plan, today: Loads, offered: [Pick]) -> List<Pick> {
   // that it doesn't move ahead when that step is offered.
   usual = needed_by_stage(picks, today)
   var others = picks.filter(pick => not offered.has(pick))
-  others.sort_by(pick => usual.partition_point(needed => not needed.has(pick.load_id)))
+  others.sort_by(pick => first_stage_with(usual, pick.load_id))
   others + offered.reversed()
+}
+
+fn first_stage_with(stages: [Set<Text>], id: Text) -> Int {
+  claim if are_nested(stages) {
+    every count, stage in stages { stage.has(id) == (count >= result) }
+  }
+
+  stages.partition_point(needed => not needed.has(id))
+}
+
+spec fn are_nested(stages: [Set<Text>]) -> Bool {
+  every count, stage in stages {
+    every fewer in 0..count { stage.has_all(stages[fewer]) }
+  }
 }
 
 // A step gives up the pick that follows the first `picks_kept`. If that's all of them, it has the
@@ -35,6 +65,10 @@ pub fn steps(plan: Plan, today: Loads, picks: [Pick]) -> List<Step> {
   claim every i in 1..result.size { result[i].picks_kept < result[i - 1].picks_kept }
   claim every step in result {
     gives_up_one_pick(plan.left_on(today), needed_by_stage(picks, today), step)
+  }
+
+  claim every step in result {
+    leaves_its_stage(plan.left_on(today), needed_by_stage(picks, today), step)
   }
 
   // No step switches off an essential, or anything needed by a load that's still on after it.
@@ -53,6 +87,7 @@ pub fn steps(plan: Plan, today: Loads, picks: [Pick]) -> List<Step> {
     invariant every i in 1..found.size { found[i].picks_kept < found[i - 1].picks_kept }
     invariant every step in found { step.picks_kept >= picks_kept }
     invariant every step in found { gives_up_one_pick(plan.left_on(today), stages, step) }
+    invariant every step in found { leaves_its_stage(plan.left_on(today), stages, step) }
     invariant every step in found { does_no_harm(today, step) }
     invariant every id: Text {
       still_on.has(id) == is_still_on(plan, today, found, found.size, id)
@@ -81,6 +116,12 @@ spec fn gives_up_one_pick(on_at_first: Set<Text>, stages: [Set<Text>], step: Ste
       == (on_at_first.has(id)
         and is_kept(stages, step.picks_kept + 1, id)
         and not is_kept(stages, step.picks_kept, id))
+  }
+}
+
+spec fn leaves_its_stage(on_at_first: Set<Text>, stages: [Set<Text>], step: Step) -> Bool {
+  step.picks_kept < stages.size and every id: Text {
+    step.left_on.has(id) == (on_at_first.has(id) and stages[step.picks_kept].has(id))
   }
 }
 
@@ -116,7 +157,7 @@ fn needed_by_stage(picks: [Pick], today: Loads) -> List<Set<Text>> {
   claim result.size == picks.size + 1
   claim wiring.essentials(today) returns _ and result[0] == wiring.essentials(today)
   claim every count, stage in result { is_just_enough(today, picks, count, stage) }
-  claim every count in 1..result.size { result[count].has_all(result[count - 1]) }
+  claim are_nested(result)
 
   var needed = wiring.essentials(today)
   var stages: List<Set<Text>> = [copy needed]
@@ -124,7 +165,7 @@ fn needed_by_stage(picks: [Pick], today: Loads) -> List<Set<Text>> {
     invariant stages.size == done + 1 and identical(stages[done], needed)
     invariant stages[0] == wiring.essentials(today)
     invariant every count, stage in stages { is_just_enough(today, picks, count, stage) }
-    invariant every count in 1..stages.size { stages[count].has_all(stages[count - 1]) }
+    invariant are_nested(stages)
 
     wiring.add_with_needs(edit needed, today, [pick.load_id])
     stages.push(needed)

@@ -22,7 +22,9 @@ export mutation take_back(edit db: State, edit tx: Tx, plan_number: Int, load_id
   spec mine = Pick { person_id: old tx.user_id, load_id }
   claim succeeds == is_pick_in_force(old db, plan_number, mine)
   claim identical(db, State { ..old db, offered: db.offered })
-  claim if succeeds { db.offered == (old db.offered).filter(other => other != mine) }
+  claim if succeeds {
+    db.offered == (old db.offered).filter(other => other != mine)
+  }
 
   pick = own_pick(db, tx.user_id, plan_number, load_id)
   db.offered.retain(other => other != pick)
@@ -48,9 +50,10 @@ spec fn is_pick_in_force(db: State, plan_number: Int, pick: Pick) -> Bool {
 
 // Whether no offer can stand after this change.
 pub fn do_offers_end(before: State, after: State) -> Bool {
-  claim result == (after.shortfall is none or any number: Int {
-    switch_off.is_in_force(before, number) != switch_off.is_in_force(after, number)
-  })
+  claim result
+    == (after.shortfall is none or any number: Int {
+      switch_off.is_in_force(before, number) != switch_off.is_in_force(after, number)
+    })
 
   after.shortfall is none
     or switch_off.newest_agreement(after)?.0 != switch_off.newest_agreement(before)?.0

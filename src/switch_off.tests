@@ -3,8 +3,8 @@ import test_tabs { BrowserTab, css }
 import server/scenarios { TestClient, wait }
 import ../share/load { Load }
 import ./fixtures {
-  add_need, add_reading_lamp, agree_example, agree_plan, change_load, enter_shortfall, load_named, offer,
-  set_capacity, set_up_station, start_picking, starting, tick_off,
+  add_need, add_reading_lamp, agree_example, agree_plan, change_load, enter_shortfall, load_named,
+  offer, set_capacity, set_up_station, start_picking, starting, tick_off,
 }
 import ./generator
 import ./main { play }

@@ -17,7 +17,9 @@ pub view Steps(list: SwitchOffList) {
     for held in list.held_offers key held.pick.load_id {
       <div class="held-offer card">
         <div class="step-heading"><h3>{held.title}</h3><OfferedMark/></div>
-        <p class="muted">"This isn't a step. It's essential or another load needs it, so it can't go off by itself."</p>
+        <p class="muted">
+          "This isn't a step. It's essential or another load needs it, so it can't go off by itself."
+        </p>
         <OfferButton plan_number={list.plan_number} pick={held.pick}/>
       </div>
     }
