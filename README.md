@@ -1,6 +1,6 @@
 # What Stays Switched On
 
-An Antarctic crew take turns to choose which comforts keep their power if a generator fails. A technician lists the station's loads and the backup generator's capacity. Each person then picks a comfort or passes, in an order that reverses every round, until nothing else fits. What's left is the switch-off list, which the crew can print, or tick off together when the day comes. If the backup gives less on the day, the list has steps that give up the picks, the latest first, and a technician can enter a shortfall to put as many of those on it as it takes. NOTES.md has the rules.
+An Antarctic crew take turns to choose which comforts keep their power if a generator fails. A technician lists the station's loads and the backup generator's capacity. Each person then picks a comfort or passes, in an order that reverses every round, until nothing else fits. What's left is the switch-off list, which the crew can print, or tick off together when the day comes. If the backup gives less on the day, the list has steps that give up the picks, the latest first, and a technician can enter a shortfall to put as many of those on it as it takes. During one, anyone can offer to give up a pick of their own first. NOTES.md has the rules.
 
 ## Starting it
     ADMIN_EMAIL=you@example.com ADMIN_PASSWORD=a-long-winter stet run
@@ -9,7 +9,7 @@ Open http://127.0.0.1:8080 and sign in with those, which makes you the technicia
 
 **If you disable a technician, look over the pending invitations** under Crew, and withdraw any that you don't trust. Those that they sent still work, so one to a second address of theirs would let them back in.
 
-To check a change, run `stet prove --thorough` and `stet test --thorough --scripts`. The tests need Node 22.15 or later, and Chromium.
+To check a change, run `stet prove --thorough` and `stet test --thorough --scripts`. The tests need Node 22.15 or later, and Chromium. `slow/every_load.sh` is a longer run of the largest station.
 
 ## What's proved
 **Power**
@@ -35,11 +35,18 @@ To check a change, run `stet prove --thorough` and `stet test --thorough --scrip
 
 **If the backup gives less**
 - No step switches off an essential, or anything that's needed by a load that's still on after it.
-- Each step has just the loads that were only on for its pick, or for no pick, by today's kinds and needs. None is empty, they go from the latest pick to the earliest, and after the last one nothing is on but essentials and what they need. Reading the picks out of a plan's turns, and the steps' titles, are only tested.
+- Each step has just the loads that were only on for its pick, or for no pick, by today's kinds and needs. None is empty, and after the last one nothing is on but essentials and what they need. With no offers they go from the latest pick to the earliest. The steps' titles, and the order in which the picks are read out of a plan's turns, are only tested.
 - The list gives each step's loads with today's names, places, breakers and watts, and the right total for what it leaves on.
 - In a shortfall, what's left on fits the figure whenever the essentials and their needs do, and no more steps are due than that takes. With no shortfall, none is due.
 - The figure that counts, and that the list and the first screen are sent, is the one that was entered or the capacity, whichever is less.
 - A shortfall can only be entered once a list has been agreed, and within the capacity. It's saved with who entered it and when. Entering or ending one changes no plan, load or capacity, and a request to end it that gives another figure is refused.
+
+**Offers**
+- An offer is accepted exactly when there's a shortfall and it's for the caller's own pick on the list in force. It goes after the other offers. Taking it back removes just that one, and doing either twice changes nothing.
+- No mutation makes an offer in someone else's name, or removes someone else's, unless it ends the shortfall or agrees another list. Either of those ends them all. So with no shortfall, the steps are in their usual order.
+- Offered picks are given up before the others, in the order that they were offered, as far as what the others need allows.
+- A pick that hasn't been offered never moves ahead: whatever the usual steps switch off before it is already off when its step comes.
+- At any figure, a pick that would be left on with no offers is still left on, unless it's been offered itself.
 
 **Ticks**
 - The server sends the list's ticks from the last 12 hours by its clock, and no older one. A tick is dated when it's made, and ticking the load again within those hours changes nothing.
@@ -65,15 +72,16 @@ To check a change, run `stet prove --thorough` and `stet test --thorough --scrip
 - How the page draws each reply, and that it sends back the turn number and the comfort that it showed. src/model.tests plays generated stations through the page, and compares it with a plain model.
 - The words and figures in a warning, the order of a list, the board's log and coming turns, the figures for the essentials, the history, the name beside a tick, the name and time beside a shortfall, the printout, and the notices to print it again.
 - That an open page drops a tick when it runs out, that a tick from before a move is refused if it arrives late, and that other edits leave a tick alone. src/tick_model.tests compares generated ticks, moves and waits with a plain model.
-- That a shortfall's figure can't be changed from an old screen, and that a shortfall lasts until it's ended. src/shedding_model.tests compares generated edits, plans, shortfalls and ticks with a plain model.
-- That a valid request is accepted, apart from a pick, a pass or calling off.
+- Which steps are marked "Offered" and have a button, and the lines for offers that have no step.
+- That a shortfall's figure can't be changed from an old screen, and that a shortfall lasts until it's ended. src/shedding_model.tests compares generated edits, plans, shortfalls, offers and ticks with a plain model.
+- That a valid request is accepted, apart from a pick, a pass, calling off, an offer or taking one back.
 - That a plan has the people and the order that the technician chose, the drawing of lots, that loads have their own names, which typed words count as the same, and signing in and the accounts.
 - That no other route gives away a shortlist, or that someone has one, and that only a technician sees email addresses.
 
 The tests include double clicks, races, lost replies, old screens, crashes, power cuts, a station of 300 loads, and the first release's data.
 
 ## Reading the code
-Start with src/plan.stet, which has the rules of a picking, and src/wiring.stet, which follows what loads need. src/state.stet has what's saved and how it may change. src/offers.stet prices the board, src/switch_off.stet makes the list, and src/ticks.stet keeps its ticks. src/shedding.stet works out the steps and which are due, src/shortfall.stet takes the figure, and src/due_ticks.stet ends the ticks of steps that are no longer due. Most claims are beside their code, and two longer proofs are in src/proofs/. The page is in site/src/.
+Start with src/plan.stet, which has the rules of a picking, and src/wiring.stet, which follows what loads need. src/state.stet has what's saved and how it may change. src/offers.stet prices the board, src/switch_off.stet makes the list, and src/ticks.stet keeps its ticks. src/shedding.stet works out the steps and which are due, src/shortfall.stet takes the figure, src/step_offers.stet takes the offers, and src/due_ticks.stet ends the ticks of steps that are no longer due. Most claims are beside their code, and the longer proofs are in src/proofs/. The page is in site/src/.
 
 The page uses Stet's look, data table, sortable list, MultiSelect, dialogs, menus and icons. It leaves these:
 - The data table for the switch-off list, its steps and the history. Nobody should be able to filter a row out of an emergency checklist, and the history is a short list of links.
@@ -85,7 +93,7 @@ One server is for one station. It may lose power with everything else, so keep a
 
 A list compares today's loads with its plan's, and doesn't know what's been printed. **A change that's been undone gets no line,** so a copy that was printed while it stood is wrong, and nothing says so. Print the list again after you undo one. Print it again after a shortfall too, if you printed it during one.
 
-Ticks go by the server's clock, so keep it right. Clear the ticks when you upgrade from the first release, which didn't end them when a load moved. Take a backup first, since an earlier release may refuse the plans that this one saves, or its shortfall.
+Ticks go by the server's clock, so keep it right. Clear the ticks when you upgrade from the first release, which didn't end them when a load moved. Take a backup first, since an earlier release may refuse the plans that this one saves, its shortfall or its offers.
 
 For a hosting service, run `stet release --verify --target x86_64-linux-gnu` and then `stet deploy docker`, which adds a Dockerfile and out/backup. Ship everything in out/, and give it these settings. `stet doc DEPLOY BACKUPS` has the rest.
 - HOST=0.0.0.0 serves other machines, and PORT is 8080 by default. HOSTS lists the names that people call it by, separated by commas, such as notes.example.com or a router's nas.lan or nas.fritz.box. The server refuses any other, apart from an address or a local name such as localhost.
