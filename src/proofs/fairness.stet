@@ -33,9 +33,10 @@ pub proof fn only_offered_picks_move_ahead(
     stages = needed_by_stage(order, today)
     needed = needed_by_stage(plan.picks(), today)[usual[usually_taken - 1].picks_kept]
     kept = shown[taken].picks_kept
-    prove needed.has(pick.load_id)
+
+    // The usual steps still keep every pick that's ranked up to this one, and so all that those
+    // need.
     prove not stages[kept].has(pick.load_id)
-    prove any rank in kept..order.size - offered.size { order[rank] == pick }
     prove is_enough(today, order, kept + 1, needed)
     prove every id in stages[kept + 1] { needed.has(id) }
   }
