@@ -12,56 +12,69 @@ Open http://127.0.0.1:8080 and sign in with those, which makes you the technicia
 To check a change, run `stet prove --thorough` and `stet test --thorough --scripts`. The tests need Node 22.15 or later, and Chromium. `slow/every_load.sh` is a longer run of the largest station.
 
 ## What's proved
+A *plan* is one picking and its outcome, and the *board* is the screen that shows it. The *list* says what to switch off. Read these with "Where the proofs stop", below.
+
 **Power**
 - A total counts each load that's on exactly once, however many picks need it.
 - A plan starts with the station's loads and capacity, and with nothing on but the essentials and what they need.
-- A turn switches on the picked comfort and all that it needs, however indirectly, and nothing else. No mutation takes away what a plan has kept on.
+- A pick switches on its comfort and all that it needs, however indirectly, and nothing else. What a plan has kept on is never taken out of it.
 - Starting a plan or taking a turn never goes over its capacity, or leaves off an essential or something that a running load needs.
 
 **Turns**
 - The first round goes in the plan's order, and each round reverses the last. Nobody is in the order twice, or goes twice in a round.
-- The server accepts a turn exactly when it's the caller's, it has the next turn's number, and it's a pass or a comfort that's still off and fits. It saves the choice that was sent. So the same press can't count twice.
-- No mutation lets anyone pick or pass out of turn, takes two turns of a plan at once, or changes an earlier turn or a plan that has ended.
+- Your pick or pass is accepted exactly when it's your turn, it was sent for that very turn, and any pick is a comfort that's still off and fits. So the same press can't count twice. The choice that you sent is the one that's saved.
+- No request of any kind takes a turn for someone else, takes two turns of a plan at once, or changes an earlier turn or a plan that has ended.
 - Unless it's called off, a plan is agreed exactly when no comfort that's left fits, or everyone has passed since the last pick.
 - The page asks before it sends a pass. That proof rests on Stet's experimental model of a page.
 
-**What the server tells the crew**
-- The board says that a comfort fits exactly when the plan would accept it, and prices it at what it would add to the total. It has the right spare watts and turn number, and tells you that it's your turn exactly when it is. It calls a plan agreed exactly while that plan is in force.
-- The sum behind a pick's preview finds exactly the comforts that fit now and won't after that pick.
-- The switch-off list comes from the newest agreed plan. It has each of that plan's loads that doesn't stay on and hasn't been removed, and each load of a step that's due, once, as it is today. Every other load is under "Leave these on".
-- The list is called unsafe exactly when following it would go over the capacity or a shortfall's figure, or cut off an essential or anything that's needed by a load that it leaves on. The first screen is told so in just the same cases.
-- The list says that the station has changed exactly when a load has come or gone, or the capacity or a load's name, place, breaker, watts, kind or needs differ from the plan's.
-- The list and each board name the plan's people in the first round's order, and all those whom it recorded as left out. Finding who was left out, and looking up and sorting the names, is only tested.
+**The board**
+- It says that a comfort fits exactly when that pick would be accepted, and shows the watts that it would add.
+- It has the right spare watts, and says that it's your turn exactly when it is. It calls a plan agreed exactly while that plan is in force.
+- Before you confirm a pick, the page works out which other comforts would no longer fit. That calculation is right.
+
+**The list**
+- It comes from the newest agreed plan. It switches off that plan's loads that weren't kept on, and the loads of any steps that are due. Every other load is under "Leave these on". Each of today's loads is there once, as it is today.
+- It's called unsafe exactly when following it would go over the capacity or a shortfall's figure, or cut off an essential or anything that's needed by a load that it leaves on. The first screen is told so in just the same cases.
+- It says that the station has changed exactly when a load has come or gone, or the capacity or a load's name, place, breaker, watts, kind or needs differ from the plan's. That each change gets its own line is only tested. **The same lines don't mean that a printout is up to date,** since a further edit to a new load, or to needs that had already changed, may leave them as they were.
+- The list and each board name those who took part, in the first round's order, and those who were recorded as left out. Finding who was left out, and looking up and sorting the names, is only tested.
 
 **If the backup gives less**
 - No step switches off an essential, or anything that's needed by a load that's still on after it.
-- Each step has just the loads that were only on for its pick, or for no pick, by today's kinds and needs. None is empty, and after the last one nothing is on but essentials and what they need. With no offers they go from the latest pick to the earliest. The steps' titles, and the order in which the picks are read out of a plan's turns, are only tested.
-- The list gives each step's loads with today's names, places, breakers and watts, and the right total for what it leaves on.
+- Each step has just the loads that were only on for its pick, by today's kinds and needs. Any that aren't essential, picked or needed by one of those go first. No step is empty, and after the last one nothing is on but essentials and what they need.
+- With no offers, the steps go back through the plan's picks from last to first. That those picks are listed in the order they were made is only tested, and so are the steps' titles.
+- Each step shows its loads with today's names, places, breakers and watts, and the right total for what it leaves on.
 - In a shortfall, what's left on fits the figure whenever the essentials and their needs do, and no more steps are due than that takes. With no shortfall, none is due.
-- The figure that counts, and that the list and the first screen are sent, is the one that was entered or the capacity, whichever is less.
-- A shortfall can only be entered once a list has been agreed, and within the capacity. It's saved with who entered it and when. Entering or ending one changes no plan, load or capacity, and a request to end it that gives another figure is refused.
+- The figure that counts, on the list and the first screen too, is the saved one or the capacity, whichever is less.
+- A shortfall can only be entered once a list has been agreed, and within the capacity. It's saved with who entered it and when.
+- Entering or ending a shortfall changes no plan, load or capacity. It can't be ended from a screen that shows a different figure.
 
 **Offers**
-- An offer is accepted exactly when there's a shortfall and it's for the caller's own pick on the list in force. It goes after the other offers. Taking it back removes just that one, and doing either twice changes nothing.
-- No mutation makes an offer in someone else's name, or removes someone else's, unless it ends the shortfall or agrees another list. Either of those ends them all. So with no shortfall, the steps are in their usual order.
-- Offered picks are given up before the others, in the order that they were offered, as far as what the others need allows.
+- Your offer is accepted exactly when there's a shortfall and it's for your own pick on the list in force. It goes after the other offers. Taking it back removes just that one, and doing either twice changes nothing.
+- Nobody can make or take back an offer for you. All offers end when the shortfall ends or another list is agreed, so with no shortfall the steps are in their usual order. That other requests leave the offers as they were, in the same order, is only tested.
+- Offered picks are given up first, in the order that they were offered. But a load stays on for as long as an essential or a remaining pick needs it, even if it was offered.
 - A pick that hasn't been offered never moves ahead: whatever the usual steps switch off before it is already off when its step comes.
-- At any figure, a pick that would be left on with no offers is still left on, unless it's been offered itself.
+- At any figure, offers never cost you a pick that you haven't offered.
 
 **Ticks**
 - The server sends the list's ticks from the last 12 hours by its clock, and no older one. A tick is dated when it's made, and ticking the load again within those hours changes nothing.
-- No mutation during a shortfall, including the one that ends it, leaves the list in force with a tick on a step's load that isn't due.
-- No mutation changes a load's place or breaker and leaves it ticked. Which spellings count as the same is only tested.
+- A tick is in the name of whoever made it, and is for a load that an agreed plan switches off, or that's in a step that's due.
+- On the list in force, a step's load loses its tick as soon as it stops being due, including when the shortfall ends.
+- A load loses its tick when its place or breaker changes.
 
 **Who may do what**
 - Only a technician can change the loads, the capacity or someone else's name, start or call off a picking, or enter or end a shortfall.
-- Nobody can take a name that someone else has. Which spellings count as the same is only tested.
+- Nobody can take a name that someone else has, though they can take one that's been made to look like it.
 - There's one picking at a time, and the loads and the capacity can't change during it.
-- No mutation clears the capacity, goes over 300 loads, or leaves a load needing one that isn't listed.
-- A tick is in the name of whoever made it, and is for a load that an agreed plan switches off, or that's in one of its steps that are due.
-- Only you can change your shortlist, and the server opens a saved one only for its owner. Nobody else's makes a difference to what you're told when you read or change yours.
+- Nobody can clear the capacity, go over 300 loads, or leave a load needing one that isn't listed.
+- Only you can change your shortlist, and the server opens it only for you. Reading or changing your own tells you nothing about anyone else's.
 
-**Where the proofs stop.** They trust Stet's store, and its word for who is calling and whether they're a technician. Most are about calls that return, so they don't rule out a panic. The rules about changes cover this build's mutations, and not rows that another release saved. Apart from the question before a pass and the preview's sum, they end at the server's reply.
+**Where the proofs stop**
+- They end at the server's reply, apart from the question before a pass and the calculation before a pick. What the page draws and prints is only tested, including the list's totals and progress.
+- They start from what's been saved. That a load, the capacity or a shortfall's figure is saved as it was typed, and a tick on the load that was ticked, is only tested.
+- Which spellings count as the same name, place or breaker is only tested.
+- They trust Stet's store, and its word for who is calling and whether they're a technician.
+- Most are about requests that finish, so they don't rule out one that stops with an internal error.
+- They cover the changes that this release makes, and not data that another release saved.
 
 ## What's checked as it runs
 - That two loads can't be given the same breaker is checked on every change, and isn't proved.
