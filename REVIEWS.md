@@ -42,3 +42,51 @@ I saw each of these, and each could hurt someone.
 
 ### Noticed
 README.md's "If no technician can sign in, a new address adds another" says too little. A new ADMIN_EMAIL adds a technician even while another can sign in.
+
+## 2027-01-08, second review, at 829d733
+The code hasn't changed since the first review, so its findings stand. I looked where it didn't. "The example" is the same.
+
+### What I tried
+I used the built server with Chromium. Anything that takes hours or moves the server's clock was in a scene, and says so.
+- The load form: two technicians on one load, choosing needs, a reload, and watts typed in English, German and French ways.
+- Dragging the order, and a pick's or a pass's dialog left open while the picking moves on.
+- Ticking by touch while others change the list, clearing during a tick, a tick's 12 hours, and the clock set both ways.
+- Each sheet of the printout: A4, Letter, dark mode, with the server down, and with 50 loads in one place.
+- Upgrades from the built first and second releases (987dfc6 and e6bdb49), during a picking and with a page open. Nothing was lost.
+- Odd and repeated invitations, a mail relay that hangs or refuses, and a second server on the same data through a link, which is refused.
+
+I didn't try a full disk, a restore from a backup, or any other browser.
+
+### Bugs, worst first
+**1. A need that's typed in the load form is dropped without a word.**
+- Input: in the example, edit Surgery. Type "Hot water tank" in "Other loads that it needs", press Tab, and press Save. Then enter a shortfall of 31,000 W.
+- Right answer: Surgery needs the tank, or the form says that it hasn't been chosen. The name is exact, and it's still in the field at Save, looking just like the other fields that were filled in. Whatever an essential needs has to stay on.
+- What it did: the dialog closed as for any save, and Surgery needed nothing. The list then had Hot water tank to switch off, with no warning and no change line. It's the same without the Tab, and in "Add a load". A need only counts if its suggestion is clicked or Enter is pressed, which the form doesn't say.
+
+**2. The printout has a sheet of essentials whose only title is "Switch-off list".**
+- Input: print the example's list on A4, with the browser's usual margins and headers.
+- Right answer: any sheet with loads that must stay on says so. The paper is what the crew follow when the server has no power, and they split up to do it.
+- What it did: "Leave these on" ends sheet 2, with no loads under it. Sheet 3 has all 16, with their breakers, including Heating, Surgery, and Lights and alarms. Its only heading is the page's title, "Switch-off list", and with the browser's headers off it has none. On Letter, sheet 3 has eight of them, including Heating and Fuel pump.
+
+**3. On a phone, someone else's change makes a tap tick the wrong load.**
+- Input: in the example at 35,100 W, Bo has the list on a touch screen 390 px wide, and goes to tap Sauna's box. Ann offers Laundry a quarter of a second before his finger lands.
+- Right answer: Sauna is ticked, or the tap is dropped with a notice. Nobody switched Music room off, and the others will skip a load that's ticked. When the rows move under a mouse, the page says "That changed just as you pressed it, so nothing was done."
+- What it did: the rows moved up, and Music room was saved as off, by Bo, with no notice. Lowering the figure from 35,950 W to 35,000 W turned a tap on Sauna into a tick on Gym. Both happened at every delay that I tried, from 0.1 to 0.6 seconds. Someone who looks again can see it and untick it.
+- Likewise, if Bo ticks Sauna just before Ann's tap on it lands, her tap removes his tick, and neither is told.
+
+**4. While the server is down, a box can stay ticked for over 12 hours** (in scenes).
+- Input: in the example, open the list and kill the server. Tick Sauna and Music room, and wait 13 hours.
+- Right answer: both boxes are empty. NOTES.md says that a load shows as off only if it was ticked within 12 hours, and that an open page follows within a minute even if the server is down.
+- What it did: both were still ticked, under "0 of 6 ticked off", until the server came back. The first review saw such ticks last two minutes, and listed that as a gap.
+- A saved tick can overstay too, by a few minutes. When Sauna's is 11 h 56 min old, go from the list to Picking and kill the server. Press Back 4.5 minutes later. At 12 h 2.5 min the list still said "1 of 6 ticked off".
+
+### Known gaps, for the owner to decide
+I saw each of these, and each could hurt someone.
+- **A wrong clock brings a drill's ticks back** (in scenes). Ann ticked all six loads, and five days later none counted. The server then restarted with its clock 119 hours slow, and the list said "Everything on the list is off.", with "Ann, 1 hour ago". Ticks made while the clock is two days fast vanish when it's put right, with no "Clear ticks", and come back in the same way two days later. README.md only says to keep the clock right, and a power cut is when it may not be.
+- **Agreeing a new list ends the notices to print again.** I moved Hot showers to M9 and Surgery to M7, and the list said to print again. Once plan 2 was agreed, no screen said so, though plan 1's copy still sends someone to M7.
+- **One person's list can still pass for the crew's.** The technician disabled Ann and Bo, started alone, and enabled them again. The list had no "Left out" line. After a rename to "Technician, Ann, and Bo", it read "Taking part: Technician, Ann, and Bo". Ann and Bo were signed out by it.
+- **With the server down, one click loses the open list.** After a click on Loads had given up, Back showed only "The server can't be reached."
+- **An invitation that the mail relay refuses looks sent.** Crew lists the person as invited, and only the server's log says that it gave up.
+
+### Noticed
+A scene that leaves the list open through `wait(49h)`, after a tick or a restart, fails with "The page sent more than 1000 requests with no time passing". I didn't find why. In Chromium the page sent one request every 2 seconds in both cases, over a minute or so, so I don't count it as a bug.
