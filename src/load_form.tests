@@ -1,0 +1,71 @@
+// What the form for a load shows is what gets saved.
+import test_tabs { BrowserTab, css, role }
+import server/scenarios
+import ./fixtures { agree_example, enter_shortfall, load_named }
+import ./loads
+import ./main { play }
+import ./shedding { due_on }
+
+with scenarios, test_tabs
+
+const needs_field = "Other loads that it needs"
+const choose_or_clear = "Choose a load from the suggestions, or clear the text."
+
+// Opens the form for Surgery or for a new load, and types 1,600 W. Returns its button.
+fn begin_form(tab: BrowserTab, is_new: Bool) -> Text {
+  if is_new {
+    tab.click("Add a load")
+    tab.type("Name", "Dentist")
+    tab.type("Where it's switched off", "Annex")
+  } else {
+    tab.click("Edit Surgery")
+  }
+
+  tab.type("Power in watts", "1600")
+  if is_new { "Add" } else { "Save" }
+}
+
+test "a need that's typed and not chosen stops the form, until it's cleared" {
+  set_time_limit(5m)
+  play(() => {
+    tech = agree_example().0
+    (tab, at_first) = (tech.open_tab("/loads"), tech.send(Server.loads.list()))
+    is_new = each(false, true)
+    button = begin_form(tab, is_new)
+    (typed, cleared) = each(("Hot water tank", ""), ("Hot wa", "  "), ("Toaster", "\u{a0}"))
+    tab.type(needs_field, typed)
+    if each(true, false) { tab.press("tab") }
+    tab.click(button)
+    expect tab.is_visible(choose_or_clear) and tech.send(Server.loads.list()) == at_first
+    expect tab.value(needs_field) == typed and tab.value("Power in watts") == "1600"
+
+    tab.type(needs_field, cleared)
+    tab.click(button)
+    saved = load_named(tech, if is_new { "Dentist" } else { "Surgery" }).load
+    expect tab.count(css("dialog")) == 0 and saved.watts == 1_600 and saved.needs.is_empty()
+  })
+}
+
+test "a need that's chosen after a refusal is saved, and stays on in a shortfall" {
+  play(() => {
+    tech = agree_example().0
+    tab = tech.open_tab("/loads")
+    _ = begin_form(tab, false)
+    tab.type(needs_field, "Hot water tank")
+    tab.press("tab")
+    tab.click("Save")
+    expect tab.is_visible(choose_or_clear)
+    tab.type("Power in watts", "1500")
+    tab.click(needs_field)
+    tab.click(role(:option, "Hot water tank"))
+    expect not tab.is_visible(choose_or_clear)
+    tab.click("Save")
+
+    enter_shortfall(tech, 31_000)
+    tab.click("Switch off")
+    expect due_on(tab) == ["1", "2", "3", "4"]
+    expect tab.texts(css(".leaves"))
+      == ["34.65", "33.75", "31.55", "28.55"].map(left => Text("That leaves {left} kW on."))
+    expect ["Hot water tank", "Water pump"].all(name => tab.texts(css(".staying-on b")).has(name))
+  })
+}
