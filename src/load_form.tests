@@ -1,6 +1,6 @@
 // What the form for a load shows is what gets saved.
 import test_tabs { BrowserTab, css, role }
-import server/scenarios
+import server/scenarios { wait }
 import ./fixtures { agree_example, enter_shortfall, load_named }
 import ./loads
 import ./main { play }
@@ -68,4 +68,55 @@ test "a need that's chosen after a refusal is saved, and stays on in a shortfall
       == ["34.65", "33.75", "31.55", "28.55"].map(left => Text("That leaves {left} kW on."))
     expect ["Hot water tank", "Water pump"].all(name => tab.texts(css(".staying-on b")).has(name))
   })
+}
+
+table Words | text: Str {
+  whole     | "Hot water tank"
+  part      | "pump"
+  unknown   | "Toaster"
+  padded    | " Wi-Fi, "
+  spaces    | "  "
+  nothing   | ""
+}
+
+type Key = tab | enter | escape | down | backspace
+type Entry = type_in(Words) | press(Key) | click_suggestion | save
+
+test "whatever is entered, a load is saved with just the needs that its form shows" (
+  is_new: Bool,
+  entries: [Entry; 6],
+) {
+  set_time_limit(5m)
+  play(() => {
+    tech = agree_example().0
+    (tab, at_first) = (tech.open_tab("/loads"), tech.send(Server.loads.list()))
+    button = begin_form(tab, is_new)
+    for entry in entries[..] + [Entry.save] {
+      (chips, text) = (chips_on(tab), tab.value(needs_field))
+      match entry {
+        :type_in(words) => tab.type(needs_field, words.text)
+        :press(key) => tab.press_in(needs_field, key.name)
+        :click_suggestion => {
+          if tab.texts(role(:option)).first() is some(name) { tab.click(role(:option, name)) }
+        }
+        :save => tab.click(button)
+      }
+
+      wait(1s)
+      all_loads = tech.send(Server.loads.list())
+      is_saved = all_loads != at_first
+      if entry is :save { expect is_saved == text.is_blank() }
+      if is_saved {
+        saved = load_named(tech, if is_new { "Dentist" } else { "Surgery" }).load
+        needed = all_loads.filter(other => saved.needs.has(other.id))
+        expect text.is_blank() and Set.of(needed.map(other => Text(other.load.name))) == chips
+      }
+
+      if tab.count(css("dialog")) == 0 { return }
+    }
+  })
+}
+
+fn chips_on(tab: BrowserTab) -> Set<Text> {
+  Set.of(tab.texts(css(".needs .chip")).map(chip => chip.replace(" ×", "")))
 }
