@@ -33,6 +33,7 @@
 - There's only one picking at a time, and the loads and the capacity can't change during it.
 
 ### What the screens say
+- A load is never saved without a need that its form shows.
 - A load shows as off only if someone ticked it within the last 12 hours, and it hasn't moved since. A step's load also has to have been due ever since.
 - A list reports a change whenever a load's name, place or breaker differs from its plan's.
 - The first screen warns exactly when the list in force is unsafe, even during a later picking or after one is called off. A plan's figures stay as they were agreed.
@@ -41,6 +42,7 @@
 - Two people can't take the same name, since turns are announced by name. A technician who comes from the settings is called "Technician", or "Technician 2" and so on if that's taken.
 - A station has up to 300 loads, each with its own name. Two in one place can't share a breaker. A load can't be removed while another needs it.
 - Names, places and breakers are compared without regard to capitals, extra spaces or characters that don't show. "M1", "M 1" and "M-1" are still three breakers, and letters from different alphabets differ even if they look alike.
+- While "Other loads that it needs" has text that hasn't been chosen, other than spaces, a load's form saves nothing. It stays as it is, and says to choose a load or clear the text.
 - Only a comfort can be picked. A support load, such as a pump, stays on only if something that's on needs it.
 - There's no margin for motors starting. The technician enters the capacity that they're willing to use.
 - Nobody takes an absent person's turn, and there's no skipping and no time limit. A technician can call the picking off and start again without them, which loses its picks.

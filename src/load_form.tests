@@ -97,7 +97,9 @@ test "whatever is entered, a load is saved with just the needs that its form sho
         :type_in(words) => tab.type(needs_field, words.text)
         :press(key) => tab.press_in(needs_field, key.name)
         :click_suggestion => {
-          if tab.texts(role(:option)).first() is some(name) { tab.click(role(:option, name)) }
+          if tab.texts(css("[role=option]")).first() is some(name) {
+            tab.click(role(:option, name))
+          }
         }
         :save => tab.click(button)
       }

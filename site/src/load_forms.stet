@@ -5,6 +5,7 @@ import text_search
 import widgets/combobox { MultiSelect, Option }
 import widgets/dialog { AlertDialog }
 import ../../share/load { Kind, Load, Symbol }
+import ../../share/typed
 import ../../src/loads { ListedLoad }
 import ./layout { Field }
 import ./load_icon { LoadIcon }
@@ -130,6 +131,12 @@ view NeedsField(edit needs: Draft<List<Text>>, others: List<ListedLoad>) {
       id="needs"
       chosen={@chosen}
       options={@options.filter(option => text_search.contains(option.label, @search))}
+      form-part={edit @needs}
+      form-problem={
+        if not typed.shows_nothing(@search) {
+          "Choose a load from the suggestions, or clear the text."
+        }
+      }
       on.search={@search = value}
       on.change={@needs.set(value.map(option => option.value))}
     />
