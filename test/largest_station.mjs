@@ -4,37 +4,11 @@
 // Last, it picks every load in turn, which makes 300 steps, and enters a shortfall that needs 299.
 // Then it offers the picks, the earliest first, so that each is held back by those that need it.
 import assert from "node:assert/strict";
-import { spawn } from "node:child_process";
-import { once } from "node:events";
-import { setTimeout as sleep } from "node:timers/promises";
-
-const { PROGRAM, URL: site } = process.env;
-const login = { email: "tech@example.com", password: "a-long-winter" };
-let cookie = "";
+import { call, withServer } from "./helpers/server.mjs";
 
 // Ticking every due load and offering every pick takes minutes, so slow/every_load.sh does that.
 const stride = process.env.EVERY_LOAD ? 1 : 10;
 const sample = items => items.filter((_, i) => i % stride === 0);
-
-async function call(name, args = {}) {
-  const reply = await fetch(new URL(`/_calls/${name}`, site), {
-    method: "POST",
-    headers: { "content-type": "application/json", origin: new URL(site).origin, cookie },
-    body: JSON.stringify(args),
-  });
-  cookie = reply.headers.get("set-cookie")?.split(";")[0] ?? cookie;
-  const body = await reply.text();
-  assert(reply.ok, `${name}: ${body}`);
-  return body && JSON.parse(body);
-}
-
-async function waitForServer() {
-  for (let tries = 0; tries < 300; tries++) {
-    if (await fetch(new URL("/healthz", site)).then(reply => reply.ok, () => false)) return;
-    await sleep(100);
-  }
-  assert.fail("the server didn't start");
-}
 
 async function listLoads() {
   const ids = [];
@@ -126,20 +100,9 @@ async function giveUpAllButOne(ids) {
   assert.deepEqual(await call("ticks/list"), []);
 }
 
-const server = spawn(PROGRAM, {
-  env: { ...process.env, ADMIN_EMAIL: login.email, ADMIN_PASSWORD: login.password },
-  stdio: "ignore",
-  timeout: 300_000,
-});
-const exited = once(server, "exit");
-try {
-  await waitForServer();
-  await call("account/sign_in", login);
+await withServer(async () => {
   const ids = await listLoads();
   await pickAll(ids);
   await tickAndMoveAll();
   await giveUpAllButOne(ids);
-} finally {
-  server.kill();
-  await exited;
-}
+});
