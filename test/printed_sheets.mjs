@@ -10,6 +10,12 @@ const a4 = { paperWidth: 8.27, paperHeight: 11.69 };
 const letter = { paperWidth: 8.5, paperHeight: 11 };
 const usualPapers = [a4, letter].flatMap(size => [size, { ...size, displayHeaderFooter: true }]);
 
+// Between them, these end a sheet at every kind of place, in columns of two widths.
+const otherPapers = Array.from({ length: 24 }, (_, i) => ({
+  paperWidth: i % 2 ? 5.83 : 11,
+  paperHeight: 6 + i / 4,
+}));
+
 // A PDF has no space where a line wraps, or between a load's name and its place.
 const unspaced = text => text.replace(/\s/g, "");
 
@@ -32,7 +38,8 @@ async function addLoads(count, kind) {
 }
 
 async function openList(tab) {
-  await tab("Network.setCookie", { url: site, name: cookie.split("=")[0], value: cookie.split("=")[1] });
+  const [name, value] = cookie.split("=");
+  await tab("Network.setCookie", { url: site, name, value });
   await tab("Page.navigate", { url: new URL("/switch-off", site).href });
   const expression = `document.readyState === "complete" && !!document.querySelector(".staying-on")`;
   while (!(await tab("Runtime.evaluate", { expression })).result.value) await sleep(50);
@@ -62,7 +69,8 @@ async function checkSheets(tab, papers) {
         const at = sheets.findIndex(sheet => hasLine(sheet, ...line));
         const where = `On ${JSON.stringify(paper)}, ${line[0]}`;
         assert(at >= 0, `${where} isn't whole on any sheet`);
-        assert(sheets[at].includes(unspaced(heading)), `${where} is on sheet ${at + 1} without "${heading}"`);
+        const isHeaded = sheets[at].includes(unspaced(heading));
+        assert(isHeaded, `${where} is on sheet ${at + 1} without "${heading}"`);
       }
     }
   }
@@ -71,10 +79,15 @@ async function checkSheets(tab, papers) {
 await withServer(() =>
   withTab(async tab => {
     await agreeExample();
-    await checkSheets(tab, usualPapers);
+    await checkSheets(tab, [...usualPapers, ...otherPapers]);
     await call("shortfall/enter", { change: { was: null, now: 31_000 } });
     await checkSheets(tab, usualPapers);
     await addLoads(150, "essential");
     await checkSheets(tab, usualPapers);
+
+    // That fills the station, and makes one step that's several sheets long.
+    await addLoads(128, "comfort");
+    await call("shortfall/end", { seen: await call("shortfall/current") });
+    await checkSheets(tab, [...usualPapers, ...otherPapers]);
   }),
 );

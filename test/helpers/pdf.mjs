@@ -9,7 +9,8 @@ export function sheetsOf(pdf) {
   );
   const streamAt = (object, key) => {
     const body = objects.get(object.match(`/${key} (\\d+) 0 R`)[1]);
-    return inflateSync(Buffer.from(body.match(/stream\n(.*)\nendstream/s)[1], "latin1")).toString();
+    const bytes = Buffer.from(body.match(/stream\n(.*)\nendstream/s)[1], "latin1");
+    return (body.includes("/FlateDecode") ? inflateSync(bytes) : bytes).toString();
   };
 
   const sheets = [...objects.values()].filter(object => object.startsWith("<</Type /Page\n"));
