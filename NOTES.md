@@ -34,6 +34,7 @@
 
 ### What the screens say
 - A load is never saved without a need that its form shows.
+- Every printed sheet with loads from "Leave these on" says that they stay on.
 - A load shows as off only if someone ticked it within the last 12 hours, and it hasn't moved since. A step's load also has to have been due ever since.
 - A list reports a change whenever a load's name, place or breaker differs from its plan's.
 - The first screen warns exactly when the list in force is unsafe, even during a later picking or after one is called off. A plan's figures stay as they were agreed.
@@ -55,6 +56,7 @@
 - Whenever the list reports any change to the station, its screen says to print it again, and the Loads screen says that a printout may be out of date. Shortfalls and offers aren't such changes.
 - "Leave these on" gives each load's place and breaker. A yellow symbol marks any load that's a comfort today, picked or not, and the list says so.
 - The list and its printout have numbered steps under "If the backup gives less". They take the loads that the agreed list leaves on, with today's names, kinds, needs and watts. The first, "Nobody picked these", has those that aren't essential or picked, and that no essential or pick needs, however indirectly. Then each pick is given up, with whatever is still on and isn't an essential, a pick that's yet to be given up, or needed by one of those. The usual order is the latest pick first.
+- "If the backup gives less" and "Leave these on" are printed again at the top of each sheet that their section runs on to.
 - An empty step is left out and gets no number, and with no steps there's no section. A step lists its loads by place and breaker, and says what it leaves on.
 - A shortfall is what the backup is giving now, in whole watts from 1 to the capacity. It needs an agreed list, can be entered during a picking, and lasts until it's ended, through restarts and newly agreed lists. It can't be changed or ended from a screen that shows an older figure, or ended from one that shows an earlier entry of the same figure.
 - While the capacity is below a shortfall's figure, the capacity counts and is shown in its place. If the capacity rises again, the figure that was entered counts again.

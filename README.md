@@ -86,6 +86,7 @@ A *plan* is one picking and its outcome, and the *board* is the screen that show
 - The words and figures in a warning, the order of a list, the board's log and coming turns, the figures for the essentials, the history, the name beside a tick, the name and time beside a shortfall, the printout, and the notices to print it again.
 - That an open page drops a tick when it runs out, that a tick from before a move is refused if it arrives late, and that other edits leave a tick alone. src/tick_model.tests compares generated ticks, moves and waits with a plain model.
 - That a load is saved with just the needs that its form shows. src/load_form.tests tries generated typing, keys and clicks.
+- That each printed sheet has the heading for the steps or the loads to leave on that are on it. test/printed_sheets.mjs reads Chromium's PDFs, on 28 kinds of paper and with up to 300 loads. The browser does the repeating, so look over the sheets if you print from another one.
 - Which steps are marked "Offered" and have a button, and the lines for offers that have no step.
 - That a shortfall's figure can't be changed from an old screen, and that a shortfall lasts until it's ended. src/shedding_model.tests compares generated edits, plans, shortfalls, offers and ticks with a plain model.
 - That a valid request is accepted, apart from a pick, a pass, calling off, an offer or taking one back.

@@ -19,6 +19,13 @@
 .own-account { display: flex; gap: .5rem; align-items: center; color: inherit; text-decoration: none }
 
 @media print { .shell > header, .screen-only { display: none !important } }
+
+/* The crew split up with a printout's sheets, and a browser repeats a table's header on each one. */
+@media print {
+  .headed-sheets { display: table; table-layout: fixed; width: 100% }
+  .headed-sheets > h2 { display: table-header-group; break-inside: avoid; line-height: 2 }
+}
+
 .top { align-items: start }
 .with-aside { display: grid; gap: 2rem; grid-template-columns: minmax(0, 1fr); align-items: start }
 @media (min-width: 60rem) { .with-aside { grid-template-columns: minmax(0, 1fr) 20rem } }

@@ -1,6 +1,9 @@
-/* One column, so that there's only one way to go down the steps. */
-.steps { display: grid; gap: .75rem; grid-template-columns: minmax(0, 40rem); padding: 0; list-style: none }
-.step { margin: 0; break-inside: avoid }
+/* One column, so that there's only one way to go down the steps. As a grid, Chromium could leave a
+   step off a printout. */
+.steps { max-width: 40rem; padding: 0; list-style: none }
+.step { margin: 0 }
+.step + .step { margin-top: .75rem }
+.step, .step-line { break-inside: avoid }
 .step-heading { display: flex; gap: .6rem; align-items: center; padding-bottom: .6rem }
 .step-heading h3 { flex: 1; margin: 0; overflow-wrap: anywhere }
 .step-number {

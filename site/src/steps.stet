@@ -5,7 +5,7 @@ import ../../src/step_offers
 import ../../src/switch_off { SwitchOffList }
 
 pub view Steps(list: SwitchOffList) {
-  <section>
+  <section class="headed-sheets">
     <h2>"If the backup gives less"</h2>
     <p class="muted">
       "Switch off everything above first. "

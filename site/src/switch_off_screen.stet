@@ -89,7 +89,7 @@ view Totals(list: SwitchOffList) {
 }
 
 view StayingOn(lines: List<ListedLoad>) {
-  <section>
+  <section class="headed-sheets">
     <h2>"Leave these on"</h2>
     <p class="muted">
       "A yellow symbol marks a comfort. The rest are essentials and support loads."
