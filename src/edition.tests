@@ -1,0 +1,103 @@
+import calls { Edit, Seen }
+import test_tabs { BrowserTab, css }
+import server/scenarios { TestClient, kill, start, wait }
+import ../share/load { Load }
+import ./account
+import ./fixtures {
+  add_need, agree_example, change_load, end_shortfall, enter_shortfall, load_named,
+  make_example_picks, offer, set_capacity, start_plan_2, starting, take_back, tick_off,
+}
+import ./loads
+import ./main { play }
+import ./people { id_of }
+import ./picking
+import ./ticks
+
+with scenarios, test_tabs
+
+// Gives the edition on an open list, whose screen has to ask for that one.
+pub fn edition_on(tab: BrowserTab) -> Int {
+  wait(5s)
+  shown = tab.texts(css(".edition")).join("")
+  edition = shown.replace("Edition ", "").to_int() else panic("the list shows no edition")
+  expect tab.is_visible("Print the list again unless your copy is edition {edition}.")
+  edition
+}
+
+pub fn expect_new_edition(tab: BrowserTab, change: fn()) {
+  earlier = edition_on(tab)
+  change()
+  expect edition_on(tab) > earlier
+}
+
+fn add_fridge(tech: TestClient) {
+  fridge = Load { name: "Medicine fridge", watts: 40, place: "Main block", breaker: "M9" }
+  _ = tech.send(Server.loads.add(fridge))
+}
+
+test "a printout has the screen's edition, and doesn't say to print again" {
+  play(() => {
+    (tech, ann, _) = agree_example()
+    add_fridge(tech)
+    tab = ann.open_tab("/switch-off")
+    edition = edition_on(tab)
+    tab.set_printing(true)
+    expect tab.is_visible("Edition {edition}") and not tab.screen().contains("Print the list")
+  })
+}
+
+test "each change to the station makes a new edition, even if it gets no new line" {
+  play(() => {
+    (tech, ann, _) = agree_example()
+    (tab, fridge) = (ann.open_tab("/switch-off"), "Medicine fridge")
+    expect_new_edition(tab, () => add_fridge(tech))
+    expect_new_edition(tab, () => change_load(tech, fridge, it => Load { ..it, kind: :essential }))
+    expect_new_edition(tab, () => change_load(tech, fridge, it => Load { ..it, breaker: "M10" }))
+    expect_new_edition(tab, () => add_need(tech, "Surgery", "Heating"))
+    expect_new_edition(tab, () => add_need(tech, "Surgery", "Hot water tank"))
+    expect_new_edition(tab, () => tech.send(Server.loads.remove(Seen.of(load_named(tech, fridge)))))
+    expect_new_edition(tab, () => set_capacity(tech, 37_000))
+  })
+}
+
+test "so does an undone change, a shortfall, an offer or a new plan" {
+  play(() => {
+    (tech, ann, bo) = agree_example()
+    tab = ann.open_tab("/switch-off")
+    for breaker in ["M9", "M7"] {
+      expect_new_edition(tab, () => change_load(tech, "Hot showers", it => Load { ..it, breaker }))
+    }
+
+    expect_new_edition(tab, () => enter_shortfall(tech, 31_000))
+    expect_new_edition(tab, () => offer(ann, "Laundry"))
+    expect_new_edition(tab, () => take_back(ann, "Laundry"))
+    expect_new_edition(tab, () => enter_shortfall(tech, 30_000))
+    expect_new_edition(tab, () => end_shortfall(tech))
+    start_plan_2(tech)
+    expect_new_edition(tab, () => make_example_picks(2, tech, ann, bo))
+  })
+}
+
+test "nothing else changes the edition" {
+  play(() => {
+    (tech, ann, bo) = agree_example()
+    enter_shortfall(tech, 31_000)
+    offer(ann, "Laundry")
+    tab = ann.open_tab("/switch-off")
+    edition = edition_on(tab)
+    tick_off(ann, "Sauna")
+    ann.send(Server.ticks.clear(1, Seen.of(ann.send(Server.ticks.list()))))
+    kill()
+    start([])
+    offer(ann, "Laundry")
+    take_back(bo, "Gym")
+    change_load(tech, "Greenhouse", load => load)
+    set_capacity(tech, 36_000)
+    _ = bo.send(Server.account.rename(Edit.of("Bo", "Zed")))
+    tech.send(starting(tech, [id_of(tech, "tech")]))
+    tech.send(Server.picking.pick(2, 0, load_named(tech, "Sauna").id))
+    tech.send(Server.picking.call_off(2))
+    tab.reload()
+    expect edition_on(tab) == edition
+  })
+}
