@@ -2,7 +2,7 @@
 // generated orders, and compares the list with a model that's written from the tickets. It shares
 // no code with it.
 import calls { Seen }
-import server/scenarios { TestClient }
+import server/scenarios { TestClient, wait }
 import ../share/load { Kind, Load }
 import ./account { signed_in }
 import ./board
@@ -13,7 +13,7 @@ import ./loads
 import ./main { play }
 import ./people { id_of }
 import ./picking
-import ./switch_off
+import ./switch_off { SwitchOffList }
 import ./ticks
 
 // With these few watts, exact fits are common.
@@ -45,6 +45,7 @@ data Model {
   offered: List<Int> = [],
   agreed_off: List<Int> = [],
   ticked: List<Int> = [],
+  entries: Int = 0,  // A figure that's entered again has a new time.
 }
 
 data ModelStep { title: Text, loads: List<Int>, watts_left: Int }
@@ -154,7 +155,8 @@ fn Model.follow(edit self, tech: TestClient, event: Event) {
       set_capacity(tech, watts)
     }
     :enter(watts) => {
-      @entered = min(watts, @capacity)
+      (@entered, @entries) = (min(watts, @capacity), @entries + 1)
+      wait(1s)
       enter_shortfall(tech, min(watts, @capacity))
     }
     :end => {
@@ -205,8 +207,12 @@ fn Model.agree(edit self, tech: TestClient, wanted: [Position]) {
   @agreed_off = @all().filter(n => not @needed_for(@picks).has(n))
 }
 
+fn list_for(tech: TestClient) -> SwitchOffList {
+  tech.send(Server.switch_off.in_force()) else panic("a plan has been agreed")
+}
+
 fn Model.expect_list(self, tech: TestClient) {
-  list = tech.send(Server.switch_off.in_force()) else panic("a plan has been agreed")
+  list = list_for(tech)
   expect list.steps.map(step => (step.title, step.lines.map(line => line.name), step.watts_left))
     == @steps().map(step => (step.title, step.loads.map(name), step.watts_left))
   (due, on) = @outcome()
@@ -230,7 +236,7 @@ fn Model.expect_list(self, tech: TestClient) {
   expect not list.staying_on.any(line => shown_off.has(line.id))
 }
 
-test "whatever happens, the steps, what's due and the ticks are as the model says" (
+test "whatever happens, the steps, what's due, the ticks and the edition follow the model" (
   links: [(Position, Position); 3],
   picks: [Position; 4],
   figure: Supply,
@@ -262,8 +268,16 @@ test "whatever happens, the steps, what's due and the ticks are as the model say
     }
 
     for event in offers.map(turn => Event.offer(turn)) + rewiring + events {
+      (earlier, printed) = (copy model, list_for(tech))
       model.follow(tech, event)
       model.expect_list(tech)
+
+      // A copy is out of date after anything but a tick, and is otherwise just the same.
+      if Model { ..model, ticked: [] } == Model { ..earlier, ticked: [] } {
+        expect list_for(tech) == printed
+      } else {
+        expect list_for(tech).edition > printed.edition
+      }
     }
   })
 }

@@ -8,6 +8,7 @@ import server/store
 import ../share/load { Load, Watts }
 import ../share/typed
 import ./due_ticks
+import ./editions
 import ./plan { Pick, Plan }
 import ./plan_changes
 import ./roles { Role }
@@ -36,6 +37,7 @@ pub type State {
   pub shortlists: store.Table<Text, Private<Shortlist>> = store.Table(),  // by user id
   pub shortfall: Shortfall? = none,
   pub offered: List<Pick> = [],  // the picks to give up first, in the order that they were offered
+  pub edition: Int = 1,  // of the switch-off list
 }
 
 pub State is store.Tables
@@ -137,7 +139,7 @@ pub State is saved_state.Stored {
   // This runs after every change, whichever mutation, job or sign-up made it. If a rule is broken,
   // nothing is saved. The rules about power are the `where` on Plan.
   fn rules(before: State, after: State, edit tx: saved_state.Tx) {
-    State { names, loads, capacity, plans, ticks, shortlists, shortfall, offered } = after
+    State { names, loads, capacity, plans, ticks, shortlists, shortfall, offered, edition } = after
     is_technician = tx.role >= Role.technician.rank()
 
     only_own_name = names.all_changes(before.names, (id, _, _) => id == tx.user_id)
@@ -299,6 +301,13 @@ pub State is saved_state.Stored {
       offered.is_empty() or not step_offers.do_offers_end(before, after),
     )
     proved require kept_lapses
+
+    // So two copies with the same edition were printed from the same data.
+    proved require if editions.are_alike(before, after) {
+      edition == before.edition
+    } else {
+      edition > before.edition
+    }
 
     // These two come last, since all that's known about the steps would slow the other proofs.
     are_on_a_list = ticks.all_changes(before.ticks, ((number, load_id), _, tick) => {

@@ -17,6 +17,7 @@ import ./wiring { Loads }
 pub data SwitchOffList {
   plan_number: Int,
   agreed_at: Moment,
+  edition: Int,
   attendance: Attendance,
   capacity: Int,
   shortfall: Notice?,
@@ -115,6 +116,7 @@ fn SwitchOffList.new(db: State, user: User, plan_number: Int, agreed_at: Moment)
   list = SwitchOffList {
     plan_number,
     agreed_at,
+    edition: db.edition,
     attendance: Attendance(db, plan),
     capacity,
     shortfall: shortfall.notice_of(db),
@@ -142,7 +144,8 @@ spec fn SwitchOffList.cuts_off_nothing_needed(self) -> Bool {
 spec fn SwitchOffList.is_true_to(self, db: State) -> Bool {
   plan = db.plans.row(@plan_number) else return false
   today = db.current_loads()
-  @capacity == db.capacity
+  @edition == db.edition
+    and @capacity == db.capacity
     and @attendance.is_of(db, plan)
     and @shortfall?.watts == db.shortfall_watts()
     and @shows_steps(db, plan, today)
