@@ -34,6 +34,7 @@
 
 ### What the screens say
 - A load is never saved without a need that its form shows.
+- Two copies of the list with the same edition have the same loads, breakers, figures and steps. The edition never goes down.
 - Every printed sheet with loads from "Leave these on" says that they stay on.
 - A load shows as off only if someone ticked it within the last 12 hours, and it hasn't moved since. A step's load also has to have been due ever since.
 - A list reports a change whenever a load's name, place or breaker differs from its plan's.
@@ -53,7 +54,9 @@
 - A technician chooses who takes part, and may even pick alone. The list, its printout and each plan's board name those taking part, in the first round's order. They also name, alphabetically, anyone who could sign in when the picking started and was left out, unless the plan was saved before that was recorded. Both lines use today's names.
 - A list stays in force after the station changes, until another is agreed. It keeps the same loads, but with today's names, breakers and watts, and a new load isn't on it unless its step is due. It says what has changed. It's unsafe if following it would now overload the generator, or cut off an essential or anything that's needed by a load that's left on.
 - A rename or a move of any of a plan's loads, on or off, gets a line on the list and its printout, and doesn't make the list unsafe.
-- Whenever the list reports any change to the station, its screen says to print it again, and the Loads screen says that a printout may be out of date. Shortfalls and offers aren't such changes.
+- The list and its printout show an edition, and the list's screen always says to print it again unless your copy has that one. It goes up whenever a load is added, changed in any way or removed, the capacity changes, a list is agreed, a shortfall is entered, changed or ended, or an offer is made or taken back. Entering a shortfall's figure again counts, since the list says who entered it and when.
+- Nothing else changes the edition, so two copies of one may name a person differently. It starts from 1 in a new or an upgraded station, and counts the changes before the first list too.
+- Whenever the list reports any change to the station, the Loads screen says that a printout may be out of date. Shortfalls and offers aren't such changes.
 - "Leave these on" gives each load's place and breaker. A yellow symbol marks any load that's a comfort today, picked or not, and the list says so.
 - The list and its printout have numbered steps under "If the backup gives less". They take the loads that the agreed list leaves on, with today's names, kinds, needs and watts. The first, "Nobody picked these", has those that aren't essential or picked, and that no essential or pick needs, however indirectly. Then each pick is given up, with whatever is still on and isn't an essential, a pick that's yet to be given up, or needed by one of those. The usual order is the latest pick first.
 - "If the backup gives less" and "Leave these on" are printed again at the top of each sheet that their section runs on to.

@@ -35,7 +35,8 @@ A *plan* is one picking and its outcome, and the *board* is the screen that show
 **The list**
 - It comes from the newest agreed plan. It switches off that plan's loads that weren't kept on, and the loads of any steps that are due. Every other load is under "Leave these on". Each of today's loads is there once, as it is today.
 - It's called unsafe exactly when following it would go over the capacity or a shortfall's figure, or cut off an essential or anything that's needed by a load that it leaves on. The first screen is told so in just the same cases.
-- It says that the station has changed exactly when a load has come or gone, or the capacity or a load's name, place, breaker, watts, kind or needs differ from the plan's. That each change gets its own line is only tested. **The same lines don't mean that a printout is up to date,** since a further edit to a new load, or to needs that had already changed, may leave them as they were.
+- It says that the station has changed exactly when a load has come or gone, or the capacity or a load's name, place, breaker, watts, kind or needs differ from the plan's. That each change gets its own line is only tested.
+- Its edition goes up at every change to a load, the capacity, the shortfall, the offers or which plans are agreed. Any other request leaves it as it is. That the list's loads, breakers, figures and steps depend on nothing else is only tested.
 - The list and each board name those who took part, in the first round's order, and those who were recorded as left out. Finding who was left out, and looking up and sorting the names, is only tested.
 
 **If the backup gives less**
@@ -83,7 +84,7 @@ A *plan* is one picking and its outcome, and the *board* is the screen that show
 
 ## What's only tested
 - How the page draws each reply, and that it sends back the turn number and the comfort that it showed. src/model.tests plays generated stations through the page, and compares it with a plain model.
-- The words and figures in a warning, the order of a list, the board's log and coming turns, the figures for the essentials, the history, the name beside a tick, the name and time beside a shortfall, the printout, and the notices to print it again.
+- The words and figures in a warning, the order of a list, the board's log and coming turns, the figures for the essentials, the history, the name beside a tick, the name and time beside a shortfall, the printout, and the notices to print it again, with their edition.
 - That an open page drops a tick when it runs out, that a tick from before a move is refused if it arrives late, and that other edits leave a tick alone. src/tick_model.tests compares generated ticks, moves and waits with a plain model.
 - That a load is saved with just the needs that its form shows. src/load_form.tests tries generated typing, keys and clicks.
 - That each printed sheet has the heading for the steps or the loads to leave on that are on it. test/printed_sheets.mjs reads Chromium's PDFs, on 28 kinds of paper and with up to 300 loads. The browser does the repeating, so look over the sheets if you print from another one.
@@ -93,10 +94,10 @@ A *plan* is one picking and its outcome, and the *board* is the screen that show
 - That a plan has the people and the order that the technician chose, the drawing of lots, that loads have their own names, which typed words count as the same, and signing in and the accounts.
 - That no other route gives away a shortlist, or that someone has one, and that only a technician sees email addresses.
 
-The tests include double clicks, races, lost replies, old screens, crashes, power cuts, a station of 300 loads, and the first release's data.
+The tests include double clicks, races, lost replies, old screens, crashes, power cuts, a station of 300 loads, and data from two earlier releases.
 
 ## Reading the code
-Start with src/plan.stet, which has the rules of a picking, and src/wiring.stet, which follows what loads need. src/state.stet has what's saved and how it may change. src/offers.stet prices the board, src/switch_off.stet makes the list, and src/ticks.stet keeps its ticks. src/shedding.stet works out the steps and which are due, src/shortfall.stet takes the figure, src/step_offers.stet takes the offers, and src/due_ticks.stet ends the ticks of steps that are no longer due. Most claims are beside their code, and the longer proofs are in src/proofs/. The page is in site/src/.
+Start with src/plan.stet, which has the rules of a picking, and src/wiring.stet, which follows what loads need. src/state.stet has what's saved and how it may change. src/offers.stet prices the board, src/switch_off.stet makes the list, and src/ticks.stet keeps its ticks. src/shedding.stet works out the steps and which are due, src/shortfall.stet takes the figure, src/step_offers.stet takes the offers, and src/due_ticks.stet ends the ticks of steps that are no longer due. src/editions.stet says which changes make a new edition. Most claims are beside their code, and the longer proofs are in src/proofs/. The page is in site/src/.
 
 The page uses Stet's look, data table, sortable list, MultiSelect, dialogs, menus and icons. It leaves these:
 - The data table for the switch-off list, its steps and the history. Nobody should be able to filter a row out of an emergency checklist, and the history is a short list of links.
@@ -106,9 +107,9 @@ The page uses Stet's look, data table, sortable list, MultiSelect, dialogs, menu
 ## Putting it online
 One server is for one station. It may lose power with everything else, so keep a printed list by the breakers.
 
-A list compares today's loads with its plan's, and doesn't know what's been printed. **A change that's been undone gets no line,** so a copy that was printed while it stood is wrong, and nothing says so. Print the list again after you undo one. Print it again after a shortfall too, if you printed it during one.
+A printout is up to date if it has the edition that's on the screen. **After you restore a backup, replace every printout,** since the edition goes back with the rest of the data, and its numbers are then used again.
 
-Ticks go by the server's clock, so keep it right. Clear the ticks when you upgrade from the first release, which didn't end them when a load moved. Take a backup first, since an earlier release may refuse the plans that this one saves, its shortfall or its offers.
+Ticks go by the server's clock, so keep it right. Clear the ticks when you upgrade from the first release, which didn't end them when a load moved. Take a backup first, since an earlier release may refuse the plans that this one saves, its shortfall, its offers or its edition.
 
 For a hosting service, run `stet release --verify --target x86_64-linux-gnu` and then `stet deploy docker`, which adds a Dockerfile and out/backup. Ship everything in out/, and give it these settings. `stet doc DEPLOY BACKUPS` has the rest.
 - HOST=0.0.0.0 serves other machines, and PORT is 8080 by default. HOSTS lists the names that people call it by, separated by commas, such as notes.example.com or a router's nas.lan or nas.fritz.box. The server refuses any other, apart from an address or a local name such as localhost.

@@ -59,6 +59,7 @@ export mutation load_station(_: Staff, edit db: State, edit tx: Tx) {
   ids = Example.all.map(_ => tx.new_id())
   for done, example in Example.all {
     invariant db.loads.size() <= done
+    invariant db.loads.has_same_origin((old db).loads)  // so that the edition sees these edits
     invariant every earlier in 0..done { db.loads.row(ids[earlier]) is not none }
     invariant every id: Text {
       if db.loads.row(id) is some(load) {

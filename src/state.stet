@@ -37,7 +37,7 @@ pub type State {
   pub shortlists: store.Table<Text, Private<Shortlist>> = store.Table(),  // by user id
   pub shortfall: Shortfall? = none,
   pub offered: List<Pick> = [],  // the picks to give up first, in the order that they were offered
-  pub edition: Int = 1,  // of the switch-off list
+  pub edition: Int = 1,          // of the switch-off list
 }
 
 pub State is store.Tables
@@ -127,13 +127,15 @@ pub State is saved_state.Stored {
   keeps_jobs = true
   staff_role = Role.technician.rank()  // The lowest rank for an export that takes `Staff`.
 
-  // Many changes can end an offer or stop a step from being due, so none of them has to remember.
+  // Many changes can end an offer, stop a step from being due or put a printout out of date, so
+  // none of them has to remember.
   fn add_to_change(before: State, edit after: State, edit _tx: saved_state.Tx) {
     if not after.offered.is_empty() and step_offers.do_offers_end(before, after) {
       after.offered.clear()
     }
 
     if before.shortfall is not none { due_ticks.end_lapsed(edit after) }
+    if editions.needs_new_edition(before, after) { after.edition += 1 }
   }
 
   // This runs after every change, whichever mutation, job or sign-up made it. If a rule is broken,

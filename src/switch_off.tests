@@ -13,7 +13,7 @@ import ./picking
 
 with scenarios, test_tabs
 
-const print_again = "Print the list again if your copy doesn't show all of these."
+const changed_notice = "The station has changed since this was agreed."
 const unsafe_notice = "The switch-off list is no longer safe."
 const printout_notice = "A printed switch-off list may be out of date."
 
@@ -76,7 +76,6 @@ test "a list follows a relabeled breaker, and says what else has changed" {
       "Gym now draws 1.2 kW, and not 900 W.",
       "Gym now needs different loads.",
       "Coffee has been removed.",
-      print_again,
     ]
     expect not ann.open_tab("/loads").is_visible("See why")
   })
@@ -100,7 +99,6 @@ test "a list warns if it would now overload the generator, or cut off an essenti
       "The generator now carries 9.9 kW, and not 10 kW.",
       "Water pump is now marked as essential.",
       "Kiln is new, so nobody has agreed to switch it off.",
-      print_again,
     ]
   })
 }
@@ -131,7 +129,8 @@ test "a list has its plan's number, and the day that it was agreed" {
     (_, ann, bo, cy) = start_picking()
     wait(48h)
     for turn, person in [copy ann, bo, cy] { person.send(Server.picking.pass(1, turn)) }
-    expect ann.open_tab("/switch-off").texts(css("hgroup p")) == ["Plan 1, agreed on Mar 3, 2027"]
+    expect ann.open_tab("/switch-off").texts(css("hgroup p"))
+      == ["Plan 1, agreed on Mar 3, 2027", "Edition 12"]
   })
 }
 
@@ -178,10 +177,10 @@ test "a list and its printout say which breakers have moved, until they move bac
     tab.click("Loads")
     expect tab.is_visible(printout_notice)
     tab.click("See what has changed")
-    expect tab.texts(css(".alert p")) == moves + [print_again] and tab.count(css(".danger")) == 0
+    expect tab.texts(css(".alert p")) == moves and tab.count(css(".danger")) == 0
     expect tab.is_visible("1 of 6 ticked off, with 5.55 kW to go.")
     tab.set_printing(true)
-    expect moves.all(line => tab.is_visible(line)) and not tab.is_visible(print_again)
+    expect moves.all(line => tab.is_visible(line))
     tab.set_printing(false)
 
     change_load(tech, "Surgery", load => Load { ..load, breaker: "M3" })
@@ -213,7 +212,7 @@ test "a list reports a new name or a cleared breaker, but not capitals or a symb
     change_load(tech, "Gym", load => Load { ..load, breaker: each("", " \u{200b}") })
     tab.reload()
     expect tab.texts(css(".alert p"))
-      == ["Gym has moved from Annex A3 to Annex.", "Sauna is now called Banya.", print_again]
+      == ["Gym has moved from Annex A3 to Annex.", "Sauna is now called Banya."]
     expect tab.is_checked("Banya is off") and tab.texts(css(".breaker small")) == ["Ann, now"]
   })
 }
@@ -224,7 +223,7 @@ test "a load that's been renamed and moved goes by today's name, and a new one h
     _ = tech.send(Server.loads.add(Load { name: "Kiln", watts: 10, place: "Annex" }))
     change_load(tech, "Kiln", load => Load { ..load, name: "Fan", place: "Shed" })
     expect ann.open_tab("/switch-off").texts(css(".alert p"))
-      == ["Fan is new, so nobody has agreed to switch it off.", print_again]
+      == ["Fan is new, so nobody has agreed to switch it off."]
 
     change_load(tech, "Coffee", load => Load {
       ..load,
@@ -237,18 +236,17 @@ test "a load that's been renamed and moved goes by today's name, and a new one h
       "Coffee is now called Urn.",
       "Urn has moved from Galley to Shed S1.",
       "Fan is new, so nobody has agreed to switch it off.",
-      print_again,
     ]
   })
 }
 
-// Whether the list says to print it again, and whether the Loads screen says why.
+// Whether the list says that the station has changed, and whether the Loads screen has its notice.
 fn printout_notices(person: TestClient) -> (Bool, Bool) {
   (list, loads_screen) = (person.open_tab("/switch-off"), person.open_tab("/loads"))
-  (list.is_visible(print_again), loads_screen.is_visible(printout_notice))
+  (list.is_visible(changed_notice), loads_screen.is_visible(printout_notice))
 }
 
-test "a change of kind puts a printout out of date, until it's undone" {
+test "a change of kind gets both notices, until it's undone" {
   play(() => {
     (tech, ann, _) = agree_example()
     change_load(tech, "Gym", load => Load { ..load, kind: :essential })
@@ -273,7 +271,7 @@ test "so does any other change to the station" {
   })
 }
 
-test "a shortfall and an offer don't put a printout out of date" {
+test "a shortfall and an offer aren't changes to the station" {
   play(() => {
     (tech, ann, _) = agree_example()
     enter_shortfall(tech, 31_000)

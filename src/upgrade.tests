@@ -2,8 +2,9 @@ import test_tabs { css }
 import server/scenarios { move_clock }
 import ./account { signed_in }
 import ./attendance { attendance_on }
+import ./editions { expect_new_edition }
 import ./main { play }
-import ./shedding { example_steps, steps_on }
+import ./shedding { due_on, example_steps, steps_on }
 
 // The store of a scene that ran on the first release, whose types are in saved/0001. Cy joined, and
 // was left out of `agree_example`. Ann ticked the sauna at once, and Bo the music room 23 hours on.
@@ -18,5 +19,22 @@ test "a plan and its ticks from the first release still open" with scenarios, te
     expect tab.is_visible("1 of 6 ticked off, with 11.05 kW to go.")
     expect tab.is_checked("Music room is off") and not tab.is_checked("Sauna is off")
     expect steps_on(tab) == example_steps
+  })
+}
+
+// From the last release without editions, whose types are in saved/0004. After `agree_example`, the
+// technician entered 31,000 W, and Ann offered the laundry and ticked the sauna.
+const with_offers: [u8] = embed "old_data/with_offers.0"
+
+test "a list from before there were editions has one, which rises" with scenarios, test_tabs {
+  play(files: [("data/state.0", with_offers)], () => {
+    tab = signed_in("Ann").open_tab("/switch-off")
+    expect tab.is_visible("Edition 1") and tab.is_checked("Sauna is off")
+    expect tab.is_visible("Offered") and due_on(tab) == ["1"]
+    expect_new_edition(tab, () => tab.click("Take it back"))
+
+    technicians = signed_in("tech").open_tab("/switch-off")
+    technicians.click("End the shortfall")
+    expect_new_edition(tab, () => technicians.click("End it"))
   })
 }

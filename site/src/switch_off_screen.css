@@ -1,4 +1,5 @@
 .alert p { margin: 0; overflow-wrap: anywhere }
+.edition { color: var(--foreground); font-weight: 600 }
 
 .staying-on { display: grid; gap: .6rem; grid-template-columns: repeat(auto-fill, minmax(10rem, 1fr)); padding: 0 }
 .staying-on li { margin: 0; break-inside: avoid }

@@ -25,11 +25,15 @@ view SwitchOffScreen() at "/switch-off" in Shell {
       <hgroup>
         <h1>"If the generator fails, switch these off"</h1>
         <p>"Plan {list.plan_number}, agreed on {locale.moment_date(list.agreed_at)}"</p>
+        <p class="edition">"Edition {list.edition}"</p>
       </hgroup>
       <button class="screen-only" on.click={Window.print()}>
         <Icon name={icons.printer}/>"Print"
       </button>
     </header>
+    <p class="screen-only">
+      <strong>"Print the list again unless your copy is edition {list.edition}."</strong>
+    </p>
     <AttendanceLines attendance={list.attendance}/>
     <ShortfallBanner
       notice={list.shortfall}
@@ -62,20 +66,15 @@ view Warnings(list: SwitchOffList) {
       class="alert warning"
       title="The station has changed since this was agreed."
       lines={list.changes}
-    >
-      <p class="screen-only">
-        <strong>"Print the list again if your copy doesn't show all of these."</strong>
-      </p>
-    </Warning>
+    />
   }
 }
 
-view Warning(title: Str, lines: List<Text>, children: view(), ...div) {
+view Warning(title: Str, lines: List<Text>, ...div) {
   <div ...>
     <div>
       <strong>{title}</strong>
       for i, line in lines key i { <p>{line}</p> }
-      children()
     </div>
   </div>
 }
