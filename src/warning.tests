@@ -1,8 +1,11 @@
 // What an unsafe list tells the crew to do.
 import test_tabs { BrowserTab, css }
 import server/scenarios { wait }
-import ./fixtures { agree_example, enter_shortfall, set_capacity }
+import ../share/units { power }
+import ./fixtures { add_need, agree_example, agree_plan, enter_shortfall, set_capacity, starting }
 import ./main { play }
+import ./people { id_of }
+import ./picking
 
 with scenarios, test_tabs
 
@@ -46,5 +49,35 @@ test "so does a capacity that's too small for them, but not one that only the pi
     expect warning_on(tab) == [essentials_over_by("4.45 kW"), overload_of("15.95 kW")]
     set_capacity(tech, 30_000)
     expect warning_on(tab) == [pick_again, overload_of("5.95 kW")]
+  })
+}
+
+// The small station's essentials draw 4,500 W, or 6,000 W with the water pump. Its plan keeps
+// 9,700 W on.
+type Hundreds = Int where 40 <= it <= 100
+
+test "the list says to pick again just when that can make it safe" (
+  capacity: Hundreds,
+  figure: Hundreds?,
+  heating_needs_pump: Bool,
+) {
+  set_time_limit(5m)
+  play(() => {
+    (tech, ann, _, _) = agree_plan()
+    if figure is some(hundreds) { enter_shortfall(tech, hundreds * 100) }
+    set_capacity(tech, capacity * 100)
+    if heating_needs_pump { add_need(tech, "Heating", "Water pump") }
+    tab = ann.open_tab("/switch-off")
+    advice = warning_on(tab).first() else return
+
+    // No picking keeps less on than one in which everyone passes.
+    _ = tech.post_call(starting(tech, [id_of(tech, "Ann")]))
+    if tech.send(Server.picking.is_under_way()) { ann.send(Server.picking.pass(2, 0)) }
+    if warning_on(tab).is_empty() {
+      expect advice == pick_again
+    } else {
+      essentials = if heating_needs_pump { 6_000 } else { 4_500 }
+      expect advice == essentials_over_by(power(essentials - min(capacity, figure else 100) * 100))
+    }
   })
 }
