@@ -53,6 +53,7 @@
 - Only people who can sign in can be put in the order. A picking that's called off counts for nothing.
 - A technician chooses who takes part, and may even pick alone. The list, its printout and each plan's board name those taking part, in the first round's order. They also name, alphabetically, anyone who could sign in when the picking started and was left out, unless the plan was saved before that was recorded. Both lines use today's names.
 - A list stays in force after the station changes, until another is agreed. It keeps the same loads, but with today's names, breakers and watts, and a new load isn't on it unless its step is due. It says what has changed. It's unsafe if following it would now overload the generator, or cut off an essential or anything that's needed by a load that's left on.
+- An unsafe list says to pick again, unless today's essentials and their needs draw more than a shortfall's figure or the capacity. Then its warning's title says how far over they are, and only to tell the technician.
 - A rename or a move of any of a plan's loads, on or off, gets a line on the list and its printout, and doesn't make the list unsafe.
 - The list and its printout show an edition, and the list's screen always says to print it again unless your copy has that one. It goes up whenever a load is added, changed in any way or removed, the capacity changes, a list is agreed, a shortfall is entered, changed or ended, or an offer is made or taken back. Entering a shortfall's figure again counts, since the list says who entered it and when.
 - Nothing else changes the edition, so two copies of one may name a person differently. It starts from 1 in a new or an upgraded station, and counts the changes before the first list too.

@@ -35,6 +35,7 @@ A *plan* is one picking and its outcome, and the *board* is the screen that show
 **The list**
 - It comes from the newest agreed plan. It switches off that plan's loads that weren't kept on, and the loads of any steps that are due. Every other load is under "Leave these on". Each of today's loads is there once, as it is today.
 - It's called unsafe exactly when following it would go over the capacity or a shortfall's figure, or cut off an essential or anything that's needed by a load that it leaves on. The first screen is told so in just the same cases.
+- It has the right figure for how far the essentials and their needs are over what the backup gives, and is called unsafe whenever they're over. That its warning then gives that figure, and doesn't say to pick again, is only tested.
 - It says that the station has changed exactly when a load has come or gone, or the capacity or a load's name, place, breaker, watts, kind or needs differ from the plan's. That each change gets its own line is only tested.
 - Its edition goes up at every change to a load, the capacity, the shortfall, the offers or which plans are agreed. Any other request leaves it as it is. That the list's loads, breakers, figures and steps depend on nothing else is only tested.
 - The list and each board name those who took part, in the first round's order, and those who were recorded as left out. Finding who was left out, and looking up and sorting the names, is only tested.

@@ -142,3 +142,15 @@ pub proof fn starts_out_safe(plan: Plan) {
     is_safe_to_follow(plan.left_on(plan.loads), plan.capacity, plan.loads)
   }
 }
+
+// So a list always has a warning when the essentials alone are too much.
+pub proof fn safe_list_has_room_for_the_essentials(left_on: Set<Text>, supply: Int, today: Loads) {
+  require wiring.essentials(today) returns _
+  claim if is_safe_to_follow(left_on, supply, today) {
+    wiring.watts(today, wiring.essentials(today)) <= supply
+  }
+
+  if is_safe_to_follow(left_on, supply, today) {
+    wiring.fewer_loads_draw_no_more(today, wiring.essentials(today), left_on)
+  }
+}

@@ -28,6 +28,7 @@ pub data SwitchOffList {
   held_offers: List<HeldOffer>,
   changes: List<Text>,
   dangers: List<Text>,
+  essentials_excess: Int,  // If this is over 0, no picking could make the list safe.
 }
 
 // The newest plan that was agreed is in force, even while the crew are picking another.
@@ -69,7 +70,7 @@ export query in_force(user: User, db: State) -> SwitchOffList? {
   }
 
   claim if succeeds and result is some(list) and list.dangers.is_empty() {
-    list.cuts_off_nothing_needed()
+    list.cuts_off_nothing_needed() and list.essentials_excess <= 0
   }
 
   (plan_number, agreed_at) = try newest_agreement(db)
@@ -104,7 +105,9 @@ pub fn capacity_of(db: State) -> Int {
 fn SwitchOffList.new(db: State, user: User, plan_number: Int, agreed_at: Moment) -> SwitchOffList {
   claim succeeds == (db.plans.row(plan_number) is not none)
   claim if succeeds { result.plan_number == plan_number and result.is_true_to(db) }
-  claim if succeeds and result.dangers.is_empty() { result.cuts_off_nothing_needed() }
+  claim if succeeds and result.dangers.is_empty() {
+    result.cuts_off_nothing_needed() and result.essentials_excess <= 0
+  }
 
   (plan, capacity, today) = (db.plan(plan_number), capacity_of(db), db.current_loads())
   (listed, figure) = (in_walking_order(today), db.shortfall_watts())
@@ -127,9 +130,11 @@ fn SwitchOffList.new(db: State, user: User, plan_number: Int, agreed_at: Moment)
     due_count,
     changes: drift.changes(plan, capacity, today),
     dangers: drift.dangers(left_on, figure else capacity, today),
+    essentials_excess: wiring.watts(today, wiring.essentials(today)) - (figure else capacity),
   }
 
   proof safe_list_cuts_off_nothing_needed(list, left_on, figure else capacity, today)
+  proof drift.safe_list_has_room_for_the_essentials(left_on, figure else capacity, today)
   list
 }
 
@@ -156,6 +161,8 @@ spec fn SwitchOffList.is_true_to(self, db: State) -> Bool {
       @staying_on,
     )
     and @dangers.is_empty() == is_safe(plan, @capacity, db.shortfall_watts(), db.offered, today)
+    and @essentials_excess
+      == wiring.watts(today, wiring.essentials(today)) - (db.shortfall_watts() else @capacity)
     and @changes.is_empty() == drift.is_unchanged(plan, @capacity, today)
 }
 

@@ -112,7 +112,7 @@ pub proof fn same_loads_draw_the_same(loads: Loads, first: Set<Text>, second: Se
 }
 
 pub proof fn fewer_loads_draw_no_more(loads: Loads, fewer: Set<Text>, more: Set<Text>) {
-  require every id in fewer { more.has(id) }
+  require every id, _ in loads { more.has(id) or not fewer.has(id) }
   claim watts(loads, fewer) <= watts(loads, more)
 }
 

@@ -55,11 +55,7 @@ view SwitchOffScreen() at "/switch-off" in Shell {
 
 view Warnings(list: SwitchOffList) {
   if not list.dangers.is_empty() {
-    <Warning
-      class="alert danger"
-      title="This list is no longer safe. Tell the technician, and pick again."
-      lines={list.dangers}
-    />
+    <Warning class="alert danger" title={danger_title(list)} lines={list.dangers}/>
   }
   if not list.changes.is_empty() {
     <Warning
@@ -67,6 +63,15 @@ view Warnings(list: SwitchOffList) {
       title="The station has changed since this was agreed."
       lines={list.changes}
     />
+  }
+}
+
+fn danger_title(list: SwitchOffList) -> Text {
+  if list.essentials_excess > 0 {
+    excess = power(list.essentials_excess)
+    "The essentials alone are {excess} over what the backup gives. Tell the technician."
+  } else {
+    "This list is no longer safe. Tell the technician, and pick again."
   }
 }
 
