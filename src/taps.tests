@@ -1,7 +1,10 @@
 // Taps on the list's boxes, just as it changes under them.
-import test_tabs { BoundingBox, BrowserTab, css }
+import calls { Edit, Seen }
+import test_tabs { BoundingBox, BrowserTab, css, in_row }
 import server/scenarios { TestClient, wait }
-import ./fixtures { agree_example, enter_shortfall, offer, tick_off }
+import ../share/load { Load }
+import ./account
+import ./fixtures { agree_example, enter_shortfall, load_named, offer, tick_off }
 import ./loads
 import ./main { play }
 import ./ticks
@@ -10,9 +13,9 @@ with scenarios, test_tabs
 
 const dropped = "That changed just as you pressed it, so nothing was done."
 
-fn list_on_phone(person: TestClient) -> BrowserTab {
+fn list_on_phone(person: TestClient, height: Int = 844) -> BrowserTab {
   tab = person.open_tab("/switch-off")
-  tab.resize(390, 844)
+  tab.resize(390, height)
   wait(1s)
   tab
 }
@@ -91,5 +94,88 @@ test "with nobody else doing anything, quick taps all count" {
     }
 
     expect saved_ticks(bo) == ["Bread oven by Bo", "Coffee machine by Bo", "Film projector by Bo"]
+  })
+}
+
+type Row = Int where 0 <= it < 6
+type Hundreds = Int where 300 <= it <= 360
+
+// Bo makes the last two on his own screen.
+type Change =
+  | toggle_tick(Row)
+  | clear_ticks
+  | enter(Hundreds)
+  | offer_laundry
+  | add_load
+  | rename_ann
+  | own_tick(Row)
+  | own_offer
+
+table Pause | time: Duration {
+  instant   | 50ms
+  short     | 250ms
+  longest   | 690ms
+  over      | 750ms
+}
+
+fn names_on(tab: BrowserTab) -> List<Text> { tab.texts(css(".breaker b")) }
+
+// A box's place and whether it's ticked, or none if it has left the list.
+fn look_at(tab: BrowserTab, name: Str) -> (BoundingBox, Bool)? {
+  if not names_on(tab).has(name) { return none }
+  (box_of(tab, name), tab.is_checked("{name} is off"))
+}
+
+fn make(change: Change, round: Int, tech: TestClient, ann: TestClient, phone: BrowserTab) {
+  names = names_on(phone)
+  match change {
+    :toggle_tick(row) => {
+      is_off = phone.is_checked("{names[row]} is off")
+      ann.send(Server.ticks.set(load_named(ann, names[row]).id, 1, not is_off))
+    }
+    :clear_ticks => ann.send(Server.ticks.clear(1, Seen.of(ann.send(Server.ticks.list()))))
+    :enter(hundreds) => enter_shortfall(tech, hundreds * 100)
+    :offer_laundry => offer(ann, "Laundry")
+    :add_load =>
+      _ = tech.send(Server.loads.add(Load { name: "Fan {round}", watts: 9, place: "Hut" }))
+    :rename_ann => {
+      name = ann.send(Server.account.my_name())
+      _ = ann.send(Server.account.rename(Edit.of(name, "{name} Featherstonehaugh")))
+    }
+    :own_tick(row) => phone.tap("{names[row]} is off")
+    :own_offer => phone.tap(in_row("Gym, picked by Bo", css("button")))
+  }
+}
+
+test "whatever has just changed, a tap does what was meant, or does nothing and says so" (
+  rounds: [(Change, Pause, Row); 4],
+) {
+  set_time_limit(5m)
+  play(() => {
+    (tech, ann, bo) = agree_example()
+    enter_shortfall(tech, 35_100)
+    phone = list_on_phone(bo, height: 4_000)
+    for round, (change, pause, row) in rounds {
+      name = names_on(phone)[row]
+      seen_earlier = look_at(phone, name)
+      make(change, round, tech, ann, phone)
+      wait(pause.time)
+
+      // He aims at what he last took in, which includes his own change.
+      has_noticed = pause is :over or change is (:own_tick(_) | :own_offer)
+      shown = look_at(phone, name)
+      (box, was_off) = (if has_noticed { shown } else { seen_earlier }) else continue
+      at_first = saved_ticks(bo)
+      tap_at(phone, box)
+      if phone.is_visible(dropped) {
+        expect shown != (box, was_off) and saved_ticks(bo) == at_first
+      } else {
+        expect saved_ticks(bo).any(tick => tick.starts_with(name)) != was_off
+        expect saved_ticks(bo).filter(tick => not tick.starts_with(name))
+          == at_first.filter(tick => not tick.starts_with(name))
+      }
+
+      wait(1s)
+    }
   })
 }
