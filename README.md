@@ -2,6 +2,8 @@
 
 An Antarctic crew take turns to choose which comforts keep their power if a generator fails. A technician lists the station's loads and the backup generator's capacity. Each person then picks a comfort or passes, in an order that reverses every round, until nothing else fits. What's left is the switch-off list, which the crew can print, or tick off together when the day comes. If the backup gives less on the day, the list has steps that give up the picks, the latest first, and a technician can enter a shortfall to put as many of those on it as it takes. During one, anyone can offer to give up a pick of their own first. NOTES.md has the rules.
 
+The list follows everyone's changes as they're made. **For 0.7 seconds** after someone else has moved, ticked or unticked a box on your screen, a tap or a click there either does what you meant, or does nothing and says so. After that it goes to whatever is there, so look before you tap. The limit is only for the boxes, and not for a button that has moved.
+
 ## Starting it
     ADMIN_EMAIL=you@example.com ADMIN_PASSWORD=a-long-winter stet run
 
@@ -89,6 +91,7 @@ A *plan* is one picking and its outcome, and the *board* is the screen that show
 - That an open page drops a tick when it runs out, that a tick from before a move is refused if it arrives late, and that other edits leave a tick alone. src/tick_model.tests compares generated ticks, moves and waits with a plain model.
 - That a load is saved with just the needs that its form shows. src/load_form.tests tries generated typing, keys and clicks.
 - That each printed sheet has the heading for the steps or the loads to leave on that are on it. test/printed_sheets.mjs reads Chromium's PDFs, on 28 kinds of paper and with up to 300 loads. The browser does the repeating, so look over the sheets if you print from another one.
+- That a tap within 0.7 seconds of someone else's change does what was meant or says that it did nothing, and that other taps work at once. src/taps.tests tries generated changes and pauses in Chromium.
 - Which steps are marked "Offered" and have a button, and the lines for offers that have no step.
 - That a shortfall's figure can't be changed from an old screen, and that a shortfall lasts until it's ended. src/shedding_model.tests compares generated edits, plans, shortfalls, offers and ticks with a plain model.
 - That a valid request is accepted, apart from a pick, a pass, calling off, an offer or taking one back.
@@ -98,12 +101,12 @@ A *plan* is one picking and its outcome, and the *board* is the screen that show
 The tests include double clicks, races, lost replies, old screens, crashes, power cuts, a station of 300 loads, and data from two earlier releases.
 
 ## Reading the code
-Start with src/plan.stet, which has the rules of a picking, and src/wiring.stet, which follows what loads need. src/state.stet has what's saved and how it may change. src/offers.stet prices the board, src/switch_off.stet makes the list, and src/ticks.stet keeps its ticks. src/shedding.stet works out the steps and which are due, src/shortfall.stet takes the figure, src/step_offers.stet takes the offers, and src/due_ticks.stet ends the ticks of steps that are no longer due. src/editions.stet says which changes make a new edition. Most claims are beside their code, and the longer proofs are in src/proofs/. The page is in site/src/.
+Start with src/plan.stet, which has the rules of a picking, and src/wiring.stet, which follows what loads need. src/state.stet has what's saved and how it may change. src/offers.stet prices the board, src/switch_off.stet makes the list, and src/ticks.stet keeps its ticks. src/shedding.stet works out the steps and which are due, src/shortfall.stet takes the figure, src/step_offers.stet takes the offers, and src/due_ticks.stet ends the ticks of steps that are no longer due. src/editions.stet says which changes make a new edition. Most claims are beside their code, and the longer proofs are in src/proofs/. The page is in site/src/, where tap_guard.stet drops a tap on a box that has just changed.
 
 The page uses Stet's look, data table, sortable list, MultiSelect, dialogs, menus and icons. It leaves these:
 - The data table for the switch-off list, its steps and the history. Nobody should be able to filter a row out of an emergency checklist, and the history is a short list of links.
 - The tree view for what a load needs, since needs can be shared or circular.
-- Toasts, tabs and tooltips. Each result shows in place, each screen has its own address, and nothing important needs hovering.
+- Toasts, tabs and tooltips. Each result shows in place, each screen has its own address, and nothing important needs hovering. The message for a dropped tap isn't a toast, since that could take the next tap, and would still be there after one that worked.
 
 ## Putting it online
 One server is for one station. It may lose power with everything else, so keep a printed list by the breakers.

@@ -1,6 +1,6 @@
 // Taps on the list's boxes, just as it changes under them.
 import calls { Edit, Seen }
-import test_tabs { BoundingBox, BrowserTab, css, in_row }
+import test_tabs { BoundingBox, BrowserTab, becomes_true, css, in_row }
 import server/scenarios { TestClient, wait }
 import ../share/load { Load }
 import ./account
@@ -97,6 +97,92 @@ test "with nobody else doing anything, quick taps all count" {
   })
 }
 
+test "a tap on another box works at once, even after scrolling it to where the change was" {
+  play(() => {
+    (_, ann, bo) = agree_example()
+    tick_off(ann, "Hot showers")
+    phone = list_on_phone(bo)
+    (sauna, music_room) = (box_of(phone, "Sauna"), box_of(phone, "Music room"))
+    tick_off(ann, "Sauna")
+    wait(100ms)
+    phone.scroll_by(css("h1"), 0.0, music_room.y - sauna.y)
+    tap_at(phone, sauna)
+    expect saved_ticks(bo) == ["Hot showers by Ann", "Music room by Bo", "Sauna by Ann"]
+  })
+}
+
+test "a finger that lands too soon doesn't count, however long it stays" {
+  play(() => {
+    (_, ann, bo) = agree_example()
+    phone = list_on_phone(bo)
+    tick_off(ann, "Sauna")
+    wait(600ms)
+    touch(phone, box_of(phone, "Sauna"))
+    wait(300ms)
+    phone.finger_up()
+    expect saved_ticks(bo) == ["Sauna by Ann"] and phone.is_visible(dropped)
+  })
+}
+
+test "a tap doesn't press a button that has taken a box's place" {
+  play(() => {
+    (tech, _, bo) = agree_example()
+    enter_shortfall(tech, 25_000)
+    phone = list_on_phone(bo, height: 4_000)
+    earlier = phone.bounding_boxes(css(".breaker"))
+    enter_shortfall(tech, 36_000)
+    wait(250ms)
+    button = phone.bounding_box(in_row("Gym, picked by Bo", css("button")))
+    expect earlier.any(row => row.y <= button.y + button.height / 2.0 < row.y + row.height)
+    tap_at(phone, button)
+    expect phone.is_visible(dropped) and not phone.is_visible("Offered")
+  })
+}
+
+test "someone else's change counts even if it comes with the answer to my own" {
+  play(() => {
+    (_, ann, bo) = agree_example()
+    phone = list_on_phone(bo)
+    phone.set_network(:late_request(2s))
+    phone.tap("Music room is off")
+    tick_off(ann, "Sauna")
+    expect becomes_true(5s, () => phone.is_checked("Sauna is off"))
+    phone.tap("Sauna is off")
+    wait(5s)
+    expect saved_ticks(bo) == ["Music room by Bo", "Sauna by Ann"] and phone.is_visible(dropped)
+  })
+}
+
+test "after my own change to the figure, or clearing the ticks, a tap works at once" {
+  play(() => {
+    (tech, ann, _) = agree_example()
+    tick_off(ann, "Sauna")
+    phone = list_on_phone(tech)
+    phone.click("Enter a shortfall")
+    phone.type("Power in watts", "31000")
+    phone.click("Save")
+    phone.tap("Gym is off")
+    expect saved_ticks(tech) == ["Gym by Technician", "Sauna by Ann"]
+    phone.click("Clear ticks")
+    phone.click("Clear them")
+    phone.tap("Sauna is off")
+    expect saved_ticks(tech) == ["Sauna by Technician"]
+  })
+}
+
+test "a change that comes just after going back to the list counts too" {
+  play(() => {
+    (_, ann, bo) = agree_example()
+    phone = list_on_phone(bo)
+    phone.click("History")
+    tick_off(ann, "Sauna")
+    wait(2s)
+    phone.back()
+    phone.tap("Sauna is off")
+    expect saved_ticks(bo) == ["Sauna by Ann"] and phone.is_visible(dropped)
+  })
+}
+
 type Row = Int where 0 <= it < 6
 type Hundreds = Int where 300 <= it <= 360
 
@@ -111,10 +197,11 @@ type Change =
   | own_tick(Row)
   | own_offer
 
+// The test's own steps add up to 70 ms before the finger lands.
 table Pause | time: Duration {
   instant   | 50ms
   short     | 250ms
-  longest   | 690ms
+  longest   | 630ms
   over      | 750ms
 }
 

@@ -94,7 +94,7 @@ fn clear(plan_number: Int, seen: Seen<List<Tick>>) {
 view Breaker(plan_number: Int, line: ListedLoad, tick: Tick?) {
   live is_off = Server.ticks.set.pending_for(line.id)?.is_off else (tick is not none)
 
-  <label class="breaker">
+  <label class="breaker" data-load={line.id}>
     <input
       type="checkbox"
       class="screen-only"

@@ -11,6 +11,7 @@ import ./layout { Shell }
 import ./load_icon { LoadIcon }
 import ./shortfall_banner { ShortfallBanner }
 import ./steps { Steps }
+import ./tap_guard { TapGuard }
 import ../../src/ticks
 
 view SwitchOffScreen() at "/switch-off" in Shell {
@@ -21,30 +22,32 @@ view SwitchOffScreen() at "/switch-off" in Shell {
 
   <title>"Switch-off list"</title>
   if @in_force is some(list) {
-    <header>
-      <hgroup>
-        <h1>"If the generator fails, switch these off"</h1>
-        <p>"Plan {list.plan_number}, agreed on {locale.moment_date(list.agreed_at)}"</p>
-        <p class="edition">"Edition {list.edition}"</p>
-      </hgroup>
-      <button class="screen-only" on.click={Window.print()}>
-        <Icon name={icons.printer}/>"Print"
-      </button>
-    </header>
-    <p class="screen-only">
-      <strong>"Print the list again unless your copy is edition {list.edition}."</strong>
-    </p>
-    <AttendanceLines attendance={list.attendance}/>
-    <ShortfallBanner
-      notice={list.shortfall}
-      capacity={list.capacity}
-      is_technician={@is_technician}
-    />
-    <Warnings list={list}/>
-    <Totals list={list}/>
-    <Checklist list={list} sent_ticks={@all_ticks} server_time={@server_time}/>
-    if not list.steps.is_empty() { <Steps list={list}/> }
-    <StayingOn lines={list.staying_on}/>
+    <TapGuard list={list} ticks={@all_ticks} is_technician={@is_technician}>
+      <header>
+        <hgroup>
+          <h1>"If the generator fails, switch these off"</h1>
+          <p>"Plan {list.plan_number}, agreed on {locale.moment_date(list.agreed_at)}"</p>
+          <p class="edition">"Edition {list.edition}"</p>
+        </hgroup>
+        <button class="screen-only" on.click={Window.print()}>
+          <Icon name={icons.printer}/>"Print"
+        </button>
+      </header>
+      <p class="screen-only">
+        <strong>"Print the list again unless your copy is edition {list.edition}."</strong>
+      </p>
+      <AttendanceLines attendance={list.attendance}/>
+      <ShortfallBanner
+        notice={list.shortfall}
+        capacity={list.capacity}
+        is_technician={@is_technician}
+      />
+      <Warnings list={list}/>
+      <Totals list={list}/>
+      <Checklist list={list} sent_ticks={@all_ticks} server_time={@server_time}/>
+      if not list.steps.is_empty() { <Steps list={list}/> }
+      <StayingOn lines={list.staying_on}/>
+    </TapGuard>
   } else {
     <h1>"Switch-off list"</h1>
     <p class="empty">
