@@ -5,6 +5,7 @@ import ./fixtures { agree_example, enter_shortfall, load_named }
 import ./loads
 import ./main { play }
 import ./shedding { due_on }
+import ./switch_off
 
 with scenarios, test_tabs
 
@@ -30,6 +31,7 @@ test "a need that's typed and not chosen stops the form, until it's cleared" {
   play(() => {
     tech = agree_example().0
     (tab, at_first) = (tech.open_tab("/loads"), tech.send(Server.loads.list()))
+    edition = tech.send(Server.switch_off.in_force())?.edition
     is_new = each(false, true)
     button = begin_form(tab, is_new)
     (typed, cleared) = each(("Hot water tank", ""), ("Hot wa", "  "), ("Toaster", "\u{a0}"))
@@ -38,6 +40,7 @@ test "a need that's typed and not chosen stops the form, until it's cleared" {
     tab.click(button)
     expect tab.is_visible(choose_or_clear) and tech.send(Server.loads.list()) == at_first
     expect tab.value(needs_field) == typed and tab.value("Power in watts") == "1600"
+    expect tech.send(Server.switch_off.in_force())?.edition == edition
 
     tab.type(needs_field, cleared)
     tab.click(button)
