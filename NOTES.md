@@ -1,7 +1,8 @@
 # Notes
 
 ## Open questions
-- **Should an offered step leave behind the loads that other picks need?** The ticket moves a step "with its loads", but no step may switch off what a running load needs. In the example, Greenhouse's step has the water pump and the ventilation, which Laundry and Gym need. So today Greenhouse goes first alone, and those two go off with Laundry and Gym. If the pick itself is needed, as Wi-Fi is by Video calls home, it can't go first at all. Its offer then stands, and it goes off with the last pick that needs it.
+- **Should a person's new name make a new edition?** The ticket's list of changes leaves it out, so today it doesn't. Two copies of one edition can then differ in a step's "picked by", and in who took part or entered the shortfall. Their loads, breakers, figures and order are the same.
+- **Should the 0.7 seconds cover "Give this up first" too?** The ticket gives it to boxes, and says that other taps work at once. So if the steps move just before a tap, someone with two picks can offer the wrong one. It's marked "Offered", and can be taken back.
 
 ## Rules that must always hold
 ### Who may see and do what
@@ -56,7 +57,7 @@
 - An unsafe list says to pick again, unless today's essentials and their needs draw more than a shortfall's figure or the capacity. Then its warning's title says how far over they are, and only to tell the technician.
 - A rename or a move of any of a plan's loads, on or off, gets a line on the list and its printout, and doesn't make the list unsafe.
 - The list and its printout show an edition, and the list's screen always says to print it again unless your copy has that one. It goes up whenever a load is added, changed in any way or removed, the capacity changes, a list is agreed, a shortfall is entered, changed or ended, or an offer is made or taken back. Entering a shortfall's figure again counts, since the list says who entered it and when.
-- Nothing else changes the edition, so two copies of one may name a person differently. It starts from 1 in a new or an upgraded station, and counts the changes before the first list too.
+- Nothing else changes the edition. It starts from 1 in a new or an upgraded station, and counts the changes before the first list too.
 - Whenever the list reports any change to the station, the Loads screen says that a printout may be out of date. Shortfalls and offers aren't such changes.
 - "Leave these on" gives each load's place and breaker. A yellow symbol marks any load that's a comfort today, picked or not, and the list says so.
 - The list and its printout have numbered steps under "If the backup gives less". They take the loads that the agreed list leaves on, with today's names, kinds, needs and watts. The first, "Nobody picked these", has those that aren't essential or picked, and that no essential or pick needs, however indirectly. Then each pick is given up, with whatever is still on and isn't an essential, a pick that's yet to be given up, or needed by one of those. The usual order is the latest pick first.
@@ -69,7 +70,8 @@
 - During a shortfall, the list is judged safe or unsafe against the figure, with its due steps off. The warnings on the first screen and the Loads screen follow that. A shortfall isn't among the station's changes, and pickings, boards and the Loads screen's figures use the capacity.
 - During a shortfall, each step for a pick of yours has "Give this up first". Offered steps are marked "Offered", and come after "Nobody picked these" in the order that they were offered. The rest keep their order. The steps' numbers, loads and figures, what's due and the ticks all follow that order, for everyone. A printout has the marks and no buttons.
 - "Take it back" returns a step to its usual place, and if it's offered again it goes after the other offers. Doing either twice changes nothing.
-- An offered pick that has to stay on for an essential or for another pick has no step. The list and its printout say so above the steps, where it can be taken back.
+- An offered step leaves behind the loads that other picks need, which go off with the last of those.
+- An offered pick that has to stay on for an essential or for another pick has no step, and its offer stands. The list and its printout say so above the steps, where it can be taken back.
 - If an earlier pick has come to need a later one, the later one goes off in the earlier one's step. When that step is offered, the later pick stays behind in its place, as a step of its own.
 - Offers last through restarts, changes to the figure and a picking. They end for good when the shortfall ends or another list is agreed.
 - An offer is refused when there's no shortfall. Offering and taking back are both refused for a list that's no longer in force.
