@@ -76,7 +76,7 @@
 - Offers last through restarts, changes to the figure and a picking. They end for good when the shortfall ends or another list is agreed.
 - An offer is refused when there's no shortfall. Offering and taking back are both refused for a list that's no longer in force.
 - Any of the crew can tick or untick a load, or clear all the ticks. A newly agreed list starts with none, and a printout never has any.
-- For 0.7 seconds after someone else's change has moved, ticked or unticked a box on a screen, a tap or a click on a row that's now another load's or in another state, or where a row has just come or gone, does nothing and says so. So does a key on a box that has just been ticked or unticked. The message stays until the next press. Other presses work at once, and so do those after your own changes on that screen.
+- For 0.7 seconds after someone else's change, a tap or a click does nothing and says so if it lands on a box that the change ticked or unticked, or where it moved a load's row in or out. So does a key on a box that it ticked or unticked. The message stays until the next press. Other presses work at once, including those after your own changes on that screen.
 - A tick counts for 12 hours, and then it's as if nobody had ticked that load. An open page follows within a minute, even if the server is down. Ticking a load whose tick still counts changes nothing.
 - A tick ends for good when its load's place or breaker changes. One that's made on a screen which still shows the old place or breaker is refused.
 - A step's load can be ticked only while it's due. Its tick ends for good when it stops being due, for whatever reason, and stays if it only goes from one due step to another.
