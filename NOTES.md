@@ -1,8 +1,7 @@
 # Notes
 
 ## Open questions
-- **Should a person's new name make a new edition?** The ticket's list of changes leaves it out, so today it doesn't. Two copies of one edition can then differ in a step's "picked by", and in who took part or entered the shortfall. Their loads, breakers, figures and order are the same.
-- **Should the 0.7 seconds cover "Give this up first" too?** The ticket gives it to boxes, and says that other taps work at once. So if the steps move just before a tap, someone with two picks can offer the wrong one. It's marked "Offered", and can be taken back.
+None.
 
 ## Rules that must always hold
 ### Who may see and do what
@@ -57,7 +56,7 @@
 - An unsafe list says to pick again, unless today's essentials and their needs draw more than a shortfall's figure or the capacity. Then its warning's title says how far over they are, and only to tell the technician.
 - A rename or a move of any of a plan's loads, on or off, gets a line on the list and its printout, and doesn't make the list unsafe.
 - The list and its printout show an edition, and the list's screen always says to print it again unless your copy has that one. It goes up whenever a load is added, changed in any way or removed, the capacity changes, a list is agreed, a shortfall is entered, changed or ended, or an offer is made or taken back. Entering a shortfall's figure again counts, since the list says who entered it and when.
-- Nothing else changes the edition. It starts from 1 in a new or an upgraded station, and counts the changes before the first list too.
+- Nothing else changes the edition, not even a person's new name. It starts from 1 in a new or an upgraded station, and counts the changes before the first list too.
 - Whenever the list reports any change to the station, the Loads screen says that a printout may be out of date. Shortfalls and offers aren't such changes.
 - "Leave these on" gives each load's place and breaker. A yellow symbol marks any load that's a comfort today, picked or not, and the list says so.
 - The list and its printout have numbered steps under "If the backup gives less". They take the loads that the agreed list leaves on, with today's names, kinds, needs and watts. The first, "Nobody picked these", has those that aren't essential or picked, and that no essential or pick needs, however indirectly. Then each pick is given up, with whatever is still on and isn't an essential, a pick that's yet to be given up, or needed by one of those. The usual order is the latest pick first.
@@ -76,7 +75,7 @@
 - Offers last through restarts, changes to the figure and a picking. They end for good when the shortfall ends or another list is agreed.
 - An offer is refused when there's no shortfall. Offering and taking back are both refused for a list that's no longer in force.
 - Any of the crew can tick or untick a load, or clear all the ticks. A newly agreed list starts with none, and a printout never has any.
-- For 0.7 seconds after someone else's change, a tap or a click does nothing and says so if it lands on a box that the change ticked or unticked, or where it moved a load's row in or out. So does a key on a box that it ticked or unticked. The message stays until the next press. Other presses work at once, including those after your own changes on that screen.
+- For 0.7 seconds after someone else's change, a tap or a click does nothing and says so if it lands on a box that the change ticked or unticked, or where it moved a load's row in or out. So does a key on a box that it ticked or unticked. The message stays until the next press. The 0.7 seconds are only for boxes, so other presses work at once, including those on a button that has moved and those after your own changes on that screen.
 - A tick counts for 12 hours, and then it's as if nobody had ticked that load. An open page follows within a minute, even if the server is down. Ticking a load whose tick still counts changes nothing.
 - A tick ends for good when its load's place or breaker changes. One that's made on a screen which still shows the old place or breaker is refused.
 - A step's load can be ticked only while it's due. Its tick ends for good when it stops being due, for whatever reason, and stays if it only goes from one due step to another.
