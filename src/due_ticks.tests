@@ -110,3 +110,24 @@ test "a step's tick follows the usual rules" {
     expect ann.open_tab("/switch-off").is_visible("0 of 7 ticked off, with 12.85 kW to go.")
   })
 }
+
+test "a capacity that's below the figure makes more steps due, whose ticks end when it rises" {
+  play(() => {
+    (tech, ann, _) = agree_example()
+    enter_shortfall(tech, 30_000)
+    set_capacity(tech, 24_000)
+    tab = ann.open_tab("/switch-off")
+    expect tab.is_visible("The backup is giving only 24 kW.")
+    expect tab.texts(css(".danger strong"))
+      == ["The essentials alone are 450 W over what the backup gives. Tell the technician."]
+    expect due_on(tab) == ["1", "2", "3", "4"]
+    expect tab.is_visible("0 of 15 ticked off, with 23.05 kW to go.")
+
+    for name in ["Greenhouse", "Gym"] { tab.click("{name} is off") }
+    set_capacity(tech, 36_000)
+    wait(5s)
+    expect tab.texts(css(".alert strong")) == ["The backup is giving only 30 kW."]
+    expect due_on(tab) == ["1", "2", "3"] and tab.texts(css(".breaker:has(:checked) b")) == ["Gym"]
+    expect tab.is_visible("1 of 12 ticked off, with 17.65 kW to go.")
+  })
+}

@@ -101,3 +101,21 @@ test "nothing else changes the edition" {
     expect edition_on(tab) == edition
   })
 }
+
+test "a load's new picture makes a new edition, and a person's new name doesn't" {
+  play(() => {
+    (tech, ann, _) = agree_example()
+    enter_shortfall(tech, 31_000)
+    offer(ann, "Laundry")
+    tick_off(ann, "Laundry")
+    tab = ann.open_tab("/switch-off")
+    expect_new_edition(tab, () => change_load(tech, "Laundry", it => Load { ..it, symbol: :water }))
+    expect tab.texts(css(".alert strong")) == ["The backup is giving only 31 kW."]
+    expect tab.is_visible("Offered") and tab.is_checked("Laundry is off")
+
+    edition = edition_on(tab)
+    _ = ann.send(Server.account.rename(Edit.of("Ann", "Zoe")))
+    expect edition_on(tab) == edition and tab.texts(css(".step h3"))[0] == "Laundry, picked by Zoe"
+    expect tab.texts(css(".breaker small")) == ["Zoe, now"]
+  })
+}

@@ -1,7 +1,10 @@
 import calls { Edit }
 import test_tabs { css }
 import server/scenarios
-import ./fixtures { agree_plan, starting }
+import ./editions { expect_new_edition }
+import ./fixtures {
+  agree_example, agree_plan, enter_shortfall, offer, set_capacity, start_plan_2, starting, tick_off,
+}
 import ./main { play }
 import ./people { id_of }
 import ./picking
@@ -41,5 +44,26 @@ test "a plan that's been replaced doesn't say that its picks stay on" with scena
     expect tab.texts(css("#picked h2")) == ["Had been picked"]
     expect tab.texts(css(".banner hgroup > *"))
       == ["Plan 1 has been replaced", "Its picks no longer count."]
+  })
+}
+
+test "a plan that's agreed at once replaces the list, with its offers and ticks"
+    with scenarios, test_tabs {
+  play(() => {
+    (tech, ann, _) = agree_example()
+    enter_shortfall(tech, 31_000)
+    offer(ann, "Laundry")
+    tick_off(ann, "Sauna")
+    set_capacity(tech, 24_450)
+    tab = ann.open_tab("/switch-off")
+    expect_new_edition(tab, () => start_plan_2(tech))
+    expect tab.is_visible("Plan 2, agreed on Mar 1, 2027")
+    expect tab.texts(css(".alert strong")) == ["The backup is giving only 24.45 kW."]
+    expect tab.count(css(".step, .held-offer")) == 0 and not tab.is_visible("Offered")
+    expect tab.is_visible("0 of 15 ticked off, with 23.05 kW to go.")
+
+    tab.click("History")
+    expect tab.texts(css(".badge")) == ["In force", "Replaced"]
+    expect tab.texts(css("li p")) == ["No picks", "Greenhouse, Laundry, Video calls home, and Gym"]
   })
 }

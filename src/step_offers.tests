@@ -4,7 +4,7 @@ import server/scenarios { TestClient, kill, start, wait }
 import ../share/load { Load }
 import ./fixtures {
   add_need, add_reading_lamp, agree_example, change_load, end_shortfall, enter_shortfall,
-  load_named, make_example_picks, offer, start_plan_2, take_back, tick_off,
+  load_named, make_example_picks, offer, set_capacity, start_plan_2, take_back, tick_off,
 }
 import ./loads
 import ./main { play }
@@ -326,5 +326,25 @@ test "a screen that still shows an earlier list can't make an offer" {
     wait(15s)
     expect tab.has_text(css("body"), "That isn't the list that's in force now.")
     expect steps_for(ann) == example_steps
+  })
+}
+
+test "when every pick is offered, a shared load goes off with the last pick that needs it" {
+  play(() => {
+    (tech, ann, bo) = short_of_power()
+    offer(tech, "Greenhouse")
+    offer(bo, "Gym")
+    offer(ann, "Laundry")
+    offer(bo, "Video calls home")
+    tab = ann.open_tab("/switch-off")
+    expect steps_on(tab) == [
+      "1. Greenhouse, picked by Technician: Greenhouse. That leaves 33.55 kW on.",
+      "2. Gym, picked by Bo: Annex ventilation, Gym. That leaves 31.65 kW on.",
+      "3. Laundry, picked by Ann: Laundry, Water pump, Hot water tank. That leaves 25.35 kW on.",
+      "4. Video calls home, picked by Bo: Satellite dish, Wi-Fi, Video calls home. "
+        + "That leaves 24.45 kW on.",
+    ]
+    expect steps_with(tab, ".offered") == [1, 2, 3, 4] and due_on(tab) == ["1", "2", "3"]
+    expect tab.is_visible("0 of 12 ticked off, with 22.15 kW to go.")
   })
 }

@@ -1,11 +1,18 @@
 // What an unsafe list tells the crew to do.
+import calls { Seen }
 import test_tabs { BrowserTab, css }
 import server/scenarios { wait }
+import ../share/load { Load }
 import ../share/units { power }
-import ./fixtures { add_need, agree_example, agree_plan, enter_shortfall, set_capacity, starting }
+import ./fixtures {
+  add_need, agree_example, agree_plan, enter_shortfall, load_named, set_capacity, starting,
+  tick_off,
+}
+import ./loads
 import ./main { play }
 import ./people { id_of }
 import ./picking
+import ./shedding { due_on, steps_on }
 
 with scenarios, test_tabs
 
@@ -49,6 +56,26 @@ test "so does a capacity that's too small for them, but not one that only the pi
     expect warning_on(tab) == [essentials_over_by("4.45 kW"), overload_of("15.95 kW")]
     set_capacity(tech, 30_000)
     expect warning_on(tab) == [pick_again, overload_of("5.95 kW")]
+  })
+}
+
+test "a load that's removed and added again is new, and overloads the list until its step is due" {
+  play(() => {
+    (tech, ann, _) = agree_example()
+    tick_off(ann, "Sauna")
+    tech.send(Server.loads.remove(Seen.of(load_named(tech, "Sauna"))))
+    sauna = Load { name: "Sauna", watts: 6_000, place: "Annex", breaker: "A4" }
+    _ = tech.send(Server.loads.add(sauna))
+    tab = ann.open_tab("/switch-off")
+    expect tab.texts(css(".warning p"))
+      == ["Sauna is new, so nobody has agreed to switch it off.", "Sauna has been removed."]
+    expect tab.is_visible("0 of 5 ticked off, with 5.55 kW to go.")
+    expect warning_on(tab) == [pick_again, overload_of("5.95 kW")]
+    expect steps_on(tab)[0] == "1. Nobody picked these: Sauna. That leaves 35.95 kW on."
+
+    enter_shortfall(tech, 36_000)
+    expect warning_on(tab).is_empty() and due_on(tab) == ["1"]
+    expect tab.is_visible("0 of 6 ticked off, with 11.55 kW to go.")
   })
 }
 
