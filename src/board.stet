@@ -2,12 +2,12 @@
 import server/backend { User }
 import ../share/bundle { Bundle }
 import ./account
+import ./agreement
 import ./attendance { Attendance }
 import ./lineup { Lineup }
 import ./offers { Offers }
 import ./plan { Plan, Turn }
 import ./state { State }
-import ./switch_off
 import ./turn_order
 import ./wiring
 
@@ -73,7 +73,7 @@ fn Board.new(db: State, user: User, number: Int) -> Board {
   Offers { fitting, too_big } = Offers(plan)
   Board {
     number,
-    stage: stage_of(plan, number == switch_off.newest_agreement(db)?.0),
+    stage: stage_of(plan, number == agreement.newest(db)?.0),
     capacity: plan.capacity,
     always_on: essentials.map(id => Text(plan.loads[id].name)),
     essential_watts: wiring.watts(plan.loads, essentials),
@@ -91,7 +91,7 @@ fn Board.new(db: State, user: User, number: Int) -> Board {
 
 spec fn Board.shows(self, db: State, number: Int, plan: Plan, user: User) -> Bool {
   @number == number
-    and (@stage is :agreed) == switch_off.is_in_force(db, number)
+    and (@stage is :agreed) == agreement.is_in_force(db, number)
     and @attendance.is_of(db, plan)
     and @capacity == plan.capacity
     and @spare_watts == plan.capacity - wiring.watts(plan.loads, plan.powered)

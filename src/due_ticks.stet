@@ -1,8 +1,8 @@
 // A step's load can only have a tick while it's due, since someone may then switch it back on.
+import ./agreement
 import ./plan { Plan }
 import ./shedding
 import ./state { State }
-import ./switch_off
 
 // Whether the plan switches this load off, or one of its steps that are due does.
 pub fn is_listed(db: State, plan: Plan, load_id: Text) -> Bool {
@@ -32,7 +32,7 @@ pub fn lapsed(db: State) -> List<(Int, Text)> {
     result.has(key) == (db.ticks.row(key) is not none and is_off_the_list(db, key.0, key.1))
   }
 
-  (number, _) = switch_off.newest_agreement(db) else return []
+  (number, _) = agreement.newest(db) else return []
   plan = db.plans.get(number) else panic("that plan has just been found")
   due = due_loads(db, plan)
   db.ticks.all()
@@ -42,7 +42,7 @@ pub fn lapsed(db: State) -> List<(Int, Text)> {
 }
 
 spec fn is_off_the_list(db: State, number: Int, load_id: Text) -> Bool {
-  switch_off.is_in_force(db, number)
+  agreement.is_in_force(db, number)
     and db.plans.row(number) is some(plan)
     and not is_listed(db, plan, load_id)
 }

@@ -2,9 +2,9 @@
 // draw lots again until they like the order.
 import server/backend { User }
 import ./account
+import ./agreement
 import ./board { Stage }
 import ./state { State }
-import ./switch_off
 
 pub data Entry {
   key number: Int,
@@ -15,7 +15,7 @@ pub data Entry {
 }
 
 export query list(_user: User, db: State) -> List<Entry> {
-  in_force = switch_off.newest_agreement(db)?.0
+  in_force = agreement.newest(db)?.0
   db.plans.all().reversed().map(row => {
     plan = row.value()
     Entry {

@@ -2,8 +2,8 @@
 import calls { Edit, Seen }
 import server/backend { Staff, Tx, User }
 import ./account
+import ./agreement
 import ./state { Shortfall, State }
-import ./switch_off
 
 // `watts` is the figure that counts, which is never over the capacity.
 pub data Notice { watts: Int, entered_by: Text, at: Moment }
@@ -28,13 +28,11 @@ export query current(_user: User, db: State) -> Notice? {
 export mutation enter(_: Staff, edit db: State, edit tx: Tx, change: Edit<Int?>) -> Int? {
   claim identical(db, State { ..old db, shortfall: db.shortfall })
   claim if succeeds { db.shortfall is not none and db.shortfall_watts() == result }
-  claim if succeeds { switch_off.newest_agreement(old db) is not none }
+  claim if succeeds { agreement.newest(old db) is not none }
 
-  if switch_off.newest_agreement(db) is none {
-    fail calls.invalid("A shortfall needs an agreed list.")
-  }
+  if agreement.newest(db) is none { fail calls.invalid("A shortfall needs an agreed list.") }
 
-  (typed, capacity) = (change.over(db.shortfall_watts()), switch_off.capacity_of(db))
+  (typed, capacity) = (change.over(db.shortfall_watts()), db.known_capacity())
   if typed is some(watts) and 1 <= watts <= capacity {
     db.shortfall = Shortfall { watts, technician_id: tx.user_id, at: tx.now }
     return watts

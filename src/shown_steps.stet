@@ -7,7 +7,7 @@ import ./loads { ListedLoad }
 import ./plan { Pick }
 import ./shedding { Step }
 import ./state { State }
-import ./switch_off
+import ./walking_order
 import ./wiring { Loads }
 
 // This leaves out a load's needs, which can be most of a reply.
@@ -35,7 +35,7 @@ pub fn ShownStep.new(
   listed: [ListedLoad],
   step: Step,
 ) -> ShownStep {
-  claim if switch_off.lists_each_once(today, listed) { result.shows(today, step) }
+  claim if walking_order.lists_each_once(today, listed) { result.shows(today, step) }
 
   given_up = picks.get(step.picks_kept)
   ShownStep {

@@ -61,6 +61,11 @@ pub fn State.current_loads(self) -> Loads {
   @loads.all().to_map()
 }
 
+// Only call this once there's a plan.
+pub fn State.known_capacity(self) -> Int {
+  @capacity else panic("a picking needs a capacity, which can't be cleared")
+}
+
 // The figure that counts during a shortfall. The capacity may have been lowered since it began.
 pub fn State.shortfall_watts(self) -> Int? {
   claim if @shortfall is some(entered) and @capacity is some(capacity) {

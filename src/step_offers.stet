@@ -1,9 +1,9 @@
 // During a shortfall, someone can offer to give up a pick of their own before the others.
 import calls
 import server/backend { Tx }
+import ./agreement
 import ./plan { Pick }
 import ./state { State }
-import ./switch_off
 
 export mutation offer(edit db: State, edit tx: Tx, plan_number: Int, load_id: Text) {
   spec mine = Pick { person_id: old tx.user_id, load_id }
@@ -31,7 +31,7 @@ export mutation take_back(edit db: State, edit tx: Tx, plan_number: Int, load_id
 }
 
 fn own_pick(db: State, person_id: Str, plan_number: Int, load_id: Text) -> Pick {
-  switch_off.check_in_force(db, plan_number)
+  agreement.check_in_force(db, plan_number)
   pick = Pick { person_id, load_id }
   if not db.plan(plan_number).picks().has(pick) {
     fail calls.forbidden("That isn't one of your picks.")
@@ -41,7 +41,7 @@ fn own_pick(db: State, person_id: Str, plan_number: Int, load_id: Text) -> Pick 
 }
 
 spec fn is_pick_in_force(db: State, plan_number: Int, pick: Pick) -> Bool {
-  switch_off.is_in_force(db, plan_number)
+  agreement.is_in_force(db, plan_number)
     and db.plans.row(plan_number) is some(plan)
     and any turn in plan.turns {
       turn.person_id == pick.person_id and turn.choice == :pick(pick.load_id)
@@ -52,11 +52,10 @@ spec fn is_pick_in_force(db: State, plan_number: Int, pick: Pick) -> Bool {
 pub fn do_offers_end(before: State, after: State) -> Bool {
   claim result
     == (after.shortfall is none or any number: Int {
-      switch_off.is_in_force(before, number) != switch_off.is_in_force(after, number)
+      agreement.is_in_force(before, number) != agreement.is_in_force(after, number)
     })
 
-  after.shortfall is none
-    or switch_off.newest_agreement(after)?.0 != switch_off.newest_agreement(before)?.0
+  after.shortfall is none or agreement.newest(after)?.0 != agreement.newest(before)?.0
 }
 
 // Whether every offer that a change makes or takes back is in this user's name.

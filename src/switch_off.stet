@@ -1,9 +1,7 @@
 // The agreed list of what to switch off. The plan and any due steps decide which loads are on it,
 // but they're described as they are today, so that nobody is sent to a relabeled breaker.
-import calls
-import extra/text_order { sort_key }
 import server/backend { User }
-import ../share/typed
+import ./agreement
 import ./attendance { Attendance }
 import ./drift
 import ./loads { ListedLoad }
@@ -12,6 +10,7 @@ import ./shedding
 import ./shortfall { Notice }
 import ./shown_steps { HeldOffer, ShownStep }
 import ./state { State }
+import ./walking_order
 import ./wiring { Loads }
 
 pub data SwitchOffList {
@@ -31,49 +30,20 @@ pub data SwitchOffList {
   essentials_excess: Int,  // If this is over 0, no picking could make the list safe.
 }
 
-// The newest plan that was agreed is in force, even while the crew are picking another.
-// Returns its number, and when it was agreed.
-pub fn newest_agreement(db: State) -> (Int, Moment)? {
-  claim if result is some((number, at)) { db.plans.row(number)?.status == :agreed(at) }
-  claim every number: Int {
-    if is_agreed(db, number) { result is some((newest, _)) and number <= newest }
-  }
-
-  for row in db.plans.all().reversed() {
-    if row.value().status is :agreed(at) { return (row.key(), at) }
-  }
-
-  none
-}
-
-spec fn is_agreed(db: State, number: Int) -> Bool {
-  db.plans.row(number)?.status is some(:agreed(_))
-}
-
-pub spec fn is_in_force(db: State, number: Int) -> Bool {
-  is_agreed(db, number) and every other: Int { other <= number or not is_agreed(db, other) }
-}
-
-pub fn check_in_force(db: State, plan_number: Int) {
-  if newest_agreement(db)?.0 != plan_number {
-    fail calls.invalid("That isn't the list that's in force now.")
-  }
-}
-
 export query in_force(user: User, db: State) -> SwitchOffList? {
   claim succeeds and every number: Int {
-    if is_agreed(db, number) { result is some(list) and number <= list.plan_number }
+    if agreement.is_agreed(db, number) { result is some(list) and number <= list.plan_number }
   }
 
   claim if succeeds and result is some(list) {
-    is_agreed(db, list.plan_number) and list.is_true_to(db)
+    agreement.is_agreed(db, list.plan_number) and list.is_true_to(db)
   }
 
   claim if succeeds and result is some(list) and list.dangers.is_empty() {
     list.cuts_off_nothing_needed() and list.essentials_excess <= 0
   }
 
-  (plan_number, agreed_at) = try newest_agreement(db)
+  (plan_number, agreed_at) = try agreement.newest(db)
   SwitchOffList(db, user, plan_number, agreed_at)
 }
 
@@ -81,25 +51,21 @@ export query in_force(user: User, db: State) -> SwitchOffList? {
 export query is_unsafe(_user: User, db: State) -> Bool {
   claim succeeds
     and result == any number: Int {
-      is_in_force(db, number)
+      agreement.is_in_force(db, number)
         and db.plans.row(number) is some(plan)
         and db.capacity is some(capacity)
         and not is_safe(plan, capacity, db.shortfall_watts(), db.offered, db.current_loads())
     }
 
-  (plan_number, _) = newest_agreement(db) else return false
+  (plan_number, _) = agreement.newest(db) else return false
   (today, figure) = (db.current_loads(), db.shortfall_watts())
   left_on = shedding.left_on(db.plan(plan_number), today, figure, db.offered)
-  not drift.dangers(left_on, figure else capacity_of(db), today).is_empty()
+  not drift.dangers(left_on, figure else db.known_capacity(), today).is_empty()
 }
 
 spec fn is_safe(plan: Plan, capacity: Int, figure: Int?, offered: [Pick], today: Loads) -> Bool {
   left_on = shedding.left_on(plan, today, figure, offered)
   drift.is_safe_to_follow(left_on, figure else capacity, today)
-}
-
-pub fn capacity_of(db: State) -> Int {
-  db.capacity else panic("a picking needs a capacity, which can't be cleared")
 }
 
 fn SwitchOffList.new(db: State, user: User, plan_number: Int, agreed_at: Moment) -> SwitchOffList {
@@ -109,8 +75,8 @@ fn SwitchOffList.new(db: State, user: User, plan_number: Int, agreed_at: Moment)
     result.cuts_off_nothing_needed() and result.essentials_excess <= 0
   }
 
-  (plan, capacity, today) = (db.plan(plan_number), capacity_of(db), db.current_loads())
-  (listed, figure) = (in_walking_order(today), db.shortfall_watts())
+  (plan, capacity, today) = (db.plan(plan_number), db.known_capacity(), db.current_loads())
+  (listed, figure) = (walking_order.sorted(today), db.shortfall_watts())
   picks = shedding.ranked(plan, today, db.offered)
   steps = shedding.steps(plan, today, picks)
   due_count = shedding.due_count(plan, today, steps, figure)
@@ -154,7 +120,7 @@ spec fn SwitchOffList.is_true_to(self, db: State) -> Bool {
     and @attendance.is_of(db, plan)
     and @shortfall?.watts == db.shortfall_watts()
     and @shows_steps(db, plan, today)
-    and are_shared_out(
+    and walking_order.are_shared_out(
       shedding.left_on(plan, today, db.shortfall_watts(), db.offered),
       today,
       @going_off,
@@ -179,42 +145,7 @@ proof fn safe_list_cuts_off_nothing_needed(
   supply: Int,
   today: Loads,
 ) {
-  require are_shared_out(left_on, today, list.going_off, list.staying_on)
+  require walking_order.are_shared_out(left_on, today, list.going_off, list.staying_on)
   require wiring.essentials(today) returns _
   claim if drift.is_safe_to_follow(left_on, supply, today) { list.cuts_off_nothing_needed() }
-}
-
-// Each of today's loads has one line, and goes off just if it isn't left on.
-spec fn are_shared_out(
-  left_on: Set<Text>,
-  today: Loads,
-  going_off: [ListedLoad],
-  staying_on: [ListedLoad],
-) -> Bool {
-  are_from(today, going_off) and are_from(today, staying_on) and every id, _ in today {
-    lists(going_off, id) != left_on.has(id) and lists(staying_on, id) == left_on.has(id)
-  }
-}
-
-pub spec fn lists_each_once(today: Loads, lines: [ListedLoad]) -> Bool {
-  are_from(today, lines) and every id, _ in today { lists(lines, id) }
-}
-
-spec fn are_from(today: Loads, lines: [ListedLoad]) -> Bool {
-  lines.all_distinct(line => line.id) and every line in lines { today.get(line.id) == line.load }
-}
-
-spec fn lists(lines: [ListedLoad], id: Text) -> Bool {
-  any line in lines { line.id == id }
-}
-
-// Sorts by place, and then by breaker.
-fn in_walking_order(today: Loads) -> List<ListedLoad> {
-  claim lists_each_once(today, result)
-
-  var listed = today.map((id, load) => ListedLoad { id, load })
-  listed.sort_by(
-    line => (sort_key(typed.key(line.load.place)), sort_key(typed.key(line.load.breaker)))
-  )
-  listed
 }

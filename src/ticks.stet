@@ -4,20 +4,20 @@ import server/backend { Now, Tx, User }
 import ../share/load { Spot }
 import ../share/tick_life
 import ./account
+import ./agreement
 import ./due_ticks
 import ./state { State }
-import ./switch_off
 
 pub data Tick { key load_id: Text, person: Text, at: Moment }
 
 // Gives the ticks that still count, on the list that's in force.
 export query list(_user: User, db: State, now: Now) -> List<Tick> {
-  claim succeeds and (result.is_empty() or any number: Int { switch_off.is_in_force(db, number) })
+  claim succeeds and (result.is_empty() or any number: Int { agreement.is_in_force(db, number) })
   claim succeeds and every number: Int {
-    if switch_off.is_in_force(db, number) { are_the_recent_ticks(result, db, number, now) }
+    if agreement.is_in_force(db, number) { are_the_recent_ticks(result, db, number, now) }
   }
 
-  (plan_number, _) = switch_off.newest_agreement(db) else return []
+  (plan_number, _) = agreement.newest(db) else return []
   ticks_on(db, plan_number, now)
 }
 
@@ -64,7 +64,7 @@ export mutation set(
 ) {
   claim if is_off and is_recent(old db, plan_number, load_id, old tx.now) { identical(db, old db) }
 
-  switch_off.check_in_force(db, plan_number)
+  agreement.check_in_force(db, plan_number)
   if not due_ticks.is_listed(db, db.plan(plan_number), load_id) {
     fail calls.invalid("That load isn't on the switch-off list.")
   }
@@ -85,7 +85,7 @@ export mutation set(
 
 // For when everything has been switched back on.
 export mutation clear(edit db: State, edit tx: Tx, plan_number: Int, seen: Seen<List<Tick>>) {
-  switch_off.check_in_force(db, plan_number)
+  agreement.check_in_force(db, plan_number)
 
   // A tick that has run out since they saw it is nobody's change.
   Seen.of(seen.value.filter(tick => tick_life.counts(tick.at, tx.now))).check_unchanged(

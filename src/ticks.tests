@@ -6,6 +6,7 @@ import ./loads
 import ./main { play }
 import ./people { id_of }
 import ./picking
+import ./switch_off
 
 with scenarios
 
