@@ -1,5 +1,6 @@
 // A step's load can only have a tick while it's due, since someone may then switch it back on.
 import ./agreement
+import ./conditions { Conditions }
 import ./plan { Plan }
 import ./shedding
 import ./state { State }
@@ -21,9 +22,9 @@ pub proof fn ticks_are_for_what_goes_off(db: State, plan: Plan, load_id: Text) {
 }
 
 fn due_loads(db: State, plan: Plan) -> Set<Text> {
-  figure = db.shortfall_watts() else return Set()
-  today = db.current_loads()
-  plan.left_on(today).difference(shedding.left_on(plan, today, figure, db.offered))
+  if db.shortfall_watts() is none { return Set() }
+  conditions = Conditions(db)
+  plan.left_on(conditions.today).difference(conditions.left_on(plan))
 }
 
 // Gives the keys of the ticks on the list in force whose loads are no longer on it.

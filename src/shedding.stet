@@ -221,6 +221,17 @@ pub fn on_after(plan: Plan, today: Loads, all_steps: [Step], taken: Size) -> Set
   if taken == 0 { plan.left_on(today) } else { all_steps[taken - 1].left_on }
 }
 
+// A list's ranked picks and its steps, how many of those are due, and what's then left on.
+pub data Schedule { picks: List<Pick>, steps: List<Step>, due_count: Size, left_on: Set<Text> }
+
+pub fn Schedule.new(plan: Plan, today: Loads, figure: Int?, offered: [Pick]) -> Schedule {
+  picks = ranked(plan, today, offered)
+  all_steps = steps(plan, today, picks)
+  due = due_count(plan, today, all_steps, figure)
+  still_on = on_after(plan, today, all_steps, due)
+  Schedule { picks, steps: all_steps, due_count: due, left_on: still_on }
+}
+
 // What's on once the agreed list has been followed, and the steps that are due.
 pub fn left_on(plan: Plan, today: Loads, figure: Int?, offered: [Pick]) -> Set<Text> {
   claim if figure is none {
@@ -237,11 +248,11 @@ pub fn left_on(plan: Plan, today: Loads, figure: Int?, offered: [Pick]) -> Set<T
   }
 
   if figure is none { return plan.left_on(today) }
-  all_steps = steps(plan, today, ranked(plan, today, offered))
+  schedule = Schedule(plan, today, figure, offered)
   proof wiring.fewer_loads_draw_no_more(
     today,
-    on_after(plan, today, all_steps, all_steps.size),
+    on_after(plan, today, schedule.steps, schedule.steps.size),
     wiring.essentials(today),
   )
-  on_after(plan, today, all_steps, due_count(plan, today, all_steps, figure))
+  take schedule.left_on
 }

@@ -3,10 +3,11 @@
 import server/backend { User }
 import ./agreement
 import ./attendance { Attendance }
+import ./conditions { Conditions }
 import ./drift
 import ./loads { ListedLoad }
 import ./plan { Pick, Plan }
-import ./shedding
+import ./shedding { Schedule }
 import ./shortfall { Notice }
 import ./shown_steps { HeldOffer, ShownStep }
 import ./state { State }
@@ -58,9 +59,9 @@ export query is_unsafe(_user: User, db: State) -> Bool {
     }
 
   (plan_number, _) = agreement.newest(db) else return false
-  (today, figure) = (db.current_loads(), db.shortfall_watts())
-  left_on = shedding.left_on(db.plan(plan_number), today, figure, db.offered)
-  not drift.dangers(left_on, figure else db.known_capacity(), today).is_empty()
+  conditions = Conditions(db)
+  left_on = conditions.left_on(db.plan(plan_number))
+  not drift.dangers(left_on, conditions.supply(), conditions.today).is_empty()
 }
 
 spec fn is_safe(plan: Plan, capacity: Int, figure: Int?, offered: [Pick], today: Loads) -> Bool {
@@ -75,12 +76,10 @@ fn SwitchOffList.new(db: State, user: User, plan_number: Int, agreed_at: Moment)
     result.cuts_off_nothing_needed() and result.essentials_excess <= 0
   }
 
-  (plan, capacity, today) = (db.plan(plan_number), db.known_capacity(), db.current_loads())
-  (listed, figure) = (walking_order.sorted(today), db.shortfall_watts())
-  picks = shedding.ranked(plan, today, db.offered)
-  steps = shedding.steps(plan, today, picks)
-  due_count = shedding.due_count(plan, today, steps, figure)
-  left_on = shedding.on_after(plan, today, steps, due_count)
+  (plan, conditions) = (db.plan(plan_number), Conditions(db))
+  Conditions { today, capacity, .. } = conditions
+  Schedule { picks, steps, due_count, left_on } = conditions.schedule(plan)
+  (listed, supply) = (walking_order.sorted(today), conditions.supply())
   shown = steps.map(step => ShownStep(db, user, picks, today, listed, step))
   list = SwitchOffList {
     plan_number,
@@ -95,12 +94,12 @@ fn SwitchOffList.new(db: State, user: User, plan_number: Int, agreed_at: Moment)
     steps: shown,
     due_count,
     changes: drift.changes(plan, capacity, today),
-    dangers: drift.dangers(left_on, figure else capacity, today),
-    essentials_excess: wiring.watts(today, wiring.essentials(today)) - (figure else capacity),
+    dangers: drift.dangers(left_on, supply, today),
+    essentials_excess: wiring.watts(today, wiring.essentials(today)) - supply,
   }
 
-  proof safe_list_cuts_off_nothing_needed(list, left_on, figure else capacity, today)
-  proof drift.safe_list_has_room_for_the_essentials(left_on, figure else capacity, today)
+  proof safe_list_cuts_off_nothing_needed(list, left_on, supply, today)
+  proof drift.safe_list_has_room_for_the_essentials(left_on, supply, today)
   list
 }
 

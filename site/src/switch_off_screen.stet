@@ -1,10 +1,12 @@
 // The agreed list, to follow when the generator fails, or to print and pin up.
 import icons { Icon }
 import locale
+import ../../share/supply
 import ../../share/units { power }
 import ../../src/account
 import ../../src/loads { ListedLoad }
 import ../../src/switch_off { SwitchOffList }
+import ../../src/ticks
 import ./attendance_lines { AttendanceLines }
 import ./checklist { Checklist, watts_of }
 import ./layout { Shell }
@@ -12,7 +14,6 @@ import ./load_icon { LoadIcon }
 import ./shortfall_banner { ShortfallBanner }
 import ./steps { Steps }
 import ./tap_guard { TapGuard }
-import ../../src/ticks
 
 view SwitchOffScreen() at "/switch-off" in Shell {
   live in_force = await Server.switch_off.in_force()
@@ -88,10 +89,12 @@ view Warning(title: Str, lines: List<Text>, ...div) {
 }
 
 view Totals(list: SwitchOffList) {
+  live supplied = supply.watts(list.capacity, list.shortfall?.watts)
+
   <dl class="stats">
     <div><dt>"To switch off"</dt><dd>{power(watts_of(list.going_off))}</dd></div>
     <div><dt>"Stays on"</dt><dd>{power(watts_of(list.staying_on))}</dd></div>
-    <div><dt>"Backup generator"</dt><dd>{power(list.shortfall?.watts else list.capacity)}</dd></div>
+    <div><dt>"Backup generator"</dt><dd>{power(@supplied)}</dd></div>
   </dl>
 }
 
