@@ -2,11 +2,15 @@
 // `User` is for all of them, and one that takes `Staff` is for technicians.
 import server/backend { User }
 import server/private_rows { Private }
-import ./roles
+import server/saved_state { Tx }
+import ./roles { Role }
 import ./state { Shortlist, State }
 
 // The page asks this, so that it offers only what the server would allow.
 pub fn is_technician(user: User) -> Bool { roles.with_rank(user.role) is :technician }
+
+// For the rules, which see a change and not the request that made it.
+pub fn is_technicians_change(tx: Tx) -> Bool { tx.role >= Role.technician.rank() }
 
 pub fn shortlist(db: State, user: User) -> Shortlist {
   stored = db.shortlists.get(user.id) else return Shortlist {}

@@ -10,8 +10,9 @@ import ../share/typed
 import ./due_ticks
 import ./editions
 import ./plan { Pick, Plan }
-import ./plan_changes
 import ./roles { Role }
+import ./rules/people_rules
+import ./rules/plan_rules
 import ./step_offers
 import ./wiring { Loads }
 
@@ -90,16 +91,6 @@ pub spec fn State.is_valid(self) -> Bool {
 
 pub proof fn new_state_is_valid() { claim State {}.is_valid() }
 
-fn State.have_older_plans_ended(self) -> Bool {
-  claim if result { @is_valid() }
-
-  for row in @plans.all() {
-    if row.value().status is :picking and row.key() != @plans.size() { return false }
-  }
-
-  true
-}
-
 pub fn State.is_picking(self) -> Bool {
   // The rules and the mutations both call this, so their proofs wouldn't notice a mistake in it.
   claim if @is_valid() {
@@ -146,21 +137,11 @@ pub State is saved_state.Stored {
   // This runs after every change, whichever mutation, job or sign-up made it. If a rule is broken,
   // nothing is saved. The rules about power are the `where` on Plan.
   fn rules(before: State, after: State, edit tx: saved_state.Tx) {
-    State { names, loads, capacity, plans, ticks, shortlists, shortfall, offered, edition } = after
+    State { names: _, loads, capacity, plans, ticks, shortlists: _, shortfall, offered, edition } =
+      after
     is_technician = tx.role >= Role.technician.rank()
 
-    only_own_name = names.all_changes(before.names, (id, _, _) => id == tx.user_id)
-    kept_names =
-      tx.keeps_rule("only a technician can set someone else's name", only_own_name or is_technician)
-    proved require kept_names
-
-    are_names_apart = names.all_changes(before.names, (id, _, new_name) => {
-      name = new_name else return true
-      after.namesake(id, name) is none
-    })
-
-    kept_apart = tx.keeps_rule("two people can't take the same name", are_names_apart)
-    proved require kept_apart
+    people_rules.check(before, after, edit tx)
 
     only_own_ticks =
       ticks.all_new_values(before.ticks, tick => tick.person_id, id => id == tx.user_id)
@@ -179,10 +160,6 @@ pub State is saved_state.Stored {
 
     kept_moves = tx.keeps_rule("a tick ends when its load moves", moves_end_ticks)
     proved require kept_moves
-
-    only_own_shortlist = shortlists.all_changes(before.shortlists, (id, _, _) => id == tx.user_id)
-    kept_shortlists = tx.keeps_rule("only its owner can change a shortlist", only_own_shortlist)
-    proved require kept_shortlists
 
     same_station =
       capacity == before.capacity and loads.all_changes(before.loads, (_, _, _) => false)
@@ -237,65 +214,7 @@ pub State is saved_state.Stored {
     )
     proved require kept_plans
 
-    kept_turns = tx.keeps_rule(
-      "only the person whose turn it is can pick or pass",
-      plan_changes.are_in_turn(before, after, tx.user_id),
-    )
-    proved require kept_turns
-
-    kept_one_turn = tx.keeps_rule(
-      "one press never takes two turns",
-      plan_changes.take_one_turn_at_most(before, after),
-    )
-    proved require kept_one_turn
-
-    kept_past = tx.keeps_rule(
-      "a plan's terms, turns and outcome are never changed",
-      plan_changes.keep_the_past(before, after),
-    )
-    proved require kept_past
-
-    kept_starts = tx.keeps_rule(
-      "only a technician can start or call off a picking",
-      is_technician or plan_changes.are_only_turns(before, after),
-    )
-    proved require kept_starts
-
-    kept_one_picking = tx.keeps_rule(
-      "there's only one picking at a time",
-      plan_changes.start_one_at_a_time(before, after),
-    )
-    proved require kept_one_picking
-
-    kept_picks = tx.keeps_rule(
-      "what a plan has kept on is never taken away",
-      plan_changes.switch_nothing_off(before, after),
-    )
-    proved require kept_picks
-
-    kept_choices = tx.keeps_rule(
-      "a turn switches on just the comfort that it records, and what that needs",
-      plan_changes.follow_each_choice(before, after),
-    )
-    proved require kept_choices
-
-    kept_terms = tx.keeps_rule(
-      "a plan starts with the station's loads and capacity, and only the essentials on",
-      plan_changes.start_from_the_station(before, after),
-    )
-    proved require kept_terms
-
-    kept_seats = tx.keeps_rule(
-      "nobody is in the order twice",
-      plan_changes.seat_each_person_once(before, after),
-    )
-    proved require kept_seats
-
-    kept_ending = tx.keeps_rule(
-      "a plan is agreed just when nothing else fits or everyone has passed",
-      plan_changes.end_when_due(before, after),
-    )
-    proved require kept_ending
+    plan_rules.check(before, after, edit tx)
 
     kept_offers = tx.keeps_rule(
       "only whoever made a pick can offer it or take it back",
@@ -332,10 +251,6 @@ pub State is saved_state.Stored {
       before.shortfall is none or due_ticks.lapsed(after).is_empty(),
     )
     proved require kept_due
-
-    if not tx.skips_proof {
-      proved require if before.is_valid() { after.is_valid() }
-    }
   }
 
   // These are true of all the rows, so a new release also tests those that it starts with.
@@ -355,10 +270,6 @@ pub State is saved_state.Stored {
     kept_needs = checks.keeps_rule("a load needs only loads that are listed", needs_exist)
     proved require kept_needs
 
-    // This walks the plans only at a start, where `before` is empty. `rules` covers each change.
-    checks.guard_rule(
-      "only the newest plan can be unfinished",
-      before.plans.size() > 0 or after.have_older_plans_ended(),
-    )
+    plan_rules.check_rows(before, after, edit checks)
   }
 }

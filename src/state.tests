@@ -302,7 +302,7 @@ test "only the newest plan can be unfinished" {
   var saved = State {}
   saved.plans.insert(1, plan_after(all_passed))
   saved.plans.insert(2, plan_after([]))
-  expect saved.have_older_plans_ended()
+  expect plan_rules.have_older_plans_ended(saved)
   saved.plans.insert(3, plan_after(all_passed))
-  expect not saved.have_older_plans_ended()
+  expect not plan_rules.have_older_plans_ended(saved)
 }
