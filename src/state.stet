@@ -11,8 +11,13 @@ import ./due_ticks
 import ./editions
 import ./plan { Pick, Plan }
 import ./roles { Role }
+import ./rules/edition_rules
+import ./rules/offer_rules
 import ./rules/people_rules
 import ./rules/plan_rules
+import ./rules/shortfall_rules
+import ./rules/station_rules
+import ./rules/tick_rules
 import ./step_offers
 import ./wiring { Loads }
 
@@ -135,141 +140,35 @@ pub State is saved_state.Stored {
   }
 
   // This runs after every change, whichever mutation, job or sign-up made it. If a rule is broken,
-  // nothing is saved. The rules about power are the `where` on Plan.
+  // nothing is saved. Each subject's rules are in a file of src/rules/.
   fn rules(before: State, after: State, edit tx: saved_state.Tx) {
-    State { names: _, loads, capacity, plans, ticks, shortlists: _, shortfall, offered, edition } =
-      after
-    is_technician = tx.role >= Role.technician.rank()
+    // A new field won't compile until it's listed here, as a reminder to give it rules.
+    State {
+      names: _,
+      loads: _,
+      capacity: _,
+      plans: _,
+      ticks: _,
+      shortlists: _,
+      shortfall: _,
+      offered: _,
+      edition: _,
+    } = after
 
     people_rules.check(before, after, edit tx)
-
-    only_own_ticks =
-      ticks.all_new_values(before.ticks, tick => tick.person_id, id => id == tx.user_id)
-    kept_tickers =
-      tx.keeps_rule("nobody can tick a load off in someone else's name", only_own_ticks)
-    proved require kept_tickers
-
-    are_dated_now = ticks.all_new_values(before.ticks, tick => tick.at, at => at == tx.now)
-    kept_dates = tx.keeps_rule("a tick is dated when it's made", are_dated_now)
-    proved require kept_dates
-
-    moves_end_ticks = loads.all_changes(before.loads, (id, old_load, new_load) => {
-      (some(was), some(now)) = (old_load, new_load) else return true
-      now.is_at(was.spot()) or plans.all().keys().all(number => not ticks.has((number, id)))
-    })
-
-    kept_moves = tx.keeps_rule("a tick ends when its load moves", moves_end_ticks)
-    proved require kept_moves
-
-    same_station =
-      capacity == before.capacity and loads.all_changes(before.loads, (_, _, _) => false)
-    kept_station = tx.keeps_rule(
-      "only a technician can change the loads or the capacity",
-      same_station or is_technician,
-    )
-    proved require kept_station
-
-    kept_lock = tx.keeps_rule(
-      "the loads and the capacity can't change during a picking",
-      same_station or not before.is_picking(),
-    )
-    proved require kept_lock
-
-    // The proofs about power take it that each load can be switched off by itself.
-    are_breakers_apart = loads.all_changes(before.loads, (_, _, new_load) => {
-      load = new_load else return true
-      loads.all().values().count(other => load.shares_breaker_with(other)) <= 1
-    })
-
-    tx.guard_rule("two loads can't share a breaker", are_breakers_apart)
-
-    // The switch-off list couldn't be shown without one.
-    kept_capacity = tx.keeps_rule(
-      "the capacity is never cleared",
-      capacity is not none or before.capacity is none,
-    )
-    proved require kept_capacity
-
-    same_shortfall = shortfall == before.shortfall
-    kept_shortfall = tx.keeps_rule(
-      "only a technician can enter or end a shortfall",
-      same_shortfall or is_technician,
-    )
-    proved require kept_shortfall
-
-    is_well_entered = same_shortfall
-      or shortfall is none
-      or (shortfall is some(entered)
-        and (entered.technician_id, entered.at) == (tx.user_id, tx.now)
-        and entered.watts <= (capacity else 0))
-    kept_entry = tx.keeps_rule(
-      "a shortfall is within the capacity, and says who entered it and when",
-      is_well_entered,
-    )
-    proved require kept_entry
-
-    kept_plans = tx.keeps_rule(
-      "a shortfall never changes a plan",
-      same_shortfall or plans.all_changes(before.plans, (_, _, _) => false),
-    )
-    proved require kept_plans
-
+    station_rules.check(before, after, edit tx)
+    shortfall_rules.check(before, after, edit tx)
     plan_rules.check(before, after, edit tx)
+    offer_rules.check(before, after, edit tx)
+    edition_rules.check(before, after)
 
-    kept_offers = tx.keeps_rule(
-      "only whoever made a pick can offer it or take it back",
-      step_offers.are_own(before, after, tx.user_id),
-    )
-    proved require kept_offers
-
-    kept_lapses = tx.keeps_rule(
-      "an offer ends with its shortfall, or when another list is agreed",
-      offered.is_empty() or not step_offers.do_offers_end(before, after),
-    )
-    proved require kept_lapses
-
-    // So two copies with the same edition were printed from the same data.
-    proved require if editions.are_alike(before, after) {
-      edition == before.edition
-    } else {
-      edition > before.edition
-    }
-
-    // These two come last, since all that's known about the steps would slow the other proofs.
-    are_on_a_list = ticks.all_changes(before.ticks, ((number, load_id), _, tick) => {
-      tick is none
-        or (plans.get(number) is some(plan)
-          and plan.status is :agreed(_)
-          and due_ticks.is_listed(after, plan, load_id))
-    })
-
-    kept_ticks = tx.keeps_rule("only a load on an agreed list can be ticked off", are_on_a_list)
-    proved require kept_ticks
-
-    kept_due = tx.keeps_rule(
-      "a step's tick ends when it stops being due",
-      before.shortfall is none or due_ticks.lapsed(after).is_empty(),
-    )
-    proved require kept_due
+    // These come last, since all that's known about the steps would slow the other proofs.
+    tick_rules.check(before, after, edit tx)
   }
 
   // These are true of all the rows, so a new release also tests those that it starts with.
   fn invariants(before: State, after: State, edit checks: saved_state.Checks) {
-    State { loads, .. } = after
-    kept_limit = checks.keeps_rule(
-      "a station has no more loads than the limit",
-      loads.size() <= max(before.loads.size(), wiring.max_loads),
-    )
-    proved require kept_limit
-
-    needs_exist = loads.all_changes(before.loads, (id, _, new_load) => match new_load {
-      some(load) => load.needs.all(need => loads.has(need))
-      none => loads.all().values().all(other => not other.needs.has(id))
-    })
-
-    kept_needs = checks.keeps_rule("a load needs only loads that are listed", needs_exist)
-    proved require kept_needs
-
+    station_rules.check_rows(before, after, edit checks)
     plan_rules.check_rows(before, after, edit checks)
   }
 }

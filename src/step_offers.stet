@@ -57,10 +57,3 @@ pub fn do_offers_end(before: State, after: State) -> Bool {
 
   after.shortfall is none or agreement.newest(after)?.0 != agreement.newest(before)?.0
 }
-
-// Whether every offer that a change makes or takes back is in this user's name.
-pub fn are_own(before: State, after: State, user_id: Str) -> Bool {
-  after.offered.all(pick => pick.person_id == user_id or before.offered.has(pick))
-    and (before.offered.all(pick => pick.person_id == user_id or after.offered.has(pick))
-      or do_offers_end(before, after))
-}
