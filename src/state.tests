@@ -1,9 +1,13 @@
-// These tests break each rule in `State.rules` on purpose. The mutations never do, so nothing else
+// These tests break the rules in src/rules/ on purpose. The mutations never do, so nothing else
 // would notice if a rule were weakened or removed.
 import ./plan { Choice, Pick, Turn, plan_after }
 
 const gym = Load { name: "Gym", watts: 900, place: "Annex" }
 const all_passed: List<Choice> = [:pass, :pass, :pass]
+const entered = Shortfall { watts: 10_000, technician_id: "bo", at: Moment.epoch() }
+
+// The cinema's step takes what's on from 9,700 W to 9,400 W, and the gym's comes next.
+const three_picks: List<Choice> = [:pick("Sauna"), :pick("Gym"), :pick("Cinema")]
 
 // Returns the rule that an edit breaks, or "". It starts from the small station and one plan, in
 // which Ann, Bo and Cy have made these `choices`.
@@ -29,6 +33,8 @@ fn rule_against_saving(user_id: Str, role: Role, choices: [Choice], plan: Plan) 
   broken_rule(user_id, role, choices, db => db.plans.put(1, plan))
 }
 
+// ## People
+
 test "only a technician can set someone else's name" {
   expect broken_rule("ann", :crew, [], db => db.names.put("ann", "Ann")) == ""
   expect broken_rule("bo", :technician, [], db => db.names.put("ann", "Ann")) == ""
@@ -44,13 +50,13 @@ test "two people can't take the same name" {
   expect rule.contains("same name")
 }
 
-test "two loads can't share a breaker" {
-  on_saunas = Load { ..gym, breaker: "a2" }
-  rule = broken_rule("bo", :technician, all_passed, db => db.loads.put(each("Gym", "1"), on_saunas))
-  expect rule.contains("share a breaker")
-  elsewhere = Load { ..on_saunas, place: "Galley" }
-  expect broken_rule("bo", :technician, all_passed, db => db.loads.put("Gym", elsewhere)) == ""
+test "only its owner can change a shortlist" {
+  anns = Private("ann", Shortlist {})
+  expect broken_rule("ann", :crew, [], db => db.shortlists.put("ann", anns)) == ""
+  expect broken_rule("bo", :technician, [], db => db.shortlists.put("ann", anns)).contains("owner")
 }
+
+// ## The station
 
 test "only a technician can change the station, and not during a picking" {
   expect broken_rule("ann", :technician, all_passed, db => db.loads.put("1", gym)) == ""
@@ -59,6 +65,64 @@ test "only a technician can change the station, and not during a picking" {
   expect broken_rule("ann", :technician, [], db => db.loads.put("1", gym)).contains("during")
   expect broken_rule("ann", :technician, [], db => { db.capacity = 1 }).contains("during")
 }
+
+test "two loads can't share a breaker" {
+  on_saunas = Load { ..gym, breaker: "a2" }
+  rule = broken_rule("bo", :technician, all_passed, db => db.loads.put(each("Gym", "1"), on_saunas))
+  expect rule.contains("share a breaker")
+  elsewhere = Load { ..on_saunas, place: "Galley" }
+  expect broken_rule("bo", :technician, all_passed, db => db.loads.put("Gym", elsewhere)) == ""
+}
+
+test "the capacity can't be cleared" {
+  expect broken_rule("bo", :technician, all_passed, db => { db.capacity = none })
+    .contains("cleared")
+}
+
+test "a station can have 300 loads, but no more" {
+  (count, expected) = each((300, ""), (301, "a station has no more loads than the limit"))
+  rule = broken_rule("bo", :technician, all_passed, db => {
+    for number in db.loads.size()..count { db.loads.put("{number}", gym) }
+  })
+
+  expect rule == expected
+}
+
+test "a load needs only loads that are listed" {
+  needy = Load { ..gym, needs: ["gone"] }
+  expect broken_rule("bo", :technician, all_passed, db => db.loads.put("1", needy))
+    .contains("listed")
+  expect broken_rule("bo", :technician, all_passed, db => db.loads.remove("Melter"))
+    .contains("listed")
+  expect broken_rule("bo", :technician, all_passed, db => db.loads.remove("Sauna")) == ""
+}
+
+// ## Shortfalls
+
+test "only a technician can enter a shortfall, in their own name, now and within the capacity" {
+  expect broken_rule("bo", :technician, all_passed, db => { db.shortfall = entered }) == ""
+  expect broken_rule("bo", :crew, all_passed, db => { db.shortfall = entered })
+    .contains("enter or end")
+  for forged in [
+    Shortfall { ..entered, watts: 10_001 },
+    Shortfall { ..entered, technician_id: "ann" },
+    Shortfall { ..entered, at: Moment.epoch() + 1s },
+  ] {
+    expect broken_rule("bo", :technician, all_passed, db => { db.shortfall = forged })
+      .contains("who entered it")
+  }
+}
+
+test "a shortfall can't change a plan" {
+  rule = broken_rule("bo", :technician, [], db => {
+    db.shortfall = entered
+    db.plans.put(1, Plan { ..plan_after([]), status: :called_off(Moment.epoch()) })
+  })
+
+  expect rule == "a shortfall never changes a plan"
+}
+
+// ## Plans
 
 test "only the person whose turn it is can take it, or switch anything on" {
   picked = plan_after([:pick("Gym")])
@@ -148,98 +212,16 @@ test "a plan can't be agreed early, even by a technician, or go on too long" {
   expect rule_against_saving("cy", :crew, [:pass, :pass], drawn_out).contains("agreed just when")
 }
 
-test "nobody can tick a load off in someone else's name" {
-  tick = Tick { person_id: "ann", at: Moment.epoch() }
-  expect broken_rule("ann", :crew, all_passed, db => db.ticks.put((1, "Gym"), tick)) == ""
-  expect broken_rule("bo", :crew, all_passed, db => db.ticks.put((1, "Gym"), tick)).contains("tick")
+test "only the newest plan can be unfinished" {
+  var saved = State {}
+  saved.plans.insert(1, plan_after(all_passed))
+  saved.plans.insert(2, plan_after([]))
+  expect plan_rules.have_older_plans_ended(saved)
+  saved.plans.insert(3, plan_after(all_passed))
+  expect not plan_rules.have_older_plans_ended(saved)
 }
 
-test "a tick can't be given another time" {
-  tick = Tick { person_id: "ann", at: Moment.epoch() + each(-1s, 1s) }
-  expect broken_rule("ann", :crew, all_passed, db => db.ticks.put((1, "Gym"), tick))
-    .contains("dated")
-}
-
-test "a load can't move and keep its tick" {
-  (place, breaker, expected) = each(
-    ("annex", " a1", ""),
-    ("Annex", "A7", "a tick ends when its load moves"),
-    ("Shed", "A1", "a tick ends when its load moves"),
-  )
-
-  rule = broken_rule("ann", :technician, all_passed, db => {
-    db.ticks.put((1, "Gym"), Tick { person_id: "ann", at: Moment.epoch() })
-    db.loads.put("Gym", Load { ..gym, place, breaker })
-  })
-
-  expect rule == expected
-}
-
-test "only its owner can change a shortlist" {
-  anns = Private("ann", Shortlist {})
-  expect broken_rule("ann", :crew, [], db => db.shortlists.put("ann", anns)) == ""
-  expect broken_rule("bo", :technician, [], db => db.shortlists.put("ann", anns)).contains("owner")
-}
-
-test "a load needs only loads that are listed" {
-  needy = Load { ..gym, needs: ["gone"] }
-  expect broken_rule("bo", :technician, all_passed, db => db.loads.put("1", needy))
-    .contains("listed")
-  expect broken_rule("bo", :technician, all_passed, db => db.loads.remove("Melter"))
-    .contains("listed")
-  expect broken_rule("bo", :technician, all_passed, db => db.loads.remove("Sauna")) == ""
-}
-
-test "only a load on an agreed list can be ticked off" {
-  tick = Tick { person_id: "ann", at: Moment.epoch() }
-  key = each((1, "Heating"), (1, "Fuel pump"), (1, "Pool"), (2, "Gym"))
-  expect broken_rule("ann", :crew, all_passed, db => db.ticks.put(key, tick))
-    .contains("agreed list")
-  expect broken_rule("ann", :crew, [], db => db.ticks.put((1, "Gym"), tick)).contains("agreed list")
-}
-
-const entered = Shortfall { watts: 10_000, technician_id: "bo", at: Moment.epoch() }
-
-test "only a technician can enter a shortfall, in their own name, now and within the capacity" {
-  expect broken_rule("bo", :technician, all_passed, db => { db.shortfall = entered }) == ""
-  expect broken_rule("bo", :crew, all_passed, db => { db.shortfall = entered })
-    .contains("enter or end")
-  for forged in [
-    Shortfall { ..entered, watts: 10_001 },
-    Shortfall { ..entered, technician_id: "ann" },
-    Shortfall { ..entered, at: Moment.epoch() + 1s },
-  ] {
-    expect broken_rule("bo", :technician, all_passed, db => { db.shortfall = forged })
-      .contains("who entered it")
-  }
-}
-
-// The cinema's step takes what's on from 9,700 W to 9,400 W, and the gym's comes next.
-const three_picks: List<Choice> = [:pick("Sauna"), :pick("Gym"), :pick("Cinema")]
-
-test "a step's load can only be ticked while it's due" {
-  (name, expected) =
-    each(("Cinema", ""), ("Gym", "only a load on an agreed list can be ticked off"))
-  rule = broken_rule("bo", :technician, three_picks, db => {
-    db.shortfall = Shortfall { ..entered, watts: 9_400 }
-    db.ticks.put((1, name), Tick { person_id: "bo", at: Moment.epoch() })
-  })
-
-  expect rule == expected
-}
-
-// `add_to_change` ends such a tick before the rules run, so this tries the rule's own test.
-test "a step's load can't keep its tick once it isn't due" {
-  var db = station_with(plan_after(three_picks))
-  db.shortfall = Shortfall { ..entered, watts: 9_400 }
-  for name in ["Cinema", "Coffee"] {
-    db.ticks.put((1, name), Tick { person_id: "bo", at: Moment.epoch() })
-  }
-
-  expect due_ticks.lapsed(db).is_empty()
-  db.shortfall = each(none, some(entered))
-  expect due_ticks.lapsed(db) == [(1, "Cinema")]
-}
+// ## Offers
 
 // Starts from a shortfall in which Ann has offered the sauna.
 fn rule_against_offering(user_id: Str, make_edit: fn(edit State)) -> Text {
@@ -275,34 +257,63 @@ test "an offer can't outlast its shortfall or its list" {
   expect step_offers.do_offers_end(before, after)
 }
 
-test "a shortfall can't change a plan" {
-  rule = broken_rule("bo", :technician, [], db => {
-    db.shortfall = entered
-    db.plans.put(1, Plan { ..plan_after([]), status: :called_off(Moment.epoch()) })
-  })
+// ## Ticks
 
-  expect rule == "a shortfall never changes a plan"
+test "nobody can tick a load off in someone else's name" {
+  tick = Tick { person_id: "ann", at: Moment.epoch() }
+  expect broken_rule("ann", :crew, all_passed, db => db.ticks.put((1, "Gym"), tick)) == ""
+  expect broken_rule("bo", :crew, all_passed, db => db.ticks.put((1, "Gym"), tick)).contains("tick")
 }
 
-test "the capacity can't be cleared" {
-  expect broken_rule("bo", :technician, all_passed, db => { db.capacity = none })
-    .contains("cleared")
+test "a tick can't be given another time" {
+  tick = Tick { person_id: "ann", at: Moment.epoch() + each(-1s, 1s) }
+  expect broken_rule("ann", :crew, all_passed, db => db.ticks.put((1, "Gym"), tick))
+    .contains("dated")
 }
 
-test "a station can have 300 loads, but no more" {
-  (count, expected) = each((300, ""), (301, "a station has no more loads than the limit"))
-  rule = broken_rule("bo", :technician, all_passed, db => {
-    for number in db.loads.size()..count { db.loads.put("{number}", gym) }
+test "a load can't move and keep its tick" {
+  (place, breaker, expected) = each(
+    ("annex", " a1", ""),
+    ("Annex", "A7", "a tick ends when its load moves"),
+    ("Shed", "A1", "a tick ends when its load moves"),
+  )
+
+  rule = broken_rule("ann", :technician, all_passed, db => {
+    db.ticks.put((1, "Gym"), Tick { person_id: "ann", at: Moment.epoch() })
+    db.loads.put("Gym", Load { ..gym, place, breaker })
   })
 
   expect rule == expected
 }
 
-test "only the newest plan can be unfinished" {
-  var saved = State {}
-  saved.plans.insert(1, plan_after(all_passed))
-  saved.plans.insert(2, plan_after([]))
-  expect plan_rules.have_older_plans_ended(saved)
-  saved.plans.insert(3, plan_after(all_passed))
-  expect not plan_rules.have_older_plans_ended(saved)
+test "only a load on an agreed list can be ticked off" {
+  tick = Tick { person_id: "ann", at: Moment.epoch() }
+  key = each((1, "Heating"), (1, "Fuel pump"), (1, "Pool"), (2, "Gym"))
+  expect broken_rule("ann", :crew, all_passed, db => db.ticks.put(key, tick))
+    .contains("agreed list")
+  expect broken_rule("ann", :crew, [], db => db.ticks.put((1, "Gym"), tick)).contains("agreed list")
+}
+
+test "a step's load can only be ticked while it's due" {
+  (name, expected) =
+    each(("Cinema", ""), ("Gym", "only a load on an agreed list can be ticked off"))
+  rule = broken_rule("bo", :technician, three_picks, db => {
+    db.shortfall = Shortfall { ..entered, watts: 9_400 }
+    db.ticks.put((1, name), Tick { person_id: "bo", at: Moment.epoch() })
+  })
+
+  expect rule == expected
+}
+
+// `add_to_change` ends such a tick before the rules run, so this tries the rule's own test.
+test "a step's load can't keep its tick once it isn't due" {
+  var db = station_with(plan_after(three_picks))
+  db.shortfall = Shortfall { ..entered, watts: 9_400 }
+  for name in ["Cinema", "Coffee"] {
+    db.ticks.put((1, name), Tick { person_id: "bo", at: Moment.epoch() })
+  }
+
+  expect due_ticks.lapsed(db).is_empty()
+  db.shortfall = each(none, some(entered))
+  expect due_ticks.lapsed(db) == [(1, "Cinema")]
 }
