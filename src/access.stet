@@ -6,7 +6,7 @@ import server/saved_state { Tx }
 import ./roles { Role }
 import ./state { Shortlist, State }
 
-// The page asks this, so that it offers only what the server would allow.
+// The page asks this, so that it shows only what the server would allow.
 pub fn is_technician(user: User) -> Bool { roles.with_rank(user.role) is :technician }
 
 // For the rules, which see a change and not the request that made it.

@@ -4,8 +4,8 @@ import ../share/bundle { Bundle }
 import ./account
 import ./agreement
 import ./attendance { Attendance }
+import ./comforts_left { ComfortsLeft }
 import ./lineup { Lineup }
-import ./offers { Offers }
 import ./plan { Plan, Turn }
 import ./state { State }
 import ./turn_order
@@ -70,7 +70,7 @@ fn Board.new(db: State, user: User, number: Int) -> Board {
 
   plan = db.plan(number)
   essentials = wiring.essentials(plan.loads)
-  Offers { fitting, too_big } = Offers(plan)
+  ComfortsLeft { fitting, too_big } = ComfortsLeft(plan)
   Board {
     number,
     stage: stage_of(plan, number == agreement.newest(db)?.0),
@@ -95,7 +95,7 @@ spec fn Board.shows(self, db: State, number: Int, plan: Plan, user: User) -> Boo
     and @attendance.is_of(db, plan)
     and @capacity == plan.capacity
     and @spare_watts == plan.capacity - wiring.watts(plan.loads, plan.powered)
-    and offers.are_right(plan, @fitting, @too_big)
+    and comforts_left.are_right(plan, @fitting, @too_big)
     and (@lineup?.current.is_mine == true) == plan.is_turn_of(user.id)
     and if @lineup is some(lineup) { lineup.current.turn == plan.turns.size } else { true }
 }
@@ -114,7 +114,7 @@ fn TakenTurn.new(db: State, plan: Plan, number: Size) -> TakenTurn {
     number,
     round: turn_order.round_of(plan.crew.size, number) + 1,
     person: account.name_of(db, person_id),
-    picked: if choice is :pick(id) { offers.bundle_of(plan, id, added) } else { none },
+    picked: if choice is :pick(id) { comforts_left.bundle_of(plan, id, added) } else { none },
     at,
   }
 }

@@ -3,10 +3,10 @@ import calls { Edit }
 import test_tabs { BrowserTab, css }
 import server/scenarios { wait }
 import ./fixtures { agree_plan, load_named, set_up_station, start_picking, starting }
+import ./generator
 import ./main { play }
 import ./people { invited }
 import ./picking
-import ./generator
 
 with scenarios, test_tabs
 
@@ -48,7 +48,7 @@ test "the meter draws the essentials and each pick to scale" {
   })
 }
 
-test "a comfort that would use the last watt is still offered" {
+test "a comfort that would use the last watt still fits" {
   play(() => {
     (tech, (ann, ann_id)) = (set_up_station(), invited("Ann"))
     _ = tech.send(Server.generator.set_capacity(Edit.of(10_000, 9_400)))

@@ -14,7 +14,7 @@ pub data Round { key number: Int, seats: List<Seat> }
 pub data Lineup { current: Seat, rounds: List<Round>, pass_would_end_it: Bool }
 
 pub fn Lineup.new(db: State, user: User, plan: Plan) -> Lineup {
-  // The page offers a turn to just the person who may take it, and with the right number.
+  // The page gives a turn to just the person who may take it, and with the right number.
   claim if plan.status is :picking { result.current.is_mine == plan.is_turn_of(user.id) }
   claim result.current.turn == plan.turns.size
 

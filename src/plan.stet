@@ -82,7 +82,7 @@ pub fn Plan.powered_with(self, load_id: Text) -> Set<Text> {
   @powered.union(wiring.with_needs(@loads, [load_id]))
 }
 
-pub fn Plan.is_on_offer(self, load_id: Text) -> Bool {
+pub fn Plan.is_left_to_pick(self, load_id: Text) -> Bool {
   @loads.get(load_id)?.kind == :comfort and not @powered.has(load_id)
 }
 
@@ -90,7 +90,9 @@ pub fn Plan.fits(self, load_id: Text) -> Bool {
   wiring.watts(@loads, @powered_with(load_id)) <= @capacity
 }
 
-pub fn Plan.is_used_up(self) -> Bool { not @loads.any((id, _) => @is_on_offer(id) and @fits(id)) }
+pub fn Plan.is_used_up(self) -> Bool {
+  not @loads.any((id, _) => @is_left_to_pick(id) and @fits(id))
+}
 
 pub fn Plan.switches_off(self, load_id: Text) -> Bool {
   // What a plan switches off is never essential, or needed by a load that stays on.

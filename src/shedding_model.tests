@@ -195,7 +195,7 @@ fn Model.agree(edit self, tech: TestClient, wanted: [Position]) {
   (@plan_number, @picks, @offered, @ticked) = (@plan_number + 1, [], [], [])
   for n in wanted {
     fitting = tech.send(Server.board.numbered(@plan_number)).fitting
-    bundle = fitting.first_where(offer => offer.comfort.name == name(n)) else continue
+    bundle = fitting.first_where(other => other.comfort.name == name(n)) else continue
     tech.send(Server.picking.pick(@plan_number, @picks.size, bundle.comfort.id))
     @picks.push(n)
   }

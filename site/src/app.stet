@@ -4,10 +4,10 @@ import calls { CallError }
 import site
 import widgets/dialog
 import ../../src/picking
-import ./layout { Layout, Porch }
 import ./account_screen
 import ./board_screen
 import ./history_screens
+import ./layout { Layout, Porch }
 import ./loads_screen
 import ./people_screen
 import ./reset_screens
@@ -25,7 +25,7 @@ const config = site.Config {}
 // refused.
 view ErrorPage(error: CallError) at else in Layout {
   <Porch>
-    // If a session has just ended, the layout is already offering a sign-in.
+    // If a session has just ended, the layout is already showing a sign-in.
     if error.kind is :signed_out and not Server.session_ended {
       <Welcome/>
     } else {

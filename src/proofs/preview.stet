@@ -1,4 +1,4 @@
-part of offers
+part of comforts_left
 
 // Before a pick, the page names the comforts that it would squeeze out. Those are exactly the ones
 // that don't fit once it's been made. Nothing calls this, which is proved for any two that fit now.
@@ -7,7 +7,7 @@ pub fn preview_comes_true(plan: Plan, picked_at: Int, other_at: Int, now: Moment
   claim result
 
   if plan.status is not :picking { return true }
-  fitting = Offers(plan).fitting
+  fitting = ComfortsLeft(plan).fitting
   picked = fitting.get(picked_at) else return true
   other = fitting.get(other_at) else return true
   var after = copy plan

@@ -149,7 +149,7 @@ fn follow_each_choice(before: State, after: State) -> Bool {
     turn = now.turns.get(was.turns.size) else return true
     is_as_chosen = match turn.choice {
       :pass => now.powered == was.powered
-      :pick(id) => was.is_on_offer(id) and now.powered == was.powered_with(id)
+      :pick(id) => was.is_left_to_pick(id) and now.powered == was.powered_with(id)
     }
 
     is_as_chosen and turn.added == now.powered.difference(was.powered)

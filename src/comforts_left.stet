@@ -7,9 +7,9 @@ import ../share/bundle { Bundle, Item, has_item, price_of }
 import ./plan { Plan }
 import ./wiring { Loads }
 
-pub data Offers { fitting: List<Bundle>, too_big: List<Bundle> }
+pub data ComfortsLeft { fitting: List<Bundle>, too_big: List<Bundle> }
 
-pub fn Offers.new(plan: Plan) -> Offers {
+pub fn ComfortsLeft.new(plan: Plan) -> ComfortsLeft {
   claim are_right(plan, result.fitting, result.too_big)
 
   (bundles, spare_watts) = (in_name_order(plan), plan.spare_watts())
@@ -19,7 +19,7 @@ pub fn Offers.new(plan: Plan) -> Offers {
     price_says_what_fits(plan, bundle)
   }
 
-  Offers {
+  ComfortsLeft {
     fitting: bundles.filter(bundle => bundle.watts <= spare_watts),
     too_big: bundles.filter(bundle => bundle.watts > spare_watts),
   }
@@ -30,7 +30,7 @@ pub fn Offers.new(plan: Plan) -> Offers {
 pub spec fn are_right(plan: Plan, fitting: [Bundle], too_big: [Bundle]) -> Bool {
   is_sorted_out = every id: Text {
     lists(fitting, id) == plan.allows(:pick(id))
-      and lists(too_big, id) == (plan.is_on_offer(id) and not plan.allows(:pick(id)))
+      and lists(too_big, id) == (plan.is_left_to_pick(id) and not plan.allows(:pick(id)))
   }
 
   is_sorted_out
@@ -64,25 +64,25 @@ spec fn describe(loads: Loads, items: [Item], ids: Set<Text>) -> Bool {
 }
 
 proof fn price_says_what_fits(plan: Plan, bundle: Bundle) {
-  require plan.is_on_offer(bundle.comfort.id) and is_true_to(plan, bundle)
+  require plan.is_left_to_pick(bundle.comfort.id) and is_true_to(plan, bundle)
   claim (bundle.watts <= plan.spare_watts()) == plan.allows(:pick(bundle.comfort.id))
 }
 
 fn in_name_order(plan: Plan) -> List<Bundle> {
   claim every id: Text {
-    if plan.is_on_offer(id) { lists(result, id) }
+    if plan.is_left_to_pick(id) { lists(result, id) }
   }
 
   claim every bundle in result {
-    plan.is_on_offer(bundle.comfort.id) and is_true_to(plan, bundle)
+    plan.is_left_to_pick(bundle.comfort.id) and is_true_to(plan, bundle)
   }
 
-  var bundles = plan.loads.keys().filter(id => plan.is_on_offer(id)).map(id => offer(plan, id))
+  var bundles = plan.loads.keys().filter(id => plan.is_left_to_pick(id)).map(id => priced(plan, id))
   bundles.sort_by(bundle => text_order.sort_key(bundle.comfort.name))
   bundles
 }
 
-fn offer(plan: Plan, id: Text) -> Bundle {
+fn priced(plan: Plan, id: Text) -> Bundle {
   claim result.comfort.id == id
   claim if not plan.powered.has(id) { is_true_to(plan, result) }
 
