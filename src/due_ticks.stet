@@ -6,17 +6,17 @@ import ./shedding
 import ./state { State }
 
 // Whether the plan switches this load off, or one of its steps that are due does.
-pub fn is_listed(db: State, plan: Plan, load_id: Text) -> Bool {
+pub fn goes_off(db: State, plan: Plan, load_id: Text) -> Bool {
   plan.switches_off(load_id) or due_loads(db, plan).has(load_id)
 }
 
-// The rules and the mutations both call `is_listed`, so this ties it to what the list is proved to
+// The rules and the mutations both call `goes_off`, so this ties it to what the list is proved to
 // leave on.
 pub proof fn ticks_are_for_what_goes_off(db: State, plan: Plan, load_id: Text) {
   require db.loads.row(load_id) is not none
   claim if db.current_loads() returns today
       and shedding.left_on(plan, today, db.shortfall_watts(), db.offered) returns left_on
-      and is_listed(db, plan, load_id) returns may_be_ticked {
+      and goes_off(db, plan, load_id) returns may_be_ticked {
     may_be_ticked != left_on.has(load_id)
   }
 }
@@ -45,7 +45,7 @@ pub fn lapsed(db: State) -> List<(Int, Text)> {
 spec fn is_off_the_list(db: State, number: Int, load_id: Text) -> Bool {
   agreement.is_in_force(db, number)
     and db.plans.row(number) is some(plan)
-    and not is_listed(db, plan, load_id)
+    and not goes_off(db, plan, load_id)
 }
 
 pub fn end_lapsed(edit db: State) {

@@ -12,16 +12,16 @@ import ./ticks
 
 with scenarios, test_tabs
 
-const not_listed = "That load isn't on the switch-off list."
+const not_on_the_list = "That load isn't on the switch-off list."
 
 test "a step's tick ends for good when it stops being due, and other ticks stay" {
   play(() => {
     (tech, ann, _) = agree_example()
-    expect tick_off(ann, "Gym") fails e and e.message == not_listed
+    expect tick_off(ann, "Gym") fails e and e.message == not_on_the_list
     enter_shortfall(tech, 30_000)
     tab = ann.open_tab("/switch-off")
     for name in ["Sauna", "Gym", "Laundry"] { tab.click("{name} is off") }
-    expect tick_off(ann, "Greenhouse") fails e and e.message == not_listed
+    expect tick_off(ann, "Greenhouse") fails e and e.message == not_on_the_list
     kill()
     start([])
     tab.reload()

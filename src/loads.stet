@@ -6,6 +6,7 @@ import ../share/typed
 import ./state { State }
 import ./wiring { max_loads }
 
+// Any of the station's loads, with its id.
 pub data ListedLoad { key id: Text, load: Load }
 
 export query list(_user: User, db: State) -> List<ListedLoad> {

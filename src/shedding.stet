@@ -21,7 +21,7 @@ pub fn ranked(plan: Plan, today: Loads, offered: [Pick]) -> List<Pick> {
 
   // Those go in the order in which the usual steps switch them off.
   claim if not offered.is_empty() {
-    every needed in needed_by_stage(plan.picks(), today) {
+    every needed in tiers_of(plan.picks(), today) {
       every later in 0..result.size - offered.size {
         every earlier in 0..later {
           if needed.has(result[later].load_id) { needed.has(result[earlier].load_id) }
@@ -35,23 +35,23 @@ pub fn ranked(plan: Plan, today: Loads, offered: [Pick]) -> List<Pick> {
 
   // A pick that an earlier one has come to need goes off in that one's step. It's ranked there, so
   // that it doesn't move ahead when that step is offered.
-  usual = needed_by_stage(picks, today)
+  usual = tiers_of(picks, today)
   var others = picks.filter(pick => not offered.has(pick))
-  others.sort_by(pick => first_stage_with(usual, pick.load_id))
+  others.sort_by(pick => first_tier_with(usual, pick.load_id))
   others + offered.reversed()
 }
 
-fn first_stage_with(stages: [Set<Text>], id: Text) -> Int {
-  claim if are_nested(stages) {
-    every count, stage in stages { stage.has(id) == (count >= result) }
+fn first_tier_with(tiers: [Set<Text>], id: Text) -> Int {
+  claim if are_nested(tiers) {
+    every count, tier in tiers { tier.has(id) == (count >= result) }
   }
 
-  stages.partition_point(needed => not needed.has(id))
+  tiers.partition_point(needed => not needed.has(id))
 }
 
-spec fn are_nested(stages: [Set<Text>]) -> Bool {
-  every count, stage in stages {
-    every fewer in 0..count { stage.has_all(stages[fewer]) }
+spec fn are_nested(tiers: [Set<Text>]) -> Bool {
+  every count, tier in tiers {
+    every fewer in 0..count { tier.has_all(tiers[fewer]) }
   }
 }
 
@@ -64,11 +64,11 @@ pub fn steps(plan: Plan, today: Loads, picks: [Pick]) -> List<Step> {
   claim are_in_sequence(plan, today, result)
   claim every i in 1..result.size { result[i].picks_kept < result[i - 1].picks_kept }
   claim every step in result {
-    gives_up_one_pick(plan.left_on(today), needed_by_stage(picks, today), step)
+    gives_up_one_pick(plan.left_on(today), tiers_of(picks, today), step)
   }
 
   claim every step in result {
-    leaves_its_stage(plan.left_on(today), needed_by_stage(picks, today), step)
+    leaves_its_tier(plan.left_on(today), tiers_of(picks, today), step)
   }
 
   // No step switches off an essential, or anything needed by a load that's still on after it.
@@ -80,21 +80,21 @@ pub fn steps(plan: Plan, today: Loads, picks: [Pick]) -> List<Step> {
     if is_still_on(plan, today, result, result.size, id) { wiring.essentials(today).has(id) }
   }
 
-  stages = needed_by_stage(picks, today)
+  tiers = tiers_of(picks, today)
   var still_on = plan.left_on(today), found = List<Step>()
-  for picks_kept, needed in reverse stages {
+  for picks_kept, needed in reverse tiers {
     invariant are_in_sequence(plan, today, found)
     invariant every i in 1..found.size { found[i].picks_kept < found[i - 1].picks_kept }
     invariant every step in found { step.picks_kept >= picks_kept }
-    invariant every step in found { gives_up_one_pick(plan.left_on(today), stages, step) }
-    invariant every step in found { leaves_its_stage(plan.left_on(today), stages, step) }
+    invariant every step in found { gives_up_one_pick(plan.left_on(today), tiers, step) }
+    invariant every step in found { leaves_its_tier(plan.left_on(today), tiers, step) }
     invariant every step in found { does_no_harm(today, step) }
     invariant every id: Text {
       still_on.has(id) == is_still_on(plan, today, found, found.size, id)
     }
 
     invariant every id: Text {
-      still_on.has(id) == (plan.left_on(today).has(id) and is_kept(stages, picks_kept, id))
+      still_on.has(id) == (plan.left_on(today).has(id) and is_kept(tiers, picks_kept, id))
     }
 
     going_off = still_on.difference(needed)
@@ -110,24 +110,24 @@ pub fn steps(plan: Plan, today: Loads, picks: [Pick]) -> List<Step> {
 }
 
 // Whether the step isn't empty, and has just the loads that were only on for what it gives up.
-spec fn gives_up_one_pick(on_at_first: Set<Text>, stages: [Set<Text>], step: Step) -> Bool {
+spec fn gives_up_one_pick(on_at_first: Set<Text>, tiers: [Set<Text>], step: Step) -> Bool {
   not step.going_off.is_empty() and every id: Text {
     step.going_off.has(id)
       == (on_at_first.has(id)
-        and is_kept(stages, step.picks_kept + 1, id)
-        and not is_kept(stages, step.picks_kept, id))
+        and is_kept(tiers, step.picks_kept + 1, id)
+        and not is_kept(tiers, step.picks_kept, id))
   }
 }
 
-spec fn leaves_its_stage(on_at_first: Set<Text>, stages: [Set<Text>], step: Step) -> Bool {
-  step.picks_kept < stages.size and every id: Text {
-    step.left_on.has(id) == (on_at_first.has(id) and stages[step.picks_kept].has(id))
+spec fn leaves_its_tier(on_at_first: Set<Text>, tiers: [Set<Text>], step: Step) -> Bool {
+  step.picks_kept < tiers.size and every id: Text {
+    step.left_on.has(id) == (on_at_first.has(id) and tiers[step.picks_kept].has(id))
   }
 }
 
 // Before any step has been taken, everything is kept.
-spec fn is_kept(stages: [Set<Text>], picks_kept: Int, id: Text) -> Bool {
-  picks_kept >= stages.size or stages[picks_kept].has(id)
+spec fn is_kept(tiers: [Set<Text>], picks_kept: Int, id: Text) -> Bool {
+  picks_kept >= tiers.size or tiers[picks_kept].has(id)
 }
 
 spec fn does_no_harm(today: Loads, step: Step) -> Bool {
@@ -152,26 +152,27 @@ spec fn are_in_sequence(plan: Plan, today: Loads, all_steps: [Step]) -> Bool {
   }
 }
 
-// Gives what has to stay on for the essentials alone, then for those and the first pick, and so on.
-fn needed_by_stage(picks: [Pick], today: Loads) -> List<Set<Text>> {
+// A tier is a set of loads that have to stay on. The first is for the essentials alone, the next
+// for those and the first pick, and so on.
+fn tiers_of(picks: [Pick], today: Loads) -> List<Set<Text>> {
   claim result.size == picks.size + 1
   claim wiring.essentials(today) returns _ and result[0] == wiring.essentials(today)
-  claim every count, stage in result { is_just_enough(today, picks, count, stage) }
+  claim every count, tier in result { is_just_enough(today, picks, count, tier) }
   claim are_nested(result)
 
   var needed = wiring.essentials(today)
-  var stages: List<Set<Text>> = [copy needed]
+  var tiers: List<Set<Text>> = [copy needed]
   for done, pick in picks {
-    invariant stages.size == done + 1 and identical(stages[done], needed)
-    invariant stages[0] == wiring.essentials(today)
-    invariant every count, stage in stages { is_just_enough(today, picks, count, stage) }
-    invariant are_nested(stages)
+    invariant tiers.size == done + 1 and identical(tiers[done], needed)
+    invariant tiers[0] == wiring.essentials(today)
+    invariant every count, tier in tiers { is_just_enough(today, picks, count, tier) }
+    invariant are_nested(tiers)
 
     wiring.add_with_needs(edit needed, today, [pick.load_id])
-    stages.push(needed)
+    tiers.push(needed)
   }
 
-  stages
+  tiers
 }
 
 // Whether `on` has the essentials, the first `count` picks and all that those need.

@@ -6,12 +6,12 @@ import ../share/tick_life
 import ./account
 import ./agreement
 import ./due_ticks
-import ./state { State }
+import ./state { State, Tick }
 
-pub data Tick { key load_id: Text, person: Text, at: Moment }
+pub data ShownTick { key load_id: Text, person: Text, at: Moment }
 
 // Gives the ticks that still count, on the list that's in force.
-export query list(_user: User, db: State, now: Now) -> List<Tick> {
+export query list(_user: User, db: State, now: Now) -> List<ShownTick> {
   claim succeeds and (result.is_empty() or any number: Int { agreement.is_in_force(db, number) })
   claim succeeds and every number: Int {
     if agreement.is_in_force(db, number) { are_the_recent_ticks(result, db, number, now) }
@@ -22,7 +22,7 @@ export query list(_user: User, db: State, now: Now) -> List<Tick> {
 }
 
 // Each was made in the last 12 hours, and none that was is missing.
-spec fn are_the_recent_ticks(shown: [Tick], db: State, plan_number: Int, now: Moment) -> Bool {
+spec fn are_the_recent_ticks(shown: [ShownTick], db: State, plan_number: Int, now: Moment) -> Bool {
   every tick in shown {
     db.ticks.row((plan_number, tick.load_id))?.at == tick.at and -2m <= now - tick.at < 12h
   }
@@ -37,13 +37,13 @@ spec fn is_recent(db: State, plan_number: Int, load_id: Text, now: Moment) -> Bo
   db.ticks.row((plan_number, load_id)) is some(tick) and 0s <= now - tick.at < 12h
 }
 
-fn ticks_on(db: State, plan_number: Int, now: Moment) -> List<Tick> {
+fn ticks_on(db: State, plan_number: Int, now: Moment) -> List<ShownTick> {
   claim are_the_recent_ticks(result, db, plan_number, now)
 
   db.ticks.all().under(plan_number).keys().filter_map(((_, load_id)) => {
     tick = try db.ticks.get((plan_number, load_id))
     if not tick_life.counts(tick.at, now) { return none }
-    Tick { load_id, person: account.name_of(db, tick.person_id), at: tick.at }
+    ShownTick { load_id, person: account.name_of(db, tick.person_id), at: tick.at }
   })
 }
 
@@ -65,7 +65,7 @@ export mutation set(
   claim if is_off and is_recent(old db, plan_number, load_id, old tx.now) { identical(db, old db) }
 
   agreement.check_in_force(db, plan_number)
-  if not due_ticks.is_listed(db, db.plan(plan_number), load_id) {
+  if not due_ticks.goes_off(db, db.plan(plan_number), load_id) {
     fail calls.invalid("That load isn't on the switch-off list.")
   }
 
@@ -80,11 +80,11 @@ export mutation set(
   }
 
   if db.ticks.get(key) is some(earlier) and tick_life.counts(earlier.at, tx.now) { return }
-  db.ticks.put(key, state.Tick { person_id: tx.user_id, at: tx.now })
+  db.ticks.put(key, Tick { person_id: tx.user_id, at: tx.now })
 }
 
 // For when everything has been switched back on.
-export mutation clear(edit db: State, edit tx: Tx, plan_number: Int, seen: Seen<List<Tick>>) {
+export mutation clear(edit db: State, edit tx: Tx, plan_number: Int, seen: Seen<List<ShownTick>>) {
   agreement.check_in_force(db, plan_number)
 
   // A tick that has run out since they saw it is nobody's change.

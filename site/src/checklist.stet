@@ -7,7 +7,7 @@ import ../../share/typed
 import ../../share/units { power }
 import ../../src/loads { ListedLoad }
 import ../../src/switch_off { SwitchOffList }
-import ../../src/ticks { Tick }
+import ../../src/ticks { ShownTick }
 
 pub fn watts_of(lines: [ListedLoad]) -> Int { lines.sum(line => Int(line.load.watts)) }
 
@@ -24,7 +24,7 @@ fn by_place(lines: [ListedLoad]) -> List<Place> {
   places.values()
 }
 
-pub view Checklist(list: SwitchOffList, sent_ticks: List<Tick>, server_time: Moment) {
+pub view Checklist(list: SwitchOffList, sent_ticks: List<ShownTick>, server_time: Moment) {
   var silence = 0s
   live places = by_place(list.going_off)
   live ticks = sent_ticks.filter(tick => tick_life.counts(tick.at, server_time + @silence))
@@ -62,7 +62,7 @@ pub view Checklist(list: SwitchOffList, sent_ticks: List<Tick>, server_time: Mom
   </div>
 }
 
-view Progress(list: SwitchOffList, ticks: List<Tick>) {
+view Progress(list: SwitchOffList, ticks: List<ShownTick>) {
   live to_do = list.going_off.filter(line => not ticks.any(tick => tick.load_id == line.id))
   live done = list.going_off.size - @to_do.size
 
@@ -84,14 +84,14 @@ view Progress(list: SwitchOffList, ticks: List<Tick>) {
   </div>
 }
 
-fn clear(plan_number: Int, seen: Seen<List<Tick>>) {
+fn clear(plan_number: Int, seen: Seen<List<ShownTick>>) {
   detail = "This clears the ticks for everyone, ready for next time."
   if await dialog.confirm("Is everything back on?", detail: detail, accept: "Clear them") {
     await Server.ticks.clear(plan_number, seen)
   }
 }
 
-view Breaker(plan_number: Int, line: ListedLoad, tick: Tick?) {
+view Breaker(plan_number: Int, line: ListedLoad, tick: ShownTick?) {
   live is_off = Server.ticks.set.pending_for(line.id)?.is_off else (tick is not none)
 
   <label class="breaker" data-load={line.id}>

@@ -4,7 +4,7 @@ import browser
 import ../../src/shortfall
 import ../../src/step_offers
 import ../../src/switch_off { SwitchOffList }
-import ../../src/ticks { Tick }
+import ../../src/ticks { ShownTick }
 
 const reaction_time = 700ms
 const longest_press = 10s  // A shift is kept this long, for a finger that lands and stays.
@@ -12,7 +12,7 @@ const longest_press = 10s  // A shift is kept this long, for a finger that lands
 // All that places and fills the boxes, and which of this page's own changes are being saved.
 data Showing {
   list: SwitchOffList,
-  ticks: List<Tick>,
+  ticks: List<ShownTick>,
   is_technician: Bool,
   ticking: List<Text>,  // load ids
   is_clearing: Bool,
@@ -24,14 +24,16 @@ data Showing {
 fn Showing.has_only_own_changes(self, was: Showing) -> Bool {
   is_own_list = @list == was.list or 0 < @list.edition - was.list.edition <= was.list_changes
   added = @ticks.filter(tick => not was.ticks.has(tick))
-  removed = was.ticks.filter(tick => not @ticks.has(tick) and @lists(tick.load_id))
+  removed = was.ticks.filter(tick => not @ticks.has(tick) and @has_box_for(tick.load_id))
   is_own_list
     and @is_technician == was.is_technician
     and added.all(tick => was.ticking.has(tick.load_id))
     and removed.all(tick => was.ticking.has(tick.load_id) or was.is_clearing)
 }
 
-fn Showing.lists(self, load_id: Str) -> Bool { @list.going_off.any(line => line.id == load_id) }
+fn Showing.has_box_for(self, load_id: Str) -> Bool {
+  @list.going_off.any(line => line.id == load_id)
+}
 
 data SeenBox { load_id: Text?, is_ticked: Bool, row: DOMRect }
 
@@ -75,7 +77,12 @@ fn Shift.differs_for(self, is_pressed: fn(SeenBox) -> Bool) -> Bool {
 }
 
 // This goes round the whole screen, so that it can measure the boxes before that's drawn again.
-pub view TapGuard(list: SwitchOffList, ticks: List<Tick>, is_technician: Bool, children: view()) {
+pub view TapGuard(
+  list: SwitchOffList,
+  ticks: List<ShownTick>,
+  is_technician: Bool,
+  children: view(),
+) {
   var shown: Showing? = none
   var shifts: List<Shift> = []
   var pressed_at: MonotonicTime? = none

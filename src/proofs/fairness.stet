@@ -30,15 +30,15 @@ pub proof fn only_offered_picks_move_ahead(
   }
 
   if usually_taken > 0 {
-    stages = needed_by_stage(order, today)
-    needed = needed_by_stage(plan.picks(), today)[usual[usually_taken - 1].picks_kept]
+    tiers = tiers_of(order, today)
+    needed = tiers_of(plan.picks(), today)[usual[usually_taken - 1].picks_kept]
     kept = shown[taken].picks_kept
 
     // The usual steps still keep every pick that's ranked up to this one, and so all that those
     // need.
-    prove not stages[kept].has(pick.load_id)
+    prove not tiers[kept].has(pick.load_id)
     prove is_enough(today, order, kept + 1, needed)
-    prove every id in stages[kept + 1] { needed.has(id) }
+    prove every id in tiers[kept + 1] { needed.has(id) }
   }
 }
 

@@ -49,6 +49,6 @@ fn are_on_a_list(before: State, after: State) -> Bool {
     tick is none
       or (after.plans.get(number) is some(plan)
         and plan.status is :agreed(_)
-        and due_ticks.is_listed(after, plan, load_id))
+        and due_ticks.goes_off(after, plan, load_id))
   })
 }
