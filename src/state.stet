@@ -141,6 +141,9 @@ pub State is saved_state.Stored {
 
   // This runs after every change, whichever mutation, job or sign-up made it. If a rule is broken,
   // nothing is saved. Each subject's rules are in a file of src/rules/.
+  //
+  // Those files' `proved require` lines have to be proved for each change. Stet only passes them on
+  // from a function that has such a line itself, so this and `invariants` each need one.
   fn rules(before: State, after: State, edit tx: saved_state.Tx) {
     // A new field won't compile until it's listed here, as a reminder to give it rules.
     State {
@@ -160,7 +163,7 @@ pub State is saved_state.Stored {
     shortfall_rules.check(before, after, edit tx)
     plan_rules.check(before, after, edit tx)
     offer_rules.check(before, after, edit tx)
-    edition_rules.check(before, after)
+    proved require edition_rules.rises_just_when_the_list_changes(before, after)
 
     // These come last, since all that's known about the steps would slow the other proofs.
     tick_rules.check(before, after, edit tx)
@@ -170,5 +173,6 @@ pub State is saved_state.Stored {
   fn invariants(before: State, after: State, edit checks: saved_state.Checks) {
     station_rules.check_rows(before, after, edit checks)
     plan_rules.check_rows(before, after, edit checks)
+    proved require true  // This passes on their lines, as above.
   }
 }

@@ -1,13 +1,8 @@
-// How the list's edition may change.
+// How the list's edition may change. This rule is proved, and isn't tested as the server runs.
 import ../state { State }
 
-// This rule is proved, and isn't tested as the server runs.
-pub fn check(before: State, after: State) {
-  proved require edition_rises_just_when_the_list_changes(before, after)
-}
-
 // So two copies with the same edition were printed from the same data.
-spec fn edition_rises_just_when_the_list_changes(before: State, after: State) -> Bool {
+pub spec fn rises_just_when_the_list_changes(before: State, after: State) -> Bool {
   if are_alike(before, after) {
     after.edition == before.edition
   } else {
