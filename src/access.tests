@@ -4,16 +4,17 @@ import server/scenarios { TestClient, anonymous }
 import server/two_worlds
 import ../share/load { Load }
 import ./account { signed_in }
-import ./fixtures { agree_plan, enter_shortfall, load_named, starting }
+import ./example
+import ./fixtures/requests { enter_shortfall, load_named, starting }
+import ./fixtures/small_station { agree_small_plan }
+import ./generator
+import ./loads
 import ./main { play }
 import ./people { invited }
-import ./loads
-import ./generator
 import ./picking
-import ./ticks
 import ./shortlist
 import ./step_offers
-import ./example
+import ./ticks
 
 // This fails if a user can see or change what's another's, or use what's only for technicians. It
 // finds each export by itself. What the whole crew shares is listed.
@@ -37,7 +38,7 @@ test "each route keeps users apart" with scenarios {
 test "only a technician can tell what someone's email address is" with scenarios {
   set_time_limit(5m)
   two_worlds.run(play, worlds => {
-    (tech, _, bo, _) = agree_plan()
+    (tech, _, bo, _) = agree_small_plan()
     _ = worlds.secretly_either(
       owner: tech,
       outsiders: [bo, anonymous()],
@@ -51,7 +52,7 @@ test "only a technician can tell what someone's email address is" with scenarios
 test "nobody else can tell what's on someone's shortlist" with scenarios {
   set_time_limit(5m)
   two_worlds.run(play, worlds => {
-    (tech, ann, bo, _) = agree_plan()
+    (tech, ann, bo, _) = agree_small_plan()
     (gym, sauna) = (load_named(ann, "Gym").id, load_named(ann, "Sauna").id)
     _ = worlds.secretly_either(
       owner: ann,
@@ -68,7 +69,7 @@ test "nobody else can tell what's on someone's shortlist" with scenarios {
 test "nobody else can tell whether someone has a shortlist" with scenarios {
   set_time_limit(5m)
   two_worlds.run(play, worlds => {
-    (tech, ann, bo, _) = agree_plan()
+    (tech, ann, bo, _) = agree_small_plan()
     gym = load_named(ann, "Gym").id
     _ = worlds.secretly(
       owner: ann,

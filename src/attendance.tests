@@ -2,15 +2,16 @@ import calls { Edit }
 import test_tabs { BrowserTab, css }
 import server/scenarios
 import ./account
-import ./fixtures { agree_example, load_named, set_up_station, starting }
+import ./fixtures/example_station { agree_example }
+import ./fixtures/requests { load_named, starting }
+import ./fixtures/screens { attendance_on }
+import ./fixtures/small_station { set_up_small_station }
 import ./generator
 import ./main { play }
 import ./people { id_of, invited }
 import ./picking
 
 with scenarios, test_tabs
-
-pub fn attendance_on(tab: BrowserTab) -> List<Text> { tab.texts(css(".attendance")) }
 
 test "a list that one person picked says so, and names those who were left out" {
   play(() => {
@@ -68,7 +69,7 @@ test "every plan names those who took part, and all the others who could have" (
 ) {
   set_time_limit(5m)
   play(() => {
-    tech = set_up_station()
+    tech = set_up_small_station()
     var order = List<(u8, Text, Text)>(), left_out = List<Text>()
     for i, name in joining {
       match standings[i] {

@@ -1,8 +1,9 @@
-// These read the board's figures back from the page. The loads are in fixtures.tests.
+// These read the board's figures back from the page. They use the small station.
 import calls { Edit }
 import test_tabs { BrowserTab, css }
 import server/scenarios { wait }
-import ./fixtures { agree_plan, load_named, set_up_station, start_picking, starting }
+import ./fixtures/requests { load_named, starting }
+import ./fixtures/small_station { agree_small_plan, set_up_small_station, start_small_picking }
 import ./generator
 import ./main { play }
 import ./people { invited }
@@ -17,7 +18,7 @@ fn cards(tab: BrowserTab, group: Str) -> Text {
 
 test "a comfort's price has just the loads that aren't on yet, and follows other people's picks" {
   play(() => {
-    (_, ann, bo, _) = start_picking()
+    (_, ann, bo, _) = start_small_picking()
     tab = bo.open_tab("/")
     expect tab.texts(css("#fitting h3")) == ["Cinema", "Coffee", "Greenhouse", "Gym", "Sauna"]
     expect tab.texts(css("#fitting strong")) == ["300 W", "2.7 kW", "3 kW", "900 W", "4 kW"]
@@ -35,7 +36,7 @@ test "a comfort's price has just the loads that aren't on yet, and follows other
 
 test "the meter draws the essentials and each pick to scale" {
   play(() => {
-    (_, ann, bo, _) = start_picking()
+    (_, ann, bo, _) = start_small_picking()
     ann.send(Server.picking.pick(1, 0, load_named(ann, "Coffee").id))
     bo.send(Server.picking.pick(1, 1, load_named(bo, "Greenhouse").id))
     tab = bo.open_tab("/")
@@ -50,7 +51,7 @@ test "the meter draws the essentials and each pick to scale" {
 
 test "a comfort that would use the last watt still fits" {
   play(() => {
-    (tech, (ann, ann_id)) = (set_up_station(), invited("Ann"))
+    (tech, (ann, ann_id)) = (set_up_small_station(), invited("Ann"))
     _ = tech.send(Server.generator.set_capacity(Edit.of(10_000, 9_400)))
     tech.send(starting(tech, [ann_id]))
     tab = ann.open_tab("/")
@@ -69,7 +70,7 @@ test "a comfort that would use the last watt still fits" {
 
 test "a plan that ran out of room says so" {
   play(() => {
-    tab = agree_plan().1.open_tab("/")
+    tab = agree_small_plan().1.open_tab("/")
     expect tab.texts(css(".banner hgroup > *")) == ["Plan 1 is agreed", "Nothing else would fit."]
     expect tab.texts(css(".group h2")) == ["Staying on", "Doesn't fit", "Always on"]
   })
@@ -77,7 +78,7 @@ test "a plan that ran out of room says so" {
 
 test "a plan that was called off doesn't say that its picks stay on" {
   play(() => {
-    (tech, ann, _, _) = start_picking()
+    (tech, ann, _, _) = start_small_picking()
     ann.send(Server.picking.pick(1, 0, load_named(ann, "Gym").id))
     tech.send(Server.picking.call_off(1))
     tab = ann.open_tab("/")

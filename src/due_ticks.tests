@@ -2,12 +2,12 @@ import calls { Seen }
 import test_tabs { css }
 import server/scenarios { kill, start, wait }
 import ../share/load { Load }
-import ./fixtures {
-  add_hot_tub_and_rewire, add_need, agree_example, change_load, end_shortfall, enter_shortfall,
-  load_named, set_capacity, tick_off,
+import ./fixtures/example_station { add_hot_tub_and_rewire, agree_example }
+import ./fixtures/requests {
+  add_need, change_load, end_shortfall, enter_shortfall, load_named, set_capacity, tick_off,
 }
+import ./fixtures/screens { due_on }
 import ./main { play }
-import ./shedding { due_on }
 import ./ticks
 
 with scenarios, test_tabs

@@ -3,10 +3,12 @@ import test_tabs { BrowserTab, css }
 import server/scenarios { TestClient, kill, start, wait }
 import ../share/load { Load }
 import ./account
-import ./fixtures {
-  add_need, agree_example, change_load, end_shortfall, enter_shortfall, load_named,
-  make_example_picks, offer, set_capacity, start_plan_2, starting, take_back, tick_off,
+import ./fixtures/example_station { agree_example, make_example_picks, start_example_plan_2 }
+import ./fixtures/requests {
+  add_need, change_load, end_shortfall, enter_shortfall, load_named, offer, set_capacity, starting,
+  take_back, tick_off,
 }
+import ./fixtures/screens { edition_on, expect_new_edition }
 import ./loads
 import ./main { play }
 import ./people { id_of }
@@ -14,21 +16,6 @@ import ./picking
 import ./ticks
 
 with scenarios, test_tabs
-
-// Gives the edition on an open list, whose screen has to ask for that one.
-pub fn edition_on(tab: BrowserTab) -> Int {
-  wait(5s)
-  shown = tab.texts(css(".edition")).join("")
-  edition = shown.replace("Edition ", "").to_int() else panic("the list shows no edition")
-  expect tab.is_visible("Print the list again unless your copy is edition {edition}.")
-  edition
-}
-
-pub fn expect_new_edition(tab: BrowserTab, change: fn()) {
-  earlier = edition_on(tab)
-  change()
-  expect edition_on(tab) > earlier
-}
 
 fn add_fridge(tech: TestClient) {
   fridge = Load { name: "Medicine fridge", watts: 40, place: "Main block", breaker: "M9" }
@@ -73,7 +60,7 @@ test "so does an undone change, a shortfall, an offer or a new plan" {
     expect_new_edition(tab, () => take_back(ann, "Laundry"))
     expect_new_edition(tab, () => enter_shortfall(tech, 30_000))
     expect_new_edition(tab, () => end_shortfall(tech))
-    start_plan_2(tech)
+    start_example_plan_2(tech)
     expect_new_edition(tab, () => make_example_picks(2, tech, ann, bo))
   })
 }

@@ -1,7 +1,7 @@
 import test_tabs { css }
 import server/scenarios
 import ./account { signed_in }
-import ./fixtures { set_capacity }
+import ./fixtures/requests { set_capacity }
 import ./main { play }
 import ./people { invited }
 

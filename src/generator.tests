@@ -1,7 +1,7 @@
 import test_tabs { BrowserTab, css }
 import server/scenarios
 import ./account { signed_in }
-import ./fixtures { set_up_station }
+import ./fixtures/small_station { set_up_small_station }
 import ./main { play }
 import ./people { invited }
 
@@ -13,7 +13,7 @@ test "the spare power is what's left after the essentials and their needs" {
   play(() => {
     tab = signed_in("tech").open_tab("/loads")
     expect figures(tab) == ["0 W", "Not set", "0 W", "None"]
-    _ = set_up_station()
+    _ = set_up_small_station()
     tab.reload()
     expect figures(tab) == ["13.9 kW", "10 kW", "4.5 kW", "5.5 kW"]
 
@@ -28,7 +28,7 @@ test "the spare power is what's left after the essentials and their needs" {
 
 test "the capacity can't be set by the crew, from an old screen, or to nothing" {
   play(() => {
-    (tech, (ann, _)) = (set_up_station(), invited("Ann"))
+    (tech, (ann, _)) = (set_up_small_station(), invited("Ann"))
     expect not ann.open_tab("/loads").is_visible("Set capacity")
     expect ann.send(Server.generator.set_capacity(Edit.of(10_000, 20_000))) fails e
       and e.kind is :forbidden
@@ -41,7 +41,7 @@ test "the capacity can't be set by the crew, from an old screen, or to nothing" 
 
 test "essentials that take the last watt leave 0 W spare, with no warning" {
   play(() => {
-    tech = set_up_station()
+    tech = set_up_small_station()
     _ = tech.send(Server.generator.set_capacity(Edit.of(10_000, 4_500)))
     tab = tech.open_tab("/loads")
     expect figures(tab) == ["13.9 kW", "4.5 kW", "4.5 kW", "0 W"] and tab.count(css(".alert")) == 0

@@ -1,18 +1,18 @@
 import calls { Edit }
 import test_tabs { css }
 import server/scenarios
-import ./editions { expect_new_edition }
-import ./fixtures {
-  agree_example, agree_plan, enter_shortfall, offer, set_capacity, start_plan_2, starting, tick_off,
-}
+import ./fixtures/example_station { agree_example, start_example_plan_2 }
+import ./fixtures/requests { enter_shortfall, offer, set_capacity, starting, tick_off }
+import ./fixtures/screens { expect_new_edition }
+import ./fixtures/small_station { agree_small_plan }
+import ./generator
 import ./main { play }
 import ./people { id_of }
 import ./picking
-import ./generator
 
 test "the history says what became of each plan, and shows it as it was" with scenarios, test_tabs {
   play(() => {
-    (tech, ann, _, _) = agree_plan()
+    (tech, ann, _, _) = agree_small_plan()
     _ = tech.send(Server.generator.set_capacity(Edit.of(10_000, 8_000)))
     ann_id = id_of(tech, "Ann")
     tech.send(starting(tech, [ann_id]))
@@ -34,7 +34,7 @@ test "the history says what became of each plan, and shows it as it was" with sc
 
 test "a plan that's been replaced doesn't say that its picks stay on" with scenarios, test_tabs {
   play(() => {
-    (tech, ann, _, _) = agree_plan()
+    (tech, ann, _, _) = agree_small_plan()
     tech.send(starting(tech, [id_of(tech, "Ann")]))
     tab = ann.open_tab("/history/1")
     expect tab.is_visible("Plan 1 is agreed") and tab.texts(css("#picked h2")) == ["Staying on"]
@@ -56,7 +56,7 @@ test "a plan that's agreed at once replaces the list, with its offers and ticks"
     tick_off(ann, "Sauna")
     set_capacity(tech, 24_450)
     tab = ann.open_tab("/switch-off")
-    expect_new_edition(tab, () => start_plan_2(tech))
+    expect_new_edition(tab, () => start_example_plan_2(tech))
     expect tab.is_visible("Plan 2, agreed on Mar 1, 2027")
     expect tab.texts(css(".alert strong")) == ["The backup is giving only 24.45 kW."]
     expect tab.count(css(".step, .held-offer")) == 0 and not tab.is_visible("Offered")

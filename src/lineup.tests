@@ -2,7 +2,8 @@
 import test_tabs { BrowserTab, css }
 import server/scenarios { TestClient, wait }
 import ./board
-import ./fixtures { load_named, start_picking }
+import ./fixtures/requests { load_named }
+import ./fixtures/small_station { start_small_picking }
 import ./main { play }
 import ./picking
 
@@ -14,7 +15,7 @@ fn turn_count(person: TestClient) -> Int { person.send(Server.board.latest())?.t
 
 // Ann picks the gym and Bo passes, so Cy has the next two turns.
 fn cy_at_the_bend() -> TestClient {
-  (_, ann, bo, cy) = start_picking()
+  (_, ann, bo, cy) = start_small_picking()
   ann.send(Server.picking.pick(1, 0, load_named(ann, "Gym").id))
   bo.send(Server.picking.pass(1, 1))
   cy
@@ -22,7 +23,7 @@ fn cy_at_the_bend() -> TestClient {
 
 test "everyone sees whose turn it is, and only that person gets the buttons" {
   play(() => {
-    (tech, ann, bo, cy) = start_picking()
+    (tech, ann, bo, cy) = start_small_picking()
     [techs, anns, bos, cys] = [tech, ann, bo, cy].map(person => person.open_tab("/")) else never
     expect banner(anns) == "It's your turn. Pick one comfort to keep on."
     expect banner(bos) == "It's Ann's turn. You're next."
@@ -57,7 +58,7 @@ test "everyone sees whose turn it is, and only that person gets the buttons" {
 
 test "before a pick, its picker sees what it brings and what it would squeeze out" {
   play(() => {
-    tab = start_picking().1.open_tab("/")
+    tab = start_small_picking().1.open_tab("/")
     tab.click("Pick Greenhouse")
     expect tab.texts(css("dialog .number")) == ["1.5 kW", "700 W", "800 W"]
     expect tab.texts(css("dialog li")).map(line => line.contains("Needed too"))
@@ -103,7 +104,7 @@ test "a question that's been left open on another device can't take the next tur
 
 test "the last person to pass is warned that it ends the picking" {
   play(() => {
-    (_, ann, bo, cy) = start_picking()
+    (_, ann, bo, cy) = start_small_picking()
     for (person, is_last) in [(ann, false), (bo, false), (cy, true)] {
       tab = person.open_tab("/")
       tab.click("Pass")
@@ -116,7 +117,7 @@ test "the last person to pass is warned that it ends the picking" {
 
 test "someone who passes is warned that the others may use up what's left" {
   play(() => {
-    (_, ann, bo, cy) = start_picking()
+    (_, ann, bo, cy) = start_small_picking()
     tab = ann.open_tab("/")
     tab.click("Pass")
     warning = tab.texts(css("dialog p"))

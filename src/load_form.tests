@@ -1,10 +1,11 @@
 // What the form for a load shows is what gets saved.
 import test_tabs { BrowserTab, css, role }
 import server/scenarios { wait }
-import ./fixtures { agree_example, enter_shortfall, load_named }
+import ./fixtures/example_station { agree_example }
+import ./fixtures/requests { enter_shortfall, load_named }
+import ./fixtures/screens { due_on }
 import ./loads
 import ./main { play }
-import ./shedding { due_on }
 import ./switch_off
 
 with scenarios, test_tabs

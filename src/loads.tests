@@ -2,7 +2,8 @@ import calls { Edit, Seen }
 import test_tabs { BrowserTab, css, in_row, role }
 import server/scenarios { anonymous }
 import ./account { signed_in }
-import ./fixtures { load_named, set_up_station }
+import ./fixtures/requests { load_named }
+import ./fixtures/small_station { set_up_small_station }
 import ./main { play }
 import ./people { invited }
 
@@ -17,7 +18,7 @@ test "a new station has no loads, and a visitor can't ask for them" with test_ta
 
 test "a technician adds a load that needs another, edits it and removes it" with test_tabs {
   play(() => {
-    tab = set_up_station().open_tab("/loads")
+    tab = set_up_small_station().open_tab("/loads")
     tab.click("Add a load")
     tab.type("Name", "Laundry")
     tab.type("Power in watts", "0")
@@ -47,7 +48,7 @@ fn cells(tab: BrowserTab, name: Str) -> List<Text> { tab.texts(in_row(name, css(
 
 test "the crew see the loads, but can't change them" with test_tabs {
   play(() => {
-    (gym, (ann, _)) = (load_named(set_up_station(), "Gym"), invited("Ann"))
+    (gym, (ann, _)) = (load_named(set_up_small_station(), "Gym"), invited("Ann"))
     tab = ann.open_tab("/loads")
     expect cells(tab, "Gym") == ["Gym", "Comfort", "Annex", "A1", "Heating", "900 W"]
     expect not tab.is_visible("Add a load") and not tab.is_visible("Edit Gym")
@@ -61,7 +62,7 @@ test "the crew see the loads, but can't change them" with test_tabs {
 
 test "a load has its own name and breaker, and needs only others that are listed" {
   play(() => {
-    tech = set_up_station()
+    tech = set_up_small_station()
     gym = load_named(tech, "Gym")
     expect tech.send(Server.loads.add(Load { ..gym.load, name: "gym " })) fails e
       and e.message == "There's already a load called Gym."
@@ -110,7 +111,7 @@ test "a load's name and place can't be invisible" {
 
 test "a screen that's out of date can't overwrite or remove a load" {
   play(() => {
-    tech = set_up_station()
+    tech = set_up_small_station()
     gym = load_named(tech, "Gym")
     _ = tech.send(Server.loads.update(gym.id, Edit.of(gym.load, Load { ..gym.load, watts: 950 })))
     late_change = Edit.of(gym.load, Load { ..gym.load, watts: 100 })

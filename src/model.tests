@@ -5,7 +5,7 @@ import test_tabs { BrowserTab, css }
 import server/scenarios { TestClient }
 import ../share/load { Kind, Load }
 import ./account { signed_in }
-import ./fixtures { starting }
+import ./fixtures/requests { starting }
 import ./generator
 import ./loads
 import ./main { play }

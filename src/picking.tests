@@ -4,17 +4,18 @@ import tasks
 import test_tabs { css, in_row, role }
 import server/scenarios { anonymous, kill, wait }
 import ./account { signed_in }
-import ./fixtures { load_named, set_up_station, start_picking, starting }
+import ./board
+import ./fixtures/requests { load_named, starting }
+import ./fixtures/small_station { set_up_small_station, start_small_picking }
+import ./loads
 import ./main { play }
 import ./people { invited }
-import ./loads
-import ./board
 
 with scenarios
 
 test "only the person whose turn it is can pick or pass, and the order reverses" {
   play(() => {
-    (tech, ann, bo, cy) = start_picking()
+    (tech, ann, bo, cy) = start_small_picking()
     gym = load_named(ann, "Gym").id
     for other in [copy tech, copy bo, copy cy] {
       expect other.send(Server.picking.pick(1, 0, gym)) fails e
@@ -34,7 +35,7 @@ test "only the person whose turn it is can pick or pass, and the order reverses"
 test "presses that race from several devices use just one of two turns in a row" {
   play(() => {
     simulate(only: [], () => {
-      (_, ann, bo, cy) = start_picking()
+      (_, ann, bo, cy) = start_small_picking()
       ann.send(Server.picking.pick(1, 0, load_named(ann, "Gym").id))
       bo.send(Server.picking.pass(1, 1))
       cinema = Server.picking.pick(1, 2, load_named(cy, "Cinema").id)
@@ -49,7 +50,7 @@ test "presses that race from several devices use just one of two turns in a row"
 
 test "a turn that's sent again after a restart is taken once" {
   play(() => {
-    (_, ann, bo, _) = start_picking()
+    (_, ann, bo, _) = start_small_picking()
     same_call = ann.with_header("idempotency-key", "k1")
     same_call.send(Server.picking.pass(1, 0))
     kill()
@@ -61,7 +62,7 @@ test "a turn that's sent again after a restart is taken once" {
 
 test "the station can't change until a technician calls the picking off" {
   play(() => {
-    (tech, ann, _, _) = start_picking()
+    (tech, ann, _, _) = start_small_picking()
     gym = load_named(tech, "Gym")
     locked = "The crew are picking"
     expect tech.post_call(Server.loads.add(gym.load)).contains(locked)
@@ -88,7 +89,7 @@ test "a picking needs a capacity and loads" {
 
 test "a technician starts one picking, with people who can sign in" {
   play(() => {
-    (tech, (ann, ann_id), (_, bo_id)) = (set_up_station(), invited("Ann"), invited("Bo"))
+    (tech, (ann, ann_id), (_, bo_id)) = (set_up_small_station(), invited("Ann"), invited("Bo"))
     tech.send(Server.people.set_disabled(bo_id, true))
     tech.send(Server.people.invite("Cy", "cy@example.com", :crew))
     for id in [bo_id, people.id_of(tech, "Cy"), "nobody"] {
@@ -107,7 +108,7 @@ test "a technician starts one picking, with people who can sign in" {
 
 test "drawing lots gives everyone one place, and anyone can come first" {
   play(() => {
-    (tech, ids) = (set_up_station(), ["Ann", "Bo", "Cy"].map(name => invited(name).1))
+    (tech, ids) = (set_up_small_station(), ["Ann", "Bo", "Cy"].map(name => invited(name).1))
     var firsts = Set<Text>()
     for number in 1..=40 {
       tech.send(starting(tech, ids, draws_lots: true))
@@ -125,7 +126,7 @@ test "drawing lots gives everyone one place, and anyone can come first" {
 
 test "a technician chooses who picks and in what order, and then calls it off" with test_tabs {
   play(() => {
-    (tech, (ann, _), _) = (set_up_station(), invited("Ann"), invited("Bo"))
+    (tech, (ann, _), _) = (set_up_small_station(), invited("Ann"), invited("Bo"))
     (tab, anns) = (tech.open_tab("/"), ann.open_tab("/"))
     expect not anns.is_visible("3. Start a picking")
     tab.click("3. Start a picking")
@@ -149,7 +150,7 @@ test "a technician chooses who picks and in what order, and then calls it off" w
 
 test "by default the page has lots drawn, among those who can sign in" with test_tabs {
   play(() => {
-    (tech, _, (_, bo_id)) = (set_up_station(), invited("Ann"), invited("Bo"))
+    (tech, _, (_, bo_id)) = (set_up_small_station(), invited("Ann"), invited("Bo"))
     tech.send(Server.people.set_disabled(bo_id, true))
     tech.send(Server.people.invite("Cy", "cy@example.com", :crew))
     tab = tech.open_tab("/start")

@@ -6,7 +6,7 @@ import server/scenarios { TestClient }
 import ../share/load { Load }
 import ./account { signed_in }
 import ./board { Board }
-import ./fixtures { enter_shortfall, load_named, starting }
+import ./fixtures/requests { enter_shortfall, load_named, starting }
 import ./generator
 import ./loads
 import ./main { play }

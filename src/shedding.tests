@@ -3,10 +3,11 @@ import test_tabs { BrowserTab, css }
 import server/scenarios { wait }
 import ../share/load { Load }
 import ./account
-import ./fixtures {
-  add_hot_tub_and_rewire, add_need, agree_example, change_load, enter_shortfall, load_named,
-  start_plan_2,
+import ./fixtures/example_station {
+  add_hot_tub_and_rewire, agree_example, example_steps, start_example_plan_2,
 }
+import ./fixtures/requests { add_need, change_load, enter_shortfall, load_named }
+import ./fixtures/screens { due_on, steps_on }
 import ./loads
 import ./main { play }
 import ./picking
@@ -14,32 +15,6 @@ import ./picking
 with scenarios, test_tabs
 
 const heading = "If the backup gives less"
-
-// Gives each step's number, its title, its loads' names and what it leaves on.
-pub fn steps_on(tab: BrowserTab) -> List<Text> {
-  List.filled_by(tab.count(css(".step")), i => {
-    part = ".step:nth-child({i + 1})"
-    title = tab.texts(css("{part} .step-number, {part} h3")).join(". ")
-    names = tab.texts(css("{part} b")).join(", ")
-    "{title}: {names}. {tab.texts(css("{part} .leaves")).join("")}"
-  })
-}
-
-// Gives the numbers of the steps that are marked as due.
-pub fn due_on(tab: BrowserTab) -> List<Text> {
-  expect tab.texts(css(".step .badge:not(.offered)"))
-    == tab.texts(css(".due")).map(_ => Text("Due"))
-  tab.texts(css(".due .step-number"))
-}
-
-pub const example_steps: List<Text> = [
-  "1. Gym, picked by Bo: Gym. That leaves 34.65 kW on.",
-  "2. Video calls home, picked by Bo: Satellite dish, Wi-Fi, Video calls home. "
-    + "That leaves 33.75 kW on.",
-  "3. Laundry, picked by Ann: Laundry, Hot water tank. That leaves 28.55 kW on.",
-  "4. Greenhouse, picked by Technician: Annex ventilation, Greenhouse, Water pump. "
-    + "That leaves 24.45 kW on.",
-]
 
 test "the list and its printout give up the picks in steps, the latest first" {
   play(() => {
@@ -108,7 +83,7 @@ test "loads that need each other go off together, and a removed pick's needs go 
 test "a plan in which everyone passes has no steps, and no section for them" {
   play(() => {
     (tech, ann, bo) = agree_example()
-    start_plan_2(tech)
+    start_example_plan_2(tech)
     for turn, person in [tech, copy ann, bo] { person.send(Server.picking.pass(2, turn)) }
     tab = ann.open_tab("/switch-off")
     expect tab.is_visible("Plan 2, agreed on Mar 1, 2027") and not tab.is_visible(heading)
@@ -178,7 +153,7 @@ test "a due step can make a list safe, by taking a new load that needs something
 test "a shortfall leaves a picking alone, and carries over to the list that it agrees" {
   play(() => {
     (tech, ann, bo) = agree_example()
-    start_plan_2(tech)
+    start_example_plan_2(tech)
     enter_shortfall(tech, 32_000)
     (list, board) = (ann.open_tab("/switch-off"), ann.open_tab("/"))
     expect due_on(list) == ["1", "2", "3"]

@@ -6,7 +6,7 @@ import server/scenarios { TestClient, wait }
 import ../share/load { Kind, Load }
 import ./account { signed_in }
 import ./board
-import ./fixtures {
+import ./fixtures/requests {
   change_load, end_shortfall, enter_shortfall, load_named, offer, set_capacity, starting, take_back,
 }
 import ./loads

@@ -1,6 +1,8 @@
 import test_tabs { BrowserTab, css }
 import server/scenarios { TestClient, kill, start, wait }
-import ./fixtures { agree_example, end_shortfall, enter_shortfall, set_capacity, start_picking }
+import ./fixtures/example_station { agree_example }
+import ./fixtures/requests { end_shortfall, enter_shortfall, set_capacity }
+import ./fixtures/small_station { start_small_picking }
 import ./main { play }
 import ./people { invited }
 
@@ -49,7 +51,7 @@ test "a technician enters a shortfall, which everyone sees until it's ended" {
 
 test "a shortfall needs an agreed list" {
   play(() => {
-    (tech, _, _, _) = start_picking()
+    (tech, _, _, _) = start_small_picking()
     expect not tech.open_tab("/switch-off").is_visible("Enter a shortfall")
     expect enter_shortfall(tech, 5_000) fails e and e.message == "A shortfall needs an agreed list."
   })

@@ -1,11 +1,12 @@
 import test_tabs { css }
 import server/scenarios
-import ./fixtures { load_named, start_picking }
+import ./fixtures/requests { load_named }
+import ./fixtures/small_station { start_small_picking }
 import ./main { play }
 
 test "starred comforts come first, for just the person who starred them" with scenarios, test_tabs {
   play(() => {
-    (_, ann, bo, _) = start_picking()
+    (_, ann, bo, _) = start_small_picking()
     tab = bo.open_tab("/")
     tab.click("Star Sauna")
     tab.click("Star Gym")

@@ -1,6 +1,7 @@
 // These tests break the rules in src/rules/ on purpose. The mutations never do, so nothing else
 // would notice if a rule were weakened or removed.
-import ./plan { Choice, Pick, Turn, plan_after }
+import ./fixtures/small_station { small_plan_after }
+import ./plan { Choice, Pick, Turn }
 
 const gym = Load { name: "Gym", watts: 900, place: "Annex" }
 const all_passed: List<Choice> = [:pass, :pass, :pass]
@@ -12,7 +13,7 @@ const three_picks: List<Choice> = [:pick("Sauna"), :pick("Gym"), :pick("Cinema")
 // Returns the rule that an edit breaks, or "". It starts from the small station and one plan, in
 // which Ann, Bo and Cy have made these `choices`.
 fn broken_rule(user_id: Str, role: Role, choices: [Choice], make_edit: fn(edit State)) -> Text {
-  rule_broken_from(station_with(plan_after(choices)), user_id, role, make_edit)
+  rule_broken_from(station_with(small_plan_after(choices)), user_id, role, make_edit)
 }
 
 fn rule_broken_from(before: State, user_id: Str, role: Role, make_edit: fn(edit State)) -> Text {
@@ -116,7 +117,7 @@ test "only a technician can enter a shortfall, in their own name, now and within
 test "a shortfall can't change a plan" {
   rule = broken_rule("bo", :technician, [], db => {
     db.shortfall = entered
-    db.plans.put(1, Plan { ..plan_after([]), status: :called_off(Moment.epoch()) })
+    db.plans.put(1, Plan { ..small_plan_after([]), status: :called_off(Moment.epoch()) })
   })
 
   expect rule == "a shortfall never changes a plan"
@@ -125,29 +126,29 @@ test "a shortfall can't change a plan" {
 // ## Plans
 
 test "only the person whose turn it is can take it, or switch anything on" {
-  picked = plan_after([:pick("Gym")])
+  picked = small_plan_after([:pick("Gym")])
   expect rule_against_saving("ann", :crew, [], picked) == ""
   expect rule_against_saving("bo", each(:crew, :technician), [], picked).contains("whose turn")
   expect rule_against_saving("ann", :crew, [], Plan { ..picked, turns: [] }).contains("whose turn")
 }
 
 test "one change can't take two turns" {
-  both_taken = plan_after([:pick("Gym"), :pass, :pass, :pass])
+  both_taken = small_plan_after([:pick("Gym"), :pass, :pass, :pass])
   expect rule_against_saving("cy", :crew, [:pick("Gym"), :pass], both_taken).contains("two turns")
 }
 
 test "the past can't be changed, even by a technician" {
-  rewritten = plan_after([:pick("Cinema"), :pass])
+  rewritten = small_plan_after([:pick("Cinema"), :pass])
   expect rule_against_saving("bo", :technician, [:pick("Gym")], rewritten).contains("never changed")
-  enlarged = Plan { ..plan_after([]), capacity: 20_000 }
+  enlarged = Plan { ..small_plan_after([]), capacity: 20_000 }
   expect rule_against_saving("bo", :technician, [], enlarged).contains("never changed")
-  reopened = Plan { ..plan_after(all_passed), status: :picking }
+  reopened = Plan { ..small_plan_after(all_passed), status: :picking }
   expect rule_against_saving("bo", :technician, all_passed, reopened).contains("never changed")
   expect broken_rule("bo", :technician, [], db => db.plans.remove(1)).contains("never changed")
 }
 
 test "only a technician starts or calls off a picking, and one at a time" {
-  fresh = plan_after([])
+  fresh = small_plan_after([])
   expect broken_rule("bo", :technician, all_passed, db => db.plans.put(2, fresh)) == ""
   expect broken_rule("bo", :crew, all_passed, db => db.plans.put(2, fresh)).contains("can start")
   expect broken_rule("bo", :technician, [], db => db.plans.put(2, fresh)).contains("at a time")
@@ -157,15 +158,15 @@ test "only a technician starts or calls off a picking, and one at a time" {
 }
 
 test "a turn can't drop an earlier pick" {
-  honest = plan_after([:pick("Gym"), :pick("Cinema")])
+  honest = small_plan_after([:pick("Gym"), :pick("Cinema")])
   expect rule_against_saving("bo", :crew, [:pick("Gym")], honest) == ""
-  without_gym = Plan { ..honest, powered: plan_after([:pick("Cinema")]).powered }
+  without_gym = Plan { ..honest, powered: small_plan_after([:pick("Cinema")]).powered }
   expect rule_against_saving("bo", :crew, [:pick("Gym")], without_gym).contains("taken away")
 }
 
 // Ann's first turn records `choice` and `recorded`, and really switches on `added`.
 fn rule_against_turn(choice: Choice, added: [Text], recorded: [Text]) -> Text {
-  fresh = plan_after([])
+  fresh = small_plan_after([])
   turn = Turn { person_id: "ann", choice, added: Set.of(recorded), at: Moment.epoch() }
   taken = Plan { ..fresh, powered: fresh.powered.union(Set.of(added)), turns: [turn] }
   rule_against_saving("ann", :crew, [], taken)
@@ -190,7 +191,7 @@ fn rule_against_starting(plan: Plan) -> Text {
 }
 
 test "a plan starts from the station as it is, with each person once" {
-  fresh = plan_after([])
+  fresh = small_plan_after([])
   expect rule_against_starting(fresh) == ""
   for rigged in [
     Plan { ..fresh, capacity: 20_000 },
@@ -204,20 +205,20 @@ test "a plan starts from the station as it is, with each person once" {
 }
 
 test "a plan can't be agreed early, even by a technician, or go on too long" {
-  cut_short = Plan { ..plan_after([:pick("Gym")]), status: :agreed(Moment.epoch()) }
+  cut_short = Plan { ..small_plan_after([:pick("Gym")]), status: :agreed(Moment.epoch()) }
   expect rule_against_saving("ann", :crew, [], cut_short).contains("agreed just when")
   expect rule_against_saving("bo", :technician, [:pick("Gym")], cut_short)
     .contains("agreed just when")
-  drawn_out = Plan { ..plan_after(all_passed), status: :picking }
+  drawn_out = Plan { ..small_plan_after(all_passed), status: :picking }
   expect rule_against_saving("cy", :crew, [:pass, :pass], drawn_out).contains("agreed just when")
 }
 
 test "only the newest plan can be unfinished" {
   var saved = State {}
-  saved.plans.insert(1, plan_after(all_passed))
-  saved.plans.insert(2, plan_after([]))
+  saved.plans.insert(1, small_plan_after(all_passed))
+  saved.plans.insert(2, small_plan_after([]))
   expect plan_rules.have_older_plans_ended(saved)
-  saved.plans.insert(3, plan_after(all_passed))
+  saved.plans.insert(3, small_plan_after(all_passed))
   expect not plan_rules.have_older_plans_ended(saved)
 }
 
@@ -225,7 +226,7 @@ test "only the newest plan can be unfinished" {
 
 // Starts from a shortfall in which Ann has offered the sauna.
 fn rule_against_offering(user_id: Str, make_edit: fn(edit State)) -> Text {
-  var before = station_with(plan_after(three_picks))
+  var before = station_with(small_plan_after(three_picks))
   before.shortfall = entered
   before.offered = [Pick { person_id: "ann", load_id: "Sauna" }]
   rule_broken_from(before, user_id, :technician, make_edit)
@@ -243,15 +244,15 @@ test "even a technician can't make or take back an offer for someone else" {
 
 // `add_to_change` ends such an offer before the rules run, so this tries the rule's own test.
 test "an offer can't outlast its shortfall or its list" {
-  var before = station_with(plan_after(three_picks))
+  var before = station_with(small_plan_after(three_picks))
   before.shortfall = entered
   var after = copy before
-  after.plans.put(2, plan_after([]))
+  after.plans.put(2, small_plan_after([]))
   expect not step_offers.do_offers_end(before, after)
   if each(true, false) {
     after.shortfall = none
   } else {
-    after.plans.put(2, plan_after(all_passed))
+    after.plans.put(2, small_plan_after(all_passed))
   }
 
   expect step_offers.do_offers_end(before, after)
@@ -307,7 +308,7 @@ test "a step's load can only be ticked while it's due" {
 
 // `add_to_change` ends such a tick before the rules run, so this tries the rule's own test.
 test "a step's load can't keep its tick once it isn't due" {
-  var db = station_with(plan_after(three_picks))
+  var db = station_with(small_plan_after(three_picks))
   db.shortfall = Shortfall { ..entered, watts: 9_400 }
   for name in ["Cinema", "Coffee"] {
     db.ticks.put((1, name), Tick { person_id: "bo", at: Moment.epoch() })

@@ -2,14 +2,16 @@ import calls { Seen }
 import test_tabs { BrowserTab, css }
 import server/scenarios { TestClient, kill, start, wait }
 import ../share/load { Load }
-import ./fixtures {
-  add_need, add_reading_lamp, agree_example, change_load, end_shortfall, enter_shortfall,
-  load_named, make_example_picks, offer, set_capacity, start_plan_2, take_back, tick_off,
+import ./fixtures/example_station {
+  add_reading_lamp, agree_example, example_steps, make_example_picks, start_example_plan_2,
 }
+import ./fixtures/requests {
+  add_need, change_load, end_shortfall, enter_shortfall, load_named, offer, take_back, tick_off,
+}
+import ./fixtures/screens { due_on, steps_on }
 import ./loads
 import ./main { play }
 import ./picking
-import ./shedding { due_on, example_steps, steps_on }
 
 with scenarios, test_tabs
 
@@ -196,7 +198,7 @@ test "an offer lasts through a picking, and ends when another list is agreed" {
   play(() => {
     (tech, ann, bo) = short_of_power()
     offer(ann, "Laundry")
-    start_plan_2(tech)
+    start_example_plan_2(tech)
     expect steps_for(ann) == laundry_first
     make_example_picks(2, tech, ann, bo)
     expect offer(ann, "Laundry") fails e and e.message.contains("in force now")
@@ -213,7 +215,7 @@ test "an offer lasts through a picking, and ends when another list is agreed" {
 test "an offer can be made during a picking, and outlasts one that's called off" {
   play(() => {
     (tech, ann, _) = short_of_power()
-    start_plan_2(tech)
+    start_example_plan_2(tech)
     tech.send(Server.picking.pick(2, 0, load_named(tech, "Sauna").id))
     expect offer(tech, "Sauna", plan_number: 2) fails e and e.message.contains("in force now")
     offer(ann, "Laundry")
@@ -319,7 +321,7 @@ test "a screen that still shows an earlier list can't make an offer" {
     (tech, ann, bo) = short_of_power()
     tab = ann.open_tab("/switch-off")
     tab.set_network(:offline)
-    start_plan_2(tech)
+    start_example_plan_2(tech)
     make_example_picks(2, tech, ann, bo)
     tab.click("Give this up first")
     tab.set_network(:ok)

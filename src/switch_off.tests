@@ -2,10 +2,11 @@ import calls { Edit, Seen }
 import test_tabs { BrowserTab, css }
 import server/scenarios { TestClient, wait }
 import ../share/load { Load }
-import ./fixtures {
-  add_need, add_reading_lamp, agree_example, agree_plan, change_load, enter_shortfall, load_named,
-  offer, set_capacity, set_up_station, start_picking, starting, tick_off,
+import ./fixtures/example_station { add_reading_lamp, agree_example }
+import ./fixtures/requests {
+  add_need, change_load, enter_shortfall, load_named, offer, set_capacity, starting, tick_off,
 }
+import ./fixtures/small_station { agree_small_plan, set_up_small_station, start_small_picking }
 import ./generator
 import ./main { play }
 import ./people { id_of }
@@ -19,14 +20,14 @@ const printout_notice = "A printed switch-off list may be out of date."
 
 test "there's no list until one is agreed" {
   play(() => {
-    tab = start_picking().1.open_tab("/switch-off")
+    tab = start_small_picking().1.open_tab("/switch-off")
     expect tab.has_text(css("main"), "No list has been agreed yet.")
   })
 }
 
 test "the list has all that wasn't kept on, by place and breaker" {
   play(() => {
-    tab = agree_plan().1.open_tab("/")
+    tab = agree_small_plan().1.open_tab("/")
     tab.click("See what to switch off")
     expect tab.texts(css(".places h2, .places b"))
       == ["Annex", "Greenhouse", "Galley", "Coffee", "Plant", "Water pump", "Melter"]
@@ -40,7 +41,7 @@ test "the list has all that wasn't kept on, by place and breaker" {
 
 test "what's left on has its place and breaker, and the yellow symbols are explained" {
   play(() => {
-    tab = agree_plan().1.open_tab("/switch-off")
+    tab = agree_small_plan().1.open_tab("/switch-off")
     expect tab.texts(css(".staying-on small"))
       == ["Annex A1", "Annex A2", "Galley", "Plant", "Plant"]
     expect tab.texts(css(".staying-on .comfort b")) == ["Gym", "Sauna", "Cinema"]
@@ -51,7 +52,7 @@ test "what's left on has its place and breaker, and the yellow symbols are expla
 
 test "a list stays in force until the next one is agreed" {
   play(() => {
-    (tech, ann, _, _) = agree_plan()
+    (tech, ann, _, _) = agree_small_plan()
     tech.send(starting(tech, [id_of(tech, "Ann")]))
     expect ann.send(Server.switch_off.in_force())?.plan_number == 1
     tech.send(Server.picking.call_off(2))
@@ -64,7 +65,7 @@ test "a list stays in force until the next one is agreed" {
 
 test "a list follows a relabeled breaker, and says what else has changed" {
   play(() => {
-    (tech, ann, _, _) = agree_plan()
+    (tech, ann, _, _) = agree_small_plan()
     change_load(tech, "Melter", load => Load { ..load, breaker: "P1" })
     pump = load_named(tech, "Fuel pump").id
     change_load(tech, "Gym", load => Load { ..load, watts: 1_200, needs: [pump] })
@@ -83,7 +84,7 @@ test "a list follows a relabeled breaker, and says what else has changed" {
 
 test "a list warns if it would now overload the generator, or cut off an essential" {
   play(() => {
-    (tech, ann, _, _) = agree_plan()
+    (tech, ann, _, _) = agree_small_plan()
     _ = tech.send(Server.generator.set_capacity(Edit.of(10_000, 9_900)))
     _ = tech.send(Server.loads.add(Load { name: "Kiln", watts: 450, place: "Annex" }))
     change_load(tech, "Water pump", load => Load { ..load, kind: :essential })
@@ -105,7 +106,7 @@ test "a list warns if it would now overload the generator, or cut off an essenti
 
 test "a list warns if an essential has come to need something on it" {
   play(() => {
-    (tech, ann, _, _) = agree_plan()
+    (tech, ann, _, _) = agree_small_plan()
     melter = load_named(tech, "Melter").id
     change_load(tech, "Fuel pump", load => Load { ..load, needs: [melter] })
     expect ann.open_tab("/switch-off").texts(css(".danger p"))
@@ -115,7 +116,7 @@ test "a list warns if an essential has come to need something on it" {
 
 test "a list warns if a picked comfort has come to need something on it" {
   play(() => {
-    (tech, ann, _, _) = agree_plan()
+    (tech, ann, _, _) = agree_small_plan()
     pump = load_named(tech, "Water pump").id
     change_load(tech, "Sauna", load => Load { ..load, needs: [pump] })
     expect ann.open_tab("/switch-off").texts(css(".danger p"))
@@ -126,7 +127,7 @@ test "a list warns if a picked comfort has come to need something on it" {
 
 test "a list has its plan's number, and the day that it was agreed" {
   play(() => {
-    (_, ann, bo, cy) = start_picking()
+    (_, ann, bo, cy) = start_small_picking()
     wait(48h)
     for turn, person in [copy ann, bo, cy] { person.send(Server.picking.pass(1, turn)) }
     expect ann.open_tab("/switch-off").texts(css("hgroup p"))
@@ -136,7 +137,7 @@ test "a list has its plan's number, and the day that it was agreed" {
 
 test "a stray space or a small letter in its place doesn't hide a load or move it" {
   play(() => {
-    (tech, ann, _, _) = agree_plan()
+    (tech, ann, _, _) = agree_small_plan()
     change_load(tech, "Water pump", load => Load { ..load, place: each("Plant ", " Plant") })
     change_load(tech, "Melter", load => Load {
       ..load,
@@ -150,7 +151,7 @@ test "a stray space or a small letter in its place doesn't hide a load or move i
 
 test "if everything was picked, the list says that nothing goes off" {
   play(() => {
-    tech = set_up_station()
+    tech = set_up_small_station()
     _ = tech.send(Server.generator.set_capacity(Edit.of(10_000, 13_900)))
     tech.send(starting(tech, [id_of(tech, "tech")]))
     for turn, name in ["Greenhouse", "Coffee", "Gym", "Cinema", "Sauna"] {
@@ -219,7 +220,7 @@ test "a list reports a new name or a cleared breaker, but not capitals or a symb
 
 test "a load that's been renamed and moved goes by today's name, and a new one has no such lines" {
   play(() => {
-    (tech, ann, _, _) = agree_plan()
+    (tech, ann, _, _) = agree_small_plan()
     _ = tech.send(Server.loads.add(Load { name: "Kiln", watts: 10, place: "Annex" }))
     change_load(tech, "Kiln", load => Load { ..load, name: "Fan", place: "Shed" })
     expect ann.open_tab("/switch-off").texts(css(".alert p"))
@@ -327,7 +328,7 @@ type Event =
 test "whatever happens, the first screen warns just when the list does" (events: [Event; 8]) {
   set_time_limit(5m)
   play(() => {
-    (tech, ann, _, _) = agree_plan()
+    (tech, ann, _, _) = agree_small_plan()
     (first_screen, list) = (ann.open_tab("/"), ann.open_tab("/switch-off"))
     (ann_id, pump) = (id_of(tech, "Ann"), load_named(tech, "Water pump").id)
     for i, event in events {

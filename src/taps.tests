@@ -4,7 +4,8 @@ import test_tabs { BoundingBox, BrowserTab, becomes_true, css, in_row }
 import server/scenarios { TestClient, wait }
 import ../share/load { Load }
 import ./account
-import ./fixtures { agree_example, enter_shortfall, load_named, offer, tick_off }
+import ./fixtures/example_station { agree_example }
+import ./fixtures/requests { enter_shortfall, load_named, offer, tick_off }
 import ./loads
 import ./main { play }
 import ./ticks

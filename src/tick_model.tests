@@ -4,7 +4,8 @@ import calls { Seen }
 import test_tabs
 import server/scenarios { kill, start, wait }
 import ../share/load { Breaker, Load, Place }
-import ./fixtures { agree_plan, change_load, load_named }
+import ./fixtures/requests { change_load, load_named }
+import ./fixtures/small_station { agree_small_plan }
 import ./main { play }
 import ./ticks
 
@@ -56,7 +57,7 @@ test "a load shows as off just if it was ticked in the last 12 hours, and hasn't
 ) with scenarios, test_tabs {
   set_time_limit(5m)
   play(() => {
-    (tech, ann, bo, _) = agree_plan()
+    (tech, ann, bo, _) = agree_small_plan()
     ids = Target.all.map(target => load_named(ann, target.title).id)
     var models = Target.all.map(_ => Model {})
     for step in steps {

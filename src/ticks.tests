@@ -1,7 +1,9 @@
 import test_tabs { css }
 import server/scenarios { kill, move_clock, start, wait }
 import ../share/load { Load }
-import ./fixtures { agree_example, agree_plan, change_load, load_named, starting, tick_off }
+import ./fixtures/example_station { agree_example }
+import ./fixtures/requests { change_load, load_named, starting, tick_off }
+import ./fixtures/small_station { agree_small_plan }
 import ./loads
 import ./main { play }
 import ./people { id_of }
@@ -13,7 +15,7 @@ with scenarios
 test "two people see each other's ticks, which last through a restart until they're cleared"
     with test_tabs {
   play(() => {
-    (_, ann, bo, _) = agree_plan()
+    (_, ann, bo, _) = agree_small_plan()
     (anns, bos) = (ann.open_tab("/switch-off"), bo.open_tab("/switch-off"))
     anns.click("Greenhouse is off")
     bos.click("Melter is off")
@@ -35,7 +37,7 @@ test "two people see each other's ticks, which last through a restart until they
 
 test "the first tick stays, and isn't cleared by someone who hasn't seen it" {
   play(() => {
-    (_, ann, bo, _) = agree_plan()
+    (_, ann, bo, _) = agree_small_plan()
     ticking = Server.ticks.set(load_named(ann, "Coffee").id, 1, true)
     ann.send(ticking)
     bo.send(ticking)
@@ -47,7 +49,7 @@ test "the first tick stays, and isn't cleared by someone who hasn't seen it" {
 
 test "nobody can tick off a load that stays on, or one on a list that's been replaced" {
   play(() => {
-    (tech, ann, _, _) = agree_plan()
+    (tech, ann, _, _) = agree_small_plan()
     expect ann.send(Server.ticks.set(load_named(ann, "Heating").id, 1, true)) fails e
       and e.message == "That load isn't on the switch-off list."
     tech.send(starting(tech, [id_of(tech, "Ann")]))
@@ -59,7 +61,7 @@ test "nobody can tick off a load that stays on, or one on a list that's been rep
 
 test "a newly agreed list starts with no ticks, and takes its own" with test_tabs {
   play(() => {
-    (tech, ann, _, _) = agree_plan()
+    (tech, ann, _, _) = agree_small_plan()
     ann.send(Server.ticks.set(load_named(ann, "Coffee").id, 1, true))
     tech.send(starting(tech, [id_of(tech, "Ann")]))
     ann.send(Server.picking.pass(2, 0))
@@ -72,7 +74,7 @@ test "a newly agreed list starts with no ticks, and takes its own" with test_tab
 
 test "a tick on a load that's since been removed doesn't count" with test_tabs {
   play(() => {
-    (tech, ann, _, _) = agree_plan()
+    (tech, ann, _, _) = agree_small_plan()
     for name in ["Coffee", "Melter"] {
       ann.send(Server.ticks.set(load_named(ann, name).id, 1, true))
     }
@@ -86,7 +88,7 @@ test "a tick on a load that's since been removed doesn't count" with test_tabs {
 
 test "a tick from a drill isn't printed" with test_tabs {
   play(() => {
-    tab = agree_plan().1.open_tab("/switch-off")
+    tab = agree_small_plan().1.open_tab("/switch-off")
     tab.click("Coffee is off")
     expect tab.is_visible(css("input:checked"))
     tab.set_printing(true)
@@ -97,7 +99,7 @@ test "a tick from a drill isn't printed" with test_tabs {
 test "a printout is the same whatever has been ticked" with test_tabs {
   set_time_limit(5m)
   play(() => {
-    tab = agree_plan().1.open_tab("/switch-off")
+    tab = agree_small_plan().1.open_tab("/switch-off")
     tab.set_printing(true)
     blank = tab.screen()
     tab.set_printing(false)

@@ -5,7 +5,7 @@ import unicode
 import server/scenarios
 import ../share/load { Load }
 import ./account { signed_in }
-import ./fixtures { change_load, starting, tick_off }
+import ./fixtures/requests { change_load, starting, tick_off }
 import ./generator
 import ./loads
 import ./main { play }

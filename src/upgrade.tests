@@ -1,10 +1,9 @@
 import test_tabs { css }
 import server/scenarios { move_clock }
 import ./account { signed_in }
-import ./attendance { attendance_on }
-import ./editions { expect_new_edition }
+import ./fixtures/example_station { example_steps }
+import ./fixtures/screens { attendance_on, due_on, expect_new_edition, steps_on }
 import ./main { play }
-import ./shedding { due_on, example_steps, steps_on }
 
 // The store of a scene that ran on the first release, whose types are in saved/0001. Cy joined, and
 // was left out of `agree_example`. Ann ticked the sauna at once, and Bo the music room 23 hours on.

@@ -4,15 +4,16 @@ import test_tabs { BrowserTab, css }
 import server/scenarios { wait }
 import ../share/load { Load }
 import ../share/units { power }
-import ./fixtures {
-  add_need, agree_example, agree_plan, enter_shortfall, load_named, set_capacity, starting,
-  tick_off,
+import ./fixtures/example_station { agree_example }
+import ./fixtures/requests {
+  add_need, enter_shortfall, load_named, set_capacity, starting, tick_off,
 }
+import ./fixtures/screens { due_on, steps_on }
+import ./fixtures/small_station { agree_small_plan }
 import ./loads
 import ./main { play }
 import ./people { id_of }
 import ./picking
-import ./shedding { due_on, steps_on }
 
 with scenarios, test_tabs
 
@@ -90,7 +91,7 @@ test "the list says to pick again just when that can make it safe" (
 ) {
   set_time_limit(5m)
   play(() => {
-    (tech, ann, _, _) = agree_plan()
+    (tech, ann, _, _) = agree_small_plan()
     if figure is some(hundreds) { enter_shortfall(tech, hundreds * 100) }
     set_capacity(tech, capacity * 100)
     if heating_needs_pump { add_need(tech, "Heating", "Water pump") }

@@ -1,7 +1,7 @@
 // The dialog for watts, in which a technician enters a shortfall or the capacity.
 import test_tabs { BrowserTab, css }
 import server/scenarios
-import ./fixtures { agree_example }
+import ./fixtures/example_station { agree_example }
 import ./main { play }
 
 with scenarios, test_tabs
