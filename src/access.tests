@@ -5,9 +5,8 @@ import server/two_worlds
 import ../share/load { Load }
 import ./account { signed_in }
 import ./example
-import ./fixtures/requests { enter_shortfall, load_named, starting }
+import ./fixtures/requests { enter_shortfall, load_named, set_capacity, starting }
 import ./fixtures/small_station { agree_small_plan }
-import ./generator
 import ./loads
 import ./main { play }
 import ./people { invited }
@@ -133,8 +132,7 @@ fn agree_and_follow_a_plan(tech: TestClient, user: TestClient, user_id: Str, nam
   lamp = Load { name: "{name}'s lamp", watts: 10, place: "Annex" }
   lamp_id = tech.send(Server.loads.add(lamp))
   fern_id = tech.send(Server.loads.add(Load { ..lamp, name: "{name}'s fern", needs: [lamp_id] }))
-  capacity = tech.send(Server.generator.budget()).capacity
-  _ = tech.send(Server.generator.set_capacity(Edit.of(capacity, 10_000)))
+  set_capacity(tech, 10_000)
   tech.send(starting(tech, [user_id]))
   number = tech.send(Server.picking.proposal()).plan_number - 1
   user.send(Server.shortlist.set(fern_id, true))

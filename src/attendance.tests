@@ -3,10 +3,9 @@ import test_tabs { BrowserTab, css }
 import server/scenarios
 import ./account
 import ./fixtures/example_station { agree_example }
-import ./fixtures/requests { load_named, starting }
+import ./fixtures/requests { pick, set_capacity, starting }
 import ./fixtures/screens { attendance_on }
 import ./fixtures/small_station { set_up_small_station }
-import ./generator
 import ./main { play }
 import ./people { id_of, invited }
 import ./picking
@@ -25,7 +24,7 @@ test "a list that one person picked says so, and names those who were left out" 
     first_screen = ann.open_tab("/")
     expect attendance_on(first_screen) == lines
 
-    tech.send(Server.picking.pick(2, 0, load_named(tech, "Sauna").id))
+    pick(tech, "Sauna", turn: 0, plan_number: 2)
     tech.send(Server.picking.pass(2, 1))
     for is_printing in [true, false] {
       list.reload()
@@ -94,9 +93,9 @@ test "every plan names those who took part, and all the others who could have" (
       + line("Left out", alphabetical.map(name => Text(name)).filter(name => left_out.has(name)))
 
     // Nothing fits in plan 1, so it's agreed at once. Plan 2 is called off, and plan 3 goes on.
-    _ = tech.send(Server.generator.set_capacity(Edit.of(10_000, 4_500)))
+    set_capacity(tech, 4_500)
     tech.send(starting(tech, order.map(seat => seat.2)))
-    _ = tech.send(Server.generator.set_capacity(Edit.of(4_500, 10_000)))
+    set_capacity(tech, 10_000)
     tech.send(starting(tech, order.map(seat => seat.2)))
     tech.send(Server.picking.call_off(2))
     tech.send(starting(tech, order.map(seat => seat.2)))

@@ -1,10 +1,8 @@
 // These read the board's figures back from the page. They use the small station.
-import calls { Edit }
 import test_tabs { BrowserTab, css }
 import server/scenarios { wait }
-import ./fixtures/requests { load_named, starting }
+import ./fixtures/requests { pick, set_capacity, starting }
 import ./fixtures/small_station { agree_small_plan, set_up_small_station, start_small_picking }
-import ./generator
 import ./main { play }
 import ./people { invited }
 import ./picking
@@ -23,7 +21,7 @@ test "a comfort's price has just the loads that aren't on yet, and follows other
     expect tab.texts(css("#fitting h3")) == ["Cinema", "Coffee", "Greenhouse", "Gym", "Sauna"]
     expect tab.texts(css("#fitting strong")) == ["300 W", "2.7 kW", "3 kW", "900 W", "4 kW"]
 
-    ann.send(Server.picking.pick(1, 0, load_named(ann, "Greenhouse").id))
+    pick(ann, "Greenhouse", turn: 0)
     wait(15s)
     expect tab.texts(css("#fitting h3")) == ["Cinema", "Coffee", "Gym"]
     expect tab.texts(css("#fitting strong")) == ["300 W", "1.2 kW", "900 W"]
@@ -37,8 +35,8 @@ test "a comfort's price has just the loads that aren't on yet, and follows other
 test "the meter draws the essentials and each pick to scale" {
   play(() => {
     (_, ann, bo, _) = start_small_picking()
-    ann.send(Server.picking.pick(1, 0, load_named(ann, "Coffee").id))
-    bo.send(Server.picking.pick(1, 1, load_named(bo, "Greenhouse").id))
+    pick(ann, "Coffee", turn: 0)
+    pick(bo, "Greenhouse", turn: 1)
     tab = bo.open_tab("/")
     expect tab.texts(css(".meter dd")) == ["4.5 kW", "4.2 kW", "1.3 kW", "10 kW"]
     expect tab.attribute(css(".bar"), "aria-label") == "8.7 kW of 10 kW is taken"
@@ -52,7 +50,7 @@ test "the meter draws the essentials and each pick to scale" {
 test "a comfort that would use the last watt still fits" {
   play(() => {
     (tech, (ann, ann_id)) = (set_up_small_station(), invited("Ann"))
-    _ = tech.send(Server.generator.set_capacity(Edit.of(10_000, 9_400)))
+    set_capacity(tech, 9_400)
     tech.send(starting(tech, [ann_id]))
     tab = ann.open_tab("/")
     tab.click("Pick Sauna")
@@ -79,7 +77,7 @@ test "a plan that ran out of room says so" {
 test "a plan that was called off doesn't say that its picks stay on" {
   play(() => {
     (tech, ann, _, _) = start_small_picking()
-    ann.send(Server.picking.pick(1, 0, load_named(ann, "Gym").id))
+    pick(ann, "Gym", turn: 0)
     tech.send(Server.picking.call_off(1))
     tab = ann.open_tab("/")
     expect tab.texts(css(".group h2")) == ["Had been picked", "Nobody picked", "Always on"]

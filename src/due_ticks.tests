@@ -1,10 +1,10 @@
-import calls { Seen }
 import test_tabs { css }
 import server/scenarios { kill, start, wait }
 import ../share/load { Load }
 import ./fixtures/example_station { add_hot_tub_and_rewire, agree_example }
 import ./fixtures/requests {
-  add_need, change_load, end_shortfall, enter_shortfall, load_named, set_capacity, tick_off,
+  add_need, change_load, clear_ticks, end_shortfall, enter_shortfall, load_named, set_capacity,
+  tick_off,
 }
 import ./fixtures/screens { due_on }
 import ./main { play }
@@ -102,7 +102,7 @@ test "a step's tick follows the usual rules" {
     expect ann.send(Server.ticks.list()).map(tick => tick.person) == ["Ann"]
     match each("untick", "clear", "move", "wait") {
       "untick" => ann.send(Server.ticks.set(load_named(ann, "Gym").id, 1, false))
-      "clear" => ann.send(Server.ticks.clear(1, Seen.of(ann.send(Server.ticks.list()))))
+      "clear" => clear_ticks(ann)
       "move" => change_load(tech, "Gym", load => Load { ..load, breaker: "A9" })
       else => wait(12h, jumps: 1)
     }

@@ -1,19 +1,18 @@
-import calls { Edit, Seen }
+import calls { Edit }
 import test_tabs { BrowserTab, css }
 import server/scenarios { TestClient, kill, start, wait }
 import ../share/load { Load }
 import ./account
 import ./fixtures/example_station { agree_example, make_example_picks, start_example_plan_2 }
 import ./fixtures/requests {
-  add_need, change_load, end_shortfall, enter_shortfall, load_named, offer, set_capacity, starting,
-  take_back, tick_off,
+  add_need, change_load, clear_ticks, end_shortfall, enter_shortfall, offer, pick, remove_load,
+  set_capacity, starting, take_back, tick_off,
 }
 import ./fixtures/screens { edition_on, expect_new_edition }
 import ./loads
 import ./main { play }
 import ./people { id_of }
 import ./picking
-import ./ticks
 
 with scenarios, test_tabs
 
@@ -42,7 +41,7 @@ test "each change to the station makes a new edition, even if it gets no new lin
     expect_new_edition(tab, () => change_load(tech, fridge, it => Load { ..it, breaker: "M10" }))
     expect_new_edition(tab, () => add_need(tech, "Surgery", "Heating"))
     expect_new_edition(tab, () => add_need(tech, "Surgery", "Hot water tank"))
-    expect_new_edition(tab, () => tech.send(Server.loads.remove(Seen.of(load_named(tech, fridge)))))
+    expect_new_edition(tab, () => remove_load(tech, fridge))
     expect_new_edition(tab, () => set_capacity(tech, 37_000))
   })
 }
@@ -73,7 +72,7 @@ test "nothing else changes the edition" {
     tab = ann.open_tab("/switch-off")
     edition = edition_on(tab)
     tick_off(ann, "Sauna")
-    ann.send(Server.ticks.clear(1, Seen.of(ann.send(Server.ticks.list()))))
+    clear_ticks(ann)
     kill()
     start([])
     offer(ann, "Laundry")
@@ -82,7 +81,7 @@ test "nothing else changes the edition" {
     set_capacity(tech, 36_000)
     _ = bo.send(Server.account.rename(Edit.of("Bo", "Zed")))
     tech.send(starting(tech, [id_of(tech, "tech")]))
-    tech.send(Server.picking.pick(2, 0, load_named(tech, "Sauna").id))
+    pick(tech, "Sauna", turn: 0, plan_number: 2)
     tech.send(Server.picking.call_off(2))
     tab.reload()
     expect edition_on(tab) == edition

@@ -1,6 +1,7 @@
 import test_tabs { BrowserTab, css }
 import server/scenarios
 import ./account { signed_in }
+import ./fixtures/requests
 import ./fixtures/small_station { set_up_small_station }
 import ./main { play }
 import ./people { invited }
@@ -42,7 +43,7 @@ test "the capacity can't be set by the crew, from an old screen, or to nothing" 
 test "essentials that take the last watt leave 0 W spare, with no warning" {
   play(() => {
     tech = set_up_small_station()
-    _ = tech.send(Server.generator.set_capacity(Edit.of(10_000, 4_500)))
+    requests.set_capacity(tech, 4_500)
     tab = tech.open_tab("/loads")
     expect figures(tab) == ["13.9 kW", "4.5 kW", "4.5 kW", "0 W"] and tab.count(css(".alert")) == 0
   })

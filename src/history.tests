@@ -1,11 +1,9 @@
-import calls { Edit }
 import test_tabs { css }
 import server/scenarios
 import ./fixtures/example_station { agree_example, start_example_plan_2 }
 import ./fixtures/requests { enter_shortfall, offer, set_capacity, starting, tick_off }
 import ./fixtures/screens { expect_new_edition }
 import ./fixtures/small_station { agree_small_plan }
-import ./generator
 import ./main { play }
 import ./people { id_of }
 import ./picking
@@ -13,7 +11,7 @@ import ./picking
 test "the history says what became of each plan, and shows it as it was" with scenarios, test_tabs {
   play(() => {
     (tech, ann, _, _) = agree_small_plan()
-    _ = tech.send(Server.generator.set_capacity(Edit.of(10_000, 8_000)))
+    set_capacity(tech, 8_000)
     ann_id = id_of(tech, "Ann")
     tech.send(starting(tech, [ann_id]))
     ann.send(Server.picking.pass(2, 0))

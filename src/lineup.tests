@@ -2,7 +2,7 @@
 import test_tabs { BrowserTab, css }
 import server/scenarios { TestClient, wait }
 import ./board
-import ./fixtures/requests { load_named }
+import ./fixtures/requests { pick }
 import ./fixtures/small_station { start_small_picking }
 import ./main { play }
 import ./picking
@@ -16,7 +16,7 @@ fn turn_count(person: TestClient) -> Int { person.send(Server.board.latest())?.t
 // Ann picks the gym and Bo passes, so Cy has the next two turns.
 fn cy_at_the_bend() -> TestClient {
   (_, ann, bo, cy) = start_small_picking()
-  ann.send(Server.picking.pick(1, 0, load_named(ann, "Gym").id))
+  pick(ann, "Gym", turn: 0)
   bo.send(Server.picking.pass(1, 1))
   cy
 }
@@ -94,7 +94,7 @@ test "a question that's been left open on another device can't take the next tur
     (laptop, phone) = (cy.open_tab("/"), cy.open_tab("/", browser: "phone"))
     laptop.click("Pick Coffee")
     phone.click("Pass")
-    cy.send(Server.picking.pick(1, 2, load_named(cy, "Cinema").id))
+    pick(cy, "Cinema", turn: 2)
     wait(15s)
     expect not laptop.is_visible("Keep it on")
     phone.click("Yes, pass")
@@ -122,9 +122,9 @@ test "someone who passes is warned that the others may use up what's left" {
     tab.click("Pass")
     warning = tab.texts(css("dialog p"))
     tab.click("Yes, pass")
-    bo.send(Server.picking.pick(1, 1, load_named(bo, "Sauna").id))
-    cy.send(Server.picking.pick(1, 2, load_named(cy, "Gym").id))
-    cy.send(Server.picking.pick(1, 3, load_named(cy, "Cinema").id))
+    pick(bo, "Sauna", turn: 1)
+    pick(cy, "Gym", turn: 2)
+    pick(cy, "Cinema", turn: 3)
     wait(15s)
     expect banner(tab) == "Plan 1 is agreed. Nothing else would fit."
     expect warning

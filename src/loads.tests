@@ -2,7 +2,7 @@ import calls { Edit, Seen }
 import test_tabs { BrowserTab, css, in_row, role }
 import server/scenarios { anonymous }
 import ./account { signed_in }
-import ./fixtures/requests { load_named }
+import ./fixtures/requests { load_named, remove_load }
 import ./fixtures/small_station { set_up_small_station }
 import ./main { play }
 import ./people { invited }
@@ -78,7 +78,7 @@ test "a load has its own name and breaker, and needs only others that are listed
     needing_itself = Edit.of(gym.load, Load { ..gym.load, needs: [gym.id] })
     expect tech.send(Server.loads.update(gym.id, needing_itself)) fails e
       and e.message == "A load can't need itself."
-    expect tech.send(Server.loads.remove(Seen.of(load_named(tech, "Melter")))) fails e
+    expect remove_load(tech, "Melter") fails e
       and e.message == "Water pump needs Melter, so change that first."
   })
 }

@@ -5,8 +5,7 @@ import test_tabs { BrowserTab, css }
 import server/scenarios { TestClient }
 import ../share/load { Kind, Load }
 import ./account { signed_in }
-import ./fixtures/requests { starting }
-import ./generator
+import ./fixtures/requests { set_capacity, starting }
 import ./loads
 import ./main { play }
 import ./people { invited }
@@ -69,7 +68,7 @@ fn list_station(tech: TestClient, model: Model) {
     _ = tech.send(Server.loads.update(ids[n], Edit.of(load, Load { ..load, needs })))
   }
 
-  _ = tech.send(Server.generator.set_capacity(Edit.of(none, model.capacity)))
+  set_capacity(tech, model.capacity)
 }
 
 fn expect_board(tab: BrowserTab, model: Model) {

@@ -5,7 +5,7 @@ import test_tabs { css, in_row, role }
 import server/scenarios { anonymous, kill, wait }
 import ./account { signed_in }
 import ./board
-import ./fixtures/requests { load_named, starting }
+import ./fixtures/requests { load_named, set_capacity, starting }
 import ./fixtures/small_station { set_up_small_station, start_small_picking }
 import ./loads
 import ./main { play }
@@ -36,7 +36,7 @@ test "presses that race from several devices use just one of two turns in a row"
   play(() => {
     simulate(only: [], () => {
       (_, ann, bo, cy) = start_small_picking()
-      ann.send(Server.picking.pick(1, 0, load_named(ann, "Gym").id))
+      requests.pick(ann, "Gym", turn: 0)
       bo.send(Server.picking.pass(1, 1))
       cinema = Server.picking.pick(1, 2, load_named(cy, "Cinema").id)
       presses = [Server.picking.pass(1, 2), Server.picking.pass(1, 2), cinema]
@@ -82,7 +82,7 @@ test "a picking needs a capacity and loads" {
   play(() => {
     (tech, (_, ann_id)) = (signed_in("tech"), invited("Ann"))
     expect tech.send(starting(tech, [ann_id])) fails e and e.message.contains("capacity first")
-    _ = tech.send(Server.generator.set_capacity(Edit.of(none, 1)))
+    set_capacity(tech, 1)
     expect tech.send(starting(tech, [ann_id])) fails e and e.message.contains("loads first")
   })
 }

@@ -6,7 +6,7 @@ import server/scenarios { TestClient }
 import ../share/load { Load }
 import ./account { signed_in }
 import ./board { Board }
-import ./fixtures/requests { enter_shortfall, load_named, starting }
+import ./fixtures/requests { enter_shortfall, load_named, set_capacity, starting }
 import ./generator
 import ./loads
 import ./main { play }
@@ -28,7 +28,7 @@ fn tiny_station() -> (TestClient, List<Text>) {
     place: "Annex",
   })))
 
-  _ = tech.send(Server.generator.set_capacity(Edit.of(none, 200)))
+  set_capacity(tech, 200)
   (tech, ids)
 }
 

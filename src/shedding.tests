@@ -1,4 +1,4 @@
-import calls { Edit, Seen }
+import calls { Edit }
 import test_tabs { BrowserTab, css }
 import server/scenarios { wait }
 import ../share/load { Load }
@@ -6,7 +6,7 @@ import ./account
 import ./fixtures/example_station {
   add_hot_tub_and_rewire, agree_example, example_steps, start_example_plan_2,
 }
-import ./fixtures/requests { add_need, change_load, enter_shortfall, load_named }
+import ./fixtures/requests { add_need, change_load, enter_shortfall, pick, remove_load }
 import ./fixtures/screens { due_on, steps_on }
 import ./loads
 import ./main { play }
@@ -69,7 +69,7 @@ test "loads that need each other go off together, and a removed pick's needs go 
   play(() => {
     (tech, ann, _) = agree_example()
     add_need(tech, "Water pump", "Hot water tank")
-    tech.send(Server.loads.remove(Seen.of(load_named(tech, "Video calls home"))))
+    remove_load(tech, "Video calls home")
     expect steps_on(ann.open_tab("/switch-off")) == [
       "1. Nobody picked these: Satellite dish, Wi-Fi. That leaves 35.05 kW on.",
       "2. Gym, picked by Bo: Gym. That leaves 33.75 kW on.",
@@ -161,10 +161,10 @@ test "a shortfall leaves a picking alone, and carries over to the list that it a
     expect ann.open_tab("/loads").texts(css(".stats dt + dd"))
       == ["47.5 kW", "36 kW", "24.45 kW", "11.55 kW"]
 
-    tech.send(Server.picking.pick(2, 0, load_named(tech, "Sauna").id))
+    pick(tech, "Sauna", turn: 0, plan_number: 2)
     ann.send(Server.picking.pass(2, 1))
-    bo.send(Server.picking.pick(2, 2, load_named(bo, "Bread oven").id))
-    bo.send(Server.picking.pick(2, 3, load_named(bo, "Film projector").id))
+    pick(bo, "Bread oven", turn: 2, plan_number: 2)
+    pick(bo, "Film projector", turn: 3, plan_number: 2)
     for i, person in [copy ann, copy tech, tech, ann, bo] {
       person.send(Server.picking.pass(2, 4 + i))
     }

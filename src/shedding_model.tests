@@ -1,13 +1,13 @@
 // Edits a generated station, agrees plans, enters shortfalls, offers picks and ticks loads in
 // generated orders, and compares the list with a model that's written from the tickets. It shares
 // no code with it.
-import calls { Seen }
 import server/scenarios { TestClient, wait }
 import ../share/load { Kind, Load }
 import ./account { signed_in }
 import ./board
 import ./fixtures/requests {
-  change_load, end_shortfall, enter_shortfall, load_named, offer, set_capacity, starting, take_back,
+  change_load, end_shortfall, enter_shortfall, load_named, offer, remove_load, set_capacity,
+  starting, take_back,
 }
 import ./loads
 import ./main { play }
@@ -148,7 +148,7 @@ fn Model.follow(edit self, tech: TestClient, event: Event) {
       @picks.retain(other => other != n)
       @offered.retain(other => other != n)
       @agreed_off.retain(other => other != n)
-      tech.send(Server.loads.remove(Seen.of(load_named(tech, name(n)))))
+      remove_load(tech, name(n))
     }
     :set_capacity(watts) => {
       @capacity = watts

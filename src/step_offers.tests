@@ -1,4 +1,3 @@
-import calls { Seen }
 import test_tabs { BrowserTab, css }
 import server/scenarios { TestClient, kill, start, wait }
 import ../share/load { Load }
@@ -6,10 +5,10 @@ import ./fixtures/example_station {
   add_reading_lamp, agree_example, example_steps, make_example_picks, start_example_plan_2,
 }
 import ./fixtures/requests {
-  add_need, change_load, end_shortfall, enter_shortfall, load_named, offer, take_back, tick_off,
+  add_need, change_load, end_shortfall, enter_shortfall, offer, pick, remove_load, take_back,
+  tick_off,
 }
 import ./fixtures/screens { due_on, steps_on }
-import ./loads
 import ./main { play }
 import ./picking
 
@@ -216,7 +215,7 @@ test "an offer can be made during a picking, and outlasts one that's called off"
   play(() => {
     (tech, ann, _) = short_of_power()
     start_example_plan_2(tech)
-    tech.send(Server.picking.pick(2, 0, load_named(tech, "Sauna").id))
+    pick(tech, "Sauna", turn: 0, plan_number: 2)
     expect offer(tech, "Sauna", plan_number: 2) fails e and e.message.contains("in force now")
     offer(ann, "Laundry")
     tech.send(Server.picking.call_off(2))
@@ -309,7 +308,7 @@ test "an offered pick can be made essential, or removed" {
     wait(5s)
     expect steps_on(tab) == laundry_first and tab.count(css(".held-offer")) == 0
 
-    tech.send(Server.loads.remove(Seen.of(load_named(tech, "Laundry"))))
+    remove_load(tech, "Laundry")
     wait(5s)
     expect steps_on(tab)[0] == "1. Nobody picked these: Hot water tank. That leaves 30.75 kW on."
     expect not tab.is_visible("Offered")

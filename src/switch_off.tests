@@ -1,13 +1,12 @@
-import calls { Edit, Seen }
 import test_tabs { BrowserTab, css }
 import server/scenarios { TestClient, wait }
 import ../share/load { Load }
 import ./fixtures/example_station { add_reading_lamp, agree_example }
 import ./fixtures/requests {
-  add_need, change_load, enter_shortfall, load_named, offer, set_capacity, starting, tick_off,
+  add_need, change_load, enter_shortfall, load_named, offer, pick, remove_load, set_capacity,
+  starting, tick_off,
 }
 import ./fixtures/small_station { agree_small_plan, set_up_small_station, start_small_picking }
-import ./generator
 import ./main { play }
 import ./people { id_of }
 import ./picking
@@ -69,7 +68,7 @@ test "a list follows a relabeled breaker, and says what else has changed" {
     change_load(tech, "Melter", load => Load { ..load, breaker: "P1" })
     pump = load_named(tech, "Fuel pump").id
     change_load(tech, "Gym", load => Load { ..load, watts: 1_200, needs: [pump] })
-    tech.send(Server.loads.remove(Seen.of(load_named(tech, "Coffee"))))
+    remove_load(tech, "Coffee")
     tab = ann.open_tab("/switch-off")
     expect tab.texts(css(".places kbd")) == ["P1", "P2"]
     expect tab.texts(css(".alert p")) == [
@@ -85,7 +84,7 @@ test "a list follows a relabeled breaker, and says what else has changed" {
 test "a list warns if it would now overload the generator, or cut off an essential" {
   play(() => {
     (tech, ann, _, _) = agree_small_plan()
-    _ = tech.send(Server.generator.set_capacity(Edit.of(10_000, 9_900)))
+    set_capacity(tech, 9_900)
     _ = tech.send(Server.loads.add(Load { name: "Kiln", watts: 450, place: "Annex" }))
     change_load(tech, "Water pump", load => Load { ..load, kind: :essential })
     tab = ann.open_tab("/loads")
@@ -152,10 +151,10 @@ test "a stray space or a small letter in its place doesn't hide a load or move i
 test "if everything was picked, the list says that nothing goes off" {
   play(() => {
     tech = set_up_small_station()
-    _ = tech.send(Server.generator.set_capacity(Edit.of(10_000, 13_900)))
+    set_capacity(tech, 13_900)
     tech.send(starting(tech, [id_of(tech, "tech")]))
     for turn, name in ["Greenhouse", "Coffee", "Gym", "Cinema", "Sauna"] {
-      tech.send(Server.picking.pick(1, turn, load_named(tech, name).id))
+      pick(tech, name, turn: turn)
     }
 
     expect tech.open_tab("/switch-off").is_visible("Nothing has to be switched off.")
@@ -264,7 +263,7 @@ test "so does any other change to the station" {
       "watts" => change_load(tech, "Heating", load => Load { ..load, watts: 8_000 })
       "capacity" => set_capacity(tech, 37_000)
       "add" => add_reading_lamp(tech)
-      "remove" => tech.send(Server.loads.remove(Seen.of(load_named(tech, "Music room"))))
+      "remove" => remove_load(tech, "Music room")
       else => add_need(tech, "Gym", "Wi-Fi")
     }
 
@@ -284,11 +283,11 @@ test "a shortfall and an offer aren't changes to the station" {
 test "everyone's first screen warns of an unsafe list, until another is agreed" {
   play(() => {
     (tech, ann, _) = agree_example()
-    _ = tech.send(Server.generator.set_capacity(Edit.of(36_000, 35_950)))
+    set_capacity(tech, 35_950)
     tabs = [ann.open_tab("/"), tech.open_tab("/")]
     expect tabs.all(tab => tab.count(css(".alert")) == 0)
 
-    _ = tech.send(Server.generator.set_capacity(Edit.of(35_950, 35_949)))
+    set_capacity(tech, 35_949)
     wait(5s)
     expect tabs.all(tab => tab.is_visible(unsafe_notice) and tab.is_visible("Plan 1 is agreed"))
     expect tabs[0].texts(css(".meter dd")) == ["24.45 kW", "11.5 kW", "50 W", "36 kW"]
@@ -334,9 +333,7 @@ test "whatever happens, the first screen warns just when the list does" (events:
     for i, event in events {
       next = tech.send(Server.picking.proposal())
       match event {
-        :set_capacity(watts) => {
-          _ = tech.send(Server.generator.set_capacity(Edit.of(next.budget.capacity, watts)))
-        }
+        :set_capacity(watts) => set_capacity(tech, watts)
         :mark_melter(is_essential) => change_load(tech, "Melter", load => Load {
           ..load,
           kind: if is_essential { :essential } else { :support },

@@ -1,11 +1,11 @@
 // Taps on the list's boxes, just as it changes under them.
-import calls { Edit, Seen }
+import calls { Edit }
 import test_tabs { BoundingBox, BrowserTab, becomes_true, css, in_row }
 import server/scenarios { TestClient, wait }
 import ../share/load { Load }
 import ./account
 import ./fixtures/example_station { agree_example }
-import ./fixtures/requests { enter_shortfall, load_named, offer, tick_off }
+import ./fixtures/requests { clear_ticks, enter_shortfall, load_named, offer, tick_off }
 import ./loads
 import ./main { play }
 import ./ticks
@@ -221,7 +221,7 @@ fn make(change: Change, round: Int, tech: TestClient, ann: TestClient, phone: Br
       is_off = phone.is_checked("{names[row]} is off")
       ann.send(Server.ticks.set(load_named(ann, names[row]).id, 1, not is_off))
     }
-    :clear_ticks => ann.send(Server.ticks.clear(1, Seen.of(ann.send(Server.ticks.list()))))
+    :clear_ticks => clear_ticks(ann)
     :enter(hundreds) => enter_shortfall(tech, hundreds * 100)
     :offer_laundry => offer(ann, "Laundry")
     :add_load =>

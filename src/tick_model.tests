@@ -1,10 +1,9 @@
 // Ticks, moves and waits in generated orders, and compares the list with a model that's written
 // from the rules in NOTES.md.
-import calls { Seen }
 import test_tabs
 import server/scenarios { kill, start, wait }
 import ../share/load { Breaker, Load, Place }
-import ./fixtures/requests { change_load, load_named }
+import ./fixtures/requests { change_load, clear_ticks, load_named, tick_off }
 import ./fixtures/small_station { agree_small_plan }
 import ./main { play }
 import ./ticks
@@ -62,12 +61,9 @@ test "a load shows as off just if it was ticked in the last 12 hours, and hasn't
     var models = Target.all.map(_ => Model {})
     for step in steps {
       match step {
-        :tick(target, is_bos) => {
-          ticker = if is_bos { bo } else { ann }
-          ticker.send(Server.ticks.set(ids[Int(target)], 1, true))
-        }
+        :tick(target, is_bos) => tick_off(if is_bos { bo } else { ann }, target.title)
         :untick(target) => bo.send(Server.ticks.set(ids[Int(target)], 1, false))
-        :clear => ann.send(Server.ticks.clear(1, Seen.of(ann.send(Server.ticks.list()))))
+        :clear => clear_ticks(ann)
         :pass(hours) => wait(1h * hours, jumps: 1)
         :edit_load(target, place, breaker) => change_load(tech, target.title, load => Load {
           ..load,

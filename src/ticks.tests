@@ -2,9 +2,8 @@ import test_tabs { css }
 import server/scenarios { kill, move_clock, start, wait }
 import ../share/load { Load }
 import ./fixtures/example_station { agree_example }
-import ./fixtures/requests { change_load, load_named, starting, tick_off }
+import ./fixtures/requests { change_load, remove_load, starting, tick_off }
 import ./fixtures/small_station { agree_small_plan }
-import ./loads
 import ./main { play }
 import ./people { id_of }
 import ./picking
@@ -38,9 +37,8 @@ test "two people see each other's ticks, which last through a restart until they
 test "the first tick stays, and isn't cleared by someone who hasn't seen it" {
   play(() => {
     (_, ann, bo, _) = agree_small_plan()
-    ticking = Server.ticks.set(load_named(ann, "Coffee").id, 1, true)
-    ann.send(ticking)
-    bo.send(ticking)
+    tick_off(ann, "Coffee")
+    tick_off(bo, "Coffee")
     expect bo.send(Server.ticks.clear(1, Seen.of([]))) fails e
       and e.message.contains("still ticking")
     expect bo.send(Server.ticks.list()).map(tick => tick.person) == ["Ann"]
@@ -50,11 +48,11 @@ test "the first tick stays, and isn't cleared by someone who hasn't seen it" {
 test "nobody can tick off a load that stays on, or one on a list that's been replaced" {
   play(() => {
     (tech, ann, _, _) = agree_small_plan()
-    expect ann.send(Server.ticks.set(load_named(ann, "Heating").id, 1, true)) fails e
+    expect tick_off(ann, "Heating") fails e
       and e.message == "That load isn't on the switch-off list."
     tech.send(starting(tech, [id_of(tech, "Ann")]))
     ann.send(Server.picking.pass(2, 0))
-    expect ann.send(Server.ticks.set(load_named(ann, "Coffee").id, 1, true)) fails e
+    expect tick_off(ann, "Coffee") fails e
       and e.message == "That isn't the list that's in force now."
   })
 }
@@ -62,7 +60,7 @@ test "nobody can tick off a load that stays on, or one on a list that's been rep
 test "a newly agreed list starts with no ticks, and takes its own" with test_tabs {
   play(() => {
     (tech, ann, _, _) = agree_small_plan()
-    ann.send(Server.ticks.set(load_named(ann, "Coffee").id, 1, true))
+    tick_off(ann, "Coffee")
     tech.send(starting(tech, [id_of(tech, "Ann")]))
     ann.send(Server.picking.pass(2, 0))
     tab = ann.open_tab("/switch-off")
@@ -75,11 +73,9 @@ test "a newly agreed list starts with no ticks, and takes its own" with test_tab
 test "a tick on a load that's since been removed doesn't count" with test_tabs {
   play(() => {
     (tech, ann, _, _) = agree_small_plan()
-    for name in ["Coffee", "Melter"] {
-      ann.send(Server.ticks.set(load_named(ann, name).id, 1, true))
-    }
+    for name in ["Coffee", "Melter"] { tick_off(ann, name) }
 
-    tech.send(Server.loads.remove(Seen.of(load_named(tech, "Coffee"))))
+    remove_load(tech, "Coffee")
     tab = ann.open_tab("/switch-off")
     expect tab.is_visible("1 of 3 ticked off, with 2.2 kW to go.")
     expect tab.attribute(css("progress"), "value") == "1"

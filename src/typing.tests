@@ -5,8 +5,7 @@ import unicode
 import server/scenarios
 import ../share/load { Load }
 import ./account { signed_in }
-import ./fixtures/requests { change_load, starting, tick_off }
-import ./generator
+import ./fixtures/requests { change_load, set_capacity, starting, tick_off }
 import ./loads
 import ./main { play }
 import ./people { id_of }
@@ -75,7 +74,7 @@ test "however it's typed, a place has one card, with its breakers in order" (typ
     }
 
     // Nothing fits, so they all go on the list at once.
-    _ = tech.send(Server.generator.set_capacity(Edit.of(none, 1)))
+    set_capacity(tech, 1)
     tech.send(starting(tech, [id_of(tech, "tech")]))
     expect tech.open_tab("/switch-off").texts(css(".places h2, .places b"))
       == ["Annex", "Gym", "Café hut", "Tea urn", "Grill", "Oven", "Workshop", "Drill"]
@@ -86,7 +85,7 @@ test "however it's typed again, a load hasn't changed, and keeps its tick" (typi
   play(() => {
     tech = signed_in("tech")
     _ = tech.send(Server.loads.add(urn))
-    _ = tech.send(Server.generator.set_capacity(Edit.of(none, 1)))
+    set_capacity(tech, 1)
     tech.send(starting(tech, [id_of(tech, "tech")]))
     tick_off(tech, urn.name)
     change_load(tech, urn.name, load => Load {

@@ -1,12 +1,11 @@
 // What an unsafe list tells the crew to do.
-import calls { Seen }
 import test_tabs { BrowserTab, css }
 import server/scenarios { wait }
 import ../share/load { Load }
 import ../share/units { power }
 import ./fixtures/example_station { agree_example }
 import ./fixtures/requests {
-  add_need, enter_shortfall, load_named, set_capacity, starting, tick_off,
+  add_need, enter_shortfall, remove_load, set_capacity, starting, tick_off,
 }
 import ./fixtures/screens { due_on, steps_on }
 import ./fixtures/small_station { agree_small_plan }
@@ -64,7 +63,7 @@ test "a load that's removed and added again is new, and overloads the list until
   play(() => {
     (tech, ann, _) = agree_example()
     tick_off(ann, "Sauna")
-    tech.send(Server.loads.remove(Seen.of(load_named(tech, "Sauna"))))
+    remove_load(tech, "Sauna")
     sauna = Load { name: "Sauna", watts: 6_000, place: "Annex", breaker: "A4" }
     _ = tech.send(Server.loads.add(sauna))
     tab = ann.open_tab("/switch-off")
