@@ -1,8 +1,8 @@
 // Requests that overlap or meet a fault. The technician is the whole crew, so every turn is theirs,
 // and only its number can stop a second press.
-import calls { Edit, Seen }
+import calls { Edit, ExportCall, Seen }
 import tasks
-import server/scenarios { TestClient }
+import server/scenarios { Reply, TestClient }
 import ../share/load { Load }
 import ./account { signed_in }
 import ./board { Board }
@@ -40,6 +40,22 @@ fn tiny_picking() -> (TestClient, List<Text>) {
 
 fn board_of(person: TestClient) -> Board { person.send(Server.board.numbered(1)) }
 
+// Sends two requests at once, and returns their replies.
+// The test is run in many orders. The second is from the same person, unless there's a `rival`.
+fn race<A: Owned, B: Owned>(
+  person: TestClient,
+  first: ExportCall<A>,
+  second: ExportCall<B>,
+  rival: TestClient? = none,
+) -> List<Reply> {
+  other = rival else person
+  simulate(only: [], () => tasks.map_index(2, i => if i == 0 {
+    person.post_call(first)
+  } else {
+    other.post_call(second)
+  }))
+}
+
 test "of several picks for one turn, just the one that's accepted is saved" {
   play(() => {
     (tech, ids) = tiny_picking()
@@ -55,8 +71,7 @@ test "if the last pick races with calling off, there's a list only if the pick w
   play(() => {
     (tech, ids) = tiny_picking()
     tech.send(Server.picking.pick(1, 0, ids[0]))
-    requests = [Server.picking.pick(1, 1, ids[1]), Server.picking.call_off(1)]
-    replies = simulate(only: [], () => tasks.map_index(2, i => tech.post_call(requests[i])))
+    replies = race(tech, Server.picking.pick(1, 1, ids[1]), Server.picking.call_off(1))
     (winner, loser) = if tech.send(Server.switch_off.in_force()) is none { (1, 0) } else { (0, 1) }
     expect replies[winner].status() == 200 and replies[loser].contains("ended")
   })
@@ -67,12 +82,7 @@ test "a picking can't start on a capacity that's being changed" {
     (tech, _) = tiny_station()
     start = starting(tech, [id_of(tech, "tech")])
     lower = Server.generator.set_capacity(Edit.of(200, 100))
-    replies = simulate(only: [], () => tasks.map_index(2, i => if i == 0 {
-      tech.post_call(start)
-    } else {
-      tech.post_call(lower)
-    }))
-
+    replies = race(tech, start, lower)
     (planned, capacity) =
       (tech.send(Server.board.latest())?.capacity, tech.send(Server.generator.budget()).capacity)
     if replies[0].status() == 200 {
@@ -105,12 +115,7 @@ test "if a tick races with its load's move, the load doesn't show as off" {
     gym = load_named(tech, "Gym")
     tick = Server.ticks.set(gym.id, 1, true, gym.load.spot())
     move = Server.loads.update(gym.id, Edit.of(gym.load, Load { ..gym.load, breaker: "A9" }))
-    replies = simulate(only: [], () => tasks.map_index(2, i => if i == 0 {
-      tech.post_call(tick)
-    } else {
-      tech.post_call(move)
-    }))
-
+    replies = race(tech, tick, move)
     expect replies[0].status() == 200 or replies[0].contains("Gym has moved.")
     expect replies[1].status() == 200 and tech.send(Server.ticks.list()).is_empty()
   })
@@ -128,12 +133,7 @@ test "if a tick races with its step's ceasing to be due, it isn't there when tha
   play(() => {
     (tech, ids) = tiny_shortfall()
     (tick, raise) = (Server.ticks.set(ids[1], 1, true), Server.shortfall.enter(Edit.of(100, 200)))
-    replies = simulate(only: [], () => tasks.map_index(2, i => if i == 0 {
-      tech.post_call(tick)
-    } else {
-      tech.post_call(raise)
-    }))
-
+    replies = race(tech, tick, raise)
     expect replies[0].status() == 200 or replies[0].contains("isn't on the switch-off list")
     enter_shortfall(tech, 100)
     expect replies[1].status() == 200 and tech.send(Server.ticks.list()).is_empty()
@@ -162,8 +162,7 @@ test "if an offer races with the shortfall's end, it isn't there in the next one
   play(() => {
     (tech, ids) = tiny_shortfall()
     seen = Seen.of(tech.send(Server.shortfall.current()) else panic("there's a shortfall"))
-    requests = [Server.step_offers.offer(1, ids[0]), Server.shortfall.end(seen)]
-    replies = simulate(only: [], () => tasks.map_index(2, i => tech.post_call(requests[i])))
+    replies = race(tech, Server.step_offers.offer(1, ids[0]), Server.shortfall.end(seen))
     expect replies[0].status() == 200 or replies[0].contains("There's no shortfall now.")
     enter_shortfall(tech, 100)
     expect replies[1].status() == 200 and offered_ids(tech).is_empty()
@@ -173,8 +172,7 @@ test "if an offer races with the shortfall's end, it isn't there in the next one
 test "if a tick races with an offer that spares its load, it isn't there when that's taken back" {
   play(() => {
     (tech, ids) = tiny_shortfall()
-    requests = [Server.ticks.set(ids[1], 1, true), Server.step_offers.offer(1, ids[0])]
-    replies = simulate(only: [], () => tasks.map_index(2, i => tech.post_call(requests[i])))
+    replies = race(tech, Server.ticks.set(ids[1], 1, true), Server.step_offers.offer(1, ids[0]))
     expect replies[0].status() == 200 or replies[0].contains("isn't on the switch-off list")
     tech.send(Server.step_offers.take_back(1, ids[0]))
     expect replies[1].status() == 200 and tech.send(Server.ticks.list()).is_empty()
@@ -185,12 +183,8 @@ test "if one technician changes a shortfall as another ends it, just one of them
   play(() => {
     ((tech, _), (ann, _)) = (tiny_shortfall(), invited("Ann", :technician))
     seen = Seen.of(ann.send(Server.shortfall.current()) else panic("there's a shortfall"))
-    replies = simulate(only: [], () => tasks.map_index(2, i => if i == 0 {
-      tech.post_call(Server.shortfall.enter(Edit.of(100, 50)))
-    } else {
-      ann.post_call(Server.shortfall.end(seen))
-    }))
-
+    change = Server.shortfall.enter(Edit.of(100, 50))
+    replies = race(tech, change, Server.shortfall.end(seen), rival: ann)
     figure = tech.send(Server.shortfall.current())?.watts
     expect figure is none or figure == 50
     expect replies[if figure is none { 0 } else { 1 }].contains("changed_elsewhere")
@@ -203,11 +197,10 @@ test "if two technicians remove each other at once, one is left" {
     ((ann, ann_id), tech) = (invited("Ann", :technician), signed_in("tech"))
     against_ann =
       each(Server.people.set_role(ann_id, :crew), Server.people.set_disabled(ann_id, true))
-    requests = [against_ann, Server.people.set_disabled(id_of(tech, "tech"), true)]
-    both = [tech, ann]
-    replies = simulate(only: [], () => tasks.map_index(2, i => both[i].post_call(requests[i])))
+    against_tech = Server.people.set_disabled(id_of(tech, "tech"), true)
+    replies = race(tech, against_ann, against_tech, rival: ann)
     winner = replies.find_where(reply => reply.status() == 200) else panic("none was accepted")
     expect replies.count(reply => reply.status() == 200) == 1
-    expect both[winner].send(Server.account.is_technician())
+    expect [tech, ann][winner].send(Server.account.is_technician())
   })
 }
