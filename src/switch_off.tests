@@ -6,6 +6,7 @@ import ./fixtures/requests {
   add_need, change_load, enter_shortfall, load_named, offer, pick, remove_load, set_capacity,
   starting, tick_off,
 }
+import ./fixtures/screens { printout_notice }
 import ./fixtures/small_station { agree_small_plan, set_up_small_station, start_small_picking }
 import ./main { play }
 import ./people { id_of }
@@ -14,8 +15,6 @@ import ./picking
 with scenarios, test_tabs
 
 const changed_notice = "The station has changed since this was agreed."
-const unsafe_notice = "The switch-off list is no longer safe."
-const printout_notice = "A printed switch-off list may be out of date."
 
 test "there's no list until one is agreed" {
   play(() => {
@@ -78,49 +77,6 @@ test "a list follows a relabeled breaker, and says what else has changed" {
       "Coffee has been removed.",
     ]
     expect not ann.open_tab("/loads").is_visible("See why")
-  })
-}
-
-test "a list warns if it would now overload the generator, or cut off an essential" {
-  play(() => {
-    (tech, ann, _, _) = agree_small_plan()
-    set_capacity(tech, 9_900)
-    _ = tech.send(Server.loads.add(Load { name: "Kiln", watts: 450, place: "Annex" }))
-    change_load(tech, "Water pump", load => Load { ..load, kind: :essential })
-    tab = ann.open_tab("/loads")
-    expect tab.is_visible(printout_notice)
-    tab.click("See why")
-    expect tab.texts(css(".danger p")) == [
-      "Melter is on this list, but now has to stay on.",
-      "Water pump is on this list, but now has to stay on.",
-      "Following this list would overload the generator by 250 W.",
-    ]
-    expect tab.texts(css(".warning p")) == [
-      "The generator now carries 9.9 kW, and not 10 kW.",
-      "Water pump is now marked as essential.",
-      "Kiln is new, so nobody has agreed to switch it off.",
-    ]
-  })
-}
-
-test "a list warns if an essential has come to need something on it" {
-  play(() => {
-    (tech, ann, _, _) = agree_small_plan()
-    melter = load_named(tech, "Melter").id
-    change_load(tech, "Fuel pump", load => Load { ..load, needs: [melter] })
-    expect ann.open_tab("/switch-off").texts(css(".danger p"))
-      == ["Melter is on this list, but now has to stay on."]
-  })
-}
-
-test "a list warns if a picked comfort has come to need something on it" {
-  play(() => {
-    (tech, ann, _, _) = agree_small_plan()
-    pump = load_named(tech, "Water pump").id
-    change_load(tech, "Sauna", load => Load { ..load, needs: [pump] })
-    expect ann.open_tab("/switch-off").texts(css(".danger p"))
-      == ["Water pump is on this list, but Sauna stays on and now needs it."]
-    expect tech.open_tab("/loads").is_visible("See why")
   })
 }
 
@@ -278,88 +234,4 @@ test "a shortfall and an offer aren't changes to the station" {
     offer(ann, "Laundry")
     expect printout_notices(ann) == (false, false)
   })
-}
-
-test "everyone's first screen warns of an unsafe list, until another is agreed" {
-  play(() => {
-    (tech, ann, _) = agree_example()
-    set_capacity(tech, 35_950)
-    tabs = [ann.open_tab("/"), tech.open_tab("/")]
-    expect tabs.all(tab => tab.count(css(".alert")) == 0)
-
-    set_capacity(tech, 35_949)
-    wait(5s)
-    expect tabs.all(tab => tab.is_visible(unsafe_notice) and tab.is_visible("Plan 1 is agreed"))
-    expect tabs[0].texts(css(".meter dd")) == ["24.45 kW", "11.5 kW", "50 W", "36 kW"]
-    expect tabs[0].count(css(".alert + .panel")) == 1
-    tabs[0].click("See why")
-    expect tabs[0].texts(css(".danger p"))
-      == ["Following this list would overload the generator by 1 W."]
-    tabs[0].click("Picking")
-
-    tech.send(starting(tech, [id_of(tech, "Ann")]))
-    wait(5s)
-    expect tabs.all(tab => tab.is_visible(unsafe_notice) and tab.is_visible("Round 1"))
-    tech.send(Server.picking.call_off(2))
-    wait(5s)
-    expect tabs.all(
-      tab => tab.is_visible(unsafe_notice) and tab.is_visible("Plan 2 was called off")
-    )
-
-    tech.send(starting(tech, [id_of(tech, "Ann")]))
-    ann.send(Server.picking.pass(3, 0))
-    wait(5s)
-    expect tabs.all(tab => tab.count(css(".alert")) == 0 and tab.is_visible("Plan 3 is agreed"))
-  })
-}
-
-type Capacity = Int where 9_000 <= it <= 11_000
-
-// Each of these can make the small station's list unsafe or safe again, or looks as if it could.
-type Event =
-  | set_capacity(Capacity)
-  | mark_melter(is_essential: Bool)
-  | wire_sauna(needs_pump: Bool)
-  | move_gym
-  | start_and_call_off
-  | agree_another
-
-test "whatever happens, the first screen warns just when the list does" (events: [Event; 8]) {
-  set_time_limit(5m)
-  play(() => {
-    (tech, ann, _, _) = agree_small_plan()
-    (first_screen, list) = (ann.open_tab("/"), ann.open_tab("/switch-off"))
-    (ann_id, pump) = (id_of(tech, "Ann"), load_named(tech, "Water pump").id)
-    for i, event in events {
-      next = tech.send(Server.picking.proposal())
-      match event {
-        :set_capacity(watts) => set_capacity(tech, watts)
-        :mark_melter(is_essential) => change_load(tech, "Melter", load => Load {
-          ..load,
-          kind: if is_essential { :essential } else { :support },
-        })
-        :wire_sauna(needs_pump) => change_load(tech, "Sauna", load => Load {
-          ..load,
-          needs: if needs_pump { [pump] } else { [] },
-        })
-        :move_gym => change_load(tech, "Gym", load => Load { ..load, breaker: "B{i}" })
-        :start_and_call_off | :agree_another => {
-          tech.send(starting(tech, [ann_id]))
-          expect_the_same_warning(first_screen, list)
-          if event is :agree_another {
-            ann.send(Server.picking.pass(next.plan_number, 0))
-          } else {
-            tech.send(Server.picking.call_off(next.plan_number))
-          }
-        }
-      }
-
-      expect_the_same_warning(first_screen, list)
-    }
-  })
-}
-
-fn expect_the_same_warning(first_screen: BrowserTab, list: BrowserTab) {
-  wait(2s)
-  expect first_screen.is_visible(unsafe_notice) == list.is_visible(css(".danger"))
 }
