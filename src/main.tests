@@ -2,8 +2,12 @@
 import server/scenarios
 import ./account { signed_in }  // This is here for stet eval.
 
-// Starts the server and runs a scene. Put any settings that the server needs here, as in "LIMIT=5".
-pub fn play(files: [(Str, [u8])] = [], scene: fn()) {
+// Starts the server and runs a scene. `stet eval` runs its lines in this, so it can take nothing
+// else.
+pub fn play(scene: fn()) { play_with_files([], scene) }
+
+// The same, on a disk that has these files. Put any settings that the server needs here.
+pub fn play_with_files(files: [(Str, [u8])], scene: fn()) {
   settings: [Str] = [
     "ADMIN_EMAIL=tech@example.com",
     "ADMIN_PASSWORD=a-password",

@@ -3,14 +3,14 @@ import server/scenarios { move_clock }
 import ./account { signed_in }
 import ./fixtures/example_station { example_steps }
 import ./fixtures/screens { attendance_on, due_on, expect_new_edition, steps_on }
-import ./main { play }
+import ./main { play_with_files }
 
 // The store of a scene that ran on the first release, whose types are in saved/0001. Cy joined, and
 // was left out of `agree_example`. Ann ticked the sauna at once, and Bo the music room 23 hours on.
 const first_release: [u8] = embed "old_data/state.0"
 
 test "a plan and its ticks from the first release still open" with scenarios, test_tabs {
-  play(files: [("data/state.0", first_release)], () => {
+  play_with_files([("data/state.0", first_release)], () => {
     move_clock(24h)
     tab = signed_in("Cy").open_tab("/switch-off")
     expect tab.is_visible("Plan 1, agreed on Mar 1, 2027") and tab.count(css(".alert")) == 0
@@ -26,7 +26,7 @@ test "a plan and its ticks from the first release still open" with scenarios, te
 const with_offers: [u8] = embed "old_data/with_offers.0"
 
 test "a list from before there were editions has one, which rises" with scenarios, test_tabs {
-  play(files: [("data/state.0", with_offers)], () => {
+  play_with_files([("data/state.0", with_offers)], () => {
     tab = signed_in("Ann").open_tab("/switch-off")
     expect tab.is_visible("Edition 1") and tab.is_checked("Sauna is off")
     expect tab.is_visible("Offered") and due_on(tab) == ["1"]
