@@ -4,7 +4,7 @@ import widgets/dialog { AlertDialog }
 import ../../share/load { Watts }
 import ../../share/units { power }
 import ../../src/generator { Budget }
-import ./layout { Field }
+import ./watts_entry { WattsEntry }
 
 pub view GeneratorCard(budget: Budget, may_edit: Bool) {
   var is_editing = false
@@ -60,18 +60,14 @@ view CapacityDialog(capacity: Watts?, on.close) {
         on.close()
       }
     >
-      <h2>"Backup generator"</h2>
-      <p class="muted">
-        "Enter what it can safely carry, after any margin for altitude or for motors starting."
-      </p>
-      <Field label="Capacity in watts" value={edit @draft} required autofocus inputmode="numeric"/>
-      <output>
-        if @draft.value() is some(watts) { "That's {power(watts)}." } else { "1 kW is 1000 watts." }
-      </output>
-      <footer>
-        <button type="button" on.click={on.close()}>"Cancel"</button>
-        <button class="primary">"Save"</button>
-      </footer>
+      <WattsEntry
+        heading="Backup generator"
+        advice="Enter what it can safely carry, after any margin for altitude or for motors starting."
+        label="Capacity in watts"
+        value={edit @draft}
+        typed={@draft.value()}
+        on.cancel={on.close()}
+      />
     </form>
   </AlertDialog>
 }

@@ -6,7 +6,7 @@ import widgets/dialog
 import widgets/dialog { AlertDialog }
 import ../../share/units { power }
 import ../../src/shortfall { Notice }
-import ./layout { Field }
+import ./watts_entry { WattsEntry }
 
 pub fn headline(notice: Notice) -> Text { "The backup is giving only {power(notice.watts)}." }
 
@@ -63,16 +63,14 @@ view FigureDialog(watts: Int?, capacity: Int, on.close) {
         on.close()
       }
     >
-      <h2>"What is the backup giving now?"</h2>
-      <p class="muted">"Its capacity is {power(capacity)}. Everyone will see this figure."</p>
-      <Field label="Power in watts" value={edit @draft} required autofocus inputmode="numeric"/>
-      <output>
-        if @draft.value() is some(typed) { "That's {power(typed)}." } else { "1 kW is 1000 watts." }
-      </output>
-      <footer>
-        <button type="button" on.click={on.close()}>"Cancel"</button>
-        <button class="primary">"Save"</button>
-      </footer>
+      <WattsEntry
+        heading="What is the backup giving now?"
+        advice="Its capacity is {power(capacity)}. Everyone will see this figure."
+        label="Power in watts"
+        value={edit @draft}
+        typed={@draft.value()}
+        on.cancel={on.close()}
+      />
     </form>
   </AlertDialog>
 }

@@ -1,4 +1,4 @@
-// The dialog for watts, in which a technician enters a shortfall or the capacity.
+// The dialogs in which a technician enters a shortfall or the capacity.
 import test_tabs { BrowserTab, css }
 import server/scenarios
 import ./fixtures/example_station { agree_example }
