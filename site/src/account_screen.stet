@@ -17,6 +17,7 @@ view AccountScreen() at "/account" in Shell {
 view NameForm(name: UserName) {
   var draft = Draft.of(name)
 
+  // A form that edits needs a key for its record. There's only one name, so any will do.
   <form class="card" edits={edit @draft} key={1} on.submit={await Server.account.rename(form)}>
     <Field label="Your name" value={edit @draft} required autocomplete="nickname"/>
     <p class="muted">"The rest of the crew see this when it's your turn."</p>

@@ -1,4 +1,5 @@
-// The loads to switch off, by place, with a box to tick for each.
+// The loads to switch off, by place, with a box to tick for each. tap_guard.stet has to list each
+// mutation that's called here.
 import calls { Seen }
 import widgets/dialog
 import widgets/relative_time { RelativeTime }
@@ -94,6 +95,7 @@ fn clear(plan_number: Int, seen: Seen<List<ShownTick>>) {
 view Breaker(plan_number: Int, line: ListedLoad, tick: ShownTick?) {
   live is_off = Server.ticks.set.pending_for(line.id)?.is_off else (tick is not none)
 
+  // tap_guard.stet finds each row by `data-load`, and reads the box that's inside it.
   <label class="breaker" data-load={line.id}>
     <input
       type="checkbox"

@@ -52,6 +52,7 @@ view CapacityDialog(capacity: Watts?, on.close) {
   var draft = Draft.of(capacity)
 
   <AlertDialog aria-label="Backup generator" on.close={on.close()}>
+    // A form that edits needs a key for its record. There's only one capacity, so any will do.
     <form
       edits={edit @draft}
       key={1}

@@ -35,6 +35,7 @@ pub view Shell(children: view()) in Layout {
   task live { await Server.follow_changes() }
 
   <div class="shell">
+    // This can be in front of the list's boxes, so tap_guard.stet looks for `.shell > header`.
     <header class="dark">
       <a class="brand" href="/"><Icon name={icons.lightbulb}/>"What Stays Switched On"</a>
       <nav>

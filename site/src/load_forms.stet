@@ -14,6 +14,8 @@ pub view NewLoadDialog(all_loads: List<ListedLoad>, on.close) {
   var draft = Draft<Load>.blank()
 
   <AlertDialog class="load-dialog" aria-label="Add a load" on.close={on.close()}>
+    // A form that edits needs a key for its record. This one is always for a new load, so any will
+    // do.
     <form
       edits={edit @draft}
       key={1}

@@ -1,4 +1,5 @@
-// What the backup is giving now, and a technician's buttons for saying so.
+// What the backup is giving now, and a technician's buttons for saying so. tap_guard.stet has to
+// list each mutation that's called here.
 import calls
 import editing { Draft }
 import locale
@@ -55,6 +56,7 @@ view FigureDialog(watts: Int?, capacity: Int, on.close) {
   var draft = Draft.of(watts)
 
   <AlertDialog aria-label="Shortfall" on.close={on.close()}>
+    // A form that edits needs a key for its record. There's only one shortfall, so any will do.
     <form
       edits={edit @draft}
       key={1}

@@ -1,4 +1,5 @@
 // What to switch off next if the backup gives less, in steps that can be followed on paper.
+// tap_guard.stet has to list each mutation that's called here.
 import ../../share/units { power }
 import ../../src/shown_steps { ShownPick, ShownStep }
 import ../../src/step_offers

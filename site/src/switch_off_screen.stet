@@ -23,6 +23,7 @@ view SwitchOffScreen() at "/switch-off" in Shell {
 
   <title>"Switch-off list"</title>
   if @in_force is some(list) {
+    // If anything in here calls a new mutation, add it to the list in tap_guard.stet.
     <TapGuard list={list} ticks={@all_ticks} is_technician={@is_technician}>
       <header>
         <hgroup>

@@ -1,5 +1,10 @@
 // Someone else's change can move, tick or untick a box while a finger is on its way to it. This
 // drops such a tap, wherever it lands, and says so. Stet's own guard is only for a mouse.
+//
+// It relies on three things elsewhere, each of which has a comment that names this file:
+// - checklist.stet puts `data-load` on each box's row.
+// - layout.stet has the header that can be in front of the boxes.
+// - The list's screen makes only the changes that `TapGuard` counts as its own.
 import browser
 import ../../src/shortfall
 import ../../src/step_offers
@@ -87,6 +92,9 @@ pub view TapGuard(
   var shifts: List<Shift> = []
   var pressed_at: MonotonicTime? = none
   var was_dropped = false
+
+  // List here every mutation that the list's screen can call. One that's missing is taken for
+  // someone else's change, so the person's next tap may be dropped.
   live showing = Showing {
     list,
     ticks,
