@@ -9,7 +9,7 @@ import ./lineup { Lineup }
 import ./plan { Plan, Turn }
 import ./state { State }
 import ./turn_order
-import ./wiring
+import ./wiring { Essentials }
 
 // An agreed plan is replaced once a later one is agreed.
 pub type Stage = picking | agreed | replaced | called_off
@@ -69,14 +69,14 @@ fn Board.new(db: State, user: User, number: Int) -> Board {
   }
 
   plan = db.plan(number)
-  essentials = wiring.essentials(plan.loads)
+  essentials = Essentials(plan.loads)
   ComfortsLeft { fitting, too_big } = ComfortsLeft(plan)
   Board {
     number,
     stage: stage_of(plan, number == agreement.newest(db)?.0),
     capacity: plan.capacity,
-    always_on: essentials.map(id => Text(plan.loads[id].name)),
-    essential_watts: wiring.watts(plan.loads, essentials),
+    always_on: essentials.ids.map(id => Text(plan.loads[id].name)),
+    essential_watts: essentials.watts,
     spare_watts: plan.spare_watts(),
     fitting,
     too_big,

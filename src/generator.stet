@@ -3,7 +3,7 @@ import calls { Edit }
 import server/backend { Staff, User }
 import ../share/load { Watts }
 import ./state { State }
-import ./wiring
+import ./wiring { Essentials }
 
 // `essential_watts` includes whatever the essential loads need.
 pub data Budget { capacity: Watts?, essential_watts: Int, total_watts: Int }
@@ -12,7 +12,7 @@ pub fn Budget.new(db: State) -> Budget {
   loads = db.current_loads()
   Budget {
     capacity: db.capacity,
-    essential_watts: wiring.watts(loads, wiring.essentials(loads)),
+    essential_watts: Essentials(loads).watts,
     total_watts: wiring.watts(loads, Set.of(loads.keys())),
   }
 }

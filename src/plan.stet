@@ -3,7 +3,7 @@ import calls
 import ../share/load { Watts }
 import ../share/units { power }
 import ./turn_order
-import ./wiring { Loads }
+import ./wiring { Essentials, Loads }
 
 pub type Choice = pass | pick(load_id: Text)
 
@@ -56,13 +56,13 @@ pub fn Plan.new(capacity: Watts, loads: Loads, crew: Crew, start: Start) -> Plan
 
   claim if succeeds { result.status == result.status_due(start.at) }
 
-  powered = wiring.essentials(loads)
-  excess = wiring.watts(loads, powered) - capacity
+  essentials = Essentials(loads)
+  excess = essentials.watts - capacity
   if excess > 0 {
     fail calls.invalid("The essentials need {power(excess)} more than the generator can carry.")
   }
 
-  var plan = Plan { capacity, loads, crew, start, powered }
+  var plan = Plan { capacity, loads, crew, start, powered: essentials.ids }
   if plan.is_used_up() { plan.status = :agreed(start.at) }
   plan
 }

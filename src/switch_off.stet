@@ -12,7 +12,7 @@ import ./shortfall { Notice }
 import ./shown_steps { HeldOffer, ShownStep }
 import ./state { State }
 import ./walking_order
-import ./wiring { Loads }
+import ./wiring { Essentials, Loads }
 
 pub data SwitchOffList {
   plan_number: Int,
@@ -95,7 +95,7 @@ fn SwitchOffList.new(db: State, user: User, plan_number: Int, agreed_at: Moment)
     due_count,
     changes: drift.changes(plan, capacity, today),
     dangers: drift.dangers(left_on, supply, today),
-    essentials_excess: wiring.watts(today, wiring.essentials(today)) - supply,
+    essentials_excess: Essentials(today).watts - supply,
   }
 
   proof safe_list_cuts_off_nothing_needed(list, left_on, supply, today)

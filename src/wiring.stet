@@ -83,6 +83,14 @@ pub fn essentials(loads: Loads) -> Set<Text> {
   with_needs(loads, loads.keys().filter(id => loads.get(id)?.kind == :essential))
 }
 
+// The same loads with their total, for a caller that needs what they draw.
+pub data Essentials { ids: Set<Text>, watts: Int }
+
+pub fn Essentials.new(loads: Loads) -> Essentials {
+  ids = essentials(loads)
+  Essentials { watts: watts(loads, ids), ids }
+}
+
 pub spec fn has_all_essentials(loads: Loads, powered: Set<Text>) -> Bool {
   every id, load in loads { load.kind != :essential or powered.has(id) }
 }
