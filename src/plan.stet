@@ -197,12 +197,12 @@ pub fn Plan.take_turn(edit self, person_id: Str, turn: Int, choice: Choice, now:
     @check_pick(load_id)
     powered = @powered_with(load_id)
     added = powered.difference(@powered)
-
-    // allow(slow-guard): It goes through the loads just once for each pick.
     @powered = powered
   }
 
   @turns.push(Turn { person_id, choice, added, at: now })
+
+  // allow(slow-guard): The plan's `where` is tested here, which goes through the loads just once.
   if @is_due_to_end() { @status = :agreed(now) }
 }
 
