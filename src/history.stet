@@ -23,11 +23,7 @@ export query list(_user: User, db: State) -> List<Entry> {
       stage: board.stage_of(plan, row.key() == in_force),
       started_by: account.name_of(db, plan.start.technician_id),
       started_at: plan.start.at,
-      picks: plan.turns.filter_map(turn => if turn.choice is :pick(id) {
-        Text(plan.loads[id].name)
-      } else {
-        none
-      }),
+      picks: plan.picks().map(pick => Text(plan.loads[pick.load_id].name)),
     }
   })
 }
