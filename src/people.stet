@@ -13,8 +13,8 @@ import ./roles
 import ./roles { Role }
 import ./state { database, State }
 
-// The first technician comes from the server's settings. If none can sign in, a new ADMIN_EMAIL
-// adds another, who can then disable the old ones.
+// The first technician comes from the server's settings. Each new ADMIN_EMAIL adds another,
+// even while one can still sign in, and they can then disable the old ones.
 pub fn add_first_technician() {
   members.add_admin_from_env_with(
     "ADMIN_EMAIL",

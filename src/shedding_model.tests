@@ -1,6 +1,6 @@
 // Edits a generated station, agrees plans, enters shortfalls, offers picks and ticks loads in
-// generated orders, and compares the list with a model that's written from the tickets. It shares
-// no code with it.
+// generated orders, and compares the list with a model that's written from the rules in
+// NOTES.md. It shares no code with it.
 import server/scenarios { TestClient, wait }
 import ../share/load { Kind, Load }
 import ./account { signed_in }
