@@ -1,5 +1,5 @@
 import calls { Edit }
-import test_tabs { BrowserTab, css }
+import test_tabs
 import server/scenarios
 import ./account
 import ./fixtures/example_station { agree_example }

@@ -1,6 +1,6 @@
 import calls { Edit }
-import test_tabs { BrowserTab, css }
-import server/scenarios { TestClient, kill, start, wait }
+import test_tabs { css }
+import server/scenarios { TestClient, kill, start }
 import ../share/load { Load }
 import ./account
 import ./fixtures/example_station { agree_example, make_example_picks, start_example_plan_2 }

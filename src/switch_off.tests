@@ -1,4 +1,4 @@
-import test_tabs { BrowserTab, css }
+import test_tabs { css }
 import server/scenarios { TestClient, wait }
 import ../share/load { Load }
 import ./fixtures/example_station { add_reading_lamp, agree_example }
